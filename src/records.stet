@@ -1,0 +1,129 @@
+// The repertoire's text format. A piece is a paragraph of `field: value` lines:
+//
+//     title: Ave verum corpus
+//     composer: William Byrd
+//     borrowed: Ann, 2 copies
+//     borrowed: Ben, 1 copy
+//     id: 5be01c77d2
+//
+// A piece is known by its id, so it stays the same piece when it's moved or retitled.
+import codec
+import sha256
+import unicode
+
+// A piece's values by field name. A field that's on several lines has them joined by line feeds.
+pub type Fields = Map<Text, Text>
+
+// The pieces by id, in the file's order.
+pub type Pieces = Map<Text, Fields>
+
+// The program's own advice to the librarian begins with this, and is skipped when it's read.
+pub const advice_mark = "#|"
+
+pub table Mistake | message: Str {
+  not_utf8        | "this isn't UTF-8 text"
+  not_a_field     | "expected `field: value`. For a remark, write `note: ...`"
+  no_title        | "this piece has no title. A blank line starts a new piece"
+  second_title    | "this piece already has a title. Put a blank line between pieces"
+  second_id       | "this piece already has an id"
+  blank_id        | "this id is blank. Remove the line, and the piece will be given one"
+  repeated_id     | "another piece has this id. Remove the id line from the copy"
+}
+
+pub data Unreadable { line_number: Int, mistake: Mistake }
+
+type Paragraph { first_line: Int, fields: Fields = Map(), id: Text? = none }
+
+// A piece with no id gets one that's made from `salt` and its contents. So reading the same text
+// again gives the same ids, and a save that's repeated after a crash doesn't add a piece twice.
+pub fn parse(contents: [u8], salt: Str) -> Pieces {
+  paragraphs = split_paragraphs(contents)
+  var ids = IdMaker { salt, taken: Set.of(paragraphs.filter_map(each => each.id)) }
+  var pieces = Pieces()
+  for paragraph in take paragraphs {
+    if (paragraph.fields.get("title") else "").is_empty() {
+      fail Unreadable { line_number: paragraph.first_line, mistake: :no_title }
+    }
+
+    id = paragraph.id else ids.make(paragraph.fields)
+    pieces[id] = paragraph.fields
+  }
+
+  pieces
+}
+
+fn split_paragraphs(contents: [u8]) -> List<Paragraph> {
+  var paragraphs = List<Paragraph>(), ids = Set<Text>(), is_between_pieces = true, line_number = 0
+  for bytes in (contents.strip_prefix("\u{feff}") else contents).split('\n') {
+    line_number += 1
+    line = unicode.trim(bytes.utf8() else fail Unreadable { line_number, mistake: :not_utf8 })
+    if line.starts_with(advice_mark) { continue }
+    if line.is_empty() {
+      is_between_pieces = true
+      continue
+    }
+
+    if is_between_pieces { paragraphs.push(Paragraph { first_line: line_number }) }
+    is_between_pieces = false
+    paragraphs[paragraphs.size - 1].add(line, edit ids) catch mistake {
+      fail Unreadable { line_number, mistake }
+    }
+  }
+
+  paragraphs
+}
+
+// `ids` has the ids that the file has used so far.
+fn Paragraph.add(edit self, line: Str, edit ids: Set<Text>) {
+  (label, some(rest)) = line.cut(':') else fail Mistake.not_a_field
+  name = unicode.name_key(label)
+  value = unicode.trim(rest)
+  if not is_field_name(name) { fail Mistake.not_a_field }
+
+  if name == "id" {
+    if @id is not none { fail Mistake.second_id }
+    if value.is_empty() { fail Mistake.blank_id }
+    if not ids.add(value) { fail Mistake.repeated_id }
+    @id = value
+  } else if edit @fields.get(name) is some(earlier) {
+    if name == "title" { fail Mistake.second_title }
+    earlier.add("\n{value}")
+  } else {
+    @fields[name] = value
+  }
+}
+
+fn is_field_name(name: Str) -> Bool {
+  name.decode_char(0) is some((first, _)) and (unicode.is_letter(first) or first.is_digit())
+}
+
+// `attempts` saves a long run of identical pieces from trying the same ids again and again.
+type IdMaker { salt: Str, taken: Set<Text>, attempts: Map<Text, Int> = Map() }
+
+fn IdMaker.make(edit self, fields: Fields) -> Text {
+  contents = render_fields(fields)
+  edit attempt = @attempts.get_or_insert(contents, 0)
+  loop {
+    attempt += 1
+    id = codec.hex(sha256.sha256("{@salt}\n{attempt}\n{contents}")[..5])
+    if @taken.add(id) { return id }
+  }
+}
+
+pub fn render(pieces: Pieces) -> Text {
+  pieces.map((id, fields) => render_piece(id, fields)).join("\n")
+}
+
+pub fn render_piece(id: Str, fields: Fields) -> Text {
+  render_fields(fields) + render_field("id", id)
+}
+
+fn render_fields(fields: Fields) -> Text {
+  fields.map((name, value) => render_field(name, value)).join("")
+}
+
+pub fn render_field(name: Str, value: Str) -> Text {
+  value.split('\n')
+    .map(line => if line.is_empty() { "{name}:\n" } else { "{name}: {line}\n" })
+    .join("")
+}
