@@ -1,0 +1,131 @@
+// The three-way merge. `base` is what a draft began with, `mine` is the draft, and `theirs` is what
+// the shared file has now.
+import ./order { Side }
+import ./records { Fields, Pieces }
+
+// What becomes of one piece, or of one field.
+pub type Outcome<T> = gone | kept(T) | disputed
+
+// Returns none if the librarian has a disagreement to settle.
+pub fn merge(base: Pieces, mine: Pieces, theirs: Pieces, preferred: Side) -> Pieces? {
+  // Nobody's change is lost, and what nobody changed stays as it was. A change may add, edit or
+  // remove a field, or a whole piece.
+  claim if result is some(merged) {
+    every id: Text {
+      keeps_changes(base.get(id), mine.get(id), theirs.get(id), merged.get(id))
+    }
+  }
+
+  // The librarian is asked exactly when there's a real disagreement.
+  claim (result is none) == any id: Text { disagree(base.get(id), mine.get(id), theirs.get(id)) }
+
+  var merged = Pieces()
+  ids = order.merge(base.keys(), mine.keys(), theirs.keys(), preferred)
+  for at, id in ids {
+    invariant every done in ids[..at] {
+      not disagree(base.get(done), mine.get(done), theirs.get(done))
+        and keeps_changes(base.get(done), mine.get(done), theirs.get(done), merged.get(done))
+    }
+
+    invariant every other: Text { not merged.has(other) or ids[..at].has(other) }
+
+    match merge_piece(base.get(id), mine.get(id), theirs.get(id)) {
+      :gone => {}
+      :kept(fields) => merged[id] = fields
+      :disputed => return none
+    }
+  }
+
+  merged
+}
+
+pub fn merge_piece(
+  base: read Fields?,
+  mine: read Fields?,
+  theirs: read Fields?,
+) -> Outcome<Fields> {
+  claim (result is :disputed) == disagree(base, mine, theirs)
+  claim if result is :gone { keeps_changes(base, mine, theirs, none) }
+  claim if result is :kept(fields) { keeps_changes(base, mine, theirs, fields) }
+
+  if base is some(original) and mine is some(my_fields) and theirs is some(their_fields) {
+    return :kept(merge_fields(original, my_fields, their_fields) else return :disputed)
+  }
+
+  // Someone added or deleted the piece, so it's judged as a whole.
+  choose(base, mine, theirs)
+}
+
+fn merge_fields(base: Fields, mine: Fields, theirs: Fields) -> Fields? {
+  claim (result is none)
+    == any name: Text { differ(base.get(name), mine.get(name), theirs.get(name)) }
+  claim if result is some(merged) {
+    every name: Text {
+      keeps_change(base.get(name), mine.get(name), theirs.get(name), merged.get(name))
+    }
+  }
+
+  var merged = Fields()
+  names = field_names(base, mine, theirs)
+  for at, name in names {
+    invariant every done in names[..at] {
+      keeps_change(base.get(done), mine.get(done), theirs.get(done), merged.get(done))
+    }
+
+    invariant every other: Text { not merged.has(other) or names[..at].has(other) }
+
+    match choose(base.get(name), mine.get(name), theirs.get(name)) {
+      :gone => {}
+      :kept(text) => merged[name] = text
+      :disputed => return none
+    }
+  }
+
+  merged
+}
+
+// The order of a piece's lines is never worth a question.
+pub fn field_names(base: Fields, mine: Fields, theirs: Fields) -> List<Text> {
+  order.merge(base.keys(), mine.keys(), theirs.keys(), :mine)
+}
+
+// Takes the version of whoever changed it.
+pub fn choose<T: Equal + Copy>(base: read T?, mine: read T?, theirs: read T?) -> Outcome<T> {
+  if mine != base and theirs != base and mine != theirs { return :disputed }
+  chosen = if mine == base { theirs } else { mine }
+  if chosen is some(version) { :kept(version) } else { :gone }
+}
+
+spec fn value(piece: Fields?, name: Text) -> Text? {
+  if piece is some(fields) { fields.get(name) } else { none }
+}
+
+spec fn keeps_changes(base: Fields?, mine: Fields?, theirs: Fields?, merged: Fields?) -> Bool {
+  every name: Text {
+    keeps_change(value(base, name), value(mine, name), value(theirs, name), value(merged, name))
+  }
+}
+
+spec fn differ(base: Text?, mine: Text?, theirs: Text?) -> Bool {
+  mine != base and theirs != base and mine != theirs
+}
+
+spec fn keeps_change(base: Text?, mine: Text?, theirs: Text?, merged: Text?) -> Bool {
+  (mine == base or merged == mine)
+    and (theirs == base or merged == theirs)
+    and (mine != base or theirs != base or merged == base)
+}
+
+spec fn disagree(base: Fields?, mine: Fields?, theirs: Fields?) -> Bool {
+  match (base, mine, theirs) {
+    // Both changed one field, in different ways.
+    (some(was), some(my), some(their)) => any name: Text {
+      differ(was.get(name), my.get(name), their.get(name))
+    }
+    // One edited a piece that the other deleted.
+    (some(was), some(edited), none) | (some(was), none, some(edited)) => edited != was
+    // Both added a piece, with the same id and different contents.
+    (none, some(my), some(their)) => my != their
+    else => false
+  }
+}
