@@ -20,7 +20,13 @@ pub type Pieces = Map<Text, Fields>
 // The program's own advice to the librarian begins with this, and is skipped when it's read.
 pub const advice_mark = "#|"
 
+// These lines surround the two versions of something that the librarians disagree about.
+pub const mine_marker = "<<<<<<< yours"
+pub const divider = "======="
+pub const theirs_marker = ">>>>>>> theirs"
+
 pub table Mistake | message: Str {
+  unsettled       | "keep the version that you want, and remove the <<<, === and >>> lines"
   not_utf8        | "this isn't UTF-8 text"
   not_a_field     | "expected `field: value`. For a remark, write `note: ...`"
   no_title        | "this piece has no title. A blank line starts a new piece"
@@ -75,6 +81,7 @@ fn split_paragraphs(contents: [u8]) -> List<Paragraph> {
 
 // `ids` has the ids that the file has used so far.
 fn Paragraph.add(edit self, line: Str, edit ids: Set<Text>) {
+  if line == mine_marker or line == divider or line == theirs_marker { fail Mistake.unsettled }
   (label, some(rest)) = line.cut(':') else fail Mistake.not_a_field
   name = unicode.name_key(label)
   value = unicode.trim(rest)

@@ -33,6 +33,7 @@ fn mistake_in(contents: [u8]) -> (Int, Mistake)? {
 
 test "each mistake is refused with its line" {
   expect mistake_in(concat(["title: A\nnote: ", [u8(0xe9)]])) == (2, :not_utf8)
+  expect mistake_in("title: A\n{each(mine_marker, divider, theirs_marker)}") == (2, :unsettled)
   expect mistake_in("title: A\nby Byrd") == (2, :not_a_field)
   expect mistake_in("title: A\n# ask: Ann") == (2, :not_a_field)
   expect mistake_in("title: A\n: Byrd") == (2, :not_a_field)
