@@ -1,0 +1,70 @@
+import system { FakeDisk }
+import tasks
+
+const original = "title: A\nid: a\n\ntitle: B\nid: b\n\ntitle: C\nid: c\n"
+
+fn disk() -> FakeDisk {
+  var fake = FakeDisk.new()
+  fake.files["choir.txt"] = original.bytes
+  fake
+}
+
+with Fs, Disk, FileInfo, FileControl = disk()
+
+fn save_text(mine: Str, choice: OrderChoice? = none) {
+  save("choir.txt", records.parse(original, ""), records.parse(mine, ""), choice)
+}
+
+fn in_order(ids: Str) -> Text {
+  ids.words().map(id => "title: {id.upper_ascii()}\nid: {id}\n").join("\n")
+}
+
+test "saves at the same time all get in" {
+  _ = tasks.map(
+    ["a", "b", "c"],
+    id => save_text(original.replace("id: {id}", "shelf: 1\nid: {id}")),
+  )
+  expect io.read_text("choir.txt") == original.replace("id:", "shelf: 1\nid:")
+}
+
+test "a disagreement leaves the file alone" {
+  save_text(original.replace("A", "Ave"))
+  expect save_text(
+    original.replace("A", "Agnus").replace("B", "Bogoroditse")
+  ) fails Disagreement.contents(_, _)
+  expect io.read_text("choir.txt") == original.replace("A", "Ave")
+}
+
+test "two new orders need a choice, about the order that the file has now" {
+  save_text(in_order("c b a"))
+  mine = in_order("b a c")
+  expect save_text(mine) fails Disagreement.order(_, _)
+  expect save_text(mine, OrderChoice {
+    side: :mine,
+    their_order: ["c", "a", "b"],
+  }) fails Disagreement.order(_, _)
+
+  side = each(Side.all)
+  save_text(mine, OrderChoice { side, their_order: ["c", "b", "a"] })
+  expect io.read_text("choir.txt") == if side is :mine { mine } else { in_order("c b a") }
+}
+
+test "a file that's missing or damaged isn't written over" {
+  io.save("choir.txt", "scribble")
+  expect save_text(original) fails records.Unreadable { .. }
+  create("choir.txt")
+  expect io.read_text("choir.txt") == "scribble"
+
+  io.remove("choir.txt")
+  expect save_text(original) fails io.Error { reason: :missing, .. }
+  expect not io.exists("choir.txt")
+}
+
+test "two librarians agree on the ids of a file that was typed by hand" {
+  io.save("choir.txt", "title: A\n")
+  base = read("choir.txt")
+  text = records.render(base)
+  save("choir.txt", base, records.parse(text.replace("title: A", "title: Ave"), "ann"), none)
+  save("choir.txt", base, records.parse("{text}shelf: 1", "ben"), none)
+  expect io.read_text("choir.txt") == text.replace("title: A", "title: Ave\nshelf: 1")
+}
