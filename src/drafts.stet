@@ -8,9 +8,11 @@
 // The program never rewrites the editor's copy or its base. An editor that still had the old text
 // open could write it back, which would then look like undoing the other librarian's changes.
 import codec
+import error
 import io
 import settings
 import time
+import ./records { Pieces }
 
 // The lock marks the draft as in use. The system releases it however this program ends.
 pub type Draft { pub readonly name: Text, folder: Path, lock: io.Lock }
@@ -45,6 +47,13 @@ pub fn Draft.read(self) -> List<u8> {
 pub fn Draft.base(self) -> List<u8> {
   io.read("{@folder}/handed_in") catch io.Error { reason: :missing, .. } {
     io.read("{@folder}/base")
+  }
+}
+
+// The base was readable when it was written, so a failure here means that it has been damaged.
+pub fn Draft.base_pieces(self) -> Pieces {
+  records.parse(@base(), @name) catch records.Unreadable(_) {
+    fail error.other("the copy that {@path()} began from is damaged")
   }
 }
 

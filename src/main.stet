@@ -1,7 +1,10 @@
 import cli
+import error
 import io
+import system
 import ./drafts
-import ./session { Session }
+import ./records
+import ./session { Ending, Session }
 import ./shared_file
 
 // Edits a choir's shared repertoire file in your own editor, and merges your changes with anyone
@@ -13,15 +16,22 @@ data Options {
 
 Options is cli.Cli { file as "FILE" }
 
-fn run(options: Options) {
+fn run(options: Options) -> Ending {
   file = options.file.path()
   if options.create { shared_file.create(file) }
   editing = Session { file, source: io.real_path(file), home: drafts.home() }
-  editing.run(editing.new_draft())
+  pieces = shared_file.read(file) catch records.Unreadable(damage) {
+    fail error.other("{system.unquoted_line(damage.in_file(editing.source))}")
+  }
+
+  editing.run(editing.new_draft(pieces), :reopen)
 }
 
 fn main() -> u8 {
   options = cli.read<Options>("repertoire") catch e { return cli.report(e) }
-  run(options) catch e { return io.report(2, "repertoire: {e}") }
-  0
+  ending = run(options) catch e { return io.report(2, "repertoire: {e}") }
+  match ending {
+    :finished => 0
+    :kept_for_later => 1
+  }
 }

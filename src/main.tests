@@ -7,24 +7,42 @@ const locus = "title: Locus iste\ncomposer: Bruckner\nid: b\n"
 const original = "{locus}\n{ave}"
 
 // Plays the editor that `sh` would run. SCRIPT has steps such as `Bird>Byrd`, which replaces text
-// and saves, `wait 60` for a number of seconds, and `exit 1`.
+// and saves, `wait 60` for a number of seconds, and `exit 1`. Steps after `if TEXT` only run if the
+// draft has that text, and `keep mine` settles each disagreement.
 fn play_editor(_program: Str) -> u8 {
   play_script() catch _ { 99 }
 }
 
 fn play_script() -> u8 {
   draft: Path = "{Env.args().last() else panic("the draft is the last argument")}"
+  var is_skipping = false
   for step in (Env.get("SCRIPT") else "").split(';') {
+    if is_skipping and not step.starts_with("if ") { continue }
     if step.cut('>') is (before, some(after)) {
       io.save(draft, io.read_text(draft).replace(before, after))
     } else if step.strip_prefix("wait ") is some(seconds) {
       _ = tasks.sleep(Duration.from_seconds(seconds.to_int() else panic("not a number")))
+    } else if step.strip_prefix("if ") is some(text) {
+      is_skipping = not io.read_text(draft).contains(text)
+    } else if step == "keep mine" {
+      io.save(draft, without_their_versions(io.read_text(draft)))
     } else if step == "exit 1" {
       return 1
     }
   }
 
   0
+}
+
+fn without_their_versions(text: Str) -> Text {
+  var kept = "", is_theirs = false
+  for line in text.lines() {
+    if line == records.divider { is_theirs = true }
+    if not is_theirs and line != records.mine_marker { kept.add("{line}\n") }
+    if line == records.theirs_marker { is_theirs = false }
+  }
+
+  kept
 }
 
 fn with_choir(scene: fn()) {
@@ -73,5 +91,105 @@ test "a missing file is only created on request" with scenarios {
     expect read_file("shared/new.txt") is none
     expect run_command("{line} --create").exit_code == 0
     expect read_file("shared/new.txt") == "title: A\nid: a\n"
+  })
+}
+
+// Ann opens the file, and `meanwhile` happens a minute later.
+fn ann_edits(script: Str, answers: Str, meanwhile: concurrent fn()) -> CommandResult {
+  (ann, _) = tasks.all(
+    () => edit_as("ann", script, answers),
+    () => {
+      _ = tasks.sleep(1m)
+      meanwhile()
+    },
+  )
+  ann
+}
+
+fn ben_saves(script: Str) { expect edit_as("ben", script).exit_code == 0 }
+
+// Makes a change in the first draft, and sticks to it if it's disputed.
+fn insisting(change: Str) -> Text {
+  "if private copy;{change};wait 600;if <<<;wait 600;keep mine"
+}
+
+test "a disagreement goes back, and the file waits until it's settled" with scenarios {
+  with_choir(() => {
+    ann = ann_edits(insisting("Bird>Byrd;Locus>Os"), "what?\ne\n", () => {
+      ben_saves("Bird>W. Byrd")
+      _ = tasks.sleep(15m)
+      expect shared() == original.replace("Bird", "W. Byrd")
+      ben_saves("Bruckner>A. Bruckner")
+    })
+
+    expect ann == CommandResult {
+      stderr: """
+        Nothing is saved yet. Someone else's save disagrees with yours about:
+          Ave verum
+        Both versions are in your draft, at the lines that begin with <<<.
+        {"[e]dit the draft, keep it for [l]ater? [e] \n".repeat(2)}Saved.
+
+        """,
+    }
+
+    expect shared()
+      == "title: Os iste\ncomposer: A. Bruckner\nid: b\n\n{ave.replace("Bird", "Byrd")}"
+  })
+}
+
+test "editing a piece that someone deleted is the librarian's decision" with scenarios {
+  with_choir(() => {
+    insists = each(true, false)
+    ann = ann_edits(
+      insisting("Bird>Byrd"),
+      if insists { "\n" } else { "" },
+      () => ben_saves("{ave}>"),
+    )
+    expect ann.exit_code == if insists { 0 } else { 1 }
+    expect shared() == if insists { original.replace("Bird", "Byrd") } else { "{locus}" }
+  })
+}
+
+test "two different sorts are a question, and the fields merge either way" with scenarios {
+  with_choir(() => {
+    mass = "title: Mass\nid: c\n"
+    write_file("shared/choir.txt", "{original}\n{mass}")
+    answer = each("y", "t")
+    ann = ann_edits("{original}>{ave}\n{locus};Bird>Byrd;wait 600", "{answer}\n", () => {
+      ben_saves("{mass}>;{locus}>{mass}\n{locus}")
+    })
+
+    expect ann.stderr.contains("  yours has  Ave verum\n  theirs has Mass\n")
+    expected = if answer == "y" { "{ave}\n{locus}\n{mass}" } else { "{mass}\n{locus}\n{ave}" }
+    expect shared() == expected.replace("Bird", "Byrd")
+  })
+}
+
+test "a mistake goes back to the editor with its line number" with scenarios {
+  with_choir(() => {
+    ann = edit_as("ann", "by Byrd>composer: Byrd;composer: Bird>by Byrd", "e\n")
+    expect ann.stderr.starts_with("Line 11 of your draft: expected `field: value`.")
+    expect ann.exit_code == 0 and shared() == original.replace("Bird", "Byrd")
+  })
+}
+
+test "an editor that fails doesn't save anything unasked" with scenarios {
+  with_choir(() => {
+    expect edit_as("ann", "exit 1") == CommandResult {
+      exit_code: 2,
+      stderr: "repertoire: Your editor (vi) exited with code 1.\n",
+    }
+
+    expect edit_as("ben", "Bird>Byrd;exit 1").exit_code == 1 and shared() == original
+    expect edit_as("cy", "Bird>Byrd;exit 1", "s\n").exit_code == 0
+    expect shared() == original.replace("Bird", "Byrd")
+  })
+}
+
+test "a shared file that someone damaged is left alone" with scenarios {
+  with_choir(() => {
+    ann = ann_edits("Bird>Byrd;wait 600", "", () => write_file("shared/choir.txt", "scribble"))
+    expect ann.exit_code == 1 and ann.stderr.starts_with("Couldn't save. Line 1 of ")
+    expect edit_as("ben", "").exit_code == 2 and shared() == "scribble"
   })
 }

@@ -38,6 +38,10 @@ pub table Mistake | message: Str {
 
 pub data Unreadable { line_number: Int, mistake: Mistake }
 
+pub fn Unreadable.in_file(self, name: Str) -> Text {
+  "Line {@line_number} of {name}: {@mistake.message}."
+}
+
 type Paragraph { first_line: Int, fields: Fields = Map(), id: Text? = none }
 
 // A piece with no id gets one that's made from `salt` and its contents. So reading the same text

@@ -1,13 +1,21 @@
-// Takes one draft from the editor to the shared file.
+// Takes one draft from the editor to the shared file, asking the librarian where it has to.
 import error
 import io
+import system
+import ./dialog { Answer, ask, say }
+import ./disputes
 import ./drafts { Draft }
 import ./editor
-import ./records { advice_mark }
-import ./shared_file
+import ./order { Side }
+import ./records { Pieces, advice_mark }
+import ./shared_file { Disagreement, OrderChoice }
 
 // `source` is the file's full path, which ties a draft to it however it was named.
 pub data Session { file: Path, source: Text, home: Path }
+
+pub type Ending = finished | kept_for_later
+
+pub type Step = reopen | save | stop(Ending)
 
 const advice = """
   {advice_mark} This is your private copy. Save it and close the editor to share your changes.
@@ -16,16 +24,112 @@ const advice = """
   {advice_mark} Lines that begin like this one are thrown away.
   """
 
-pub fn Session.new_draft(self) -> Draft {
-  text = "{advice}\n\n{records.render(shared_file.read(@file))}"
+const dispute_advice = """
+  {advice_mark} Someone else saved while you were editing. This copy has their changes and yours.
+  {advice_mark} Search for <<< to find each disagreement, and keep the lines that you want.
+  {advice_mark} Remove the <<<, === and >>> lines. Then save and close the editor.
+  """
+
+pub fn Session.new_draft(self, pieces: Pieces) -> Draft {
+  text = "{advice}\n\n{records.render(pieces)}"
   drafts.create(@home, @source, text, text)
 }
 
-pub fn Session.run(self, draft: Draft) {
-  if editor.run(draft.path()) is some(trouble) { fail error.other("{trouble}") }
+pub fn Session.run(self, take first_draft: Draft, first_step: Step) -> Ending {
+  var draft = first_draft, step = first_step
+  loop {
+    match step {
+      :reopen => step = open_editor(draft)
+      :save => step = @save(edit draft)
+      :stop(ending) => {
+        if ending is :kept_for_later {
+          say("Your draft will be offered back next time. It's at {draft.path()}")
+        }
+
+        return ending
+      }
+    }
+  }
+}
+
+fn next_step(offered: [Answer]) -> Step {
+  match ask(offered) {
+    :reopen => :reopen
+    :save => :save
+    else => :stop(:kept_for_later)
+  }
+}
+
+fn open_editor(draft: Draft) -> Step {
+  trouble = editor.run(draft.path()) else return :save
+  if draft.read() == draft.base() { fail error.other("{system.unquoted_line(trouble)}") }
+
+  // The librarian may have meant to give up, as with vim's :cq, or may only have mistyped a
+  // command.
+  say(trouble)
+  next_step([:reopen, :save])
+}
+
+// If there's a disagreement, `draft` is replaced by one that shows it.
+fn Session.save(self, edit draft: Draft) -> Step {
   text = draft.read()
-  base = records.parse(draft.base(), draft.name)
-  shared_file.save(@file, base, records.parse(text, draft.name), none)
-  draft.hand_in(text)
-  io.print_error("Saved.")
+  base = draft.base_pieces()
+  mine = records.parse(text, draft.name) catch e {
+    say(e.in_file("your draft"))
+    return next_step([:reopen])
+  }
+
+  if records.render(mine) == records.render(base) {
+    draft.hand_in(text)
+    say("No changes to save.")
+    return :stop(:finished)
+  }
+
+  var choice: OrderChoice? = none
+  loop {
+    shared_file.save(@file, base, mine, choice) catch e {
+      match e {
+        Disagreement(:order(clash, theirs)) => {
+          side = ask_order(clash, mine, theirs) else return :stop(:kept_for_later)
+          choice = OrderChoice { side, their_order: theirs.keys() }
+          continue
+        }
+        Disagreement(:contents(side, theirs)) => {
+          successor = @draft_of_disputes(disputes.mark(base, mine, theirs, side), theirs)
+          draft.hand_in(text)
+          draft = successor
+          return next_step([:reopen])
+        }
+        records.Unreadable(damage) => say("Couldn't save. {damage.in_file(@source)}")
+        io.Error(cause) => say("Couldn't save. {cause.unquoted()}.")
+      }
+
+      return next_step([:save, :reopen])
+    }
+
+    draft.hand_in(text)
+    say("Saved.")
+    return :stop(:finished)
+  }
+}
+
+fn ask_order(clash: order.Clash, mine: Pieces, theirs: Pieces) -> Side? {
+  say("You and someone else each put the pieces in a different order. The first difference:")
+  say("  yours has  {mine[clash.mine]["title"]}")
+  say("  theirs has {theirs[clash.theirs]["title"]}")
+  say("Whose order should the file have? Your other changes are merged either way.")
+  match ask([:mine, :theirs]) {
+    :mine => :mine
+    :theirs => :theirs
+    else => none
+  }
+}
+
+// The new draft is measured from `theirs`, so it's merged again if someone saves once more.
+fn Session.draft_of_disputes(self, marked: disputes.Marked, theirs: Pieces) -> Draft {
+  draft = drafts.create(@home, @source, records.render(theirs), "{dispute_advice}\n\n{marked.text}")
+  say("Nothing is saved yet. Someone else's save disagrees with yours about:")
+  dialog.list(marked.titles)
+  say("Both versions are in your draft, at the lines that begin with <<<.")
+  draft
 }

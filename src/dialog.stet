@@ -1,0 +1,45 @@
+// What the librarian is told and asked. It all goes to standard error.
+import io
+import printf
+import system
+
+pub table Answer | word: Str | label: Str {
+  reopen         | "edit"    | "[e]dit the draft"
+  save           | "save"    | "[s]ave it"
+  mine           | "yours"   | "[y]ours"
+  theirs         | "theirs"  | "[t]heirs"
+  later          | "later"   | "keep it for [l]ater"
+}
+
+// A line may quote the shared file, which mustn't be able to control the terminal.
+pub fn say(line: Str) { io.print_error(printf.replace_control_chars(line)) }
+
+const max_listed = 10
+
+pub fn list(items: [Text]) {
+  for item in items.first_items(max_listed) { say("  {item}") }
+  if items.size > max_listed { say("  and {items.size - max_listed} more") }
+}
+
+// Enter chooses the first answer. Keeping the draft for later is always offered too, and it's the
+// answer if nobody is there to give one.
+pub fn ask(offered: [Answer]) -> Answer {
+  answers = offered + [Answer.later]
+  loop {
+    _ = Stderr.write("{answers.map(answer => answer.label).join(", ")}? [{answers[0].word[..1]}] ")
+    line = io.read_stdin_line(system.no_limit) catch _ { none }
+    if line is none or not Terminal.is_terminal(:input) { say("") }
+    typed = line else return :later
+    if match_answer(typed, answers) is some(answer) { return answer }
+  }
+}
+
+fn match_answer(line: [u8], answers: [Answer]) -> Answer? {
+  typed = line.trim().lower_ascii()
+  answers.first_where(answer => answer.word.bytes.starts_with(typed))
+}
+
+expect match_answer("", [:reopen, :later]) == :reopen
+expect match_answer(" L ", [:reopen, :later]) == :later
+expect match_answer("edit", [:reopen, :later]) == :reopen
+expect match_answer("s", [:reopen, :later]) is none
