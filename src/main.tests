@@ -79,7 +79,7 @@ test "an editor left open over dinner blocks nobody, and both saves are kept" wi
         expect shared() == original.replace("Bird", "Byrd")
       },
     )
-    expect ann == CommandResult { stderr: "Saved.\n" }
+    expect ann == CommandResult { stderr: "Saved.\n  changed Ave verum (borrowed)\n" }
     expect shared() == original.replace("Bird", "Byrd\nborrowed: Cy")
   })
 }
@@ -128,6 +128,8 @@ test "a disagreement goes back, and the file waits until it's settled" with scen
           Ave verum
         Both versions are in your draft, at the lines that begin with <<<.
         {"[e]dit the draft, keep it for [l]ater? [e] \n".repeat(2)}Saved.
+          changed Os iste (title)
+          changed Ave verum (composer)
 
         """,
     }
@@ -191,5 +193,12 @@ test "a shared file that someone damaged is left alone" with scenarios {
     ann = ann_edits("Bird>Byrd;wait 600", "", () => write_file("shared/choir.txt", "scribble"))
     expect ann.exit_code == 1 and ann.stderr.starts_with("Couldn't save. Line 1 of ")
     expect edit_as("ben", "").exit_code == 2 and shared() == "scribble"
+  })
+}
+
+test "deleting most of the pieces has to be confirmed" with scenarios {
+  with_choir(() => {
+    expect edit_as("ann", "{original}>").exit_code == 1 and shared() == original
+    expect edit_as("ben", "{original}>", "s\n").exit_code == 0 and shared() == ""
   })
 }

@@ -34,7 +34,7 @@ pub fn merge(base: [Text], mine: [Text], theirs: [Text], preferred: Side) -> Lis
   keys
 }
 
-fn is_rearranged(keys: [Text], base: [Text]) -> Bool {
+pub fn is_rearranged(keys: [Text], base: [Text]) -> Bool {
   shared_with(keys, base) != shared_with(base, keys)
 }
 

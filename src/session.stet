@@ -2,6 +2,7 @@
 import error
 import io
 import system
+import ./changes
 import ./dialog { Answer, ask, say }
 import ./disputes
 import ./drafts { Draft }
@@ -85,6 +86,13 @@ fn Session.save(self, edit draft: Draft) -> Step {
     return :stop(:finished)
   }
 
+  if changes.looks_cut_short(base, mine) {
+    say("Your draft deletes most of the pieces. Is that what you meant?")
+    dialog.list(changes.describe(base, mine))
+    step = next_step([:reopen, :save])
+    if step is not :save { return step }
+  }
+
   var choice: OrderChoice? = none
   loop {
     shared_file.save(@file, base, mine, choice) catch e {
@@ -107,8 +115,9 @@ fn Session.save(self, edit draft: Draft) -> Step {
       return next_step([:save, :reopen])
     }
 
-    draft.hand_in(text)
     say("Saved.")
+    dialog.list(changes.describe(base, mine))
+    draft.hand_in(text)
     return :stop(:finished)
   }
 }

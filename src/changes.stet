@@ -1,0 +1,41 @@
+// Describes what a draft changes, in a librarian's words.
+import ./order
+import ./records { Fields, Pieces }
+
+pub fn describe(base: Pieces, mine: Pieces) -> List<Text> {
+  // Deletions come first, since a long list is cut short when it's shown.
+  var lines = deleted_titles(base, mine).map(title => "deleted {title}")
+  for id, fields in mine {
+    if base.get(id) is some(original) {
+      names = changed_fields(original, fields)
+      if not names.is_empty() { lines.push("changed {fields["title"]} ({names.join(", ")})") }
+    } else {
+      lines.push("added {fields["title"]}")
+    }
+  }
+
+  if order.is_rearranged(mine.keys(), base.keys()) { lines.push("changed the order of the pieces") }
+  lines
+}
+
+// A slip in the editor or a full disk can empty a draft, which would pass for deleting its pieces.
+pub fn looks_cut_short(base: Pieces, mine: Pieces) -> Bool {
+  deleted = deleted_titles(base, mine).size
+  deleted > 1 and deleted * 2 > base.size
+}
+
+fn deleted_titles(base: Pieces, mine: Pieces) -> List<Text> {
+  base.filter_map((id, fields) => if mine.has(id) { none } else { fields["title"] })
+}
+
+fn changed_fields(base: Fields, mine: Fields) -> List<Text> {
+  Set.of(mine.keys() + base.keys()).keys().filter(name => mine.get(name) != base.get(name))
+}
+
+test "each kind of change is described" {
+  base = records.parse("title: A\nshelf: 1\nid: a\n\ntitle: B\nid: b\n\ntitle: C\nid: c", "")
+  mine = records.parse("title: B\nid: b\n\ntitle: Ave\nid: a\n\ntitle: D", "")
+  expect describe(base, base).is_empty()
+  expect describe(base, mine)
+    == ["deleted C", "changed Ave (title, shelf)", "added D", "changed the order of the pieces"]
+}
