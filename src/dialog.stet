@@ -8,6 +8,7 @@ pub table Answer | word: Str | label: Str {
   save           | "save"    | "[s]ave it"
   mine           | "yours"   | "[y]ours"
   theirs         | "theirs"  | "[t]heirs"
+  discard        | "discard" | "type discard to throw it away"
   later          | "later"   | "keep it for [l]ater"
 }
 
@@ -36,10 +37,15 @@ pub fn ask(offered: [Answer]) -> Answer {
 
 fn match_answer(line: [u8], answers: [Answer]) -> Answer? {
   typed = line.trim().lower_ascii()
-  answers.first_where(answer => answer.word.bytes.starts_with(typed))
+  chosen = try answers.first_where(answer => answer.word.bytes.starts_with(typed))
+
+  // One stray key mustn't throw work away.
+  if chosen is :discard and typed != chosen.word.bytes { none } else { chosen }
 }
 
 expect match_answer("", [:reopen, :later]) == :reopen
 expect match_answer(" L ", [:reopen, :later]) == :later
 expect match_answer("edit", [:reopen, :later]) == :reopen
 expect match_answer("s", [:reopen, :later]) is none
+expect match_answer("d", [:reopen, :discard]) is none
+expect match_answer("discard", [:reopen, :discard]) == :discard

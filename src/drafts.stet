@@ -9,6 +9,7 @@
 // open could write it back, which would then look like undoing the other librarian's changes.
 import codec
 import error
+import file_trees
 import io
 import settings
 import time
@@ -36,11 +37,56 @@ pub fn create(home: Path, source: Str, base: Str, text: Str) -> Draft {
   draft
 }
 
-pub fn Draft.path(self) -> Path { "{@folder}/repertoire.txt" }
+// Returns none if another run is using the draft, or has just removed it.
+pub fn open_unless_busy(home: Path, name: Str) -> Draft? {
+  folder: Path = "{home}/{name}"
+  lock = io.lock("{folder}/", 0s) catch io.Error { reason: :busy | :missing, .. } { return none }
+  Draft { name, folder, lock }
+}
 
-pub fn Draft.read(self) -> List<u8> {
-  io.sync(@path())  // Not every editor does.
-  io.read(@path())
+pub fn Draft.path(self) -> Path { "{@folder}/repertoire.txt" }
+pub fn Draft.read(self) -> List<u8> { io.read(@path()) }
+pub fn Draft.source(self) -> Text { io.read_text("{@folder}/source") }
+
+// Not every editor makes its saves survive a power cut.
+pub fn Draft.sync(self) {
+  io.sync(@path())
+  io.sync(@folder)
+}
+
+pub fn Draft.may_have_work(self) -> Bool {
+  if not @rescue_files().is_empty() { return true }
+  io.exists(@path()) and @read() != @base()
+}
+
+const own_files: List<Text> = ["source", "base", "repertoire.txt", "handed_in"]
+
+// What an interrupted editor left beside the copy, such as vim's .swp file or nano's .save file.
+// Once the draft has been handed in, such a file is only a backup.
+pub fn Draft.rescue_files(self) -> List<Path> {
+  names = io.list_names(@folder)
+  if names.has("handed_in") { return [] }
+  var files = List<Path>()
+  for name in names {
+    if not own_files.has(name) and not file_trees.is_unfinished(name) {
+      files.push("{@folder}/{name}")
+    }
+  }
+
+  files
+}
+
+// The time since anything in the draft's folder was written.
+pub fn Draft.age(self) -> Duration {
+  folder = io.stat(@folder) else fail io.error(@folder, :missing)
+  var latest = folder.modified
+  for entry in io.list(@folder) { latest = max(latest, entry.stat.modified) }
+  Clock.now() - latest.moment()
+}
+
+pub fn Draft.remove(take self) {
+  io.remove(@path())  // This comes first, so that there's never a copy without a base.
+  io.remove_tree(@folder)
 }
 
 // The text that the draft's changes are measured from.

@@ -1,9 +1,7 @@
 import cli
-import error
 import io
-import system
 import ./drafts
-import ./records
+import ./recovery
 import ./session { Ending, Session }
 import ./shared_file
 
@@ -20,11 +18,7 @@ fn run(options: Options) -> Ending {
   file = options.file.path()
   if options.create { shared_file.create(file) }
   editing = Session { file, source: io.real_path(file), home: drafts.home() }
-  pieces = shared_file.read(file) catch records.Unreadable(damage) {
-    fail error.other("{system.unquoted_line(damage.in_file(editing.source))}")
-  }
-
-  editing.run(editing.new_draft(pieces), :reopen)
+  recovery.offer_drafts(editing) else editing.run(editing.new_draft(), :reopen)
 }
 
 fn main() -> u8 {

@@ -1,6 +1,8 @@
 // These tests run the real main on a simulated machine.
 import tasks
-import server/scenarios { CommandResult, read_file, run_command, write_file }
+import unix
+import server/scenarios { CommandResult, read_file, run_command, start_command, write_file }
+import ./records
 
 const ave = "title: Ave verum\ncomposer: Bird\nid: a\n"
 const locus = "title: Locus iste\ncomposer: Bruckner\nid: b\n"
@@ -8,7 +10,7 @@ const original = "{locus}\n{ave}"
 
 // Plays the editor that `sh` would run. SCRIPT has steps such as `Bird>Byrd`, which replaces text
 // and saves, `wait 60` for a number of seconds, and `exit 1`. Steps after `if TEXT` only run if the
-// draft has that text, and `keep mine` settles each disagreement.
+// draft has that text, and `keep mine` settles each disagreement. `swap` leaves a swap file.
 fn play_editor(_program: Str) -> u8 {
   play_script() catch _ { 99 }
 }
@@ -26,6 +28,8 @@ fn play_script() -> u8 {
       is_skipping = not io.read_text(draft).contains(text)
     } else if step == "keep mine" {
       io.save(draft, without_their_versions(io.read_text(draft)))
+    } else if step == "swap" {
+      io.save("{draft}.swp", "unsaved typing")
     } else if step == "exit 1" {
       return 1
     }
@@ -200,5 +204,79 @@ test "deleting most of the pieces has to be confirmed" with scenarios {
   with_choir(() => {
     expect edit_as("ann", "{original}>").exit_code == 1 and shared() == original
     expect edit_as("ben", "{original}>", "s\n").exit_code == 0 and shared() == ""
+  })
+}
+
+// Ann's run ends by a signal while her editor is open.
+fn ann_is_interrupted(script: Str, signal: unix.SignalKind = :kill) {
+  process = start_command(command("ann", "{script};wait 7200"))
+  _ = tasks.sleep(1m)
+  process.signal(signal)
+  expect process.wait_for_exit(1m) is not none
+}
+
+const offered = "You have an unfinished draft of this file"
+
+test "after a crash or a closed terminal, the draft is offered back and merged" with scenarios {
+  with_choir(() => {
+    ann_is_interrupted("Bird>Byrd", each(:kill, :hup, :term))
+    ben_saves("Ave verum>Ave verum corpus")
+    _ = tasks.sleep(3h)
+
+    ann = edit_as("ann", "Locus>Os", "e\n")
+    expect ann.stderr.starts_with("{offered}, from 3 hours ago.\n  changed Ave verum (composer)\n")
+    expect shared()
+      == original.replace("Locus", "Os").replace("verum", "verum corpus").replace("Bird", "Byrd")
+    expect not edit_as("ann", "wait 60").stderr.contains(offered)
+  })
+}
+
+test "a draft keeps being offered until it's saved or discarded" with scenarios {
+  with_choir(() => {
+    ann_is_interrupted("Bird>Byrd")
+    expect edit_as("ann", "wait 60", each("", "l\n", "d\n")).stderr.starts_with(offered)
+    answer = each("save", "discard")
+    expect edit_as("ann", "wait 60", "{answer}\n").stderr.starts_with(offered)
+    expect shared()
+      == if answer == "save" { original.replace("Bird", "Byrd") } else { "{original}" }
+    expect edit_as("ann", "wait 60") == CommandResult { stderr: "No changes to save.\n" }
+  })
+}
+
+test "a disagreement that was put off is offered back once" with scenarios {
+  with_choir(() => {
+    expect ann_edits("Bird>Byrd;wait 600", "l\n", () => ben_saves("Bird>W. Byrd")).exit_code == 1
+    ann = edit_as("ann", "keep mine", "e\n")
+    expect ann.exit_code == 0 and ann.stderr.count(offered) == 1
+    expect shared() == original.replace("Bird", "Byrd")
+  })
+}
+
+test "an untouched draft is only offered if the editor rescued something" with scenarios {
+  with_choir(() => {
+    script = each("", "swap")
+    ann_is_interrupted(script)
+    expect edit_as("ann", "wait 60").stderr.contains("repertoire.txt.swp") == (script == "swap")
+  })
+}
+
+test "a draft that's open in another terminal isn't offered" with scenarios {
+  with_choir(() => {
+    first = ann_edits("Bird>Byrd;wait 600", "", () => {
+      expect edit_as("ann", "Locus>Os").stderr == "Saved.\n  changed Os iste (title)\n"
+    })
+
+    expect first.exit_code == 0
+      and shared() == original.replace("Bird", "Byrd").replace("Locus", "Os")
+  })
+}
+
+test "a draft of another file is mentioned, and never merged into this one" with scenarios {
+  with_choir(() => {
+    ann_is_interrupted("Bird>Byrd")
+    write_file("shared/youth.txt", original)
+    ann = run_command("HOME=/home/ann SCRIPT='wait 60' shared/youth.txt", input: "s\n")
+    expect ann.stderr.starts_with("You also have an unfinished draft of ")
+    expect read_file("shared/youth.txt") == original
   })
 }

@@ -31,8 +31,14 @@ const dispute_advice = """
   {advice_mark} Remove the <<<, === and >>> lines. Then save and close the editor.
   """
 
-pub fn Session.new_draft(self, pieces: Pieces) -> Draft {
-  text = "{advice}\n\n{records.render(pieces)}"
+pub fn Session.read_shared(self) -> Pieces {
+  shared_file.read(@file) catch records.Unreadable(damage) {
+    fail error.other("{system.unquoted_line(damage.in_file(@source))}")
+  }
+}
+
+pub fn Session.new_draft(self) -> Draft {
+  text = "{advice}\n\n{records.render(@read_shared())}"
   drafts.create(@home, @source, text, text)
 }
 
@@ -62,7 +68,9 @@ fn next_step(offered: [Answer]) -> Step {
 }
 
 fn open_editor(draft: Draft) -> Step {
-  trouble = editor.run(draft.path()) else return :save
+  outcome = editor.run(draft.path())
+  draft.sync()
+  trouble = outcome else return :save
   if draft.read() == draft.base() { fail error.other("{system.unquoted_line(trouble)}") }
 
   // The librarian may have meant to give up, as with vim's :cq, or may only have mistyped a

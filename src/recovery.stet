@@ -1,0 +1,80 @@
+// Offers back the drafts that earlier runs left unfinished.
+import io
+import ./changes
+import ./dialog { ask, say }
+import ./drafts { Draft }
+import ./merge
+import ./records
+import ./session { Ending, Session, Step }
+
+// Returns none if the librarian took up no draft, and so wants a new one.
+pub fn offer_drafts(editing: Session) -> Ending? {
+  var ending: Ending? = none
+  for name in io.list_names(editing.home) {
+    // One damaged draft mustn't keep the librarian from working.
+    (draft, step) = (offer(editing, name) catch e {
+      say("Skipped the draft in {editing.home}/{name}: {e}")
+      none
+    }) else continue
+
+    if editing.run(draft, step) is :kept_for_later { return :kept_for_later }
+    ending = :finished
+  }
+
+  ending
+}
+
+// Returns the draft and what to do with it, if the librarian takes it up.
+fn offer(editing: Session, name: Str) -> (Draft, Step)? {
+  draft = try drafts.open_unless_busy(editing.home, name)
+  if not draft.may_have_work() { return none }
+  if draft.source() != editing.source {
+    say("You also have an unfinished draft of {draft.source()}, at {draft.path()}")
+    return none
+  }
+
+  text = draft.read()
+  rescued = draft.rescue_files()
+  if rescued.is_empty() and is_already_shared(editing, draft, text) {
+    draft.hand_in(text)
+    return none
+  }
+
+  say("You have an unfinished draft of this file, from {ago(draft.age())}.")
+  dialog.list(summary(draft, text))
+  for file in rescued {
+    say("  Your editor may have rescued unsaved typing in {file}")
+  }
+
+  match ask([:reopen, :save, :discard]) {
+    :reopen => (draft, Step.reopen)
+    :save => (draft, Step.save)
+    :discard => {
+      draft.remove()
+      none
+    }
+    else => none
+  }
+}
+
+// That's so after a crash just between replacing the shared file and noting it in the draft.
+fn is_already_shared(editing: Session, draft: Draft, text: [u8]) -> Bool {
+  mine = records.parse(text, draft.name) catch _ { return false }
+  theirs = editing.read_shared()
+  merged = merge.merge(draft.base_pieces(), mine, theirs, :mine) else return false
+  records.render(merged) == records.render(theirs)
+}
+
+fn summary(draft: Draft, text: [u8]) -> List<Text> {
+  mine = records.parse(text, draft.name) catch e { return [e.in_file("the draft")] }
+  changes.describe(draft.base_pieces(), mine)
+}
+
+fn ago(age: Duration) -> Text {
+  minutes = age.seconds() / 60
+  if minutes < 2 { return "a moment ago" }
+  if minutes < 120 { return "{minutes} minutes ago" }
+  if minutes < 48 * 60 { "{minutes / 60} hours ago" } else { "{minutes / (24 * 60)} days ago" }
+}
+
+expect [0s, 5m, 3h, 72h].map(ago) == ["a moment ago", "5 minutes ago", "3 hours ago", "3 days ago"]
