@@ -1,7 +1,9 @@
 // These tests run the real main on a simulated machine.
 import tasks
 import unix
-import server/scenarios { CommandResult, read_file, run_command, start_command, write_file }
+import server/scenarios {
+  CommandResult, main_host, read_file, run_command, start_command, write_file,
+}
 import ./records
 
 const ave = "title: Ave verum\ncomposer: Bird\nid: a\n"
@@ -278,5 +280,57 @@ test "a draft of another file is mentioned, and never merged into this one" with
     ann = run_command("HOME=/home/ann SCRIPT='wait 60' shared/youth.txt", input: "s\n")
     expect ann.stderr.starts_with("You also have an unfinished draft of ")
     expect read_file("shared/youth.txt") == original
+  })
+}
+
+const state_folder = "/home/ann/.local/state/repertoire"
+
+fn anns_drafts() -> List<Text> {
+  main_host().run_function(() => io.list_names(state_folder) catch e { panic("{e}") })
+}
+
+// Saves a change from an editor's window that has outlived its command.
+fn save_in_window(name: Str, before: Str, after: Str) {
+  path = "{state_folder}/{name}/repertoire.txt"
+  write_file(path, (read_file(path) else panic("the draft is gone")).replace(before, after))
+}
+
+test "an editor that returns at once is waited for, and blocks nobody" with scenarios {
+  with_choir(() => {
+    ann = start_command(command("ann", ""))
+    _ = tasks.sleep(1h)
+    expect ann.stderr().starts_with("Your editor returned at once.")
+    ben_saves("Locus>Os")
+
+    save_in_window(anns_drafts()[0], "Bird", "Byrd")
+    ann.type_text("\n")
+    expect ann.wait_for_exit(1m) == 0
+    expect shared() == original.replace("Bird", "Byrd").replace("Locus", "Os")
+  })
+}
+
+test "a save after the program has ended is offered, and brings only what's new" with scenarios {
+  with_choir(() => {
+    expect edit_as("ann", "Bird>Byrd;id: a>id: a\n\ntitle: Mass").exit_code == 0
+    ben_saves("Byrd>William Byrd;title: Mass>title: Mass in G")
+    before = shared()
+
+    save_in_window(anns_drafts()[0], "Locus", "Os")
+    expect edit_as("ann", "", "s\n").stderr.starts_with(offered)
+    expect shared() == before.replace("Locus", "Os")
+  })
+}
+
+test "old drafts are cleared away, unless they have work in them" with scenarios {
+  with_choir(() => {
+    ann_is_interrupted("Bird>Byrd")
+    unfinished = anns_drafts()[0]
+    expect edit_as("ann", "Locus>Os", "l\n").exit_code == 0
+    finished = anns_drafts().first_where(name => name != unfinished) else panic("there are two")
+
+    days = each(29, 31)
+    scenarios.move_clock(24h * days)
+    expect edit_as("ann", "wait 60", "l\n").stderr.starts_with(offered)
+    expect anns_drafts().has(unfinished) and anns_drafts().has(finished) == (days == 29)
   })
 }

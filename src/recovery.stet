@@ -7,6 +7,9 @@ import ./merge
 import ./records
 import ./session { Ending, Session, Step }
 
+// A finished draft is kept this long, in case an editor still has it open.
+const finished_draft_life = 24h * 30
+
 // Returns none if the librarian took up no draft, and so wants a new one.
 pub fn offer_drafts(editing: Session) -> Ending? {
   var ending: Ending? = none
@@ -27,7 +30,11 @@ pub fn offer_drafts(editing: Session) -> Ending? {
 // Returns the draft and what to do with it, if the librarian takes it up.
 fn offer(editing: Session, name: Str) -> (Draft, Step)? {
   draft = try drafts.open_unless_busy(editing.home, name)
-  if not draft.may_have_work() { return none }
+  if not draft.may_have_work() {
+    if draft.age() > finished_draft_life { draft.remove() }
+    return none
+  }
+
   if draft.source() != editing.source {
     say("You also have an unfinished draft of {draft.source()}, at {draft.path()}")
     return none

@@ -50,7 +50,8 @@ pub fn Session.run(self, take first_draft: Draft, first_step: Step) -> Ending {
       :save => step = @save(edit draft)
       :stop(ending) => {
         if ending is :kept_for_later {
-          say("Your draft will be offered back next time. It's at {draft.path()}")
+          draft.sync()
+          say("What's saved in your draft will be offered back next time. It's at {draft.path()}")
         }
 
         return ending
@@ -67,16 +68,33 @@ fn next_step(offered: [Answer]) -> Step {
   }
 }
 
-fn open_editor(draft: Draft) -> Step {
-  outcome = editor.run(draft.path())
-  draft.sync()
-  trouble = outcome else return :save
-  if draft.read() == draft.base() { fail error.other("{system.unquoted_line(trouble)}") }
+// An editor that comes back this soon with nothing changed has probably passed the file to a window
+// that's still open. If one takes longer to do that, the next run finds what it saved.
+const detached_editor_time = 3s
 
-  // The librarian may have meant to give up, as with vim's :cq, or may only have mistyped a
-  // command.
-  say(trouble)
-  next_step([:reopen, :save])
+fn open_editor(draft: Draft) -> Step {
+  before = draft.read()
+  began = Clock.monotonic()
+  outcome = editor.run(draft.path())
+  was_quick = Clock.monotonic() - began < detached_editor_time
+  draft.sync()
+
+  if outcome is some(trouble) {
+    if not draft.may_have_work() { fail error.other("{system.unquoted_line(trouble)}") }
+
+    // The librarian may have meant to give up, as with vim's :cq, or only have mistyped a command.
+    say(trouble)
+    return next_step([:reopen, :save])
+  }
+
+  if was_quick and draft.read() == before {
+    say(
+      "Your editor returned at once. If it's open in another window, save there before you go on."
+    )
+    return next_step([:save, :reopen])
+  }
+
+  :save
 }
 
 // If there's a disagreement, `draft` is replaced by one that shows it.
