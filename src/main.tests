@@ -12,7 +12,8 @@ const original = "{locus}\n{ave}"
 
 // Plays the editor that `sh` would run. SCRIPT has steps such as `Bird>Byrd`, which replaces text
 // and saves, `wait 60` for a number of seconds, and `exit 1`. Steps after `if TEXT` only run if the
-// draft has that text, and `keep mine` settles each disagreement. `swap` leaves a swap file.
+// draft has that text, and `keep mine` settles each disagreement. `swap` leaves a swap file, and
+// `report` prints a word to show that the editor got that far.
 fn play_editor(_program: Str) -> u8 {
   play_script() catch _ { 99 }
 }
@@ -30,6 +31,8 @@ fn play_script() -> u8 {
       is_skipping = not io.read_text(draft).contains(text)
     } else if step == "keep mine" {
       io.save(draft, without_their_versions(io.read_text(draft)))
+    } else if step == "report" {
+      io.write_stdout("written")
     } else if step == "swap" {
       io.save("{draft}.swp", "unsaved typing")
     } else if step == "exit 1" {
@@ -332,5 +335,48 @@ test "old drafts are cleared away, unless they have work in them" with scenarios
     scenarios.move_clock(24h * days)
     expect edit_as("ann", "wait 60", "l\n").stderr.starts_with(offered)
     expect anns_drafts().has(unfinished) and anns_drafts().has(finished) == (days == 29)
+  })
+}
+
+test "whatever fails, what the editor saved gets into the file, and only once" with scenarios {
+  set_time_limit(120s)
+  with_choir(() => {
+    ann = simulate(() => edit_as("ann", "id: a>shelf: 4\nid: a\n\ntitle: Mass;report"))
+    is_complete = shared().contains("Mass")
+    expect is_complete or (shared() == original and ann.exit_code != 0)
+
+    ben_saves("Locus>Os")
+    expect edit_as("ann", "wait 60", "s\n").exit_code == 0
+    untouched = original.replace("Locus", "Os")
+    if ann.stdout == "written" or shared() != untouched {
+      (older, _) = shared().cut_text("\ntitle: Mass\nid: ")
+      expect older == untouched.replace("id: a", "shelf: 4\nid: a")
+        and shared().count("title:") == 3
+    }
+  })
+}
+
+test "whatever fails during a disagreement, neither librarian's work is lost" with scenarios {
+  set_time_limit(120s)
+  with_choir(() => {
+    ann_is_interrupted("Bird>Byrd;Locus>Os")
+    ben_saves("Bird>W. Byrd;Bruckner>A. Bruckner")
+    bens = shared()
+    _ = simulate(() => edit_as("ann", "", "s\n"))
+    expect shared() == bens
+
+    expect edit_as("ann", "wait 60;keep mine", "e\n".repeat(4)).exit_code == 0
+    expect shared() == bens.replace("W. Byrd", "Byrd").replace("Locus", "Os")
+  })
+}
+
+test "librarians who save at the same moment all get their changes in" with scenarios {
+  set_time_limit(120s)
+  with_choir(() => {
+    edits = [("ann", "Bird>Byrd"), ("ben", "Locus>Os"), ("cy", "verum>Maria")]
+    results = simulate(only: [], () => tasks.map(edits, ((name, script)) => edit_as(name, script)))
+    expect results.all(result => result.exit_code == 0)
+    expect shared()
+      == original.replace("Bird", "Byrd").replace("Locus", "Os").replace("verum", "Maria")
   })
 }
