@@ -17,7 +17,9 @@ pub fn run(file: Path) -> Text? {
   }
 
   // Ctrl-C and Ctrl-\ are meant for the editor.
-  status = sockets.ignore_signals([:int, :quit], () => exec.run(command, options).status) catch e {
+  status = sockets.ignore_signals([:int, :quit], () => {
+    keeping_terminal_modes(() => exec.run(command, options).status)
+  }) catch e {
     return "Your editor ({editor}) couldn't be run: {e}."
   }
 
@@ -28,6 +30,16 @@ pub fn run(file: Path) -> Text? {
     :killed(signal) => "Your editor ({editor}) was killed by signal {signal}."
     else => panic("exec.run only returns for a child that exited or was killed")
   }
+}
+
+// An editor that crashes leaves the terminal raw, and nobody could then answer a question.
+fn keeping_terminal_modes<T, E>(f: fn() -> T fails E) -> T {
+  if not Terminal.is_terminal(:input) { return f() }
+  :ok(terminal) = Exec.standard_stream(:input) else return f()
+  :ok(modes) = Exec.modes(terminal) else return f()
+  result = f()
+  _ = Exec.set_modes(terminal, modes)  // This fails if the terminal has gone.
+  result
 }
 
 fn chosen_editor() -> Text {
