@@ -1,4 +1,5 @@
 // The repertoire file that the librarians share.
+import file_details
 import io
 import ./merge
 import ./order { Side }
@@ -21,7 +22,10 @@ pub fn create(path: Path) {
   io.save_new(path, "", wait: lock_wait) catch io.Error { reason: :exists, .. } {}
 }
 
-pub fn read(path: Path) -> Pieces { records.parse(io.read(path), salt) }
+// A device or a pipe is refused, since it could never be replaced.
+pub fn read(path: Path) -> Pieces {
+  records.parse(file_details.open_regular_file(path).read_all(), salt)
+}
 
 // Merges the changes from `base` to `mine` into the file, and replaces it atomically. The lock is
 // only held during `io.update`, whose closure can't run an editor, print or ask a question.

@@ -43,5 +43,11 @@ expect_text "$file" 'title: Ave Maria'
 expect_exit 2 "$PROGRAM" missing
 expect_text err 'no such file or folder'
 
+mkfifo pipe
+expect_exit 2 env EDITOR=true timeout 30 "$PROGRAM" pipe
+
+expect_exit 2 env EDITOR=no-such-editor "$PROGRAM" link
+expect_text err 'Set VISUAL or EDITOR'
+
 expect_exit 0 "$PROGRAM" --help
 expect_text out usage
