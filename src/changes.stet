@@ -2,6 +2,9 @@
 import ./order
 import ./records { Fields, Pieces }
 
+// Maps are equal in any order, so this compares the text.
+pub fn are_none(base: Pieces, mine: Pieces) -> Bool { records.render(mine) == records.render(base) }
+
 pub fn describe(base: Pieces, mine: Pieces) -> List<Text> {
   // Deletions come first, since a long list is cut short when it's shown.
   var lines = deleted_titles(base, mine).map(title => "deleted {title}")
@@ -35,7 +38,7 @@ fn changed_fields(base: Fields, mine: Fields) -> List<Text> {
 test "each kind of change is described" {
   base = records.parse("title: A\nshelf: 1\nid: a\n\ntitle: B\nid: b\n\ntitle: C\nid: c", "")
   mine = records.parse("title: B\nid: b\n\ntitle: Ave\nid: a\n\ntitle: D", "")
-  expect describe(base, base).is_empty()
+  expect describe(base, base).is_empty() and are_none(base, base) and not are_none(base, mine)
   expect describe(base, mine)
     == ["deleted C", "changed Ave (title, shelf)", "added D", "changed the order of the pieces"]
 }

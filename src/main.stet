@@ -14,6 +14,10 @@ data Options {
 
 Options is cli.Cli { file as "FILE" }
 
+// Nothing else may remove a draft, or mark it as done with.
+claim never uses drafts.Draft.remove except [recovery.offer]
+claim never uses drafts.Draft.hand_in except [recovery.offer, Session.save]
+
 fn run(options: Options) -> Ending {
   file = options.file.path()
   if options.create { shared_file.create(file) }

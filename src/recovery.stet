@@ -29,6 +29,13 @@ pub fn offer_drafts(editing: Session) -> Ending? {
 
 // Returns the draft and what to do with it, if the librarian takes it up.
 fn offer(editing: Session, name: Str) -> (Draft, Step)? {
+  // A draft that has work in it is only removed if the librarian says so.
+  claim before Draft.remove(_) {
+    last Draft.may_have_work returned false or last ask returned :discard
+  }
+
+  claim before Draft.hand_in(_, _) { is_already_shared returned true }
+
   draft = try drafts.open_unless_busy(editing.home, name)
   if not draft.may_have_work() {
     if draft.age() > finished_draft_life { draft.remove() }
@@ -69,7 +76,7 @@ fn is_already_shared(editing: Session, draft: Draft, text: [u8]) -> Bool {
   mine = records.parse(text, draft.name) catch _ { return false }
   theirs = editing.read_shared()
   merged = merge.merge(draft.base_pieces(), mine, theirs, :mine) else return false
-  records.render(merged) == records.render(theirs)
+  changes.are_none(theirs, merged)
 }
 
 fn summary(draft: Draft, text: [u8]) -> List<Text> {

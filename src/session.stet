@@ -99,6 +99,11 @@ fn open_editor(draft: Draft) -> Step {
 
 // If there's a disagreement, `draft` is replaced by one that shows it.
 fn Session.save(self, edit draft: Draft) -> Step {
+  // A draft isn't marked as done with until its changes are in the shared file or in a new draft.
+  claim before Draft.hand_in(_, _) {
+    shared_file.save returned _ or drafts.create returned _ or changes.are_none returned true
+  }
+
   text = draft.read()
   base = draft.base_pieces()
   mine = records.parse(text, draft.name) catch e {
@@ -106,7 +111,7 @@ fn Session.save(self, edit draft: Draft) -> Step {
     return next_step([:reopen])
   }
 
-  if records.render(mine) == records.render(base) {
+  if changes.are_none(base, mine) {
     draft.hand_in(text)
     say("No changes to save.")
     return :stop(:finished)

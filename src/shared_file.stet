@@ -28,8 +28,11 @@ pub fn read(path: Path) -> Pieces {
 }
 
 // Merges the changes from `base` to `mine` into the file, and replaces it atomically. The lock is
-// only held during `io.update`, whose closure can't run an editor, print or ask a question.
+// only held during this call, which never waits for an editor or an answer.
 pub fn save(path: Path, base: Pieces, mine: Pieces, choice: OrderChoice?) {
+  claim never uses programs
+  claim never uses Stdin
+
   io.update(path, wait: lock_wait, contents => {
     // A missing file isn't an empty one. It may have been moved, or its disk may be unmounted.
     theirs = records.parse(contents else fail io.error(path, :missing), salt)
