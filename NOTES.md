@@ -12,3 +12,19 @@
 4. What I saved in my editor is either in the shared file or offered back to me, whatever crashed.
 5. The shared file is always whole, old or new, and keeps its permissions.
 6. An editor that I leave open, or a question that I leave unanswered, never blocks anyone.
+
+## Other rules
+- The file is UTF-8, and is written back in a standard form: field names in lower case, no extra spaces, a repeated field's lines together, the id last, and Unix line endings.
+- The file has no comments. A line that begins with `#|` is the program's advice and is dropped, and any other line that isn't a field is sent back with its number.
+- A repeated field merges as one value. So two librarians who each add a `borrowed` line to one piece are asked, and can keep both lines.
+- If both add a piece with the same title, the file gets two pieces. Removing a piece's id deletes that piece and adds a new one.
+- A new piece stays behind the one that it was put after, or at the end if it was added there.
+- A draft that deletes more than half of the pieces, and more than one, has to be confirmed.
+- If the editor exits with an error, the librarian is asked before anything is saved.
+- If input ends at a question, the draft is kept for later. Discarding one takes the whole word "discard".
+- A save waits up to 30 seconds for the lock. If that fails, or the shared file is missing, damaged or can't be written, the draft is kept and the save can be tried again.
+- A finished edit that was made straight in the shared file is merged like any other save. If it broke the format, it has to be mended there.
+- The file keeps its mode, group and ACL. Its owner becomes whoever saved it last, unless that was root.
+- A draft belongs to the file's full path. One for another path, as after the file was moved, is mentioned but not merged. One that's open in another terminal isn't offered.
+- A draft with no saved changes is still offered if an interrupted editor left a swap or rescue file beside it.
+- A finished draft is removed after 30 days. An unfinished one stays until it's saved or discarded.
