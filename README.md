@@ -57,8 +57,8 @@ afterward is offered back the next time.
 Proved:
 - A merge keeps every value that either librarian added, changed or removed, and alters no other.
 - A merge is refused exactly when both changed one field in different ways, one edited a piece that
-  the other deleted, or both added different pieces with the same id. So a retitling or a new order
-  never causes that.
+  the other deleted, or both added different pieces with the same id. Recognizing a piece by its
+  id line is only tested.
 - A draft is only marked as done with after a save has succeeded, a new draft has been written for its
   disagreements, or a check has found nothing new in it. It's only removed if a check has found no
   work in it, or you answered "discard". Those checks, and what the new draft holds, are only tested.
