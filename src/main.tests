@@ -161,15 +161,16 @@ test "editing a piece that someone deleted is the librarian's decision" with sce
   })
 }
 
+// These put Locus, Ave, Mass into the orders Ave, Locus, Mass and Mass, Locus, Ave.
+const mass = "title: Mass\nid: c\n"
+const ann_sorts = "{original}>{ave}\n{locus}"
+const ben_sorts = "{mass}>;{locus}>{mass}\n{locus}"
+
 test "two different sorts are a question, and the fields merge either way" with scenarios {
   with_choir(() => {
-    mass = "title: Mass\nid: c\n"
     write_file("shared/choir.txt", "{original}\n{mass}")
     answer = each("y", "t")
-    ann = ann_edits("{original}>{ave}\n{locus};Bird>Byrd;wait 600", "{answer}\n", () => {
-      ben_saves("{mass}>;{locus}>{mass}\n{locus}")
-    })
-
+    ann = ann_edits("{ann_sorts};Bird>Byrd;wait 600", "{answer}\n", () => ben_saves(ben_sorts))
     expect ann.stderr.contains("  yours has  Ave verum\n  theirs has Mass\n")
     expected = if answer == "y" { "{ave}\n{locus}\n{mass}" } else { "{mass}\n{locus}\n{ave}" }
     expect shared() == expected.replace("Bird", "Byrd")
@@ -233,6 +234,53 @@ test "after a crash or a closed terminal, the draft is offered back and merged" 
     expect shared()
       == original.replace("Locus", "Os").replace("verum", "verum corpus").replace("Bird", "Byrd")
     expect not edit_as("ann", "wait 60").stderr.contains(offered)
+  })
+}
+
+test "a draft that was left with a half-typed line is offered back" with scenarios {
+  with_choir(() => {
+    ann_is_interrupted("Locus>Os;composer: Bird>compos")
+    later = edit_as("ann", "wait 60", "l\n")
+    expect later.stderr.starts_with("{offered}, from a moment ago.\n  Line 11 of the draft: ")
+
+    expect edit_as("ann", "compos\n>composer: Byrd\n", "e\n").exit_code == 0
+    expect shared() == original.replace("Locus", "Os").replace("Bird", "Byrd")
+  })
+}
+
+test "a draft is offered back however little it changes" with scenarios {
+  with_choir(() => {
+    (before, after) = each(
+      ("{original}", "{ave}\n{locus}"),
+      ("title: Ave verum\ncomposer: Bird\n", "composer: Bird\ntitle: Ave verum\n"),
+      ("composer: Bird\n", ""),
+      ("id: a", "shelf:\nid: a"),
+      ("\n{ave}", ""),
+      ("Bird", "bird"),
+    )
+    ann_is_interrupted("{before}>{after}")
+    expect edit_as("ann", "wait 60", "s\n").stderr.starts_with(offered)
+    expect shared() == original.replace(before, after)
+  })
+}
+
+test "a draft is offered back unless all of it is in the shared file" with scenarios {
+  with_choir(() => {
+    anns = "Bird>Byrd;Locus>Os"
+    ann_is_interrupted(anns)
+    bens = each("Bird>Byrd", "Bird>W. Byrd;Locus>Os", "{ave}>;Locus>Os", "{anns}")
+    ben_saves(bens)
+    expect edit_as("ann", "wait 60", "l\n").stderr.starts_with(offered) == (bens != anns)
+  })
+}
+
+test "a sort that someone else's sort contradicts is offered back" with scenarios {
+  with_choir(() => {
+    write_file("shared/choir.txt", "{original}\n{mass}")
+    ann_is_interrupted(ann_sorts)
+    ben_saves(ben_sorts)
+    expect edit_as("ann", "wait 60", "s\ny\n").stderr.starts_with(offered)
+    expect shared() == "{ave}\n{locus}\n{mass}"
   })
 }
 
