@@ -1,23 +1,22 @@
 // The three-way merge. `base` is what a draft began with, `mine` is the draft, and `theirs` is what
 // the shared file has now.
 import ./order { Side }
-import ./records { Fields, Pieces }
+import ./records { Fields, Pieces, have_titles }
 
 // What becomes of one piece, or of one field.
 pub type Outcome<T> = gone | kept(T) | disputed
 
 // Returns none if the librarian has a disagreement to settle.
 pub fn merge(base: Pieces, mine: Pieces, theirs: Pieces, preferred: Side) -> Pieces? {
-  // Nobody's change is lost, and what nobody changed stays as it was. A change may add, edit or
-  // remove a field, or a whole piece.
-  claim if result is some(merged) {
-    every id: Text {
-      keeps_changes(base.get(id), mine.get(id), theirs.get(id), merged.get(id))
-    }
-  }
+  claim if result is some(merged) { keeps_all_changes(base, mine, theirs, merged) }
 
   // The librarian is asked exactly when there's a real disagreement.
-  claim (result is none) == any id: Text { disagree(base.get(id), mine.get(id), theirs.get(id)) }
+  claim (result is none) == has_disagreement(base, mine, theirs)
+
+  // A piece with no title would make the file unreadable for everyone.
+  claim if result is some(merged) and have_titles(mine) and have_titles(theirs) {
+    have_titles(merged)
+  }
 
   var merged = Pieces()
   ids = order.merge(base.keys(), mine.keys(), theirs.keys(), preferred)
@@ -96,12 +95,24 @@ pub fn choose<T: Equal + Copy>(base: read T?, mine: read T?, theirs: read T?) ->
   if chosen is some(version) { :kept(version) } else { :gone }
 }
 
+// Nobody's change is lost, and what nobody changed stays as it was. A change may add, edit or
+// remove a field, or a whole piece.
+pub spec fn keeps_all_changes(base: Pieces, mine: Pieces, theirs: Pieces, merged: Pieces) -> Bool {
+  every id: Text {
+    keeps_changes(base.get(id), mine.get(id), theirs.get(id), merged.get(id))
+  }
+}
+
+pub spec fn has_disagreement(base: Pieces, mine: Pieces, theirs: Pieces) -> Bool {
+  any id: Text { disagree(base.get(id), mine.get(id), theirs.get(id)) }
+}
+
 spec fn value(piece: Fields?, name: Text) -> Text? {
   if piece is some(fields) { fields.get(name) } else { none }
 }
 
 spec fn keeps_changes(base: Fields?, mine: Fields?, theirs: Fields?, merged: Fields?) -> Bool {
-  every name: Text {
+  keeps_change(base is none, mine is none, theirs is none, merged is none) and every name: Text {
     keeps_change(value(base, name), value(mine, name), value(theirs, name), value(merged, name))
   }
 }
@@ -110,7 +121,7 @@ spec fn differ(base: Text?, mine: Text?, theirs: Text?) -> Bool {
   mine != base and theirs != base and mine != theirs
 }
 
-spec fn keeps_change(base: Text?, mine: Text?, theirs: Text?, merged: Text?) -> Bool {
+spec fn keeps_change<T: Exact + Equal>(base: T, mine: T, theirs: T, merged: T) -> Bool {
   (mine == base or merged == mine)
     and (theirs == base or merged == theirs)
     and (mine != base or theirs != base or merged == base)

@@ -17,6 +17,12 @@ pub type Fields = Map<Text, Text>
 // The pieces by id, in the file's order.
 pub type Pieces = Map<Text, Fields>
 
+pub spec fn have_titles(pieces: Pieces) -> Bool {
+  every id: Text {
+    if pieces.get(id) is some(fields) { fields.get("title") is some(title) and title != "" }
+  }
+}
+
 // The program's own advice to the librarian begins with this, and is skipped when it's read.
 pub const advice_mark = "#|"
 
@@ -47,6 +53,8 @@ type Paragraph { first_line: Int, fields: Fields = Map(), id: Text? = none }
 // A piece with no id gets one that's made from `salt` and its contents. So reading the same text
 // again gives the same ids, and a save that's repeated after a crash doesn't add a piece twice.
 pub fn parse(contents: [u8], salt: Str) -> Pieces {
+  claim if succeeds { have_titles(result) }
+
   paragraphs = split_paragraphs(contents)
   var ids = IdMaker { salt, taken: Set.of(paragraphs.filter_map(each => each.id)) }
   var pieces = Pieces()
