@@ -33,7 +33,29 @@ pub fn save(path: Path, base: Pieces, mine: Pieces, choice: OrderChoice?) {
   claim never uses programs
   claim never uses Stdin
 
+  // The file is only reached through this one update, and a save succeeds only if that did.
+  claim never uses files except [io.update]
+  claim before io.update(updated, _, wait, _) {
+    updated == path and wait == 30s and not io.update called
+  }
+
+  claim if succeeds { io.update returned _ }
+
   io.update(path, wait: lock_wait, contents => {
+    // What's written is the merge of this draft with what was read under the lock.
+    claim if succeeds {
+      contents is some(found)
+        and records.parse(found, salt) returns current
+        and any records.render(merged) returned text {
+          result == text.bytes and is_merge(base, mine, current, choice, merged)
+        }
+    }
+
+    // A readable file is only refused for a disagreement, which holds what was read under the lock.
+    claim if fails and contents is some(found) and records.parse(found, salt) returns current {
+      fails Disagreement(why) and is_real(why, base, mine, current, choice)
+    }
+
     // A missing file isn't an empty one. It may have been moved, or its disk may be unmounted.
     theirs = records.parse(contents else fail io.error(path, :missing), salt)
     records.render(combine(base, mine, theirs, choice)).into_bytes()
@@ -49,4 +71,39 @@ fn combine(base: Pieces, mine: Pieces, theirs: Pieces, choice: OrderChoice?) -> 
   }
 
   merge.merge(base, mine, theirs, side) else fail Disagreement.contents(side, theirs)
+}
+
+// The side whose order the file gets, or none if the librarian has yet to be asked about `theirs`.
+spec fn side_for(base: Pieces, mine: Pieces, theirs: Pieces, choice: OrderChoice?) -> Side? {
+  if order.find_clash(base.keys(), mine.keys(), theirs.keys()) is none { return :mine }
+  if choice is some(chosen) and chosen.their_order == theirs.keys() { chosen.side } else { none }
+}
+
+spec fn is_merge(
+  base: Pieces,
+  mine: Pieces,
+  theirs: Pieces,
+  choice: OrderChoice?,
+  merged: Pieces,
+) -> Bool {
+  side_for(base, mine, theirs, choice) is some(side)
+    and identical(merge.merge(base, mine, theirs, side), merged)
+    and merge.keeps_all_changes(base, mine, theirs, merged)
+    and not merge.has_disagreement(base, mine, theirs)
+    and (records.have_titles(merged) or not records.have_titles(mine))
+}
+
+spec fn is_real(
+  why: Disagreement,
+  base: Pieces,
+  mine: Pieces,
+  theirs: Pieces,
+  choice: OrderChoice?,
+) -> Bool {
+  match why {
+    :order(_, shown) => identical(shown, theirs) and side_for(base, mine, theirs, choice) is none
+    :contents(side, shown) => identical(shown, theirs)
+      and side_for(base, mine, theirs, choice) == side
+      and merge.has_disagreement(base, mine, theirs)
+  }
 }
