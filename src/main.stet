@@ -18,6 +18,22 @@ Options is cli.Cli { file as "FILE" }
 claim never uses drafts.Draft.remove except [recovery.offer]
 claim never uses drafts.Draft.hand_in except [recovery.offer, Session.save]
 
+// Nothing else may change the shared file or a draft. Starting the editor counts as using files.
+claim never uses shared_file.save except [Session.save]
+
+claim never uses files except [
+  files.read,
+  Exec.spawn,
+  shared_file.create,
+  shared_file.save,
+  drafts.home,
+  drafts.create,
+  drafts.open_unless_busy,
+  drafts.Draft.sync,
+  drafts.Draft.hand_in,
+  drafts.Draft.remove,
+]
+
 fn run(options: Options) -> Ending {
   file = options.file.path()
   if options.create { shared_file.create(file) }

@@ -99,9 +99,35 @@ fn open_editor(draft: Draft) -> Step {
 
 // If there's a disagreement, `draft` is replaced by one that shows it.
 fn Session.save(self, edit draft: Draft) -> Step {
-  // A draft isn't marked as done with until its changes are in the shared file or in a new draft.
-  claim before Draft.hand_in(_, _) {
-    shared_file.save returned _ or drafts.create returned _ or changes.are_none returned true
+  // An open window may save again at any moment, so every step has to be about one reading.
+  claim Draft.read.calls.size <= 1
+  claim before Draft.read(opened) { opened.name == (old draft).name }
+  claim before Draft.base_pieces(opened) { opened.name == (old draft).name }
+  claim before shared_file.save(file, base, mine, _) { file == @file and was_read(base, mine) }
+
+  // The disagreements are between this draft and what the refused save read under the lock. Those
+  // same pieces are the new draft's base, or it would undo a save that has landed since.
+  claim before drafts.create(_, source, new_base, new_text) {
+    source == @source
+      and any shared_file.save(_, base, mine, _) failed Disagreement.contents(side, theirs) {
+        new_base == records.render(theirs)
+          and new_text == dispute_text(disputes.mark(base, mine, theirs, side))
+      }
+  }
+
+  // Only the text that was read is marked as done with, and not until its changes are in the shared
+  // file or in a new draft.
+  claim before Draft.hand_in(done, handed) {
+    done.name == (old draft).name
+      and Draft.read returned handed
+      and (shared_file.save returned _
+        or drafts.create returned _
+        or any changes.are_none(base, mine) returned true { was_read(base, mine) })
+  }
+
+  claim if succeeds and result is :stop(:finished) { Draft.hand_in returned _ }
+  claim if succeeds {
+    every drafts.create(_, _, _, _) returned created { draft.name == created.name }
   }
 
   text = draft.read()
@@ -153,6 +179,14 @@ fn Session.save(self, edit draft: Draft) -> Step {
   }
 }
 
+// Whether these are the pieces of the draft's base and of the text that was read from it.
+spec fn was_read(base: Pieces, mine: Pieces) -> Bool {
+  (any Draft.base_pieces(_) returned pieces { identical(pieces, base) })
+    and any Draft.read(draft) returned text {
+      records.parse(text, draft.name) returns pieces and identical(pieces, mine)
+    }
+}
+
 fn ask_order(clash: order.Clash, mine: Pieces, theirs: Pieces) -> Side? {
   say("You and someone else each put the pieces in a different order. The first difference:")
   say("  yours has  {mine[clash.mine]["title"]}")
@@ -167,9 +201,11 @@ fn ask_order(clash: order.Clash, mine: Pieces, theirs: Pieces) -> Side? {
 
 // The new draft is measured from `theirs`, so it's merged again if someone saves once more.
 fn Session.draft_of_disputes(self, marked: disputes.Marked, theirs: Pieces) -> Draft {
-  draft = drafts.create(@home, @source, records.render(theirs), "{dispute_advice}\n\n{marked.text}")
+  draft = drafts.create(@home, @source, records.render(theirs), dispute_text(marked))
   say("Nothing is saved yet. Someone else's save disagrees with yours about:")
   dialog.list(marked.titles)
   say("Both versions are in your draft, at the lines that begin with <<<.")
   draft
 }
+
+fn dispute_text(marked: disputes.Marked) -> Text { "{dispute_advice}\n\n{marked.text}" }
