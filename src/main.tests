@@ -1,4 +1,5 @@
 // These tests run the real main on a simulated machine.
+import sim
 import tasks
 import unix
 import server/scenarios {
@@ -426,5 +427,101 @@ test "librarians who save at the same moment all get their changes in" with scen
     expect results.all(result => result.exit_code == 0)
     expect shared()
       == original.replace("Bird", "Byrd").replace("Locus", "Os").replace("verum", "Maria")
+  })
+}
+
+// More than any run below makes.
+const max_file_operations = 150
+
+// Ann saves the draft that she left, and `meanwhile` happens just before one of her run's file
+// operations. The test is repeated for each of them. Returns none if the run ended first.
+fn ann_resumes(script: Str, answers: Str, meanwhile: concurrent fn()) -> CommandResult? {
+  operation = each(1..=max_file_operations)
+  (ann, interruption) = sim.pause_at_file_operation(
+    operation,
+    10s,
+    () => edit_as("ann", script, answers),
+    _ => meanwhile(),
+  )
+  if operation == max_file_operations { expect interruption is none }
+  if interruption is none { none } else { ann }
+}
+
+test "a save that lands at any point of someone's disagreement isn't undone" with scenarios {
+  set_time_limit(120s)
+  with_choir(() => {
+    ann_is_interrupted("Bird>Byrd")
+    ben_saves("Bird>W. Byrd")
+    ann = ann_resumes("keep mine", "s\ne\n", () => ben_saves("Locus>Os")) else return
+    expect ann.exit_code == 0
+    expect shared() == original.replace("Bird", "Byrd").replace("Locus", "Os")
+  })
+}
+
+test "what an open window saves at any point of a save is in the file or offered back"
+    with scenarios {
+  set_time_limit(120s)
+  with_choir(() => {
+    ann_is_interrupted("Bird>Byrd")
+    name = anns_drafts()[0]
+
+    // The draft then saves quietly, has a disagreement, or turns out to be shared already.
+    ben_saves(each("wait 60", "Bird>W. Byrd", "Bird>Byrd"))
+    _ = ann_resumes("wait 60;keep mine", "s\ne\n", () => save_in_window(name, "Locus", "Os"))
+      else return
+
+    expect edit_as("ann", "wait 60", "s\n").exit_code == 0
+    expect shared() == original.replace("Bird", "Byrd").replace("Locus", "Os")
+  })
+}
+
+// Plays a librarian whose save is stuck while it holds the lock.
+fn hold_lock(time: Duration) {
+  main_host().run_function(() => {
+    io.update("shared/choir.txt", contents => {
+      _ = tasks.sleep(time)
+      copy contents else panic("the shared file is gone")
+    }) catch e {
+      panic("{e}")
+    }
+  })
+}
+
+test "a save waits 30 seconds for the lock, and can then be tried again" with scenarios {
+  with_choir(() => {
+    (_, ann) = tasks.all(
+      () => hold_lock(1h),
+      () => {
+        _ = tasks.sleep(1s)
+        process = start_command(command("ann", "Bird>Byrd"))
+        _ = tasks.sleep(29s)
+        expect process.stderr() == ""
+        _ = tasks.sleep(2s)
+        expect process.stderr().starts_with("Couldn't save. ") and shared() == original
+        process
+      },
+    )
+
+    ann.type_text("\n")
+    expect ann.wait_for_exit(1m) == 0 and shared() == original.replace("Bird", "Byrd")
+  })
+}
+
+test "what an open window saves during the wait for the lock is offered back" with scenarios {
+  with_choir(() => {
+    (_, ann) = tasks.all(
+      () => hold_lock(20s),
+      () => {
+        _ = tasks.sleep(1s)
+        process = start_command(command("ann", "Bird>Byrd"))
+        _ = tasks.sleep(10s)
+        save_in_window(anns_drafts()[0], "Locus", "Os")
+        process
+      },
+    )
+
+    expect ann.wait_for_exit(1m) == 0 and shared() == original.replace("Bird", "Byrd")
+    expect edit_as("ann", "wait 60", "s\n").stderr.starts_with(offered)
+    expect shared() == original.replace("Bird", "Byrd").replace("Locus", "Os")
   })
 }
