@@ -178,6 +178,37 @@ test "two different sorts are a question, and the fields merge either way" with 
   })
 }
 
+test "the order that was chosen is kept through a disagreement" with scenarios {
+  with_choir(() => {
+    write_file("shared/choir.txt", "{original}\n{mass}")
+    answer = each("y", "t")
+    ann = ann_edits(insisting("{ann_sorts};Bird>Byrd"), "{answer}\ne\n", () => {
+      ben_saves("{ben_sorts};Bird>W. Byrd")
+    })
+
+    expect ann.exit_code == 0 and ann.stderr.contains("Both versions are in your draft")
+    expected = if answer == "y" { "{ave}\n{locus}\n{mass}" } else { "{mass}\n{locus}\n{ave}" }
+    expect shared() == expected.replace("Bird", "Byrd")
+  })
+}
+
+test "an open question about the order blocks nobody, and is asked again after a new sort"
+    with scenarios {
+  with_choir(() => {
+    write_file("shared/choir.txt", "{original}\n{mass}")
+    ann = start_command(command("ann", "{ann_sorts};wait 600"))
+    _ = tasks.sleep(1m)
+    ben_saves(ben_sorts)
+    _ = tasks.sleep(1h)
+    ben_saves("{locus}>;{ave}>{ave}\n{locus}")
+
+    ann.type_text("y\nl\n")
+    expect ann.wait_for_exit(1m) == 1 and ann.stderr().count("Whose order") == 2
+    expect shared() == "{mass}\n{ave}\n{locus}"
+    expect edit_as("ann", "wait 60", "l\n").stderr.starts_with(offered)
+  })
+}
+
 test "a mistake goes back to the editor with its line number" with scenarios {
   with_choir(() => {
     ann = edit_as("ann", "by Byrd>composer: Byrd;composer: Bird>by Byrd", "e\n")
