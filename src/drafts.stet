@@ -105,4 +105,10 @@ pub fn Draft.base_pieces(self) -> Pieces {
 
 // Records that the changes in `text` are safe somewhere else. The copy stays, since an editor may
 // still be open on it, and anything that's saved there later counts as a further change.
-pub fn Draft.hand_in(self, text: [u8]) { io.save("{@folder}/handed_in", text) }
+pub fn Draft.hand_in(self, text: [u8]) {
+  // If a power cut took the copy back to an older text, that would look like undoing the changes.
+  claim before io.save(_, saved, _) { saved == text and io.sync(@path()) returned _ }
+
+  @sync()
+  io.save("{@folder}/handed_in", text)
+}

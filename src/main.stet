@@ -26,6 +26,7 @@ claim never uses files except [
   Exec.spawn,
   shared_file.create,
   shared_file.save,
+  shared_file.sync,
   drafts.home,
   drafts.create,
   drafts.open_unless_busy,

@@ -14,24 +14,27 @@ const original = "{locus}\n{ave}"
 // Plays the editor that `sh` would run. SCRIPT has steps such as `Bird>Byrd`, which replaces text
 // and saves, `wait 60` for a number of seconds, and `exit 1`. Steps after `if TEXT` only run if the
 // draft has that text, and `keep mine` settles each disagreement. `swap` leaves a swap file, and
-// `report` prints a word to show that the editor got that far.
+// `report` prints a word to show that the editor got that far. After `no sync`, a power cut can
+// undo its saves.
 fn play_editor(_program: Str) -> u8 {
   play_script() catch _ { 99 }
 }
 
 fn play_script() -> u8 {
   draft: Path = "{Env.args().last() else panic("the draft is the last argument")}"
-  var is_skipping = false
+  var is_skipping = false, durable = true
   for step in (Env.get("SCRIPT") else "").split(';') {
     if is_skipping and not step.starts_with("if ") { continue }
     if step.cut('>') is (before, some(after)) {
-      io.save(draft, io.read_text(draft).replace(before, after))
+      io.save(draft, io.read_text(draft).replace(before, after), durable)
     } else if step.strip_prefix("wait ") is some(seconds) {
       _ = tasks.sleep(Duration.from_seconds(seconds.to_int() else panic("not a number")))
     } else if step.strip_prefix("if ") is some(text) {
       is_skipping = not io.read_text(draft).contains(text)
     } else if step == "keep mine" {
       io.save(draft, without_their_versions(io.read_text(draft)))
+    } else if step == "no sync" {
+      durable = false
     } else if step == "report" {
       io.write_stdout("written")
     } else if step == "swap" {
@@ -366,7 +369,7 @@ test "a draft of another file is mentioned, and never merged into this one" with
   })
 }
 
-const state_folder = "/home/ann/.local/state/repertoire"
+const state_folder: Path = "/home/ann/.local/state/repertoire"
 
 fn anns_drafts() -> List<Text> {
   main_host().run_function(() => io.list_names(state_folder) catch e { panic("{e}") })
@@ -492,6 +495,7 @@ test "a save that lands at any point of someone's disagreement isn't undone" wit
 test "what an open window saves at any point of a save is in the file or offered back"
     with scenarios {
   set_time_limit(120s)
+  run_as_written()  // The shorter tests run the same code on damaged files.
   with_choir(() => {
     ann_is_interrupted("Bird>Byrd")
     name = anns_drafts()[0]
@@ -554,5 +558,71 @@ test "what an open window saves during the wait for the lock is offered back" wi
     expect ann.wait_for_exit(1m) == 0 and shared() == original.replace("Bird", "Byrd")
     expect edit_as("ann", "wait 60", "s\n").stderr.starts_with(offered)
     expect shared() == original.replace("Bird", "Byrd").replace("Locus", "Os")
+  })
+}
+
+test "a power cut after the editor exits loses nothing, though the editor didn't sync"
+    with scenarios {
+  with_choir(() => {
+    // The first stops at a question before the save, and the second at one in it.
+    script = each("Bird>Byrd;exit 1", "Bird>Byrd;Locus>Locus\nhalf typed")
+    ann = start_command(command("ann", "no sync;{script}"))
+    _ = tasks.sleep(1s)
+    expect ann.stderr().ends_with("? [e] ")
+    scenarios.power_loss()
+
+    expect edit_as("ann", "\nhalf typed>;wait 60", "e\n").stderr.starts_with(offered)
+    expect shared() == original.replace("Bird", "Byrd")
+  })
+}
+
+// The same as `save_in_window`, for an editor that doesn't sync.
+fn save_unsynced(name: Str, before: Str, after: Str) {
+  path: Path = "{state_folder}/{name}/repertoire.txt"
+  main_host().run_function(() => {
+    io.save(path, io.read_text(path).replace(before, after), durable: false) catch e {
+      panic("{e}")
+    }
+  })
+}
+
+test "a power cut after a window's changes were saved doesn't offer to undo them" with scenarios {
+  with_choir(() => {
+    ann = start_command(command("ann", ""))
+    _ = tasks.sleep(1m)
+    save_unsynced(anns_drafts()[0], "Bird", "Byrd")
+    ann.type_text("\n")
+    expect ann.wait_for_exit(1m) == 0
+    scenarios.power_loss()
+
+    expect edit_as("ann", "wait 60", "s\n") == CommandResult { stderr: "No changes to save.\n" }
+    expect shared() == original.replace("Bird", "Byrd")
+  })
+}
+
+test "a power cut doesn't lose a window's draft that was kept for later" with scenarios {
+  with_choir(() => {
+    ann = start_command(command("ann", ""))
+    _ = tasks.sleep(1m)
+    save_unsynced(anns_drafts()[0], "Bird", "Byrd")
+    ann.type_text("l\n")
+    expect ann.wait_for_exit(1m) == 1
+    scenarios.power_loss()
+
+    expect edit_as("ann", "wait 60", "s\n").stderr.starts_with(offered)
+    expect shared() == original.replace("Bird", "Byrd")
+  })
+}
+
+test "a draft isn't done with while a power cut could still undo its save" with scenarios {
+  set_time_limit(120s)
+  with_choir(() => {
+    ann_is_interrupted("Bird>Byrd")
+    _ = simulate(() => edit_as("ann", "wait 60", "s\n"))
+    expect edit_as("ann", "wait 60", "l\n").exit_code == 0
+    scenarios.power_loss()
+
+    expect edit_as("ann", "wait 60", "s\n").exit_code == 0
+    expect shared() == original.replace("Bird", "Byrd")
   })
 }

@@ -6,6 +6,7 @@ import ./drafts { Draft }
 import ./merge
 import ./records
 import ./session { Ending, Session, Step }
+import ./shared_file
 
 // A finished draft is kept this long, in case an editor still has it open.
 const finished_draft_life = 24h * 30
@@ -34,7 +35,9 @@ fn offer(editing: Session, name: Str) -> (Draft, Step)? {
     last Draft.may_have_work returned false or last ask returned :discard
   }
 
-  claim before Draft.hand_in(_, _) { is_already_shared returned true }
+  claim before Draft.hand_in(_, _) {
+    is_already_shared returned true and shared_file.sync(editing.file) returned _
+  }
 
   draft = try drafts.open_unless_busy(editing.home, name)
   if not draft.may_have_work() {
@@ -50,6 +53,7 @@ fn offer(editing: Session, name: Str) -> (Draft, Step)? {
   text = draft.read()
   rescued = draft.rescue_files()
   if rescued.is_empty() and is_already_shared(editing, draft, text) {
+    shared_file.sync(editing.file)
     draft.hand_in(text)
     return none
   }

@@ -73,6 +73,10 @@ fn next_step(offered: [Answer]) -> Step {
 const detached_editor_time = 3s
 
 fn open_editor(draft: Draft) -> Step {
+  // What the editor saved is on the disk before anything waits, whether for an answer or the lock.
+  claim before ask(_) { is_synced_since_editing(draft) }
+  claim if succeeds { is_synced_since_editing(draft) }
+
   before = draft.read()
   began = Clock.monotonic()
   outcome = editor.run(draft.path())
@@ -95,6 +99,10 @@ fn open_editor(draft: Draft) -> Step {
   }
 
   :save
+}
+
+spec fn is_synced_since_editing(draft: Draft) -> Bool {
+  after editor.run(_) returned _ { io.sync(draft.path()) returned _ }
 }
 
 // If there's a disagreement, `draft` is replaced by one that shows it.

@@ -27,6 +27,16 @@ pub fn read(path: Path) -> Pieces {
   records.parse(file_details.open_regular_file(path).read_all(), salt)
 }
 
+// Makes what the file has now survive a power cut. A save that was interrupted may have replaced it
+// without getting that far. An update that changes nothing only syncs, and it follows a link.
+pub fn sync(path: Path) {
+  io.update(path, wait: lock_wait, contents => {
+    claim if succeeds { contents is some(found) and result == found }
+
+    copy contents else fail io.error(path, :missing)
+  })
+}
+
 // Merges the changes from `base` to `mine` into the file, and replaces it atomically. The lock is
 // only held during this call, which never waits for an editor or an answer.
 pub fn save(path: Path, base: Pieces, mine: Pieces, choice: OrderChoice?) {
