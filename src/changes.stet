@@ -2,8 +2,21 @@
 import ./order
 import ./records { Fields, Pieces }
 
-// Maps are equal in any order, so this compares the text.
-pub fn are_none(base: Pieces, mine: Pieces) -> Bool { records.render(mine) == records.render(base) }
+// Maps are equal in any order, so this compares their keys too.
+pub fn are_none(base: Pieces, mine: Pieces) -> Bool {
+  claim result == is_unchanged(base, mine)
+
+  mine == base
+    and mine.keys() == base.keys()
+    and mine.all((id, fields) => fields.keys() == base[id].keys())
+}
+
+// Nothing was added, removed, edited or moved, not even a line within its piece.
+pub spec fn is_unchanged(base: Pieces, mine: Pieces) -> Bool {
+  mine == base and mine.keys() == base.keys() and every id, fields in mine {
+    base.get(id) is some(original) and fields.keys() == original.keys()
+  }
+}
 
 pub fn describe(base: Pieces, mine: Pieces) -> List<Text> {
   // Deletions come first, since a long list is cut short when it's shown.

@@ -55,6 +55,14 @@ pub fn Draft.sync(self) {
 }
 
 pub fn Draft.may_have_work(self) -> Bool {
+  // There's nothing from an interrupted editor, and the copy is missing or is the same as its base.
+  claim if succeeds and not result {
+    last Draft.rescue_files returned rescued
+      and rescued.is_empty()
+      and (io.exists(@path()) returned false
+        or (last Draft.read returned text and Draft.base returned text))
+  }
+
   if not @rescue_files().is_empty() { return true }
   io.exists(@path()) and @read() != @base()
 }

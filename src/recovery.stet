@@ -35,8 +35,9 @@ fn offer(editing: Session, name: Str) -> (Draft, Step)? {
     last Draft.may_have_work returned false or last ask returned :discard
   }
 
-  claim before Draft.hand_in(_, _) {
-    is_already_shared returned true and shared_file.sync(editing.file) returned _
+  // The text that's marked as done with is the one that was found in the shared file.
+  claim before Draft.hand_in(_, handed) {
+    is_already_shared(text: handed) returned true and shared_file.sync(editing.file) returned _
   }
 
   draft = try drafts.open_unless_busy(editing.home, name)
@@ -77,6 +78,17 @@ fn offer(editing: Session, name: Str) -> (Draft, Step)? {
 
 // That's so after a crash just between replacing the shared file and noting it in the draft.
 fn is_already_shared(editing: Session, draft: Draft, text: [u8]) -> Bool {
+  // The draft can be read, the shared file has every change in it, and saving it wouldn't so much
+  // as move a line there.
+  claim if succeeds and result {
+    records.parse(text, draft.name) returns mine
+      and last Draft.base_pieces(draft) returned base
+      and last shared_file.read(editing.file) returned theirs
+      and merge.keeps_all_changes(base, mine, theirs, theirs)
+      and merge.merge(base, mine, theirs, :mine) is some(merged)
+      and changes.is_unchanged(theirs, merged)
+  }
+
   mine = records.parse(text, draft.name) catch _ { return false }
   theirs = editing.read_shared()
   merged = merge.merge(draft.base_pieces(), mine, theirs, :mine) else return false
