@@ -7,57 +7,117 @@ import ./records { Fields, Pieces, advice_mark, divider, mine_marker, theirs_mar
 // `titles` names the pieces that have a disagreement.
 pub data Marked { text: Text, titles: List<Text> }
 
+// What the draft shows of each piece, by id, before it's written out as text.
+type Outline = Map<Text, Piece>
+
+type Piece = agreed(Fields) | by_field(Map<Text, Field>) | disputed(mine: Fields?, theirs: Fields?)
+
+type Field = agreed(Text) | disputed(base: Text?, mine: Text?, theirs: Text?)
+
 pub fn mark(base: Pieces, mine: Pieces, theirs: Pieces, preferred: Side) -> Marked {
-  var paragraphs = List<Text>(), titles = List<Text>()
-  for id in order.merge(base.keys(), mine.keys(), theirs.keys(), preferred) {
-    match merge.merge_piece(base.get(id), mine.get(id), theirs.get(id)) {
-      :gone => {}
-      :kept(fields) => paragraphs.push(records.render_piece(id, fields))
-      :disputed => {
-        paragraphs.push(mark_piece(id, base.get(id), mine.get(id), theirs.get(id)))
-        titles.push((mine.get(id) else theirs[id])["title"])
-      }
+  // Each librarian's changes are all there for whoever keeps that librarian's versions. Only real
+  // disagreements have two versions, and everything else is merged.
+  claim any write(pieces) returned text {
+    result.text == text and every id: Text {
+      keeps_work(base.get(id), mine.get(id), theirs.get(id), pieces.get(id))
+        and shows(base.get(id), mine.get(id), theirs.get(id), pieces.get(id))
     }
   }
 
-  Marked { text: paragraphs.join("\n"), titles }
-}
+  var pieces = Outline(), titles = List<Text>()
+  ids = order.merge(base.keys(), mine.keys(), theirs.keys(), preferred)
+  for at, id in ids {
+    invariant every done in ids[..at] {
+      keeps_work(base.get(done), mine.get(done), theirs.get(done), pieces.get(done))
+        and shows(base.get(done), mine.get(done), theirs.get(done), pieces.get(done))
+    }
 
-fn mark_piece(id: Str, base: read Fields?, mine: read Fields?, theirs: read Fields?) -> Text {
-  if base is some(original) and mine is some(my_fields) and theirs is some(their_fields) {
-    return mark_fields(original, my_fields, their_fields) + records.render_field("id", id)
+    invariant every other: Text { not pieces.has(other) or ids[..at].has(other) }
+
+    piece = outline_piece(base.get(id), mine.get(id), theirs.get(id)) else continue
+    if piece is not :agreed(_) { titles.push((mine.get(id) else theirs[id])["title"]) }
+    pieces[id] = piece
   }
 
-  reason = if mine is none {
-    "You deleted this piece, and someone else changed it."
-  } else if theirs is none {
-    "You changed this piece, and someone else deleted it."
-  } else {
-    "You and someone else each added a piece with this id."
-  }
-
-  both_versions(
-    reason,
-    mine.map(fields => records.render_piece(id, fields)),
-    theirs.map(fields => records.render_piece(id, fields)),
-  )
+  Marked { text: write(pieces), titles }
 }
 
-fn mark_fields(base: Fields, mine: Fields, theirs: Fields) -> Text {
-  var text = ""
-  for name in merge.field_names(base, mine, theirs) {
+// Returns none for a piece that's deleted, with no disagreement.
+fn outline_piece(base: read Fields?, mine: read Fields?, theirs: read Fields?) -> Piece? {
+  claim keeps_work(base, mine, theirs, result)
+  claim shows(base, mine, theirs, result)
+
+  match merge.merge_piece(base, mine, theirs) {
+    :gone => none
+    :kept(fields) => :agreed(fields)
+    :disputed => if base is some(original) and mine is some(my) and theirs is some(their) {
+      :by_field(outline_fields(original, my, their))
+    } else {
+      :disputed(mine, theirs)
+    }
+  }
+}
+
+fn outline_fields(base: Fields, mine: Fields, theirs: Fields) -> Map<Text, Field> {
+  claim every name: Text {
+    shows_field(base.get(name), mine.get(name), theirs.get(name), result.get(name))
+  }
+
+  var fields = Map<Text, Field>()
+  names = merge.field_names(base, mine, theirs)
+  for at, name in names {
+    invariant every done in names[..at] {
+      shows_field(base.get(done), mine.get(done), theirs.get(done), fields.get(done))
+    }
+
+    invariant every other: Text { not fields.has(other) or names[..at].has(other) }
+
     match merge.choose(base.get(name), mine.get(name), theirs.get(name)) {
       :gone => {}
-      :kept(value) => text += records.render_field(name, value)
-      :disputed => text += both_versions(
-        field_reason(name, base.get(name)),
-        mine.get(name).map(value => records.render_field(name, value)),
-        theirs.get(name).map(value => records.render_field(name, value)),
-      )
+      :kept(value) => fields[name] = :agreed(value)
+      :disputed => fields[name] = :disputed(base.get(name), mine.get(name), theirs.get(name))
     }
   }
 
-  text
+  fields
+}
+
+fn write(pieces: Outline) -> Text { pieces.map((id, piece) => write_piece(id, piece)).join("\n") }
+
+fn write_piece(id: Str, piece: Piece) -> Text {
+  match piece {
+    :agreed(fields) => records.render_piece(id, fields)
+    :by_field(fields) => fields.map((name, field) => write_field(name, field)).join("")
+      + records.render_field("id", id)
+    :disputed(mine, theirs) => both_versions(
+      piece_reason(mine, theirs),
+      mine.map(fields => records.render_piece(id, fields)),
+      theirs.map(fields => records.render_piece(id, fields)),
+    )
+  }
+}
+
+fn write_field(name: Str, field: Field) -> Text {
+  match field {
+    :agreed(value) => records.render_field(name, value)
+    :disputed(base, mine, theirs) => both_versions(
+      field_reason(name, base),
+      mine.map(value => records.render_field(name, value)),
+      theirs.map(value => records.render_field(name, value)),
+    )
+  }
+}
+
+fn piece_reason(mine: read Fields?, theirs: read Fields?) -> Str {
+  if mine is none {
+    return "You deleted this piece, and someone else changed it."
+  }
+
+  if theirs is none {
+    return "You changed this piece, and someone else deleted it."
+  }
+
+  "You and someone else each added a piece with this id."
 }
 
 fn field_reason(name: Str, original: read Text?) -> Text {
@@ -68,4 +128,57 @@ fn field_reason(name: Str, original: read Text?) -> Text {
 fn both_versions(reason: Str, mine: Text?, theirs: Text?) -> Text {
   deleted = "{advice_mark} (deleted)\n"
   "{advice_mark} {reason}\n{mine_marker}\n{mine else deleted}{divider}\n{theirs else deleted}{theirs_marker}\n"
+}
+
+// Every value that a librarian added, changed or removed is that way in their side of the draft.
+spec fn keeps_work(base: Fields?, mine: Fields?, theirs: Fields?, piece: Piece?) -> Bool {
+  every name: Text {
+    was = merge.value(base, name)
+    my = merge.value(mine, name)
+    their = merge.value(theirs, name)
+    (my == was or version(piece, name, :mine) == my)
+      and (their == was or version(piece, name, :theirs) == their)
+  }
+}
+
+// The value that a field has once the librarian has kept one side's lines.
+spec fn version(piece: Piece?, name: Text, side: Side) -> Text? {
+  match piece {
+    none => none
+    some(:agreed(fields)) => fields.get(name)
+    some(:disputed(mine, theirs)) => merge.value(if side is :mine { mine } else { theirs }, name)
+    some(:by_field(fields)) => match fields.get(name) {
+      none => none
+      some(:agreed(value)) => value
+      some(:disputed(_, mine, theirs)) => if side is :mine { mine } else { theirs }
+    }
+  }
+}
+
+spec fn shows(base: Fields?, mine: Fields?, theirs: Fields?, piece: Piece?) -> Bool {
+  is_disputed = merge.disagree(base, mine, theirs)
+  match piece {
+    none => not is_disputed and merge.keeps_changes(base, mine, theirs, none)
+    some(:agreed(fields)) => not is_disputed and merge.keeps_changes(base, mine, theirs, fields)
+    some(:disputed(my, their)) => is_disputed
+      and my == mine
+      and their == theirs
+      and (base is none or mine is none or theirs is none)
+    some(:by_field(fields)) => is_disputed
+      and base is some(was)
+      and mine is some(my)
+      and theirs is some(their)
+      and every name: Text {
+        shows_field(was.get(name), my.get(name), their.get(name), fields.get(name))
+      }
+  }
+}
+
+spec fn shows_field(base: Text?, mine: Text?, theirs: Text?, field: Field?) -> Bool {
+  match field {
+    none => merge.keeps_change(base, mine, theirs, none)
+    some(:agreed(value)) => merge.keeps_change(base, mine, theirs, some(value))
+    some(:disputed(was, my, their)) =>
+      merge.differ(base, mine, theirs) and (was, my, their) == (base, mine, theirs)
+  }
 }

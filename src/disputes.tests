@@ -118,3 +118,15 @@ test "either version can be chosen, and neither choice loses an undisputed chang
     expect records.parse(result.text, "") fails records.Unreadable { mistake: :unsettled, .. }
   }
 }
+
+test "the draft has the preferred order, with a disputed piece in its place" {
+  (a, b, c) = ("title: A\nid: a\n\n", "title: B\nid: b\n\n", "title: C\nid: c\n\n")
+  (base, mine, theirs) = (
+    records.parse("{a}{b}{c}", ""),
+    records.parse("{b}{a.replace("A", "Ave")}{c}", ""),
+    records.parse("{c}{a.replace("A", "Agnus")}{b}", ""),
+  )
+  preferred = each(Side.all)
+  settled = settle(mark(base, mine, theirs, preferred).text, each(Side.all))
+  expect settled.keys() == if preferred is :mine { mine.keys() } else { theirs.keys() }
+}

@@ -107,27 +107,27 @@ pub spec fn has_disagreement(base: Pieces, mine: Pieces, theirs: Pieces) -> Bool
   any id: Text { disagree(base.get(id), mine.get(id), theirs.get(id)) }
 }
 
-spec fn value(piece: Fields?, name: Text) -> Text? {
+pub spec fn value(piece: Fields?, name: Text) -> Text? {
   if piece is some(fields) { fields.get(name) } else { none }
 }
 
-spec fn keeps_changes(base: Fields?, mine: Fields?, theirs: Fields?, merged: Fields?) -> Bool {
+pub spec fn keeps_changes(base: Fields?, mine: Fields?, theirs: Fields?, merged: Fields?) -> Bool {
   keeps_change(base is none, mine is none, theirs is none, merged is none) and every name: Text {
     keeps_change(value(base, name), value(mine, name), value(theirs, name), value(merged, name))
   }
 }
 
-spec fn differ(base: Text?, mine: Text?, theirs: Text?) -> Bool {
+pub spec fn differ(base: Text?, mine: Text?, theirs: Text?) -> Bool {
   mine != base and theirs != base and mine != theirs
 }
 
-spec fn keeps_change<T: Exact + Equal>(base: T, mine: T, theirs: T, merged: T) -> Bool {
+pub spec fn keeps_change<T: Exact + Equal>(base: T, mine: T, theirs: T, merged: T) -> Bool {
   (mine == base or merged == mine)
     and (theirs == base or merged == theirs)
     and (mine != base or theirs != base or merged == base)
 }
 
-spec fn disagree(base: Fields?, mine: Fields?, theirs: Fields?) -> Bool {
+pub spec fn disagree(base: Fields?, mine: Fields?, theirs: Fields?) -> Bool {
   match (base, mine, theirs) {
     // Both changed one field, in different ways.
     (some(was), some(my), some(their)) => any name: Text {
