@@ -68,3 +68,30 @@ test "two librarians agree on the ids of a file that was typed by hand" {
   save("choir.txt", base, records.parse("{text}shelf: 1", "ben"), none)
   expect io.read_text("choir.txt") == text.replace("title: A", "title: Ave\nshelf: 1")
 }
+
+const root = 0
+const ann = 1001
+const ben = 1002
+const choir = 50
+
+// Makes the file Ann's, shared with the choir, and has someone else do what follows.
+fn act_as(user: Int, group: Int) {
+  file_details.chown("choir.txt", ann, choir)
+  file_details.chmod("choir.txt", 0o660)
+  Fs.user = user
+  Fs.group = group
+}
+
+test "a colleague's file keeps its mode and group, and its owner only if root saves it" {
+  (user, group, owner) = each((ben, choir, ben), (root, root, ann))
+  act_as(user, group)
+  save_text(original.replace("A", "Ave"))
+  saved = file_details.metadata("choir.txt", true) else panic("the file is gone")
+  expect (saved.mode, saved.group, saved.user) == (0o660, choir, owner)
+}
+
+test "a save that couldn't keep the file's group is refused" {
+  act_as(ben, choir + 1)
+  expect save_text(original.replace("A", "Ave")) fails io.Error { reason: :denied, .. }
+  expect io.read_text("choir.txt") == original
+}
