@@ -51,8 +51,15 @@ fn offer(editing: Session, name: Str) -> (Draft, Step)? {
     return none
   }
 
-  text = draft.read()
   rescued = draft.rescue_files()
+  text = draft.read() catch io.Error { reason: :missing, .. } {
+    // Some editors move the copy aside before they write it again.
+    say("Your editor was interrupted while it saved a draft of this file. It left:")
+    dialog.list(rescued.map(file => "{file}"))
+    say("To have that work offered back, put it in {draft.path()}")
+    return none
+  }
+
   if rescued.is_empty() and is_already_shared(editing, draft, text) {
     shared_file.sync(editing.file)
     draft.hand_in(text)
