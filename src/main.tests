@@ -422,6 +422,53 @@ test "a save after the program has ended is offered, and brings only what's new"
   })
 }
 
+test "every unfinished draft is offered, and a damaged one is kept and hides no other"
+    with scenarios {
+  with_choir(() => {
+    _ = tasks.map(["Bird>Byrd", "Locus>Os", "verum>Maria"], script => ann_is_interrupted(script))
+    folder = "{state_folder}/{anns_drafts()[each(0..3)]}"
+    text = read_file("{folder}/repertoire.txt")
+    base = read_file("{folder}/base") else panic("the base is gone")
+    write_file("{folder}/base", "scribble")
+
+    ann = edit_as("ann", "wait 60", "s\ns\ns\n")
+    expect ann.stderr.count("Skipped the draft in {folder}") == 1
+    expect ann.stderr.count("Saved.") == 2 and read_file("{folder}/repertoire.txt") == text
+
+    write_file("{folder}/base", base)
+    expect edit_as("ann", "wait 60", "s\n").exit_code == 0
+    expect shared()
+      == original.replace("Bird", "Byrd").replace("Locus", "Os").replace("verum", "Maria")
+  })
+}
+
+test "a draft is offered back however the file is named" with scenarios {
+  with_choir(() => {
+    ann_is_interrupted("Bird>Byrd")
+    path = each("./shared/choir.txt", "/here/shared/choir.txt")
+    expect run_command("HOME=/home/ann {path}", input: "s\n").stderr.starts_with(offered)
+    expect shared() == original.replace("Bird", "Byrd")
+  })
+}
+
+test "drafts are kept in XDG_STATE_HOME if it's set" with scenarios {
+  with_choir(() => {
+    expect run_command("XDG_STATE_HOME=/state {command("ann", "Bird>Byrd;exit 1")}").exit_code == 1
+    ann = run_command("XDG_STATE_HOME=/state {command("elsewhere", "")}", input: "s\n")
+    expect ann.stderr.starts_with(offered) and shared() == original.replace("Bird", "Byrd")
+  })
+}
+
+test "a saved draft doesn't come back, after a power cut or for its editor's backup"
+    with scenarios {
+  with_choir(() => {
+    expect edit_as("ann", "Bird>Byrd;swap").exit_code == 0
+    scenarios.power_loss()
+    ben_saves("Byrd>Bird")
+    expect edit_as("ann", "wait 60") == CommandResult { stderr: "No changes to save.\n" }
+  })
+}
+
 test "old drafts are cleared away, unless they have work in them" with scenarios {
   with_choir(() => {
     ann_is_interrupted("Bird>Byrd")
@@ -444,7 +491,8 @@ test "whatever fails, what the editor saved gets into the file, and only once" w
     expect is_complete or (shared() == original and ann.exit_code != 0)
 
     ben_saves("Locus>Os")
-    expect edit_as("ann", "wait 60", "s\n").exit_code == 0
+    next = edit_as("ann", "wait 60", "s\n")
+    expect next.exit_code == 0 and not next.stderr.contains("Skipped")
     untouched = original.replace("Locus", "Os")
     if ann.stdout == "written" or shared() != untouched {
       (older, _) = shared().cut_text("\ntitle: Mass\nid: ")
@@ -465,6 +513,20 @@ test "whatever fails during a disagreement, neither librarian's work is lost" wi
 
     expect edit_as("ann", "wait 60;keep mine", "e\n".repeat(4)).exit_code == 0
     expect shared() == bens.replace("W. Byrd", "Byrd").replace("Locus", "Os")
+  })
+}
+
+test "whatever fails while a draft is discarded, it's gone or it's offered whole" with scenarios {
+  set_time_limit(120s)
+  with_choir(() => {
+    ann_is_interrupted("Bird>Byrd")
+    _ = simulate(() => edit_as("ann", "wait 60", "discard\n"))
+    next = edit_as("ann", "wait 60", "s\n")
+    if next.stderr.starts_with(offered) {
+      expect shared() == original.replace("Bird", "Byrd")
+    } else {
+      expect next == CommandResult { stderr: "No changes to save.\n" } and shared() == original
+    }
   })
 }
 
