@@ -55,3 +55,13 @@ test "each kind of change is described" {
   expect describe(base, mine)
     == ["deleted C", "changed Ave (title, shelf)", "added D", "changed the order of the pieces"]
 }
+
+test "only deleting more than half of the pieces, and more than one, looks like a slip" {
+  (had, kept, is_slip) =
+    each((1, 0, false), (2, 0, true), (3, 2, false), (3, 1, true), (4, 2, false), (5, 2, true))
+  piece = "title: A\n\n"
+  expect looks_cut_short(
+    records.parse(piece.repeat(had), ""),
+    records.parse(piece.repeat(kept), ""),
+  ) == is_slip
+}

@@ -243,6 +243,15 @@ test "a shared file that someone damaged is left alone" with scenarios {
   })
 }
 
+test "a title in the shared file can't control the terminal" with scenarios {
+  with_choir(() => {
+    write_file("shared/choir.txt", original.replace("verum", "\u{1b}[8mverum"))
+    ann = run_command(command("ann", "Bird>Byrd"), has_terminal: true)
+    printed = ann.stdout + ann.stderr
+    expect printed.contains("verum (composer)") and not printed.contains("\u{1b}")
+  })
+}
+
 test "deleting most of the pieces has to be confirmed" with scenarios {
   with_choir(() => {
     expect edit_as("ann", "{original}>").exit_code == 1 and shared() == original
@@ -407,6 +416,13 @@ test "an editor that returns at once is waited for, and blocks nobody" with scen
     ann.type_text("\n")
     expect ann.wait_for_exit(1m) == 0
     expect shared() == original.replace("Bird", "Byrd").replace("Locus", "Os")
+  })
+}
+
+test "only an editor that returns within three seconds is waited for" with scenarios {
+  with_choir(() => {
+    expect edit_as("ann", "wait 2").stderr.starts_with("Your editor returned at once.")
+    expect edit_as("ann", "wait 4") == CommandResult { stderr: "No changes to save.\n" }
   })
 }
 
