@@ -54,20 +54,38 @@ afterward is offered back the next time.
 
 ## What's proved, and what's tested
 
-Proved:
-- A merge keeps every value that either librarian added, changed or removed, and alters no other.
-- A merge is refused exactly when both changed one field in different ways, one edited a piece that
-  the other deleted, or both added different pieces with the same id. Recognizing a piece by its
-  id line is only tested.
-- A draft is only marked as done with after a save has succeeded, a new draft has been written for its
-  disagreements, or a check has found nothing new in it. It's only removed if a check has found no
-  work in it, or you answered "discard". Those checks, and what the new draft holds, are only tested.
-- The step that locks and replaces the file starts no editor and reads no answer.
+Proved, each with where its proof stops:
+- A merge keeps every piece and value that either librarian added, changed or removed, alters no
+  other, and leaves no piece without a title. It's refused exactly when both changed one field in
+  different ways, one edited a piece that the other deleted, or both added different pieces with the
+  same id. Recognizing a piece by its id line, and the order of the merged pieces, are only tested.
+- What a save writes is that merge, of one reading of your draft with what the shared file had under
+  the lock. If that file can be read, the merge is only held back for a disagreement, or to ask about
+  the order. Your answer only counts while the file has the order that you were asked about. Noticing
+  that two orders clash, and turning text into pieces and back, are only tested.
+- A draft of disagreements has all of your changes on your side and all of theirs on their side. Only
+  what you really disagree about is there twice, and the rest is merged. It's measured from the very
+  file that your save was refused against. Writing it out with its marker lines is only tested.
+- A draft's text is only marked as done with after that same text has been saved, has been carried
+  into a draft of disagreements, or has turned out to hold nothing new. After a crash, that last case
+  needs a readable draft whose every change is in the shared file. That this covers a new order rests
+  on the merge's ordering, which is only tested.
+- A draft is only removed if you answered "discard", or if its copy is missing or unchanged and no
+  rescue file was found beside it. Finding those files is only tested.
+- The draft's copy is synced when the editor exits, and again before it's marked as done with. That
+  this is enough to survive a power cut is only tested.
+- The step that locks and replaces the file starts no editor, reads no answer, and asks to wait 30
+  seconds for the lock. The lock and the atomic replacement are Stet's `io.update`, and are only
+  tested here.
 
-Only tested: reading and writing the format, the order of the pieces, how disagreements are shown, the
-lock, the atomic replacement, the file's mode and offering drafts back. The tests simulate kills, power
-cuts, failing disks and simultaneous saves. The scripts in test/ use real processes, a real terminal
-and a file of 20,000 pieces.
+Also only tested: that the file keeps its mode, group and ACL, how a draft and its base are stored, and
+that unfinished drafts are offered back. No rule relies on a check at run time.
 
-Not tried: separate Unix accounts, and network folders. Librarians on different machines need a file
-system whose locks reach all of them, which a folder that's synced by copying, such as Dropbox, lacks.
+The tests simulate kills, power cuts, failing disks, a stuck lock and simultaneous saves. They also have
+another librarian, or an open window, save just before each file operation of a run. The scripts in
+test/ use real processes, a real terminal, real groups and ACLs, and a file of 20,000 pieces. The one
+for permissions is reported as skipped if the user has only one group, or the disk has no ACLs.
+
+Not tried: separate Unix accounts, except on a simulated disk, and network folders. Librarians on
+different machines need a file system whose locks reach all of them, which a folder that's synced by
+copying, such as Dropbox, lacks.
