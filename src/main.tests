@@ -243,6 +243,26 @@ test "a shared file that someone damaged is left alone" with scenarios {
   })
 }
 
+fn without_ids(text: Str) -> Text {
+  text.lines().filter(line => not line.starts_with("id: ")).join("\n").trim()
+}
+
+// Edits the shared file without this program.
+fn edit_by_hand(step: Str) {
+  (before, after) = step.cut('>')
+  write_file("shared/choir.txt", shared().replace(before, after else ""))
+}
+
+test "a piece that was typed by hand keeps its identity when it's corrected by hand"
+    with scenarios {
+  with_choir(() => {
+    write_file("shared/choir.txt", "title: Mass\ncomposer: Hayden\n")
+    ann = ann_edits("Mass>Mass in G;wait 600", "", () => edit_by_hand("Hayden>Haydn"))
+    expect ann == CommandResult { stderr: "Saved.\n  changed Mass in G (title)\n" }
+    expect without_ids(shared()) == "title: Mass in G\ncomposer: Haydn"
+  })
+}
+
 test "a title in the shared file can't control the terminal" with scenarios {
   with_choir(() => {
     write_file("shared/choir.txt", original.replace("verum", "\u{1b}[8mverum"))
