@@ -16,6 +16,7 @@ const original = "{locus}\n{ave}"
 // draft has that text, and `keep mine` settles each disagreement. `swap` leaves a swap file, and
 // `report` prints a word to show that the editor got that far. After `no sync`, a power cut can
 // undo its saves. `back up` moves the draft aside, as some editors do before they write it.
+// `drop TEXT` deletes the piece that has that text.
 fn play_editor(_program: Str) -> u8 {
   play_script() catch _ { 99 }
 }
@@ -25,8 +26,8 @@ fn play_script() -> u8 {
   var is_skipping = false, durable = true
   for step in (Env.get("SCRIPT") else "").split(';') {
     if is_skipping and not step.starts_with("if ") { continue }
-    if step.cut('>') is (before, some(after)) {
-      io.save(draft, io.read_text(draft).replace(before, after), durable)
+    if step.contains(">") or step.starts_with("drop ") {
+      io.save(draft, edited(io.read_text(draft), step), durable)
     } else if step.strip_prefix("wait ") is some(seconds) {
       _ = tasks.sleep(Duration.from_seconds(seconds.to_int() else panic("not a number")))
     } else if step.strip_prefix("if ") is some(text) {
@@ -47,6 +48,12 @@ fn play_script() -> u8 {
   }
 
   0
+}
+
+fn edited(text: Str, step: Str) -> Text {
+  if step.cut('>') is (before, some(after)) { return text.replace(before, after) }
+  unwanted = step.strip_prefix("drop ") else panic("not an edit")
+  text.split_text("\n\n").filter(piece => not piece.contains(unwanted)).join("\n\n")
 }
 
 fn without_their_versions(text: Str) -> Text {
@@ -248,10 +255,7 @@ fn without_ids(text: Str) -> Text {
 }
 
 // Edits the shared file without this program.
-fn edit_by_hand(step: Str) {
-  (before, after) = step.cut('>')
-  write_file("shared/choir.txt", shared().replace(before, after else ""))
-}
+fn edit_by_hand(step: Str) { write_file("shared/choir.txt", edited(shared(), step)) }
 
 test "a piece that was typed by hand keeps its identity when it's corrected by hand"
     with scenarios {
@@ -260,6 +264,48 @@ test "a piece that was typed by hand keeps its identity when it's corrected by h
     ann = ann_edits("Mass>Mass in G;wait 600", "", () => edit_by_hand("Hayden>Haydn"))
     expect ann == CommandResult { stderr: "Saved.\n  changed Mass in G (title)\n" }
     expect without_ids(shared()) == "title: Mass in G\ncomposer: Haydn"
+  })
+}
+
+const new_piece = "title: Mass\ncomposer: Hayden\nvoices: SATB\n"
+
+// What a librarian might do to the new piece. Any two of them can be made in either order.
+table Edit | step: Str {
+  retitle  | "title: Mass>title: Missa"
+  correct  | "Hayden>Haydn"
+  lend     | "voices>borrowed: Cy\nvoices"
+  delete   | "drop SATB"
+}
+
+// Ann's edit and someone else's both began from `start`. They merge, unless just one is a deletion.
+fn expect_merged(start: Str, anns: Edit, other: Edit, ann: CommandResult) {
+  disagree = (anns is :delete) != (other is :delete)
+  expect ann.exit_code == if disagree { 1 } else { 0 }
+  theirs = edited(start, other.step)
+  expected = if disagree or anns == other { theirs } else { edited(theirs, anns.step) }
+  expect without_ids(shared()) == without_ids(expected)
+}
+
+test "any edit by hand merges with any other, however the piece got into the draft" with scenarios {
+  with_choir(() => {
+    (anns, by_hand) = (each(Edit.all), each(Edit.all))
+    typed = "id: a>id: a\n\n{new_piece}"
+    ann = if each(true, false) {
+      edit_by_hand("Bird>Byrd")
+      edit_by_hand(typed)
+      ann_edits("{anns.step};wait 600", "", () => edit_by_hand(by_hand.step))
+    } else {
+      // Ann first sees the piece in her draft of disagreements.
+      ann_edits("{insisting("Bird>Byrd")};{anns.step}", "e\n", () => {
+        edit_by_hand("Bird>W. Byrd")
+        edit_by_hand(typed)
+        _ = tasks.sleep(15m)
+        edit_by_hand("W. Byrd>Byrd")
+        edit_by_hand(by_hand.step)
+      })
+    }
+
+    expect_merged("{original.replace("Bird", "Byrd")}\n{new_piece}", anns, by_hand, ann)
   })
 }
 
