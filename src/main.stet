@@ -27,6 +27,7 @@ claim never uses files except [
   shared_file.create,
   shared_file.save,
   shared_file.sync,
+  shared_file.write_ids,
   drafts.home,
   drafts.create,
   drafts.open_unless_busy,

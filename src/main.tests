@@ -309,6 +309,18 @@ test "any edit by hand merges with any other, however the piece got into the dra
   })
 }
 
+test "opening the file only rewrites it if a piece has no id" with scenarios {
+  with_choir(() => {
+    untidy = original.replace("title: ", "Title:")
+    write_file("shared/choir.txt", untidy)
+    expect edit_as("ann", "wait 60").exit_code == 0 and shared() == untidy
+
+    write_file("shared/choir.txt", "{untidy}\n{new_piece}")
+    expect edit_as("ann", "wait 60") == CommandResult { stderr: "No changes to save.\n" }
+    expect shared().starts_with("{original}\n{new_piece}id: ")
+  })
+}
+
 test "a title in the shared file can't control the terminal" with scenarios {
   with_choir(() => {
     write_file("shared/choir.txt", original.replace("verum", "\u{1b}[8mverum"))
@@ -624,7 +636,7 @@ test "librarians who save at the same moment all get their changes in" with scen
 }
 
 // More than any run below makes.
-const max_file_operations = 150
+const max_file_operations = 220
 
 // Ann saves the draft that she left, and `meanwhile` happens just before one of her run's file
 // operations. The test is repeated for each of them. Returns none if the run ended first.

@@ -70,6 +70,10 @@ pub fn parse(contents: [u8], salt: Str) -> Pieces {
   pieces
 }
 
+pub fn has_all_ids(contents: [u8]) -> Bool {
+  split_paragraphs(contents).all(paragraph => paragraph.id is not none)
+}
+
 fn split_paragraphs(contents: [u8]) -> List<Paragraph> {
   var paragraphs = List<Paragraph>(), ids = Set<Text>(), is_between_pieces = true, line_number = 0
   for bytes in (contents.strip_prefix("\u{feff}") else contents).split('\n') {

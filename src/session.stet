@@ -32,12 +32,19 @@ const dispute_advice = """
   """
 
 pub fn Session.read_shared(self) -> Pieces {
-  shared_file.read(@file) catch records.Unreadable(damage) {
-    fail error.other("{system.unquoted_line(damage.in_file(@source))}")
-  }
+  shared_file.read(@file) catch records.Unreadable(damage) { fail @damaged(damage) }
+}
+
+fn Session.write_ids(self) {
+  shared_file.write_ids(@file) catch records.Unreadable(damage) { fail @damaged(damage) }
+}
+
+fn Session.damaged(self, damage: records.Unreadable) -> error.Error {
+  error.other("{system.unquoted_line(damage.in_file(@source))}")
 }
 
 pub fn Session.new_draft(self) -> Draft {
+  @write_ids()
   text = "{advice}\n\n{records.render(@read_shared())}"
   drafts.create(@home, @source, text, text)
 }
@@ -209,6 +216,7 @@ fn ask_order(clash: order.Clash, mine: Pieces, theirs: Pieces) -> Side? {
 
 // The new draft is measured from `theirs`, so it's merged again if someone saves once more.
 fn Session.draft_of_disputes(self, marked: disputes.Marked, theirs: Pieces) -> Draft {
+  @write_ids()
   draft = drafts.create(@home, @source, records.render(theirs), dispute_text(marked))
   say("Nothing is saved yet. Someone else's save disagrees with yours about:")
   dialog.list(marked.titles)

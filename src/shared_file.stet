@@ -22,9 +22,27 @@ pub fn create(path: Path) {
   io.save_new(path, "", wait: lock_wait) catch io.Error { reason: :exists, .. } {}
 }
 
+pub fn read(path: Path) -> Pieces { records.parse(read_bytes(path), salt) }
+
 // A device or a pipe is refused, since it could never be replaced.
-pub fn read(path: Path) -> Pieces {
-  records.parse(file_details.open_regular_file(path).read_all(), salt)
+fn read_bytes(path: Path) -> List<u8> { file_details.open_regular_file(path).read_all() }
+
+// Writes down the ids of any pieces that were typed straight into the file. Until then their ids
+// depend on their contents, and a draft would take an edit there for a deletion and a new piece.
+pub fn write_ids(path: Path) {
+  claim never uses files except [files.read, io.update]
+
+  if records.has_all_ids(read_bytes(path)) { return }
+  io.update(path, wait: lock_wait, contents => {
+    // The file has the same pieces afterward.
+    claim if succeeds {
+      contents is some(found)
+        and records.parse(found, salt) returns current
+        and result == records.render(current).bytes
+    }
+
+    records.render(records.parse(contents else fail io.error(path, :missing), salt)).into_bytes()
+  })
 }
 
 // Makes what the file has now survive a power cut. A save that was interrupted may have replaced it
