@@ -516,6 +516,20 @@ test "a save after the program has ended is offered, and brings only what's new"
   })
 }
 
+test "a new piece that's corrected in a window that stayed open is still the same piece"
+    with scenarios {
+  with_choir(() => {
+    expect edit_as("ann", "id: a>id: a\n\n{new_piece}").exit_code == 0
+    ben_saves("voices>borrowed: Cy\nvoices")
+    before = shared()
+
+    save_in_window(anns_drafts()[0], "Hayden", "Haydn")
+    ann = edit_as("ann", "", "s\n")
+    expect ann.stderr.ends_with("Saved.\n  changed Mass (composer)\n")
+    expect shared() == before.replace("Hayden", "Haydn")
+  })
+}
+
 test "every unfinished draft is offered, and a damaged one is kept and hides no other"
     with scenarios {
   with_choir(() => {
