@@ -478,9 +478,9 @@ fn anns_drafts() -> List<Text> {
 }
 
 // Saves a change from an editor's window that has outlived its command.
-fn save_in_window(name: Str, before: Str, after: Str) {
+fn save_in_window(name: Str, step: Str) {
   path = "{state_folder}/{name}/repertoire.txt"
-  write_file(path, (read_file(path) else panic("the draft is gone")).replace(before, after))
+  write_file(path, edited(read_file(path) else panic("the draft is gone"), step))
 }
 
 test "an editor that returns at once is waited for, and blocks nobody" with scenarios {
@@ -490,7 +490,7 @@ test "an editor that returns at once is waited for, and blocks nobody" with scen
     expect ann.stderr().starts_with("Your editor returned at once.")
     ben_saves("Locus>Os")
 
-    save_in_window(anns_drafts()[0], "Bird", "Byrd")
+    save_in_window(anns_drafts()[0], "Bird>Byrd")
     ann.type_text("\n")
     expect ann.wait_for_exit(1m) == 0
     expect shared() == original.replace("Bird", "Byrd").replace("Locus", "Os")
@@ -510,7 +510,7 @@ test "a save after the program has ended is offered, and brings only what's new"
     ben_saves("Byrd>William Byrd;title: Mass>title: Mass in G")
     before = shared()
 
-    save_in_window(anns_drafts()[0], "Locus", "Os")
+    save_in_window(anns_drafts()[0], "Locus>Os")
     expect edit_as("ann", "", "s\n").stderr.starts_with(offered)
     expect shared() == before.replace("Locus", "Os")
   })
@@ -523,10 +523,33 @@ test "a new piece that's corrected in a window that stayed open is still the sam
     ben_saves("voices>borrowed: Cy\nvoices")
     before = shared()
 
-    save_in_window(anns_drafts()[0], "Hayden", "Haydn")
+    save_in_window(anns_drafts()[0], "Hayden>Haydn")
     ann = edit_as("ann", "", "s\n")
     expect ann.stderr.ends_with("Saved.\n  changed Mass (composer)\n")
     expect shared() == before.replace("Hayden", "Haydn")
+  })
+}
+
+test "any late edit to a new piece merges with any other, however often it was saved before"
+    with scenarios {
+  with_choir(() => {
+    (anns, bens) = (each(Edit.all), each(Edit.all))
+
+    // Ann may take several saves to get the piece right, and ends up changing all of it.
+    (typed, corrections) = each(
+      ("{new_piece}", ""),
+      ("title: Mas\nnote: ask\n", "Mas>Mass;note: ask>composer: Hayden\nvoices: SATB"),
+    )
+    expect edit_as("ann", "id: a>id: a\n\n{typed}").exit_code == 0
+    name = anns_drafts()[0]
+    for step in corrections.split(';').filter(step => not step.is_empty()) {
+      save_in_window(name, step)
+      expect edit_as("ann", "", "s\n").exit_code == 0
+    }
+
+    ben_saves(bens.step)
+    save_in_window(name, anns.step)
+    expect_merged("{original}\n{new_piece}", anns, bens, edit_as("ann", "wait 60", "s\n"))
   })
 }
 
@@ -687,7 +710,7 @@ test "what an open window saves at any point of a save is in the file or offered
 
     // The draft then saves quietly, has a disagreement, or turns out to be shared already.
     ben_saves(each("wait 60", "Bird>W. Byrd", "Bird>Byrd"))
-    _ = ann_resumes("wait 60;keep mine", "s\ne\n", () => save_in_window(name, "Locus", "Os"))
+    _ = ann_resumes("wait 60;keep mine", "s\ne\n", () => save_in_window(name, "Locus>Os"))
       else return
 
     expect edit_as("ann", "wait 60", "s\n").exit_code == 0
@@ -735,7 +758,7 @@ test "what an open window saves during the wait for the lock is offered back" wi
         _ = tasks.sleep(1s)
         process = start_command(command("ann", "Bird>Byrd"))
         _ = tasks.sleep(10s)
-        save_in_window(anns_drafts()[0], "Locus", "Os")
+        save_in_window(anns_drafts()[0], "Locus>Os")
         process
       },
     )
