@@ -18,6 +18,7 @@
 - The file has no comments. A line that begins with `#|` is the program's advice and is dropped, and any other line that isn't a field is sent back with its number.
 - A repeated field merges as one value. So two librarians who each add a `borrowed` line to one piece are asked, and can keep both lines.
 - If both add a piece with the same title, the file gets two pieces. Removing a piece's id deletes that piece and adds a new one.
+- A window that stays open after a save doesn't get the ids of its new pieces. So there such a piece is recognized by having the same title, or else the same other fields, if only one piece does. If both change at once, it's deleted and a new one is added.
 - A new piece stays behind the one that it was put after, or at the end if it was added there.
 - A draft that deletes more than half of the pieces, and more than one, has to be confirmed.
 - If the editor exits with an error, the librarian is asked before anything is saved.

@@ -4,6 +4,7 @@
 //     base            what the shared file had when the draft began
 //     repertoire.txt  the copy that the editor works on
 //     handed_in       that copy as it was when its changes were last handed in
+//     new_pieces      the pieces that had no id in that text, with the ids that they were given
 //
 // The program never rewrites the editor's copy or its base. An editor that still had the old text
 // open could write it back, which would then look like undoing the other librarian's changes.
@@ -67,7 +68,7 @@ pub fn Draft.may_have_work(self) -> Bool {
   io.exists(@path()) and @read() != @base()
 }
 
-const own_files: List<Text> = ["source", "base", "repertoire.txt", "handed_in"]
+const own_files: List<Text> = ["source", "base", "repertoire.txt", "handed_in", "new_pieces"]
 
 // What an interrupted editor left beside the copy, such as vim's .swp file or nano's .save file.
 // Once the draft has been handed in, such a file is only a backup.
@@ -104,19 +105,45 @@ pub fn Draft.base(self) -> List<u8> {
   }
 }
 
-// The base was readable when it was written, so a failure here means that it has been damaged.
 pub fn Draft.base_pieces(self) -> Pieces {
-  records.parse(@base(), @name) catch records.Unreadable(_) {
-    fail error.other("the copy that {@path()} began from is damaged")
+  @pieces_in(@base()) catch records.Unreadable(_) { fail @damaged() }
+}
+
+// Reads one version of the copy.
+pub fn Draft.pieces_in(self, text: [u8]) -> Pieces {
+  claim if succeeds {
+    any Draft.new_pieces(_) returned known {
+      records.parse(text, @name, known) returns pieces and identical(pieces, result)
+    }
   }
+
+  records.parse(text, @name, @new_pieces())
+}
+
+fn Draft.new_pieces_path(self) -> Path { "{@folder}/new_pieces" }
+
+fn Draft.new_pieces(self) -> Pieces {
+  text = io.read(@new_pieces_path()) catch io.Error { reason: :missing, .. } { return Pieces() }
+  records.parse(text, @name) catch _ { fail @damaged() }
+}
+
+// What this program wrote was readable, so if it isn't now, something else has changed it.
+fn Draft.damaged(self) -> error.Error {
+  error.other("the copy that {@path()} began from is damaged")
 }
 
 // Records that the changes in `text` are safe somewhere else. The copy stays, since an editor may
 // still be open on it, and anything that's saved there later counts as a further change.
 pub fn Draft.hand_in(self, text: [u8]) {
   // If a power cut took the copy back to an older text, that would look like undoing the changes.
-  claim before io.save(_, saved, _) { saved == text and io.sync(@path()) returned _ }
+  claim before io.save(_, _, _) { io.sync(@path()) returned _ }
+  claim before io.save(path, saved, _) { path.bytes == @new_pieces_path().bytes or saved == text }
 
   @sync()
+
+  // These come first, since they serve to read the earlier text too.
+  known = @new_pieces()
+  new_pieces = records.new_pieces(text, @name, known) catch _ { panic("the text has been read") }
+  if new_pieces != known { io.save(@new_pieces_path(), records.render(new_pieces)) }
   io.save("{@folder}/handed_in", text)
 }

@@ -5,10 +5,10 @@ with Fs, Disk, FileInfo, FileControl = FakeDisk.new()
 test "each draft has its own copy, and is measured from what was last handed in" {
   first = create("home", "/choir.txt", "old", "marked")
   second = create("home", "/choir.txt", "old", "old")
-  io.save(second.path(), "new")
-  expect first.read() == "marked".bytes and second.read() == "new".bytes
+  io.save(second.path(), "title: new")
+  expect first.read() == "marked".bytes and second.read() == "title: new".bytes
   expect second.base() == "old".bytes
 
-  second.hand_in("new")
-  expect second.base() == "new".bytes and first.base() == "old".bytes
+  second.hand_in("title: new")
+  expect second.base() == "title: new".bytes and first.base() == "old".bytes
 }

@@ -633,6 +633,21 @@ test "whatever fails, what the editor saved gets into the file, and only once" w
   })
 }
 
+test "whatever fails in a late save, a new piece keeps its id" with scenarios {
+  set_time_limit(120s)
+  with_choir(() => {
+    expect edit_as("ann", "id: a>id: a\n\n{new_piece}").exit_code == 0
+    (name, before) = (anns_drafts()[0], shared())
+    save_in_window(name, Edit.retitle.step)
+    _ = simulate(() => edit_as("ann", "wait 60", "s\n"))
+    expect edit_as("ann", "wait 60", "s\n").exit_code == 0
+
+    save_in_window(name, Edit.correct.step)
+    expect edit_as("ann", "wait 60", "s\n").exit_code == 0
+    expect shared() == edited(edited(before, Edit.retitle.step), Edit.correct.step)
+  })
+}
+
 test "whatever fails during a disagreement, neither librarian's work is lost" with scenarios {
   set_time_limit(120s)
   with_choir(() => {

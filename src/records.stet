@@ -10,6 +10,7 @@
 import codec
 import sha256
 import unicode
+import ./likeness
 
 // A piece's values by field name. A field that's on several lines has them joined by line feeds.
 pub type Fields = Map<Text, Text>
@@ -52,26 +53,54 @@ type Paragraph { first_line: Int, fields: Fields = Map(), id: Text? = none }
 
 // A piece with no id gets one that's made from `salt` and its contents. So reading the same text
 // again gives the same ids, and a save that's repeated after a crash doesn't add a piece twice.
-pub fn parse(contents: [u8], salt: Str) -> Pieces {
+// But if it's recognized in `known`, the new pieces of an earlier version, it keeps its id.
+pub fn parse(contents: [u8], salt: Str, known: Pieces = Pieces()) -> Pieces {
   claim if succeeds { have_titles(result) }
 
   paragraphs = split_paragraphs(contents)
-  var ids = IdMaker { salt, taken: Set.of(paragraphs.filter_map(each => each.id)) }
+  recognized = recognize(paragraphs, known)
+  var ids = IdMaker { salt, taken: written_ids(paragraphs).union(Set.of(known.keys())) }
   var pieces = Pieces()
-  for paragraph in take paragraphs {
+  for at, paragraph in take paragraphs {
     if (paragraph.fields.get("title") else "").is_empty() {
       fail Unreadable { line_number: paragraph.first_line, mistake: :no_title }
     }
 
-    id = paragraph.id else ids.make(paragraph.fields)
+    id = paragraph.id else recognized.get(at) else ids.make(paragraph.fields)
     pieces[id] = paragraph.fields
   }
 
   pieces
 }
 
+// The pieces that have no id line, with the ids that `parse` gives them.
+pub fn new_pieces(contents: [u8], salt: Str, known: Pieces) -> Pieces {
+  written = written_ids(split_paragraphs(contents))
+  var pieces = parse(contents, salt, known)
+  pieces.retain((id, _) => not written.has(id))
+  pieces
+}
+
 pub fn has_all_ids(contents: [u8]) -> Bool {
   split_paragraphs(contents).all(paragraph => paragraph.id is not none)
+}
+
+fn written_ids(paragraphs: [Paragraph]) -> Set<Text> {
+  Set.of(paragraphs.filter_map(paragraph => paragraph.id))
+}
+
+// A piece whose id has since been written in the text is already accounted for.
+fn recognize(paragraphs: [Paragraph], known: Pieces) -> Map<Int, Text> {
+  if known.is_empty() { return Map() }
+  written = written_ids(paragraphs)
+  var candidates = copy known
+  candidates.retain((id, _) => not written.has(id))
+  var typed = Map<Int, Fields>()
+  for at, paragraph in paragraphs {
+    if paragraph.id is none { typed[at] = paragraph.fields }
+  }
+
+  likeness.recognize(typed, candidates)
 }
 
 fn split_paragraphs(contents: [u8]) -> List<Paragraph> {

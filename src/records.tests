@@ -58,6 +58,50 @@ test "a new piece never takes the id of a piece further down" {
   expect pieces.size == 2 and pieces[id]["title"] == "Retitled"
 }
 
+const known_pieces = """
+  title: Ave
+  composer: Byrd
+  id: a
+
+  title: Ave
+  composer: Mozart
+  id: b
+
+  title: Mass
+  composer: Haydn
+  id: c
+  """
+
+// Each piece is typed as "title/composer". One that isn't recognized has "-" for its id.
+fn recognized(typed: Str) -> Text {
+  known = parse(known_pieces, "")
+  text = typed.words().map(piece => "title: {piece.replace("/", "\ncomposer: ")}\n\n").join("")
+  parse(text, "", known).keys().map(id => if known.has(id) { id } else { "-" }).join("")
+}
+
+test "a new piece is recognized again by its contents, its title, or all but its title" {
+  expect recognized("Mass/Haydn Ave/Mozart Ave/Byrd") == "cba"
+  expect recognized("Ave/W.Mozart Ave/Byrd Missa/Haydn") == "bac"
+  expect recognized("Mass/Mozart Mass/Haydn Mass/Haydn") == "bc-"
+}
+
+test "a piece that's like several, or like none, isn't guessed at" {
+  expect recognized("Ave/Elgar") == "-"
+  expect recognized("Mass/Bach Mass/Verdi") == "--"
+  expect recognized("Missa/Bach") == "-"
+}
+
+test "a known id isn't given to a second piece" {
+  known = parse("title: A", "")
+  id = known.keys()[0]
+  expect parse("title: A\n\ntitle: B\nid: {id}", "", known).size == 2
+  expect new_pieces("title: B\nid: {id}", "", known).is_empty()
+
+  // The piece has been retitled and filled in since its id was made.
+  changed = parse("title: B\nshelf: 1\nid: {id}", "")
+  expect not parse("title: A", "", changed).has(id)
+}
+
 fn expect_round_trip(pieces: Pieces) {
   again = parse(render(pieces), "other")
   expect again == pieces and render(again) == render(pieces)

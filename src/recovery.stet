@@ -88,7 +88,7 @@ fn is_already_shared(editing: Session, draft: Draft, text: [u8]) -> Bool {
   // The draft can be read, the shared file has every change in it, and saving it wouldn't so much
   // as move a line there.
   claim if succeeds and result {
-    records.parse(text, draft.name) returns mine
+    last Draft.pieces_in(draft, text) returned mine
       and last Draft.base_pieces(draft) returned base
       and last shared_file.read(editing.file) returned theirs
       and merge.keeps_all_changes(base, mine, theirs, theirs)
@@ -96,14 +96,18 @@ fn is_already_shared(editing: Session, draft: Draft, text: [u8]) -> Bool {
       and changes.is_unchanged(theirs, merged)
   }
 
-  mine = records.parse(text, draft.name) catch _ { return false }
+  base = draft.base_pieces()
+  mine = draft.pieces_in(text) catch records.Unreadable(_) { return false }
   theirs = editing.read_shared()
-  merged = merge.merge(draft.base_pieces(), mine, theirs, :mine) else return false
+  merged = merge.merge(base, mine, theirs, :mine) else return false
   changes.are_none(theirs, merged)
 }
 
 fn summary(draft: Draft, text: [u8]) -> List<Text> {
-  mine = records.parse(text, draft.name) catch e { return [e.in_file("the draft")] }
+  mine = draft.pieces_in(text) catch records.Unreadable(mistake) {
+    return [mistake.in_file("the draft")]
+  }
+
   changes.describe(draft.base_pieces(), mine)
 }
 

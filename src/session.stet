@@ -147,8 +147,8 @@ fn Session.save(self, edit draft: Draft) -> Step {
 
   text = draft.read()
   base = draft.base_pieces()
-  mine = records.parse(text, draft.name) catch e {
-    say(e.in_file("your draft"))
+  mine = draft.pieces_in(text) catch records.Unreadable(mistake) {
+    say(mistake.in_file("your draft"))
     return next_step([:reopen])
   }
 
@@ -198,7 +198,9 @@ fn Session.save(self, edit draft: Draft) -> Step {
 spec fn was_read(base: Pieces, mine: Pieces) -> Bool {
   (any Draft.base_pieces(_) returned pieces { identical(pieces, base) })
     and any Draft.read(draft) returned text {
-      records.parse(text, draft.name) returns pieces and identical(pieces, mine)
+      any Draft.pieces_in(reader, parsed) returned pieces {
+        reader.name == draft.name and parsed == text and identical(pieces, mine)
+      }
     }
 }
 
