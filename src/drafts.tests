@@ -12,3 +12,12 @@ test "each draft has its own copy, and is measured from what was last handed in"
   second.hand_in("title: new")
   expect second.base() == "title: new".bytes and first.base() == "old".bytes
 }
+
+test "a removal that fails doesn't leave the editor's files without the copy" {
+  draft = create("home", "/choir.txt", "old", "new")
+  (folder, path) = (draft.folder, draft.path())
+  io.save("{folder}/swap", "typing")
+  Fs.denied = ["home/{draft.name}/swap"]
+  expect (take draft).remove() fails io.Error { reason: :denied, .. }
+  expect io.exists(path)
+}
