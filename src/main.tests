@@ -665,7 +665,7 @@ test "whatever fails during a disagreement, neither librarian's work is lost" wi
 test "whatever fails while a draft is discarded, it's gone or it's offered whole" with scenarios {
   set_time_limit(120s)
   with_choir(() => {
-    ann_is_interrupted("Bird>Byrd")
+    ann_is_interrupted(each("Bird>Byrd", "Bird>Byrd;swap"))
     _ = simulate(() => edit_as("ann", "wait 60", "discard\n"))
     next = edit_as("ann", "wait 60", "s\n")
     if next.stderr.starts_with(offered) {
@@ -673,6 +673,17 @@ test "whatever fails while a draft is discarded, it's gone or it's offered whole
     } else {
       expect next == CommandResult { stderr: "No changes to save.\n" } and shared() == original
     }
+  })
+}
+
+test "whatever fails while a finished draft is cleared away, it isn't heard of again"
+    with scenarios {
+  set_time_limit(120s)
+  with_choir(() => {
+    expect edit_as("ann", "id: a>id: a\n\n{new_piece};swap").exit_code == 0
+    scenarios.move_clock(24h * 31)
+    _ = simulate(() => edit_as("ann", "wait 60"))
+    expect edit_as("ann", "wait 60") == CommandResult { stderr: "No changes to save.\n" }
   })
 }
 
