@@ -93,8 +93,13 @@ pub fn Draft.age(self) -> Duration {
   Clock.now() - latest.moment()
 }
 
+// If this is interrupted, it leaves no editor's file without the copy, and no copy without a base.
 pub fn Draft.remove(take self) {
-  io.remove(@path())  // This comes first, so that there's never a copy without a base.
+  for name in io.list_names(@folder) {
+    if not own_files.has(name) { io.remove_tree("{@folder}/{name}") }
+  }
+
+  io.remove(@path())
   io.remove_tree(@folder)
 }
 
