@@ -450,6 +450,21 @@ test "a draft that the editor had moved aside is named, and can be put back" wit
   })
 }
 
+test "a late save isn't forgotten if its editor is interrupted while it has the copy aside"
+    with scenarios {
+  with_choir(() => {
+    expect edit_as("ann", "Bird>Byrd").exit_code == 0
+    name = anns_drafts()[0]
+    save_in_window(name, "Locus>Os")
+    draft: Path = "{state_folder}/{name}/repertoire.txt"
+    main_host().run_function(() => io.rename(draft, "{draft}.old") catch e { panic("{e}") })
+
+    scenarios.move_clock(24h * 31)
+    expect edit_as("ann", "wait 60").stderr.contains("  {draft}.old\n")
+    expect read_file("{draft}.old") is some(text) and text.contains("Os iste")
+  })
+}
+
 test "a draft that's open in another terminal isn't offered" with scenarios {
   with_choir(() => {
     first = ann_edits("Bird>Byrd;wait 600", "", () => {
