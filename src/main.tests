@@ -465,6 +465,38 @@ test "a late save isn't forgotten if its editor is interrupted while it has the 
   })
 }
 
+type Stage = opened | unchanged | saved | disputed
+
+// Returns the name of a draft of Ann's that has got this far.
+fn draft_at(stage: Stage) -> Text {
+  ann_is_interrupted(if stage is :saved | :disputed { "Bird>Byrd" } else { "" })
+  name = anns_drafts()[0]
+  if stage is :opened { return name }
+
+  if stage is :unchanged { save_in_window(name, "title: >Title: ") }
+  if stage is :disputed { ben_saves("Bird>W. Byrd") }
+  expect edit_as("ann", "wait 60;keep mine", "s\ne\n").exit_code == 0
+  expect read_file("{state_folder}/{name}/handed_in") is not none
+  name
+}
+
+test "wherever an editor leaves new work, and however far the draft had got, it's named and kept"
+    with scenarios {
+  with_choir(() => {
+    draft: Path = "{state_folder}/{draft_at(each(Stage.all))}/repertoire.txt"
+    _ = tasks.sleep(1m)
+    rescue = "{draft}" + each(".swp", ".old")
+    write_file(rescue, "new work")
+    if each(true, false) {
+      main_host().run_function(() => io.remove(draft) catch e { panic("{e}") })
+    }
+
+    scenarios.move_clock(24h * each(0, 31))
+    expect edit_as("ann", "wait 60", "l\n").stderr.contains(" {rescue}\n")
+    expect read_file(rescue) == "new work"
+  })
+}
+
 test "a draft that's open in another terminal isn't offered" with scenarios {
   with_choir(() => {
     first = ann_edits("Bird>Byrd;wait 600", "", () => {
