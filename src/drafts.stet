@@ -10,6 +10,7 @@
 // open could write it back, which would then look like undoing the other librarian's changes.
 import codec
 import error
+import file_details
 import file_trees
 import io
 import settings
@@ -71,15 +72,18 @@ pub fn Draft.may_have_work(self) -> Bool {
 const own_files: List<Text> = ["source", "base", "repertoire.txt", "handed_in", "new_pieces"]
 
 // What an interrupted editor left beside the copy, such as vim's .swp file or nano's .save file.
-// Once the draft has been handed in, such a file is only a backup.
+// One that was there when the draft was handed in is only a backup, unless the copy has gone since.
 pub fn Draft.rescue_files(self) -> List<Path> {
   names = io.list_names(@folder)
-  if names.has("handed_in") { return [] }
+  handed_in = if names.has("repertoire.txt") { io.stat("{@folder}/handed_in") } else { none }
   var files = List<Path>()
   for name in names {
-    if not own_files.has(name) and not file_trees.is_unfinished(name) {
-      files.push("{@folder}/{name}")
-    }
+    if own_files.has(name) or file_trees.is_unfinished(name) { continue }
+    file: Path = "{@folder}/{name}"
+    is_backup = handed_in is some(done)
+      and file_details.metadata(file, false) is some(found)
+      and found.modified <= done.modified
+    if not is_backup { files.push(file) }
   }
 
   files
