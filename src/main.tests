@@ -15,8 +15,8 @@ const original = "{locus}\n{ave}"
 // and saves, `wait 60` for a number of seconds, and `exit 1`. Steps after `if TEXT` only run if the
 // draft has that text, and `keep mine` settles each disagreement. `swap` leaves a swap file, and
 // `report` prints a word to show that the editor got that far. After `no sync`, a power cut can
-// undo its saves. `back up` moves the draft aside, as some editors do before they write it.
-// `drop TEXT` deletes the piece that has that text.
+// undo its saves. `back up` moves the draft aside, as vim does before it writes it, and `hide` does
+// so under an unusual name. `drop TEXT` deletes the piece that has that text.
 fn play_editor(_program: Str) -> u8 {
   play_script() catch _ { 99 }
 }
@@ -42,6 +42,8 @@ fn play_script() -> u8 {
       io.save("{draft}.swp", "unsaved typing")
     } else if step == "back up" {
       io.rename(draft, "{draft}~")
+    } else if step == "hide" {
+      io.rename(draft, "{draft}.old")
     } else if step == "exit 1" {
       return 1
     }
@@ -437,14 +439,22 @@ test "an untouched draft is only offered if the editor rescued something" with s
   })
 }
 
-test "a draft that the editor had moved aside is named, and can be put back" with scenarios {
+test "a draft that the editor had moved to its usual backup is offered back" with scenarios {
   with_choir(() => {
     ann_is_interrupted("Bird>Byrd;back up")
+    expect edit_as("ann", "wait 60", "s\n").stderr.starts_with(offered)
+    expect shared() == original.replace("Bird", "Byrd")
+  })
+}
+
+test "a draft that the editor had moved elsewhere is named, and can be put back" with scenarios {
+  with_choir(() => {
+    ann_is_interrupted("Bird>Byrd;hide")
     name = anns_drafts()[0]
     draft: Path = "{state_folder}/{name}/repertoire.txt"
-    expect edit_as("ann", "wait 60").stderr.contains("  {draft}~\n")
+    expect edit_as("ann", "wait 60").stderr.contains("  {draft}.old\n")
 
-    main_host().run_function(() => io.rename("{draft}~", draft) catch e { panic("{e}") })
+    main_host().run_function(() => io.rename("{draft}.old", draft) catch e { panic("{e}") })
     expect edit_as("ann", "wait 60", "s\n").stderr.starts_with(offered)
     expect shared() == original.replace("Bird", "Byrd")
   })
