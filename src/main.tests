@@ -15,8 +15,8 @@ const original = "{locus}\n{ave}"
 // and saves, `wait 60` for a number of seconds, and `exit 1`. Steps after `if TEXT` only run if the
 // draft has that text, and `keep mine` settles each disagreement. `swap` leaves a swap file, and
 // `report` prints a word to show that the editor got that far. After `no sync`, a power cut can
-// undo its saves. `back up` moves the draft aside, as vim does before it writes it, and `hide` does
-// so under an unusual name. `drop TEXT` deletes the piece that has that text.
+// undo its saves. `back up` moves the draft aside, as vim does before its `rewrite`, and `hide`
+// does so under an unusual name. `drop TEXT` deletes the piece that has that text.
 fn play_editor(_program: Str) -> u8 {
   play_script() catch _ { 99 }
 }
@@ -42,6 +42,8 @@ fn play_script() -> u8 {
       io.save("{draft}.swp", "unsaved typing")
     } else if step == "back up" {
       io.rename(draft, "{draft}~")
+    } else if step == "rewrite" {
+      io.save(draft, io.read("{draft}~"))
     } else if step == "hide" {
       io.rename(draft, "{draft}.old")
     } else if step == "exit 1" {
@@ -687,6 +689,24 @@ test "whatever fails, what the editor saved gets into the file, and only once" w
       expect older == untouched.replace("id: a", "shelf: 4\nid: a")
         and shared().count("title:") == 3
     }
+  })
+}
+
+test "whatever fails as the editor saves by way of a backup, its earlier save can be shared"
+    with scenarios {
+  set_time_limit(120s)
+  with_choir(() => {
+    ann = simulate(() => edit_as("ann", "Bird>Byrd;report;back up;rewrite"))
+    expect edit_as("ann", "wait 60", "s\n").exit_code == 0
+    if ann.stdout == "written" { expect shared() == original.replace("Bird", "Byrd") }
+  })
+}
+
+test "wherever an editor fails in such a save, the same run can go on" with scenarios {
+  with_choir(() => {
+    script = "if Bird;Bird>Byrd;{each("back up", "back up;rewrite")};exit 1"
+    expect edit_as("ann", script, each("s\n", "e\ns\n")).exit_code == 0
+    expect shared() == original.replace("Bird", "Byrd")
   })
 }
 
