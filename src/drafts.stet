@@ -43,12 +43,26 @@ pub fn create(home: Path, source: Str, base: Str, text: Str) -> Draft {
 pub fn open_unless_busy(home: Path, name: Str) -> Draft? {
   folder: Path = "{home}/{name}"
   lock = io.lock("{folder}/", 0s) catch io.Error { reason: :busy | :missing, .. } { return none }
-  Draft { name, folder, lock }
+  draft = Draft { name, folder, lock }
+  draft.put_back()
+  draft
 }
 
 pub fn Draft.path(self) -> Path { "{@folder}/repertoire.txt" }
 pub fn Draft.read(self) -> List<u8> { io.read(@path()) }
 pub fn Draft.source(self) -> Text { io.read_text("{@folder}/source") }
+
+// Vim and Emacs move the copy to this backup before they write it, and may not get any further.
+pub fn Draft.put_back(self) {
+  // A copy that's there is never replaced.
+  claim never uses files except [files.read, io.rename_new]
+
+  if io.exists(@path()) { return }
+  io.rename_new("{@folder}/repertoire.txt~", @path()) catch io.Error {
+    reason: :missing | :exists,
+    ..,
+  } {}
+}
 
 // Not every editor makes its saves survive a power cut.
 pub fn Draft.sync(self) {

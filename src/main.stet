@@ -31,6 +31,7 @@ claim never uses files except [
   drafts.home,
   drafts.create,
   drafts.open_unless_busy,
+  drafts.Draft.put_back,
   drafts.Draft.sync,
   drafts.Draft.hand_in,
   drafts.Draft.remove,

@@ -53,7 +53,7 @@ fn offer(editing: Session, name: Str) -> (Draft, Step)? {
 
   rescued = draft.rescue_files()
   text = draft.read() catch io.Error { reason: :missing, .. } {
-    // Some editors move the copy aside before they write it again.
+    // The editor moved the copy aside, and there's no telling which of its files that is.
     say("Your editor was interrupted while it saved a draft of this file. It left:")
     dialog.list(rescued.map(file => "{file}"))
     say("To have that work offered back, put it in {draft.path()}")

@@ -88,6 +88,7 @@ fn open_editor(draft: Draft) -> Step {
   began = Clock.monotonic()
   outcome = editor.run(draft.path())
   was_quick = Clock.monotonic() - began < detached_editor_time
+  draft.put_back()
   draft.sync()
 
   if outcome is some(trouble) {
