@@ -40,6 +40,16 @@ expect_exit 0 env VISUAL='LANG=C sed -i s/verum/Maria/' EDITOR=false "$PROGRAM" 
 [ -L link ]
 expect_text "$file" 'title: Ave Maria'
 
+# A draft is offered back from any working folder, even if XDG_STATE_HOME isn't a full path.
+printf 'title: Mass\n' > mass.txt
+expect_exit 1 env XDG_STATE_HOME='~/state' EDITOR='f() { sed -i s/Mass/Missa/ "$1"; false; }; f' \
+  "$PROGRAM" mass.txt
+(
+  cd home
+  expect_exit 1 env XDG_STATE_HOME='~/state' EDITOR=true "$PROGRAM" ../mass.txt
+  expect_text err 'changed Missa (title)'
+)
+
 expect_exit 2 "$PROGRAM" missing
 expect_text err 'no such file or folder'
 
