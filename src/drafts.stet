@@ -21,6 +21,9 @@ import ./records { Pieces }
 pub type Draft { pub readonly name: Text, folder: Path, lock: io.Lock }
 
 pub fn home() -> Path {
+  // Drafts are found again from any working folder.
+  claim if succeeds { result.display().starts_with("/") }
+
   folder = settings.path("XDG_STATE_HOME/repertoire")
     else settings.path("HOME/.local/state/repertoire")
     else fail settings.invalid("HOME", "it isn't set")
