@@ -29,4 +29,5 @@
 - The file keeps its mode, group and ACL. Its owner becomes whoever saved it last, unless that was root. A save that couldn't keep them, as by someone outside the file's group, is refused.
 - A draft belongs to the file's full path. One for another path, as after the file was moved, is mentioned but not merged. One that's open in another terminal isn't offered.
 - A draft with no saved changes is still offered if an interrupted editor left a swap or rescue file beside it. After a save, only a file that was written since counts. If the editor had moved the draft itself to `repertoire.txt~`, it's put back. If it's missing otherwise, the editor's files are named on each run, until the librarian puts one back.
+- `XDG_STATE_HOME` is ignored unless it's a full path, and `HOME` then has to be one.
 - A finished draft is removed after 30 days. An unfinished one stays until it's saved or discarded.

@@ -24,11 +24,15 @@ pub fn home() -> Path {
   // Drafts are found again from any working folder.
   claim if succeeds { result.display().starts_with("/") }
 
-  folder = settings.path("XDG_STATE_HOME/repertoire")
-    else settings.path("HOME/.local/state/repertoire")
-    else fail settings.invalid("HOME", "it isn't set")
+  folder = if_full(settings.path("XDG_STATE_HOME/repertoire"))
+    else if_full(settings.path("HOME/.local/state/repertoire"))
+    else fail settings.invalid("HOME", "it isn't set to a full path")
   io.make_private_folders(folder)
   folder
+}
+
+fn if_full(take setting: Path?) -> Path? {
+  if setting is some(path) and path.display().starts_with("/") { setting } else { none }
 }
 
 pub fn create(home: Path, source: Str, base: Str, text: Str) -> Draft {
