@@ -23,6 +23,10 @@ test "a new key stays behind its neighbor, or at either end" {
   expect merged("", "x", "y") == "yx"
 }
 
+test "a new key isn't taken for the last one because the others behind it were removed" {
+  expect merged("abcd", "abcxd", "cba").replace("d", "") == "cxba"
+}
+
 test "only two different new orders clash" {
   expect clash("abcd", "acbd", "adbc") == Clash { mine: "c", theirs: "d" }
   expect merged("abcd", "acbd", "adbc", :mine) == "acbd"
