@@ -55,3 +55,23 @@ test "each key comes once, and without a clash every new order is kept" (
     if order != kept { expect keys.filter(key => kept.has(key)) == order }
   }
 }
+
+test "whatever the other side did, a new key is behind its neighbor or at the end" (
+  drawn: (List<Letter>, List<Letter>, List<Letter>),
+  preferred: Side,
+) {
+  (base, mine, theirs) = (distinct(drawn.0), distinct(drawn.1), distinct(drawn.2))
+  keys = merge(base, mine, theirs, preferred)
+  for (side, other) in [(mine, theirs), (theirs, mine)] {
+    own = keys.filter(key => side.has(key))
+    for at, key in side {
+      if base.has(key) or other.has(key) { continue }
+      place = own.find(key) else panic("no key is lost")
+      if side[at..].any(later => base.has(later) or other.has(later)) {
+        expect own[..place].last() == side[..at].last()
+      } else {
+        expect own[place..] == side[at..]
+      }
+    }
+  }
+}
