@@ -27,7 +27,7 @@ pub fn merge(base: [Text], mine: [Text], theirs: [Text], preferred: Side) -> Lis
   claim every key in theirs { result.has(key) }
 
   is_mine = is_rearranged(mine, base) and (preferred is :mine or not is_rearranged(theirs, base))
-  places = if is_mine { weave(mine, theirs) } else { weave(theirs, mine) }
+  places = if is_mine { weave(base, mine, theirs) } else { weave(base, theirs, mine) }
   var keys = mine + theirs
   keys.sort_by(key => places[key])
   keys.dedup()
@@ -45,17 +45,18 @@ fn shared_with(keys: [Text], others: [Text]) -> List<Text> {
 
 // Gives each key a place to sort by. A key that only `other` has stays behind the key that it
 // follows there, and one that was added at the end stays at the end.
-fn weave(leader: [Text], other: [Text]) -> Map<Text, (Int, Int)> {
+fn weave(base: [Text], leader: [Text], other: [Text]) -> Map<Text, (Int, Int)> {
   var places = Map<Text, (Int, Int)>()
   for at, key in leader { places[key] = (at, 0) }
 
-  last_shared = other.find_last_where(key => places.has(key)) else -1
+  original = Set.of(base)
+  last_known = other.find_last_where(key => places.has(key) or original.has(key)) else -1
   var behind = -1
   for at, key in other {
     if places.get(key) is some((position, _)) {
       behind = position
     } else {
-      places[key] = (if at > last_shared { leader.size } else { behind }, at + 1)
+      places[key] = (if at > last_known { leader.size } else { behind }, at + 1)
     }
   }
 
