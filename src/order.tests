@@ -35,6 +35,11 @@ test "only two different new orders clash" {
   expect clash("abc", "xac", "bcy") is none
 }
 
+test "moving a key that the other side removed doesn't clash with that side's sort" {
+  expect clash("acb", "cba", "bc") is none
+  expect merged("acb", "cba", "bc").replace("a", "") == "bc"
+}
+
 type Letter = a | b | c | d | e
 
 fn distinct(drawn: [Letter]) -> List<Text> { Set.of(drawn.map(each => "{each.name}")).keys() }
