@@ -80,3 +80,13 @@ test "whatever the other side did, a new key is behind its neighbor or at the en
     }
   }
 }
+
+test "orders only clash if both sides moved keys that remain, and then disagree" (
+  drawn: (List<Letter>, List<Letter>, List<Letter>),
+) {
+  (base, mine, theirs) = (distinct(drawn.0), distinct(drawn.1), distinct(drawn.2))
+  if find_clash(base, mine, theirs) is none { return }
+  kept = base.filter(key => mine.has(key) and theirs.has(key))
+  expect mine.filter(key => kept.has(key)) != kept and theirs.filter(key => kept.has(key)) != kept
+  expect mine.filter(key => theirs.has(key)) != theirs.filter(key => mine.has(key))
+}
