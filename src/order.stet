@@ -7,9 +7,8 @@ pub type Side = mine | theirs
 // The first place where two different new orders part, and the key that each side has there.
 pub data Clash { mine: Text, theirs: Text }
 
-// Adding or removing keys isn't a new order.
 pub fn find_clash(base: [Text], mine: [Text], theirs: [Text]) -> Clash? {
-  if not is_rearranged(mine, base) or not is_rearranged(theirs, base) { return none }
+  if not has_new_order(base, mine, theirs) or not has_new_order(base, theirs, mine) { return none }
   my_order = shared_with(mine, theirs)
   their_order = shared_with(theirs, mine)
   for at, key in my_order {
@@ -26,7 +25,8 @@ pub fn merge(base: [Text], mine: [Text], theirs: [Text], preferred: Side) -> Lis
   claim every key in mine { result.has(key) }
   claim every key in theirs { result.has(key) }
 
-  is_mine = is_rearranged(mine, base) and (preferred is :mine or not is_rearranged(theirs, base))
+  is_mine = has_new_order(base, mine, theirs)
+    and (preferred is :mine or not has_new_order(base, theirs, mine))
   places = if is_mine { weave(base, mine, theirs) } else { weave(base, theirs, mine) }
   var keys = mine + theirs
   keys.sort_by(key => places[key])
@@ -34,6 +34,12 @@ pub fn merge(base: [Text], mine: [Text], theirs: [Text], preferred: Side) -> Lis
   keys
 }
 
+// Moving a key that the other side removed doesn't count.
+fn has_new_order(base: [Text], side: [Text], other: [Text]) -> Bool {
+  is_rearranged(shared_with(side, other), base)
+}
+
+// Adding or removing keys isn't a new order.
 pub fn is_rearranged(keys: [Text], base: [Text]) -> Bool {
   shared_with(keys, base) != shared_with(base, keys)
 }
