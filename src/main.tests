@@ -673,6 +673,29 @@ test "old drafts are cleared away, unless they have work in them" with scenarios
   })
 }
 
+test "a draft's age counts from its last save, even one that was made in place" with scenarios {
+  with_choir(() => {
+    expect edit_as("ann", "Bird>Byrd").exit_code == 0
+    name = anns_drafts()[0]
+    draft: Path = "{state_folder}/{name}/repertoire.txt"
+    scenarios.move_clock(24h * 29)
+
+    // This changes the copy's time and not its folder's. It adds a line, or leaves the same text.
+    has_work = each(true, false)
+    main_host().run_function(() => {
+      file = io.open_to_write(draft) catch e { panic("{e}") }
+      (if has_work { file.add("shelf: 4\n") } else { file.write_at(0, "#") }) catch e {
+        panic("{e}")
+      }
+    })
+
+    scenarios.move_clock(24h * 3)
+    ann = edit_as("ann", "wait 60", "l\n")
+    expect ann.stderr.starts_with("{offered}, from 3 days ago.") == has_work
+    expect anns_drafts().has(name)
+  })
+}
+
 test "whatever fails, what the editor saved gets into the file, and only once" with scenarios {
   set_time_limit(120s)
   with_choir(() => {
