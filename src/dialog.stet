@@ -25,6 +25,10 @@ pub fn list(items: [Text]) {
 // Enter chooses the first answer. Keeping the draft for later is always offered too, and it's the
 // answer if nobody is there to give one.
 pub fn ask(offered: [Answer]) -> Answer {
+  claim if result is :discard {
+    last io.read_stdin_line returned some(said) and said.trim().lower_ascii() == "discard".bytes
+  }
+
   answers = offered + [Answer.later]
   loop {
     _ = Stderr.write("{answers.map(answer => answer.label).join(", ")}? [{answers[0].word[..1]}] ")
@@ -36,6 +40,8 @@ pub fn ask(offered: [Answer]) -> Answer {
 }
 
 fn match_answer(line: [u8], answers: [Answer]) -> Answer? {
+  claim if result == :discard { line.trim().lower_ascii() == "discard".bytes }
+
   typed = line.trim().lower_ascii()
   chosen = try answers.first_where(answer => answer.word.bytes.starts_with(typed))
 

@@ -44,6 +44,11 @@ fn Session.damaged(self, damage: records.Unreadable) -> error.Error {
 }
 
 pub fn Session.new_draft(self) -> Draft {
+  // If its base had anything that the copy lacked, saving the draft would undo that.
+  claim before drafts.create(_, source, base, first_text) {
+    source == @source and base == first_text
+  }
+
   @write_ids()
   text = "{advice}\n\n{records.render(@read_shared())}"
   drafts.create(@home, @source, text, text)
@@ -121,6 +126,9 @@ fn Session.save(self, edit draft: Draft) -> Step {
   claim before Draft.base_pieces(opened) { opened.name == (old draft).name }
   claim before shared_file.save(file, base, mine, _) { file == @file and was_read(base, mine) }
 
+  // A choice of order is the librarian's own answer, and is tied to the order that was shown.
+  claim before shared_file.save(_, _, _, choice) { choice is none or was_chosen(choice) }
+
   // The disagreements are between this draft and what the refused save read under the lock. Those
   // same pieces are the new draft's base, or it would undo a save that has landed since.
   claim before drafts.create(_, source, new_base, new_text) {
@@ -168,6 +176,8 @@ fn Session.save(self, edit draft: Draft) -> Step {
 
   var choice: OrderChoice? = none
   loop {
+    invariant choice is none or was_chosen(choice)
+
     shared_file.save(@file, base, mine, choice) catch e {
       match e {
         Disagreement(:order(clash, theirs)) => {
@@ -203,6 +213,12 @@ spec fn was_read(base: Pieces, mine: Pieces) -> Bool {
         reader.name == draft.name and parsed == text and identical(pieces, mine)
       }
     }
+}
+
+spec fn was_chosen(choice: OrderChoice?) -> Bool {
+  any ask_order(_, _, shown) returned answer {
+    choice is some(chosen) and answer == chosen.side and chosen.their_order == shown.keys()
+  }
 }
 
 fn ask_order(clash: order.Clash, mine: Pieces, theirs: Pieces) -> Side? {

@@ -19,6 +19,8 @@ pub type Disagreement = order(order.Clash, Pieces) | contents(Side, Pieces)
 
 // Starts an empty repertoire, unless the file is already there.
 pub fn create(path: Path) {
+  claim never uses files except [io.save_new]
+
   io.save_new(path, "", wait: lock_wait) catch io.Error { reason: :exists, .. } {}
 }
 
@@ -48,6 +50,10 @@ pub fn write_ids(path: Path) {
 // Makes what the file has now survive a power cut. A save that was interrupted may have replaced it
 // without getting that far. An update that changes nothing only syncs, and it follows a link.
 pub fn sync(path: Path) {
+  claim if succeeds {
+    any io.update(updated, _, _, _) returned _ { updated == path }
+  }
+
   io.update(path, wait: lock_wait, contents => {
     claim if succeeds { contents is some(found) and result == found }
 
