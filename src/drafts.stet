@@ -65,10 +65,8 @@ pub fn Draft.put_back(self) {
   claim never uses files except [files.read, io.rename_new]
 
   if io.exists(@path()) { return }
-  io.rename_new("{@folder}/repertoire.txt~", @path()) catch io.Error {
-    reason: :missing | :exists,
-    ..,
-  } {}
+  backup: Path = "{@folder}/repertoire.txt~"
+  io.rename_new(backup, @path()) catch io.Error { reason: :missing | :exists, .. } {}
 }
 
 // Not every editor makes its saves survive a power cut.

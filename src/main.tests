@@ -477,6 +477,15 @@ test "a late save isn't forgotten if its editor is interrupted while it has the 
   })
 }
 
+test "a copy that was moved aside is named, though it's older than the draft's last save"
+    with scenarios {
+  with_choir(() => {
+    draft: Path = "{state_folder}/{draft_at(:saved)}/repertoire.txt"
+    main_host().run_function(() => io.rename(draft, "{draft}.old") catch e { panic("{e}") })
+    expect edit_as("ann", "wait 60").stderr.contains("  {draft}.old\n")
+  })
+}
+
 type Stage = opened | unchanged | saved | disputed
 
 // Returns the name of a draft of Ann's that has got this far.
