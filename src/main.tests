@@ -742,6 +742,21 @@ test "wherever an editor fails in such a save, the same run can go on" with scen
   })
 }
 
+test "whatever fails as a piece is added, editing it afterward doesn't add it twice"
+    with scenarios {
+  set_time_limit(120s)
+  with_choir(() => {
+    ann_is_interrupted("id: a>id: a\n\n{new_piece}")
+    name = anns_drafts()[0]
+    _ = simulate(() => edit_as("ann", "wait 60", "s\n"))
+
+    step = each(Edit.retitle, Edit.correct).step
+    save_in_window(name, step)
+    expect edit_as("ann", "wait 60;keep mine", "s\ne\n").exit_code == 0
+    expect without_ids(shared()) == without_ids(edited("{original}\n{new_piece}", step))
+  })
+}
+
 test "whatever fails in a late save, a new piece keeps its id" with scenarios {
   set_time_limit(120s)
   with_choir(() => {
