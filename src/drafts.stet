@@ -4,7 +4,7 @@
 //     base            what the shared file had when the draft began
 //     repertoire.txt  the copy that the editor works on
 //     handed_in       that copy as it was when its changes were last handed in
-//     new_pieces      the pieces that had no id in that text, with the ids that they were given
+//     new_pieces      the pieces with no id in that text or in a save since, and the ids they got
 //
 // The program never rewrites the editor's copy or its base. An editor that still had the old text
 // open could write it back, which would then look like undoing the other librarian's changes.
@@ -160,9 +160,28 @@ fn Draft.damaged(self) -> error.Error {
   error.other("the copy that {@path()} began from is damaged")
 }
 
-// Records that the changes in `text` are safe somewhere else. The copy stays, since an editor may
-// still be open on it, and anything that's saved there later counts as a further change.
-pub fn Draft.hand_in(self, text: [u8]) {
+// Stores the ids of `mine`'s new pieces before a save can share them. Those that are already known
+// stay as they were handed in.
+pub fn Draft.note_new_pieces(self, text: [u8], mine: Pieces) {
+  claim never uses files except [files.read, io.save]
+  claim before io.save(path, _, _) { path.bytes == @new_pieces_path().bytes }
+
+  var known = @new_pieces()
+  for id, fields in records.new_pieces(text, mine) {
+    if not known.has(id) { known[id] = fields }
+  }
+
+  @store_new_pieces(known)
+}
+
+fn Draft.store_new_pieces(self, pieces: Pieces) {
+  if pieces != @new_pieces() { io.save(@new_pieces_path(), records.render(pieces)) }
+}
+
+// Records that the changes in `text`, which was read as `mine`, are safe somewhere else. The copy
+// stays, since an editor may still be open on it, and anything that's saved there later counts as a
+// further change.
+pub fn Draft.hand_in(self, text: [u8], mine: Pieces) {
   // If a power cut took the copy back to an older text, that would look like undoing the changes.
   claim before io.save(_, _, _) { io.sync(@path()) returned _ }
   claim before io.save(path, saved, _) { path.bytes == @new_pieces_path().bytes or saved == text }
@@ -170,8 +189,6 @@ pub fn Draft.hand_in(self, text: [u8]) {
   @sync()
 
   // These come first, since they serve to read the earlier text too.
-  known = @new_pieces()
-  new_pieces = records.new_pieces(text, @name, known) catch _ { panic("the text has been read") }
-  if new_pieces != known { io.save(@new_pieces_path(), records.render(new_pieces)) }
+  @store_new_pieces(records.new_pieces(text, mine))
   io.save("{@folder}/handed_in", text)
 }

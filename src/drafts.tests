@@ -9,7 +9,7 @@ test "each draft has its own copy, and is measured from what was last handed in"
   expect first.read() == "marked".bytes and second.read() == "title: new".bytes
   expect second.base() == "old".bytes
 
-  second.hand_in("title: new")
+  second.hand_in("title: new", second.pieces_in("title: new"))
   expect second.base() == "title: new".bytes and first.base() == "old".bytes
 }
 

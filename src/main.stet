@@ -33,6 +33,7 @@ claim never uses files except [
   drafts.open_unless_busy,
   drafts.Draft.put_back,
   drafts.Draft.sync,
+  drafts.Draft.note_new_pieces,
   drafts.Draft.hand_in,
   drafts.Draft.remove,
 ]

@@ -73,12 +73,14 @@ pub fn parse(contents: [u8], salt: Str, known: Pieces = Pieces()) -> Pieces {
   pieces
 }
 
-// The pieces that have no id line, with the ids that `parse` gives them.
-pub fn new_pieces(contents: [u8], salt: Str, known: Pieces) -> Pieces {
-  written = written_ids(split_paragraphs(contents))
-  var pieces = parse(contents, salt, known)
-  pieces.retain((id, _) => not written.has(id))
-  pieces
+// Of the pieces that were read from `contents`, those that have no id line there.
+pub fn new_pieces(contents: [u8], pieces: Pieces) -> Pieces {
+  paragraphs = split_paragraphs(contents) catch _ { panic("the pieces were read from this text") }
+  without(pieces, written_ids(paragraphs))
+}
+
+fn without(pieces: Pieces, ids: Set<Text>) -> Pieces {
+  Map.of(pieces.keys().filter(id => not ids.has(id)), id => (copy id, copy pieces[id]))
 }
 
 pub fn has_all_ids(contents: [u8]) -> Bool {
@@ -92,15 +94,12 @@ fn written_ids(paragraphs: [Paragraph]) -> Set<Text> {
 // A piece whose id has since been written in the text is already accounted for.
 fn recognize(paragraphs: [Paragraph], known: Pieces) -> Map<Int, Text> {
   if known.is_empty() { return Map() }
-  written = written_ids(paragraphs)
-  var candidates = copy known
-  candidates.retain((id, _) => not written.has(id))
   var typed = Map<Int, Fields>()
   for at, paragraph in paragraphs {
     if paragraph.id is none { typed[at] = paragraph.fields }
   }
 
-  likeness.recognize(typed, candidates)
+  likeness.recognize(typed, without(known, written_ids(paragraphs)))
 }
 
 fn split_paragraphs(contents: [u8]) -> List<Paragraph> {

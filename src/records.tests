@@ -95,7 +95,7 @@ test "a known id isn't given to a second piece" {
   known = parse("title: A", "")
   id = known.keys()[0]
   expect parse("title: A\n\ntitle: B\nid: {id}", "", known).size == 2
-  expect new_pieces("title: B\nid: {id}", "", known).is_empty()
+  expect new_pieces("title: A\nid: {id}", known).is_empty()
 
   // The piece has been retitled and filled in since its id was made.
   changed = parse("title: B\nshelf: 1\nid: {id}", "")

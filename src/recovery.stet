@@ -36,7 +36,7 @@ fn offer(editing: Session, name: Str) -> (Draft, Step)? {
   }
 
   // The text that's marked as done with is the one that was found in the shared file.
-  claim before Draft.hand_in(_, handed) {
+  claim before Draft.hand_in(_, handed, _) {
     is_already_shared(text: handed) returned true and shared_file.sync(editing.file) returned _
   }
 
@@ -62,7 +62,7 @@ fn offer(editing: Session, name: Str) -> (Draft, Step)? {
 
   if rescued.is_empty() and is_already_shared(editing, draft, text) {
     shared_file.sync(editing.file)
-    draft.hand_in(text)
+    draft.hand_in(text, draft.pieces_in(text))
     return none
   }
 

@@ -141,7 +141,7 @@ fn Session.save(self, edit draft: Draft) -> Step {
 
   // Only the text that was read is marked as done with, and not until its changes are in the shared
   // file or in a new draft.
-  claim before Draft.hand_in(done, handed) {
+  claim before Draft.hand_in(done, handed, _) {
     done.name == (old draft).name
       and Draft.read returned handed
       and (shared_file.save returned _
@@ -162,7 +162,7 @@ fn Session.save(self, edit draft: Draft) -> Step {
   }
 
   if changes.are_none(base, mine) {
-    draft.hand_in(text)
+    draft.hand_in(text, mine)
     say("No changes to save.")
     return :stop(:finished)
   }
@@ -174,6 +174,7 @@ fn Session.save(self, edit draft: Draft) -> Step {
     if step is not :save { return step }
   }
 
+  draft.note_new_pieces(text, mine)
   var choice: OrderChoice? = none
   loop {
     invariant choice is none or was_chosen(choice)
@@ -187,7 +188,7 @@ fn Session.save(self, edit draft: Draft) -> Step {
         }
         Disagreement(:contents(side, theirs)) => {
           successor = @draft_of_disputes(disputes.mark(base, mine, theirs, side), theirs)
-          draft.hand_in(text)
+          draft.hand_in(text, mine)
           draft = successor
           return next_step([:reopen])
         }
@@ -200,7 +201,7 @@ fn Session.save(self, edit draft: Draft) -> Step {
 
     say("Saved.")
     dialog.list(changes.describe(base, mine))
-    draft.hand_in(text)
+    draft.hand_in(text, mine)
     return :stop(:finished)
   }
 }
