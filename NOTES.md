@@ -4,6 +4,10 @@
 - Is it a disagreement when both librarians put the pieces in a different new order? It's taken as one: the later librarian sees where the two orders part, and chooses. One librarian's sort merges quietly.
 - Should the undisputed part of a save go in while a disagreement is open? It doesn't. A save goes in whole, or waits in the draft.
 - If both librarians change `copies: 40` to `copies: 39`, is that one lost copy or two? Fields are only text, so it counts as agreement.
+- If the file is opened through a link that's pointed elsewhere during the edit, as to next season's copy, which file should get the save? The one that the link leads to at the save gets it, with no warning. It could ask first.
+- Should a draft follow a file that was moved or renamed? It doesn't, since another choir's file could look the same. It's named on every run, and can only be saved or discarded once the file is back at its old path. It could be offered for this file, with a warning.
+- Should a save in the old window reach a draft of disagreements that's still unsettled? It's measured against the shared file alone. So undoing a change there does nothing, and the change still goes in with the disagreement. It could be held back until that's settled.
+- If an editor dies with the draft moved aside to a name other than `repertoire.txt~`, should the librarian be asked which file to use? They're only named, and that draft can't be discarded until one is put back.
 
 ## Rules that must always hold
 1. My save never undoes what another librarian saved, and never drops a change of mine.
@@ -18,8 +22,8 @@
 - The file has no comments. A line that begins with `#|` is the program's advice and is dropped, and any other line that isn't a field is sent back with its number.
 - A repeated field merges as one value. So two librarians who each add a `borrowed` line to one piece are asked, and can keep both lines.
 - If both add a piece with the same title, the file gets two pieces. Removing a piece's id deletes that piece and adds a new one.
-- A window that stays open after a save doesn't get the ids of its new pieces. So there such a piece is recognized by having the same title, or else the same other fields, if only one piece does. If both change at once, it's deleted and a new one is added.
-- A new piece stays behind the one that it was put after, or at the end if it was added there.
+- A draft never gets the id lines of the pieces that were added in it. If it's edited after a save, as in a window that stayed open, such a piece is recognized by having the same title, or else the same other fields, if only one piece does. If both change at once, it counts as another piece.
+- A new piece stays behind the one that it was put after, or at the end if it was added there. Moving a piece that the other librarian deleted isn't a new order.
 - A draft that deletes more than half of the pieces, and more than one, has to be confirmed.
 - If the editor exits with an error, the librarian is asked before anything is saved.
 - If input ends at a question, the draft is kept for later. Discarding one takes the whole word "discard".

@@ -58,11 +58,14 @@ Proved, each with where its proof stops:
 - A merge keeps every piece and value that either librarian added, changed or removed, alters no
   other, and leaves no piece without a title. It's refused exactly when both changed one field in
   different ways, one edited a piece that the other deleted, or both added different pieces with the
-  same id. Recognizing a piece by its id line, and the order of the merged pieces, are only tested.
+  same id. Recognizing a piece, by its id line or by its contents if it's new, and the order of the
+  merged pieces, are only tested.
 - What a save writes is that merge, of one reading of your draft with what the shared file had under
   the lock. If that file can be read, the merge is only held back for a disagreement, or to ask about
   the order. Your answer only counts while the file has the order that you were asked about. Noticing
-  that two orders clash, and turning text into pieces and back, are only tested.
+  that two orders clash, reading that answer, and turning text into pieces and back, are only tested.
+- Writing down the ids of pieces that were typed straight into the file writes back just the pieces
+  that were read under the lock. That it's done before each draft is only tested.
 - A draft of disagreements has all of your changes on your side and all of theirs on their side. Only
   what you really disagree about is there twice, and the rest is merged. It's measured from the very
   file that your save was refused against. Writing it out with its marker lines is only tested.
@@ -70,7 +73,7 @@ Proved, each with where its proof stops:
   into a draft of disagreements, or has turned out to hold nothing new. After a crash, that last case
   needs a readable draft whose every change is in the shared file. That this covers a new order rests
   on the merge's ordering, which is only tested.
-- A draft is only removed if you answered "discard", or if its copy is missing or unchanged and no
+- A draft is only removed if you typed "discard", or if its copy is missing or unchanged and no
   rescue file was found beside it. Finding those files is only tested.
 - The draft's copy is synced when the editor exits, and again before it's marked as done with. That
   this is enough to survive a power cut is only tested.
@@ -79,7 +82,8 @@ Proved, each with where its proof stops:
   tested here.
 
 Also only tested: that the file keeps its mode, group and ACL, how a draft and its base are stored, and
-that unfinished drafts are offered back. No rule relies on a check at run time.
+that unfinished drafts are offered back, each for its own file. No rule relies on a check at run
+time.
 
 The tests simulate kills, power cuts, failing disks, a stuck lock and simultaneous saves. They also have
 another librarian, or an open window, save just before each file operation of a run. The scripts in
