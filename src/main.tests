@@ -5,6 +5,7 @@ import unix
 import server/scenarios {
   CommandResult, main_host, read_file, run_command, start_command, write_file,
 }
+import ./order { Side }
 import ./records
 
 const ave = "title: Ave verum\ncomposer: Bird\nid: a\n"
@@ -13,10 +14,10 @@ const original = "{locus}\n{ave}"
 
 // Plays the editor that `sh` would run. SCRIPT has steps such as `Bird>Byrd`, which replaces text
 // and saves, `wait 60` for a number of seconds, and `exit 1`. Steps after `if TEXT` only run if the
-// draft has that text, and `keep mine` settles each disagreement. `swap` leaves a swap file, and
-// `report` prints a word to show that the editor got that far. After `no sync`, a power cut can
-// undo its saves. `back up` moves the draft aside, as vim does before its `rewrite`, and `hide`
-// does so under an unusual name. `drop TEXT` deletes the piece that has that text.
+// draft has that text, and `keep mine` or `keep theirs` settles each disagreement. `swap` leaves a
+// swap file, and `report` prints a word to show that the editor got that far. After `no sync`, a
+// power cut can undo its saves. `back up` moves the draft aside, as vim does before its `rewrite`,
+// and `hide` does so under an unusual name. `drop TEXT` deletes the piece that has that text.
 fn play_editor(_program: Str) -> u8 {
   play_script() catch _ { 99 }
 }
@@ -32,8 +33,8 @@ fn play_script() -> u8 {
       _ = tasks.sleep(Duration.from_seconds(seconds.to_int() else panic("not a number")))
     } else if step.strip_prefix("if ") is some(text) {
       is_skipping = not io.read_text(draft).contains(text)
-    } else if step == "keep mine" {
-      io.save(draft, without_their_versions(io.read_text(draft)))
+    } else if step.strip_prefix("keep ") is some(side) {
+      io.save(draft, settled(io.read_text(draft), Side.from_name(side) else panic("not a side")))
     } else if step == "no sync" {
       durable = false
     } else if step == "report" {
@@ -60,12 +61,18 @@ fn edited(text: Str, step: Str) -> Text {
   text.split_text("\n\n").filter(piece => not piece.contains(unwanted)).join("\n\n")
 }
 
-fn without_their_versions(text: Str) -> Text {
-  var kept = "", is_theirs = false
+fn settled(text: Str, side: Side) -> Text {
+  var kept = "", inside: Side? = none
   for line in text.lines() {
-    if line == records.divider { is_theirs = true }
-    if not is_theirs and line != records.mine_marker { kept.add("{line}\n") }
-    if line == records.theirs_marker { is_theirs = false }
+    if line == records.mine_marker {
+      inside = :mine
+    } else if line == records.divider {
+      inside = :theirs
+    } else if line == records.theirs_marker {
+      inside = none
+    } else if inside is none or inside == side {
+      kept.add("{line}\n")
+    }
   }
 
   kept
@@ -982,5 +989,49 @@ test "a draft isn't done with while a power cut could still undo its save" with 
 
     expect edit_as("ann", "wait 60", "s\n").exit_code == 0
     expect shared() == original.replace("Bird", "Byrd")
+  })
+}
+
+const lamb = "title: The Lamb\ncomposer: Tavener\nid: c\n"
+const zadok = "title: Zadok\ncomposer: Handel\nid: d\n"
+const four_pieces = "{ave}\n{locus}\n{lamb}\n{zadok}"
+
+fn with_four_pieces(scene: fn()) {
+  with_choir(() => {
+    write_file("shared/choir.txt", four_pieces)
+    scene()
+  })
+}
+
+// Drafts are named by their date, so this has the next one come before or after those so far.
+fn vary_order_of_drafts() { scenarios.move_clock(24h * each(-2, 2)) }
+
+// Ann makes this change and corrects the composer, and puts off her disagreement with Ben about
+// that. Returns the name of the draft that her window has open.
+fn ann_puts_off_a_disagreement(change: Str) -> Text {
+  ann_is_interrupted("{change};Bird>Byrd")
+  window = anns_drafts()[0]
+  ben_saves("Bird>William Byrd")
+  vary_order_of_drafts()
+  expect edit_as("ann", "", "s\nl\n").exit_code == 1
+  window
+}
+
+test "an undo in the old window is offered once the disagreement is settled" with scenarios {
+  with_four_pieces(() => {
+    save_in_window(ann_puts_off_a_disagreement("\n{zadok}>"), "{lamb}>{lamb}\n{zadok}")
+    ann = edit_as("ann", "keep theirs", "e\ns\n")
+    expect ann.exit_code == 0 and ann.stderr.contains(" ago.\n  added Zadok\n")
+    expect shared() == four_pieces.replace("Bird", "William Byrd")
+  })
+}
+
+test "a save in the old window is offered once the disagreement is discarded" with scenarios {
+  with_four_pieces(() => {
+    save_in_window(ann_puts_off_a_disagreement("\n{zadok}>"), "id: c>shelf: 3\nid: c")
+    ann = edit_as("ann", "", "discard\ns\n")
+    expect ann.exit_code == 0 and ann.stderr.contains(" ago.\n  changed The Lamb (shelf)\n")
+    expect shared()
+      == four_pieces.replace("Bird", "William Byrd").replace("id: c", "shelf: 3\nid: c")
   })
 }
