@@ -1035,3 +1035,61 @@ test "a save in the old window is offered once the disagreement is discarded" wi
       == four_pieces.replace("Bird", "William Byrd").replace("id: c", "shelf: 3\nid: c")
   })
 }
+
+// Each kind of change that Ann could regret, with how she takes it back.
+const regrets: List<(Text, Text)> = [
+  ("\n{zadok}>", "{lamb}>{lamb}\n{zadok}"),
+  ("{zadok}>{zadok}\n{new_piece}", "\n{new_piece}>"),
+  ("Handel>Haydn", "Haydn>Handel"),
+  ("id: d>shelf: 1\nid: d", "shelf: 1\n>"),
+  ("{lamb}\n{zadok}>{zadok}\n{lamb}", "{zadok}\n{lamb}>{lamb}\n{zadok}"),
+]
+
+test "any undo outlasts the disagreements, however many rounds they take and however they end"
+    with scenarios {
+  set_time_limit(120s)
+  with_four_pieces(() => {
+    (change, undo) = each(regrets)
+    var window = ann_puts_off_a_disagreement(change)
+    if each(false, true) {
+      // After a second round, Ann has two old windows.
+      second = anns_drafts().first_where(name => name != window) else panic("there are two")
+      window = each(window, second)
+      ben_saves("William Byrd>W. Byrd")
+      expect edit_as("ann", "keep mine", "e\nl\n").exit_code == 1
+    }
+
+    bens = shared()
+    save_in_window(window, undo)
+    scenarios.move_clock(24h * 40)
+    expect edit_as("ann", "wait 60", "l\n").stderr.count(offered) == 1
+
+    ending = each("edit", "discard")
+    ann = edit_as("ann", "wait 60;keep theirs", "{ending}\ns\n")
+    expect ann.stderr.count(offered) == if ending == "edit" { 2 } else { 1 }
+    expect shared() == bens
+    expect edit_as("ann", "wait 60") == CommandResult { stderr: "No changes to save.\n" }
+  })
+}
+
+test "an undo waits while the disagreements are open in another terminal" with scenarios {
+  with_four_pieces(() => {
+    window = ann_puts_off_a_disagreement("Handel>Haydn")
+    _ = ann_edits("wait 600;keep theirs", "e\nl\n", () => {
+      save_in_window(window, "Haydn>Handel")
+      expect not edit_as("ann", "wait 60").stderr.contains(offered)
+    })
+
+    expect edit_as("ann", "wait 60", "s\n").stderr.starts_with(offered)
+    expect shared() == four_pieces.replace("Bird", "William Byrd")
+  })
+}
+
+test "the old window's draft isn't cleared away while its disagreements are unsettled"
+    with scenarios {
+  with_four_pieces(() => {
+    window = ann_puts_off_a_disagreement("Handel>Haydn")
+    scenarios.move_clock(24h * 40)
+    expect edit_as("ann", "wait 60", "l\n").exit_code == 0 and anns_drafts().has(window)
+  })
+}
