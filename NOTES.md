@@ -6,14 +6,13 @@
 - If both librarians change `copies: 40` to `copies: 39`, is that one lost copy or two? Fields are only text, so it counts as agreement.
 - If the file is opened through a link that's pointed elsewhere during the edit, as to next season's copy, which file should get the save? The one that the link leads to at the save gets it, with no warning. It could ask first.
 - Should a draft follow a file that was moved or renamed? It doesn't, since another choir's file could look the same. It's named on every run, and can only be saved or discarded once the file is back at its old path. It could be offered for this file, with a warning.
-- Should a save in the old window reach a draft of disagreements that's still unsettled? It's measured against the shared file alone. So undoing a change there does nothing, and the change still goes in with the disagreement. It could be held back until that's settled.
 - If an editor dies with the draft moved aside to a name other than `repertoire.txt~`, should the librarian be asked which file to use? They're only named, and that draft can't be discarded until one is put back.
 
 ## Rules that must always hold
 1. My save never undoes what another librarian saved, and never drops a change of mine.
 2. Changes to different fields merge without a question, even if someone sorted the file or retitled the piece.
 3. When we really disagree, including when I edit a piece that someone deleted, I see both versions, and nothing is saved until I choose.
-4. What I saved in my editor is either in the shared file or offered back to me, whatever crashed.
+4. Whatever I saved in my editor, an undo included, is either in the shared file or offered back to me, whatever crashed.
 5. The shared file is always whole, old or new, and keeps its permissions.
 6. An editor that I leave open, or a question that I leave unanswered, never blocks anyone.
 
@@ -34,4 +33,5 @@
 - A draft belongs to the file's full path. One for another path, as after the file was moved, is mentioned but not merged. One that's open in another terminal isn't offered.
 - A draft with no saved changes is still offered if an interrupted editor left a swap or rescue file beside it. After a save, only a file that was written since counts. If the editor had moved the draft itself to `repertoire.txt~`, it's put back. If it's missing otherwise, the editor's files are named on each run, until the librarian puts one back.
 - `XDG_STATE_HOME` is ignored unless it's a full path, and `HOME` then has to be one.
-- A finished draft is removed after 30 days. An unfinished one stays until it's saved or discarded.
+- While a draft of disagreements is unsettled, through any number of rounds, a later save in the window that it came from waits, and is only mentioned. Once the disagreements are saved or discarded, it's offered in that run or the next, if it would then change the file. It brings only what changed in that window since the disagreement.
+- A finished draft is removed after 30 days, unless its disagreements are still unsettled. An unfinished one stays until it's saved or discarded.

@@ -5,6 +5,7 @@
 //     repertoire.txt  the copy that the editor works on
 //     handed_in       that copy as it was when its changes were last handed in
 //     new_pieces      the pieces with no id in that text or in a save since, and the ids they got
+//     successor       the name of the draft of disagreements that its changes were last carried into
 //
 // The program never rewrites the editor's copy or its base. An editor that still had the old text
 // open could write it back, which would then look like undoing the other librarian's changes.
@@ -18,7 +19,7 @@ import time
 import ./records { Pieces }
 
 // The lock marks the draft as in use. The system releases it however this program ends.
-pub type Draft { pub readonly name: Text, folder: Path, lock: io.Lock }
+pub type Draft { pub readonly name: Text, home: Path, folder: Path, lock: io.Lock }
 
 pub fn home() -> Path {
   // Drafts are found again from any working folder.
@@ -35,14 +36,16 @@ fn if_full(take setting: Path?) -> Path? {
   if setting is some(path) and path.display().starts_with("/") { setting } else { none }
 }
 
-pub fn create(home: Path, source: Str, base: Str, text: Str) -> Draft {
+// A draft of disagreements has an `origin`, the draft whose changes it carries on.
+pub fn create(home: Path, source: Str, base: Str, text: Str, origin: read Draft? = none) -> Draft {
   name = "{time.date(Clock.now())}-{codec.hex(Random.bytes(6))}"
   folder: Path = "{home}/{name}"
   io.make_private_folders(folder)
-  draft = Draft { name, folder, lock: io.lock("{folder}/") }
+  draft = Draft { name, home, folder, lock: io.lock("{folder}/") }
   io.save("{folder}/source", source)
   io.save("{folder}/base", base)
-  io.save(draft.path(), text)  // This comes last, so that there's never a copy without a base.
+  if origin is some(earlier) { io.save("{earlier.folder}/successor", name) }
+  io.save(draft.path(), text)  // This comes last, so that there's never a copy without the rest.
   draft
 }
 
@@ -50,7 +53,7 @@ pub fn create(home: Path, source: Str, base: Str, text: Str) -> Draft {
 pub fn open_unless_busy(home: Path, name: Str) -> Draft? {
   folder: Path = "{home}/{name}"
   lock = io.lock("{folder}/", 0s) catch io.Error { reason: :busy | :missing, .. } { return none }
-  draft = Draft { name, folder, lock }
+  draft = Draft { name, home, folder, lock }
   draft.put_back()
   draft
 }
@@ -88,7 +91,23 @@ pub fn Draft.may_have_work(self) -> Bool {
   io.exists(@path()) and @read() != @base()
 }
 
-const own_files: List<Text> = ["source", "base", "repertoire.txt", "handed_in", "new_pieces"]
+// Whether what this draft handed in is still in a draft of disagreements, of any round. The shared
+// file doesn't have those changes yet, so an undo of one would pass for being there already.
+pub fn Draft.is_waiting(self) -> Bool {
+  name = @successor() else return false
+
+  // If it can't be opened, either another run is using it or it was discarded.
+  next = open_unless_busy(@home, name) else return io.exists("{@home}/{name}")
+  if io.exists("{next.folder}/handed_in") { next.is_waiting() } else { next.may_have_work() }
+}
+
+fn Draft.successor(self) -> Text? {
+  io.read_text("{@folder}/successor") catch io.Error { reason: :missing, .. } { return none }
+}
+
+const own_files: List<Text> = [
+  "source", "base", "repertoire.txt", "handed_in", "new_pieces", "successor",
+]
 
 // What an interrupted editor left beside the copy, such as vim's .swp file or nano's .save file.
 // One that was there when the draft was handed in is only a backup, unless the copy has gone since.

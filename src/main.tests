@@ -1039,7 +1039,7 @@ test "a save in the old window is offered once the disagreement is discarded" wi
 // Each kind of change that Ann could regret, with how she takes it back.
 const regrets: List<(Text, Text)> = [
   ("\n{zadok}>", "{lamb}>{lamb}\n{zadok}"),
-  ("{zadok}>{zadok}\n{new_piece}", "\n{new_piece}>"),
+  ("{zadok}>{zadok}\n{new_piece}", "drop SATB"),
   ("Handel>Haydn", "Haydn>Handel"),
   ("id: d>shelf: 1\nid: d", "shelf: 1\n>"),
   ("{lamb}\n{zadok}>{zadok}\n{lamb}", "{zadok}\n{lamb}>{lamb}\n{zadok}"),

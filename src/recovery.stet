@@ -14,7 +14,7 @@ const finished_draft_life = 24h * 30
 // Returns none if the librarian took up no draft, and so wants a new one.
 pub fn offer_drafts(editing: Session) -> Ending? {
   var ending: Ending? = none
-  for name in io.list_names(editing.home) {
+  for name in names_in_turn(editing.home) {
     // One damaged draft mustn't keep the librarian from working.
     (draft, step) = (offer(editing, name) catch e {
       say("Skipped the draft in {editing.home}/{name}: {e}")
@@ -26,6 +26,21 @@ pub fn offer_drafts(editing: Session) -> Ending? {
   }
 
   ending
+}
+
+// Drafts that wait come last, since this run may settle what they're waiting for.
+fn names_in_turn(home: Path) -> List<Text> {
+  var ready = List<Text>(), waiting = List<Text>()
+  for name in io.list_names(home) {
+    // A damaged draft is reported when its turn comes.
+    waits = (drafts.open_unless_busy(home, name) is some(draft) and draft.is_waiting()) catch _ {
+      false
+    }
+
+    if waits { waiting.push(name) } else { ready.push(name) }
+  }
+
+  ready + waiting
 }
 
 // Returns the draft and what to do with it, if the librarian takes it up.
@@ -40,14 +55,24 @@ fn offer(editing: Session, name: Str) -> (Draft, Step)? {
     is_already_shared(text: handed) returned true and shared_file.sync(editing.file) returned _
   }
 
+  // A draft that waits behind disagreements isn't removed, marked as done with or taken up.
+  claim before Draft.remove(_) { last Draft.is_waiting returned false }
+  claim before Draft.hand_in(_, _, _) { last Draft.is_waiting returned false }
+  claim if succeeds and result is not none { last Draft.is_waiting returned false }
+
   draft = try drafts.open_unless_busy(editing.home, name)
   if not draft.may_have_work() {
-    if draft.age() > finished_draft_life { draft.remove() }
+    if draft.age() > finished_draft_life and not draft.is_waiting() { draft.remove() }
     return none
   }
 
   if draft.source() != editing.source {
     say("You also have an unfinished draft of {draft.source()}, at {draft.path()}")
+    return none
+  }
+
+  if draft.is_waiting() {
+    say("What you saved in {draft.path()} waits until its disagreements are saved or discarded.")
     return none
   }
 

@@ -45,7 +45,7 @@ fn Session.damaged(self, damage: records.Unreadable) -> error.Error {
 
 pub fn Session.new_draft(self) -> Draft {
   // If its base had anything that the copy lacked, saving the draft would undo that.
-  claim before drafts.create(_, source, base, first_text) {
+  claim before drafts.create(_, source, base, first_text, _) {
     source == @source and base == first_text
   }
 
@@ -131,8 +131,9 @@ fn Session.save(self, edit draft: Draft) -> Step {
 
   // The disagreements are between this draft and what the refused save read under the lock. Those
   // same pieces are the new draft's base, or it would undo a save that has landed since.
-  claim before drafts.create(_, source, new_base, new_text) {
+  claim before drafts.create(_, source, new_base, new_text, origin) {
     source == @source
+      and origin?.name == (old draft).name
       and any shared_file.save(_, base, mine, _) failed Disagreement.contents(side, theirs) {
         new_base == records.render(theirs)
           and new_text == dispute_text(disputes.mark(base, mine, theirs, side))
@@ -151,7 +152,7 @@ fn Session.save(self, edit draft: Draft) -> Step {
 
   claim if succeeds and result is :stop(:finished) { Draft.hand_in returned _ }
   claim if succeeds {
-    every drafts.create(_, _, _, _) returned created { draft.name == created.name }
+    every drafts.create(_, _, _, _, _) returned created { draft.name == created.name }
   }
 
   text = draft.read()
@@ -187,7 +188,7 @@ fn Session.save(self, edit draft: Draft) -> Step {
           continue
         }
         Disagreement(:contents(side, theirs)) => {
-          successor = @draft_of_disputes(disputes.mark(base, mine, theirs, side), theirs)
+          successor = @draft_of_disputes(draft, disputes.mark(base, mine, theirs, side), theirs)
           draft.hand_in(text, mine)
           draft = successor
           return next_step([:reopen])
@@ -235,9 +236,14 @@ fn ask_order(clash: order.Clash, mine: Pieces, theirs: Pieces) -> Side? {
 }
 
 // The new draft is measured from `theirs`, so it's merged again if someone saves once more.
-fn Session.draft_of_disputes(self, marked: disputes.Marked, theirs: Pieces) -> Draft {
+fn Session.draft_of_disputes(
+  self,
+  origin: Draft,
+  marked: disputes.Marked,
+  theirs: Pieces,
+) -> Draft {
   @write_ids()
-  draft = drafts.create(@home, @source, records.render(theirs), dispute_text(marked))
+  draft = drafts.create(@home, @source, records.render(theirs), dispute_text(marked), origin)
   say("Nothing is saved yet. Someone else's save disagrees with yours about:")
   dialog.list(marked.titles)
   say("Both versions are in your draft, at the lines that begin with <<<.")
