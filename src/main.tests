@@ -1093,3 +1093,17 @@ test "the old window's draft isn't cleared away while its disagreements are unse
     expect edit_as("ann", "wait 60", "l\n").exit_code == 0 and anns_drafts().has(window)
   })
 }
+
+test "whatever fails in a save, an undo in the window afterward isn't lost" with scenarios {
+  set_time_limit(120s)
+  with_four_pieces(() => {
+    (change, undo) = regrets[0]
+    ann_is_interrupted(change)
+    window = anns_drafts()[0]
+    _ = simulate(() => edit_as("ann", "wait 60", "s\n"))
+
+    save_in_window(window, undo)
+    expect edit_as("ann", "wait 60", "s\n").exit_code == 0
+    expect shared() == four_pieces
+  })
+}
