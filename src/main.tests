@@ -1107,3 +1107,28 @@ test "whatever fails in a save, an undo in the window afterward isn't lost" with
     expect shared() == four_pieces
   })
 }
+
+test "whatever fails as a disagreement is written out, an undo afterward isn't lost"
+    with scenarios {
+  set_time_limit(120s)
+  with_four_pieces(() => {
+    ann_is_interrupted("Handel>Haydn;Bird>Byrd")
+    window = anns_drafts()[0]
+    ben_saves("Bird>William Byrd")
+    _ = simulate(() => edit_as("ann", "", "s\n"))
+
+    save_in_window(window, "Haydn>Handel")
+    expect edit_as("ann", "wait 60;keep theirs", "e\n".repeat(4)).exit_code == 0
+    expect shared() == four_pieces.replace("Bird", "William Byrd")
+  })
+}
+
+test "if a save is said to have failed, an undo in the same run isn't lost" with scenarios {
+  set_time_limit(120s)
+  with_four_pieces(() => {
+    ann_is_interrupted("Handel>Haydn")
+    ann = simulate(() => edit_as("ann", "if Haydn;Haydn>Handel;report", "s\ne\n"))
+    expect edit_as("ann", "wait 60", "s\n").exit_code == 0
+    if ann.stdout == "written" { expect shared() == four_pieces }
+  })
+}
