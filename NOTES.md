@@ -34,4 +34,5 @@
 - A draft with no saved changes is still offered if an interrupted editor left a swap or rescue file beside it. After a save, only a file that was written since counts. If the editor had moved the draft itself to `repertoire.txt~`, it's put back. If it's missing otherwise, the editor's files are named on each run, until the librarian puts one back.
 - `XDG_STATE_HOME` is ignored unless it's a full path, and `HOME` then has to be one.
 - While a draft of disagreements is unsettled, through any number of rounds, a later save in the window that it came from waits, and is only mentioned. Once the disagreements are saved or discarded, it's offered in that run or the next, if it would then change the file. It brings only what changed in that window since the disagreement.
+- A save that failed or was interrupted counts as made if the shared file is then found to have all of its changes, or if it led to a draft of disagreements. A later undo is then a change like any other.
 - A finished draft is removed after 30 days, unless its disagreements are still unsettled. An unfinished one stays until it's saved or discarded.

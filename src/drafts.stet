@@ -3,9 +3,10 @@
 //     source          the shared file's full path
 //     base            what the shared file had when the draft began
 //     repertoire.txt  the copy that the editor works on
+//     attempt         that copy as a save read it, until it's known whether the save got through
 //     handed_in       that copy as it was when its changes were last handed in
 //     new_pieces      the pieces with no id in that text or in a save since, and the ids they got
-//     successor       the name of the draft of disagreements that its changes were last carried into
+//     successor       the name of the draft of disagreements that its last save led to, if any
 //
 // The program never rewrites the editor's copy or its base. An editor that still had the old text
 // open could write it back, which would then look like undoing the other librarian's changes.
@@ -44,7 +45,7 @@ pub fn create(home: Path, source: Str, base: Str, text: Str, origin: read Draft?
   draft = Draft { name, home, folder, lock: io.lock("{folder}/") }
   io.save("{folder}/source", source)
   io.save("{folder}/base", base)
-  if origin is some(earlier) { io.save("{earlier.folder}/successor", name) }
+  if origin is some(earlier) { io.save(earlier.successor_path(), name) }
   io.save(draft.path(), text)  // This comes last, so that there's never a copy without the rest.
   draft
 }
@@ -88,7 +89,7 @@ pub fn Draft.may_have_work(self) -> Bool {
   }
 
   if not @rescue_files().is_empty() { return true }
-  io.exists(@path()) and @read() != @base()
+  io.exists(@path()) and (@read() != @base() or io.exists(@attempt_path()))
 }
 
 // Whether what this draft handed in is still in a draft of disagreements, of any round. The shared
@@ -101,12 +102,19 @@ pub fn Draft.is_waiting(self) -> Bool {
   if io.exists("{next.folder}/handed_in") { next.is_waiting() } else { next.may_have_work() }
 }
 
+// Whether the last save got as far as a whole draft of disagreements.
+pub fn Draft.was_carried_on(self) -> Bool {
+  @successor() is some(name) and io.exists("{@home}/{name}/repertoire.txt")
+}
+
+fn Draft.successor_path(self) -> Path { "{@folder}/successor" }
+
 fn Draft.successor(self) -> Text? {
-  io.read_text("{@folder}/successor") catch io.Error { reason: :missing, .. } { return none }
+  io.read_text(@successor_path()) catch io.Error { reason: :missing, .. } { return none }
 }
 
 const own_files: List<Text> = [
-  "source", "base", "repertoire.txt", "handed_in", "new_pieces", "successor",
+  "source", "base", "repertoire.txt", "attempt", "handed_in", "new_pieces", "successor",
 ]
 
 // What an interrupted editor left beside the copy, such as vim's .swp file or nano's .save file.
@@ -179,11 +187,17 @@ fn Draft.damaged(self) -> error.Error {
   error.other("the copy that {@path()} began from is damaged")
 }
 
-// Stores the ids of `mine`'s new pieces before a save can share them. Those that are already known
-// stay as they were handed in.
-pub fn Draft.note_new_pieces(self, text: [u8], mine: Pieces) {
-  claim never uses files except [files.read, io.save]
-  claim before io.save(path, _, _) { path.bytes == @new_pieces_path().bytes }
+fn Draft.attempt_path(self) -> Path { "{@folder}/attempt" }
+
+// Stores `text` and the ids of its new pieces before a save can share them. Pieces that are already
+// known stay as they were handed in.
+pub fn Draft.note_attempt(self, text: [u8], mine: Pieces) {
+  claim never uses files except [files.read, io.save, io.remove]
+  claim before io.remove(path, _) { path.bytes == @successor_path().bytes }
+  claim before io.save(path, saved, _) {
+    path.bytes == @new_pieces_path().bytes
+      or (path.bytes == @attempt_path().bytes and saved == text)
+  }
 
   var known = @new_pieces()
   for id, fields in records.new_pieces(text, mine) {
@@ -191,6 +205,19 @@ pub fn Draft.note_new_pieces(self, text: [u8], mine: Pieces) {
   }
 
   @store_new_pieces(known)
+  io.remove(@successor_path())
+  io.save(@attempt_path(), text)
+}
+
+pub fn Draft.attempt(self) -> List<u8>? {
+  io.read(@attempt_path()) catch io.Error { reason: :missing, .. } { return none }
+}
+
+pub fn Draft.forget_attempt(self) {
+  claim never uses files except [io.remove]
+  claim before io.remove(path, _) { path.bytes == @attempt_path().bytes }
+
+  io.remove(@attempt_path())
 }
 
 fn Draft.store_new_pieces(self, pieces: Pieces) {
@@ -204,10 +231,19 @@ pub fn Draft.hand_in(self, text: [u8], mine: Pieces) {
   // If a power cut took the copy back to an older text, that would look like undoing the changes.
   claim before io.save(_, _, _) { io.sync(@path()) returned _ }
   claim before io.save(path, saved, _) { path.bytes == @new_pieces_path().bytes or saved == text }
+  claim before io.rename(from, _, _) {
+    io.sync(@path()) returned _
+      and from.bytes == @attempt_path().bytes
+      and ((last Draft.attempt returned some(found) and found == text)
+        or any io.save(path, saved, _) returned _ { path.bytes == from.bytes and saved == text })
+  }
 
   @sync()
 
   // These come first, since they serve to read the earlier text too.
   @store_new_pieces(records.new_pieces(text, mine))
-  io.save("{@folder}/handed_in", text)
+  if @attempt() != text { io.save(@attempt_path(), text) }
+
+  // A rename keeps the attempt's time, so what an editor has rescued since doesn't become a backup.
+  io.rename(@attempt_path(), "{@folder}/handed_in")
 }

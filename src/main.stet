@@ -16,7 +16,12 @@ Options is cli.Cli { file as "FILE" }
 
 // Nothing else may remove a draft, or mark it as done with.
 claim never uses drafts.Draft.remove except [recovery.offer]
-claim never uses drafts.Draft.hand_in except [recovery.offer, Session.save]
+
+claim never uses drafts.Draft.hand_in except [
+  recovery.offer,
+  Session.save,
+  Session.conclude_attempt,
+]
 
 // Nothing else may change the shared file or a draft. Starting the editor counts as using files.
 claim never uses shared_file.save except [Session.save]
@@ -33,7 +38,8 @@ claim never uses files except [
   drafts.open_unless_busy,
   drafts.Draft.put_back,
   drafts.Draft.sync,
-  drafts.Draft.note_new_pieces,
+  drafts.Draft.note_attempt,
+  drafts.Draft.forget_attempt,
   drafts.Draft.hand_in,
   drafts.Draft.remove,
 ]

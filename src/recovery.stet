@@ -3,7 +3,6 @@ import io
 import ./changes
 import ./dialog { ask, say }
 import ./drafts { Draft }
-import ./merge
 import ./records
 import ./session { Ending, Session, Step }
 import ./shared_file
@@ -52,7 +51,8 @@ fn offer(editing: Session, name: Str) -> (Draft, Step)? {
 
   // The text that's marked as done with is the one that was found in the shared file.
   claim before Draft.hand_in(_, handed, _) {
-    is_already_shared(text: handed) returned true and shared_file.sync(editing.file) returned _
+    Session.is_already_shared(text: handed) returned true
+      and shared_file.sync(editing.file) returned _
   }
 
   // A draft that waits behind disagreements isn't removed, marked as done with or taken up.
@@ -85,7 +85,8 @@ fn offer(editing: Session, name: Str) -> (Draft, Step)? {
     return none
   }
 
-  if rescued.is_empty() and is_already_shared(editing, draft, text) {
+  editing.conclude_attempt(draft)
+  if rescued.is_empty() and editing.is_already_shared(draft, text) {
     shared_file.sync(editing.file)
     draft.hand_in(text, draft.pieces_in(text))
     return none
@@ -106,26 +107,6 @@ fn offer(editing: Session, name: Str) -> (Draft, Step)? {
     }
     else => none
   }
-}
-
-// That's so after a crash just between replacing the shared file and noting it in the draft.
-fn is_already_shared(editing: Session, draft: Draft, text: [u8]) -> Bool {
-  // The draft can be read, the shared file has every change in it, and saving it wouldn't so much
-  // as move a line there.
-  claim if succeeds and result {
-    last Draft.pieces_in(draft, text) returned mine
-      and last Draft.base_pieces(draft) returned base
-      and last shared_file.read(editing.file) returned theirs
-      and merge.keeps_all_changes(base, mine, theirs, theirs)
-      and merge.merge(base, mine, theirs, :mine) is some(merged)
-      and changes.is_unchanged(theirs, merged)
-  }
-
-  base = draft.base_pieces()
-  mine = draft.pieces_in(text) catch records.Unreadable(_) { return false }
-  theirs = editing.read_shared()
-  merged = merge.merge(base, mine, theirs, :mine) else return false
-  changes.are_none(theirs, merged)
 }
 
 fn summary(draft: Draft, text: [u8]) -> List<Text> {

@@ -7,6 +7,7 @@ import ./dialog { Answer, ask, say }
 import ./disputes
 import ./drafts { Draft }
 import ./editor
+import ./merge
 import ./order { Side }
 import ./records { Pieces, advice_mark }
 import ./shared_file { Disagreement, OrderChoice }
@@ -59,7 +60,10 @@ pub fn Session.run(self, take first_draft: Draft, first_step: Step) -> Ending {
   loop {
     match step {
       :reopen => step = open_editor(draft)
-      :save => step = @save(edit draft)
+      :save => {
+        step = @save(edit draft)
+        @conclude_attempt(draft) catch _ {}  // The save has said what's wrong.
+      }
       :stop(ending) => {
         if ending is :kept_for_later {
           draft.sync()
@@ -126,6 +130,11 @@ fn Session.save(self, edit draft: Draft) -> Step {
   claim before Draft.base_pieces(opened) { opened.name == (old draft).name }
   claim before shared_file.save(file, base, mine, _) { file == @file and was_read(base, mine) }
 
+  // If the run ends before the hand-in, the next one can tell what may have been shared.
+  claim before shared_file.save(_, _, _, _) {
+    any Draft.note_attempt(_, noted, _) returned _ { Draft.read returned noted }
+  }
+
   // A choice of order is the librarian's own answer, and is tied to the order that was shown.
   claim before shared_file.save(_, _, _, choice) { choice is none or was_chosen(choice) }
 
@@ -175,7 +184,7 @@ fn Session.save(self, edit draft: Draft) -> Step {
     if step is not :save { return step }
   }
 
-  draft.note_new_pieces(text, mine)
+  draft.note_attempt(text, mine)
   var choice: OrderChoice? = none
   loop {
     invariant choice is none or was_chosen(choice)
@@ -221,6 +230,45 @@ spec fn was_chosen(choice: OrderChoice?) -> Bool {
   any ask_order(_, _, shown) returned answer {
     choice is some(chosen) and answer == chosen.side and chosen.their_order == shown.keys()
   }
+}
+
+// A save that failed or was interrupted may have got through. Later changes then have to be
+// measured from its text, or an undo would look like no change at all.
+pub fn Session.conclude_attempt(self, draft: Draft) {
+  claim before Draft.hand_in(_, handed, _) {
+    (last Draft.attempt returned some(tried) and tried == handed)
+      and (Draft.was_carried_on returned true
+        or (Session.is_already_shared(text: handed) returned true
+          and shared_file.sync(@file) returned _))
+  }
+
+  text = draft.attempt() else return
+  if not draft.was_carried_on() {
+    if not @is_already_shared(draft, text) { return draft.forget_attempt() }
+    shared_file.sync(@file)
+  }
+
+  draft.hand_in(text, draft.pieces_in(text))
+}
+
+// That's so after a crash just between replacing the shared file and noting it in the draft.
+pub fn Session.is_already_shared(self, draft: Draft, text: [u8]) -> Bool {
+  // The draft can be read, the shared file has every change in it, and saving it wouldn't so much
+  // as move a line there.
+  claim if succeeds and result {
+    last Draft.pieces_in(draft, text) returned mine
+      and last Draft.base_pieces(draft) returned base
+      and last shared_file.read(@file) returned theirs
+      and merge.keeps_all_changes(base, mine, theirs, theirs)
+      and merge.merge(base, mine, theirs, :mine) is some(merged)
+      and changes.is_unchanged(theirs, merged)
+  }
+
+  base = draft.base_pieces()
+  mine = draft.pieces_in(text) catch records.Unreadable(_) { return false }
+  theirs = @read_shared()
+  merged = merge.merge(base, mine, theirs, :mine) else return false
+  changes.are_none(theirs, merged)
 }
 
 fn ask_order(clash: order.Clash, mine: Pieces, theirs: Pieces) -> Side? {
