@@ -1,4 +1,5 @@
 // These tests run the real main on a simulated machine.
+import file_details
 import sim
 import tasks
 import unix
@@ -1130,5 +1131,49 @@ test "if a save is said to have failed, an undo in the same run isn't lost" with
     ann = simulate(() => edit_as("ann", "if Haydn;Haydn>Handel;report", "s\ne\n"))
     expect edit_as("ann", "wait 60", "s\n").exit_code == 0
     if ann.stdout == "written" { expect shared() == four_pieces }
+  })
+}
+
+// Does this on the librarians' machine, without the program.
+fn on_disk(change: concurrent fn() fails io.Error) {
+  main_host().run_function(() => change() catch e { panic("{e}") })
+}
+
+fn point(link: Path, target: Path) {
+  on_disk(() => {
+    io.remove(link)
+    file_details.make_symlink(target, link)
+  })
+}
+
+fn ann_opens(path: Str, script: Str, answers: Str = "") -> CommandResult {
+  run_command("HOME=/home/ann SCRIPT='{script}' {path}", input: answers)
+}
+
+const add_gloria = "id: d>id: d\n\ntitle: Gloria"
+
+// Ann adds a piece to the file at `path`, and `meanwhile` happens while her editor is open.
+fn ann_adds_gloria(path: Str, meanwhile: concurrent fn()) -> CommandResult {
+  (ann, _) = tasks.all(
+    () => ann_opens(path, "{add_gloria};wait 600"),
+    () => {
+      _ = tasks.sleep(1m)
+      meanwhile()
+    },
+  )
+  ann
+}
+
+test "a save goes to the file that the draft began from, wherever the link leads now"
+    with scenarios {
+  with_four_pieces(() => {
+    write_file("shared/other.txt", mass)
+    point("current.txt", "/here/shared/choir.txt")
+    ann = ann_adds_gloria("current.txt", () => point("current.txt", "/here/shared/other.txt"))
+    expect ann.exit_code == 0 and shared().starts_with("{four_pieces}\ntitle: Gloria\n")
+    expect read_file("shared/other.txt") == mass
+    on_disk(() => {
+      expect io.real_path("current.txt") == "/here/shared/other.txt"
+    })
   })
 }
