@@ -1177,3 +1177,34 @@ test "a save goes to the file that the draft began from, wherever the link leads
     })
   })
 }
+
+test "whichever name on the way to the file comes to lead elsewhere, no other file gets the save"
+    with scenarios {
+  with_four_pieces(() => {
+    write_file("youth/choir.txt", four_pieces)
+    point("season", "/here/shared")
+    point("latest.txt", "/here/season/choir.txt")
+    point("current.txt", "/here/latest.txt")
+
+    name: Path = each("current.txt", "latest.txt", "season", "shared", "shared/choir.txt")
+    is_link = not name.display().starts_with("shared")
+    ann = ann_adds_gloria("current.txt", () => {
+      on_disk(() => io.rename(name, "aside"))
+      point(
+        name,
+        if name.display().ends_with(".txt") { "/here/youth/choir.txt" } else { "/here/youth" },
+      )
+    })
+
+    expect read_file("youth/choir.txt") == four_pieces
+    expect ann.exit_code == if is_link { 0 } else { 1 }
+
+    on_disk(() => {
+      io.remove(name)
+      io.rename("aside", name)
+    })
+
+    expect ann_opens("current.txt", "wait 60", "s\n").stderr.starts_with(offered) == not is_link
+    expect without_ids(shared()) == without_ids("{four_pieces}\ntitle: Gloria")
+  })
+}

@@ -40,6 +40,14 @@ expect_exit 0 env VISUAL='LANG=C sed -i s/verum/Maria/' EDITOR=false "$PROGRAM" 
 [ -L link ]
 expect_text "$file" 'title: Ave Maria'
 
+# A link that's pointed elsewhere during the edit doesn't take the save along, whatever the name.
+odd=$(printf 'caf\351.txt')
+printf 'title: Gloria\nid: a\n' | tee "$odd" > other.txt
+ln -s "$odd" current
+expect_exit 0 env EDITOR='ln -sf other.txt current && sed -i s/Gloria/Credo/' "$PROGRAM" current
+expect_text "$odd" 'title: Credo'
+expect_text current 'title: Gloria'
+
 # A draft is offered back from any working folder, even if XDG_STATE_HOME isn't a full path.
 printf 'title: Mass\n' > mass.txt
 expect_exit 1 env XDG_STATE_HOME='~/state' EDITOR='f() { sed -i s/Mass/Missa/ "$1"; false; }; f' \
