@@ -4,7 +4,6 @@
 - Is it a disagreement when both librarians put the pieces in a different new order? It's taken as one: the later librarian sees where the two orders part, and chooses. One librarian's sort merges quietly.
 - Should the undisputed part of a save go in while a disagreement is open? It doesn't. A save goes in whole, or waits in the draft.
 - If both librarians change `copies: 40` to `copies: 39`, is that one lost copy or two? Fields are only text, so it counts as agreement.
-- If the file is opened through a link that's pointed elsewhere during the edit, as to next season's copy, which file should get the save? The one that the link leads to at the save gets it, with no warning. It could ask first.
 - Should a draft follow a file that was moved or renamed? It doesn't, since another choir's file could look the same. It's named on every run, and can only be saved or discarded once the file is back at its old path. It could be offered for this file, with a warning.
 - If an editor dies with the draft moved aside to a name other than `repertoire.txt~`, should the librarian be asked which file to use? They're only named, and that draft can't be discarded until one is put back.
 
@@ -15,6 +14,7 @@
 4. Whatever I saved in my editor, an undo included, is either in the shared file or offered back to me, whatever crashed.
 5. The shared file is always whole, old or new, and keeps its permissions.
 6. An editor that I leave open, or a question that I leave unanswered, never blocks anyone.
+7. My draft never goes into a file other than the one that it began from, unless I was shown both paths and chose that.
 
 ## Other rules
 - The file is UTF-8, and is written back in a standard form: field names in lower case, no extra spaces, a repeated field's lines together, the id last, and Unix line endings.
@@ -30,6 +30,7 @@
 - A finished edit that was made straight in the shared file is merged like any other save. If it broke the format, it has to be mended there.
 - If a piece in the shared file has no id, the file is rewritten with one whenever a draft is begun, even if nothing is then saved. If it can't be, the editor isn't opened.
 - The file keeps its mode, group and ACL. Its owner becomes whoever saved it last, unless that was root. A save that couldn't keep them, as by someone outside the file's group, is refused.
+- A save goes to the file that the draft began from, wherever a link leads by then. If a link has taken the place of that file or of its folder, the save is refused and the draft is kept.
 - A draft belongs to the file's full path. One for another path, as after the file was moved, is mentioned but not merged. One that's open in another terminal isn't offered.
 - A draft with no saved changes is still offered if an interrupted editor left a swap or rescue file beside it. After a save, only a file that was written since counts. If the editor had moved the draft itself to `repertoire.txt~`, it's put back. If it's missing otherwise, the editor's files are named on each run, until the librarian puts one back.
 - `XDG_STATE_HOME` is ignored unless it's a full path, and `HOME` then has to be one.

@@ -4,4 +4,5 @@ stet 55 sha384:26ddffcae810c9e652173bd82c143449b901fbec22662ef3d37be99e9c436ea6b
 limits src/main.stet
   may edit $1, $XDG_STATE_HOME/repertoire, $HOME/.local/state/repertoire
   may run sh -c *
+  only src/shared_file may use system.any_path
   only src/editor may use programs, exec.any_program

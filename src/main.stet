@@ -45,9 +45,10 @@ claim never uses files except [
 ]
 
 fn run(options: Options) -> Ending {
-  file = options.file.path()
-  if options.create { shared_file.create(file) }
-  editing = Session { file, source: io.real_path(file), home: drafts.home() }
+  given = options.file.path()
+  if options.create { shared_file.create(given) }
+  file = shared_file.locate(given)
+  editing = Session { file, source: file.display(), home: drafts.home() }
   recovery.offer_drafts(editing) else editing.run(editing.new_draft(), :reopen)
 }
 

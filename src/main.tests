@@ -831,7 +831,7 @@ test "librarians who save at the same moment all get their changes in" with scen
 }
 
 // More than any run below makes.
-const max_file_operations = 220
+const max_file_operations = 250
 
 // Ann saves the draft that she left, and `meanwhile` happens just before one of her run's file
 // operations. The test is repeated for each of them. Returns none if the run ended first.

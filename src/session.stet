@@ -12,7 +12,8 @@ import ./order { Side }
 import ./records { Pieces, advice_mark }
 import ./shared_file { Disagreement, OrderChoice }
 
-// `source` is the file's full path, which ties a draft to it however it was named.
+// `file` is a full path with no link in it, and `source` is its text. That ties a draft to the file
+// however it was named.
 pub data Session { file: Path, source: Text, home: Path }
 
 pub type Ending = finished | kept_for_later

@@ -1,6 +1,7 @@
 // The repertoire file that the librarians share.
 import file_details
 import io
+import system
 import ./merge
 import ./order { Side }
 import ./records { Pieces }
@@ -23,6 +24,9 @@ pub fn create(path: Path) {
 
   io.save_new(path, "", wait: lock_wait) catch io.Error { reason: :exists, .. } {}
 }
+
+// The file's full path with no link in it, which stays that file's wherever a link is pointed.
+pub fn locate(given: Path) -> Path { system.any_path(io.real_path(given)) }
 
 pub fn read(path: Path) -> Pieces { records.parse(read_bytes(path), salt) }
 
@@ -62,13 +66,14 @@ pub fn sync(path: Path) {
 }
 
 // Merges the changes from `base` to `mine` into the file, and replaces it atomically. The lock is
-// only held during this call, which never waits for an editor or an answer.
+// only held during this call, which never waits for an editor or an answer. `path` has to come
+// from `locate`.
 pub fn save(path: Path, base: Pieces, mine: Pieces, choice: OrderChoice?) {
   claim never uses programs
   claim never uses Stdin
 
-  // The file is only reached through this one update, and a save succeeds only if that did.
-  claim never uses files except [io.update]
+  // The file is only read or written through this one update, and a save succeeds only if that did.
+  claim never uses files except [io.update, io.real_path]
   claim before io.update(updated, _, wait, _) {
     updated == path and wait == 30s and not io.update called
   }
@@ -85,15 +90,25 @@ pub fn save(path: Path, base: Pieces, mine: Pieces, choice: OrderChoice?) {
         }
     }
 
-    // A readable file is only refused for a disagreement, which holds what was read under the lock.
+    // Nothing is written through a link that has taken the place of the file, or of its folder.
+    claim if succeeds { was_found_in_place(path) }
+
+    // A readable file is otherwise only refused for a disagreement, which holds what was read.
     claim if fails and contents is some(found) and records.parse(found, salt) returns current {
-      fails Disagreement(why) and is_real(why, base, mine, current, choice)
+      (fails Disagreement(why) and is_real(why, base, mine, current, choice))
+        or (io.real_path(path) called and not was_found_in_place(path))
     }
+
+    if io.real_path(path) != path.display() { fail io.error(path, :link) }
 
     // A missing file isn't an empty one. It may have been moved, or its disk may be unmounted.
     theirs = records.parse(contents else fail io.error(path, :missing), salt)
     records.render(combine(base, mine, theirs, choice)).into_bytes()
   })
+}
+
+spec fn was_found_in_place(path: Path) -> Bool {
+  any io.real_path(asked) returned real { asked == path and real == path.display() }
 }
 
 fn combine(base: Pieces, mine: Pieces, theirs: Pieces, choice: OrderChoice?) -> Pieces {

@@ -3,6 +3,8 @@ import tasks
 
 const original = "title: A\nid: a\n\ntitle: B\nid: b\n\ntitle: C\nid: c\n"
 
+const located: Path = "/here/choir.txt"
+
 fn disk() -> FakeDisk {
   var fake = FakeDisk.new()
   fake.files["choir.txt"] = original.bytes
@@ -12,7 +14,7 @@ fn disk() -> FakeDisk {
 with Fs, Disk, FileInfo, FileControl = disk()
 
 fn save_text(mine: Str, choice: OrderChoice? = none) {
-  save("choir.txt", records.parse(original, ""), records.parse(mine, ""), choice)
+  save(located, records.parse(original, ""), records.parse(mine, ""), choice)
 }
 
 fn in_order(ids: Str) -> Text {
@@ -64,8 +66,8 @@ test "two librarians agree on the ids of a file that was typed by hand" {
   io.save("choir.txt", "title: A\n")
   base = read("choir.txt")
   text = records.render(base)
-  save("choir.txt", base, records.parse(text.replace("title: A", "title: Ave"), "ann"), none)
-  save("choir.txt", base, records.parse("{text}shelf: 1", "ben"), none)
+  save(located, base, records.parse(text.replace("title: A", "title: Ave"), "ann"), none)
+  save(located, base, records.parse("{text}shelf: 1", "ben"), none)
   expect io.read_text("choir.txt") == text.replace("title: A", "title: Ave\nshelf: 1")
 }
 
