@@ -1208,3 +1208,51 @@ test "whichever name on the way to the file comes to lead elsewhere, no other fi
     expect without_ids(shared()) == without_ids("{four_pieces}\ntitle: Gloria")
   })
 }
+
+fn rename_choir() {
+  on_disk(() => io.rename("shared/choir.txt", "shared/library.txt"))
+}
+
+// Whether Ann was offered her correction to choir.txt for this other file.
+fn was_offered_for(ann: CommandResult, file: Str) -> Bool {
+  ann.stderr.contains("""
+    Its file is gone.
+      It began from /here/shared/choir.txt
+      Editing or saving it makes it a draft of /here/{file}
+    Its changes:
+      changed Ave verum (composer)
+    """)
+}
+
+test "a draft whose file was renamed is offered for the new name, and Enter keeps it"
+    with scenarios {
+  with_four_pieces(() => {
+    ann_is_interrupted("Bird>Byrd")
+    draft = "{state_folder}/{anns_drafts()[0]}/repertoire.txt"
+    rename_choir()
+
+    missing = edit_as("ann", "")
+    expect missing.exit_code == 2 and missing.stderr.contains("no such file or folder")
+    expect missing.stderr.contains(draft)
+
+    expect was_offered_for(ann_opens("shared/library.txt", "wait 60", "\n"), "shared/library.txt")
+    expect read_file("shared/library.txt") == four_pieces
+
+    expect was_offered_for(ann_opens("shared/library.txt", "", "s\n"), "shared/library.txt")
+    expect read_file("shared/library.txt") == four_pieces.replace("Bird", "Byrd")
+    expect read_file("shared/choir.txt") is none
+    expect ann_opens("shared/library.txt", "wait 60")
+      == CommandResult { stderr: "No changes to save.\n" }
+  })
+}
+
+test "a draft whose file was copied is only offered for its own" with scenarios {
+  with_four_pieces(() => {
+    ann_is_interrupted("Bird>Byrd")
+    write_file("shared/library.txt", four_pieces)
+    ann = ann_opens("shared/library.txt", "wait 60", "s\n")
+    expect ann.stderr.starts_with("You also have") and ann.stderr.lines().size == 2
+    expect read_file("shared/library.txt") == four_pieces
+    expect edit_as("ann", "wait 60").stderr.starts_with(offered)
+  })
+}
