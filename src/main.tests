@@ -1256,3 +1256,94 @@ test "a draft whose file was copied is only offered for its own" with scenarios 
     expect edit_as("ann", "wait 60").stderr.starts_with(offered)
   })
 }
+
+// The ways in which the file can leave its path, and where it ends up.
+table Departure       | new_path: Str {
+  renamed             | "shared/library.txt"
+  folder_renamed      | "moved/choir.txt"
+  link_left           | "shared/library.txt"
+  broken_link_left    | "shared/library.txt"
+  folder_in_its_place | "shared/library.txt"
+}
+
+fn depart(how: Departure) {
+  if how is not :folder_renamed { rename_choir() }
+  match how {
+    :renamed => {}
+    :folder_renamed => on_disk(() => io.rename("shared", "moved"))
+    :link_left => point("shared/choir.txt", "/here/shared/library.txt")
+    :broken_link_left => point("shared/choir.txt", "/here/shared/nothing.txt")
+    :folder_in_its_place => on_disk(() => io.make_folders("shared/choir.txt"))
+  }
+}
+
+test "however its file went, a draft only becomes another file's if the librarian chooses that"
+    with scenarios {
+  with_four_pieces(() => {
+    ann_is_interrupted("Bird>Byrd")
+    how = each(Departure.all)
+    depart(how)
+
+    answer = each("", "\n", "l\n", "e\n", "s\n", "discard\n")
+    expect was_offered_for(ann_opens(how.new_path, "exit 1", answer), how.new_path)
+    expect read_file(how.new_path)
+      == if answer == "s\n" { four_pieces.replace("Bird", "Byrd") } else { "{four_pieces}" }
+
+    // With a file at the old path again, it shows whose draft this is now.
+    on_disk(() => io.remove("shared/choir.txt"))
+    write_file("shared/choir.txt", four_pieces)
+    expect edit_as("ann", "wait 60").stderr.contains(offered) == ["", "\n", "l\n"].has(answer)
+    expect ann_opens(how.new_path, "wait 60").stderr.contains(offered) == (answer == "e\n")
+  })
+}
+
+test "a draft whose file is gone isn't done with just because another file has its changes"
+    with scenarios {
+  with_four_pieces(() => {
+    ann_is_interrupted("Bird>Byrd")
+    rename_choir()
+    write_file("shared/youth.txt", four_pieces.replace("Bird", "Byrd"))
+    expect was_offered_for(ann_opens("shared/youth.txt", "wait 60", "\n"), "shared/youth.txt")
+    expect was_offered_for(ann_opens("shared/library.txt", "wait 60"), "shared/library.txt")
+  })
+}
+
+test "a draft can't become that of a file that isn't a repertoire" with scenarios {
+  with_four_pieces(() => {
+    ann_is_interrupted("Bird>Byrd")
+    rename_choir()
+    write_file("shared/minutes.txt", "scribble")
+    expect ann_opens("shared/minutes.txt", "", "s\n").exit_code == 2
+    expect was_offered_for(ann_opens("shared/library.txt", "wait 60"), "shared/library.txt")
+  })
+}
+
+test "an undo still waits behind its disagreements after the file is renamed" with scenarios {
+  with_four_pieces(() => {
+    save_in_window(ann_puts_off_a_disagreement("Handel>Haydn"), "Haydn>Handel")
+    rename_choir()
+    ann = ann_opens("shared/library.txt", "keep theirs", "e\ns\n")
+    expect ann.exit_code == 0 and ann.stderr.count("Its file is gone.") == 2
+    expect read_file("shared/library.txt") == four_pieces.replace("Bird", "William Byrd")
+  })
+}
+
+test "a missing file's draft is named however the file is, and no other file's is" with scenarios {
+  with_four_pieces(() => {
+    point("current.txt", each("shared/choir.txt", "/here/shared/choir.txt"))
+    point("season", "shared")
+    ann_is_interrupted("Bird>Byrd")
+    draft = "{state_folder}/{anns_drafts()[0]}/repertoire.txt"
+    depart(each(:renamed, :folder_renamed, :broken_link_left))
+
+    path = each(
+      "./shared/choir.txt",
+      "/here/shared/choir.txt",
+      "current.txt",
+      "season/choir.txt",
+      "choir.txt",
+    )
+    ann = ann_opens(path, "")
+    expect ann.exit_code == 2 and ann.stderr.contains(draft) == (path != "choir.txt")
+  })
+}
