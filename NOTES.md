@@ -4,7 +4,6 @@
 - Is it a disagreement when both librarians put the pieces in a different new order? It's taken as one: the later librarian sees where the two orders part, and chooses. One librarian's sort merges quietly.
 - Should the undisputed part of a save go in while a disagreement is open? It doesn't. A save goes in whole, or waits in the draft.
 - If both librarians change `copies: 40` to `copies: 39`, is that one lost copy or two? Fields are only text, so it counts as agreement.
-- Should a draft follow a file that was moved or renamed? It doesn't, since another choir's file could look the same. It's named on every run, and can only be saved or discarded once the file is back at its old path. It could be offered for this file, with a warning.
 - If an editor dies with the draft moved aside to a name other than `repertoire.txt~`, should the librarian be asked which file to use? They're only named, and that draft can't be discarded until one is put back.
 
 ## Rules that must always hold
@@ -31,7 +30,8 @@
 - If a piece in the shared file has no id, the file is rewritten with one whenever a draft is begun, even if nothing is then saved. If it can't be, the editor isn't opened.
 - The file keeps its mode, group and ACL. Its owner becomes whoever saved it last, unless that was root. A save that couldn't keep them, as by someone outside the file's group, is refused.
 - A save goes to the file that the draft began from, wherever a link leads by then. If a link has taken the place of that file or of its folder, the save is refused and the draft is kept.
-- A draft belongs to the file's full path. One for another path, as after the file was moved, is mentioned but not merged. One that's open in another terminal isn't offered.
+- A draft belongs to the file's full path. One for another file that still exists, or whose path can't be looked at, is only mentioned. One that's open in another terminal isn't offered.
+- If a draft's path leads to no file, it's offered for whichever readable repertoire is opened, even one that has its changes already. If the path now leads to a file through a link, it's offered in the same way, but only for that file.
 - A draft with no saved changes is still offered if an interrupted editor left a swap or rescue file beside it. After a save, only a file that was written since counts. If the editor had moved the draft itself to `repertoire.txt~`, it's put back. If it's missing otherwise, the editor's files are named on each run, until the librarian puts one back.
 - `XDG_STATE_HOME` is ignored unless it's a full path, and `HOME` then has to be one.
 - While a draft of disagreements is unsettled, through any number of rounds, a later save in the window that it came from waits, and is only mentioned. Once the disagreements are saved or discarded, it's offered in that run or the next, if it would then change the file. It brings only what changed in that window since the disagreement.

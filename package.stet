@@ -2,7 +2,9 @@ stet 55 sha384:26ddffcae810c9e652173bd82c143449b901fbec22662ef3d37be99e9c436ea6b
 
 // All that this program may access. If its code needs more, stet check says what to add.
 limits src/main.stet
+  // This is only to see whether a draft's file is still at its old path, which may be anywhere.
+  may read anything
   may edit $1, $XDG_STATE_HOME/repertoire, $HOME/.local/state/repertoire
   may run sh -c *
-  only src/shared_file may use system.any_path
+  only src/shared_file may use system.any_path, system.Path.parent
   only src/editor may use programs, exec.any_program

@@ -29,7 +29,8 @@ pub fn ask(offered: [Answer]) -> Answer {
     last io.read_stdin_line returned some(said) and said.trim().lower_ascii() == "discard".bytes
   }
 
-  answers = offered + [Answer.later]
+  var answers = copy offered
+  answers.push_unique(:later)
   loop {
     _ = Stderr.write("{answers.map(answer => answer.label).join(", ")}? [{answers[0].word[..1]}] ")
     line = io.read_stdin_line(system.no_limit) catch _ { none }

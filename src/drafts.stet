@@ -43,7 +43,7 @@ pub fn create(home: Path, source: Str, base: Str, text: Str, origin: read Draft?
   folder: Path = "{home}/{name}"
   io.make_private_folders(folder)
   draft = Draft { name, home, folder, lock: io.lock("{folder}/") }
-  io.save("{folder}/source", source)
+  io.save(draft.source_path(), source)
   io.save("{folder}/base", base)
   if origin is some(earlier) { io.save(earlier.successor_path(), name) }
   io.save(draft.path(), text)  // This comes last, so that there's never a copy without the rest.
@@ -61,7 +61,16 @@ pub fn open_unless_busy(home: Path, name: Str) -> Draft? {
 
 pub fn Draft.path(self) -> Path { "{@folder}/repertoire.txt" }
 pub fn Draft.read(self) -> List<u8> { io.read(@path()) }
-pub fn Draft.source(self) -> Text { io.read_text("{@folder}/source") }
+pub fn Draft.source(self) -> Text { io.read_text(@source_path()) }
+fn Draft.source_path(self) -> Path { "{@folder}/source" }
+
+// Makes this a draft of another file.
+pub fn Draft.move_to(self, source: Str) {
+  claim never uses files except [io.save]
+  claim before io.save(path, _, _) { path.bytes == @source_path().bytes }
+
+  io.save(@source_path(), source)
+}
 
 // Vim and Emacs move the copy to this backup before they write it, and may not get any further.
 pub fn Draft.put_back(self) {

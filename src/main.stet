@@ -14,7 +14,8 @@ data Options {
 
 Options is cli.Cli { file as "FILE" }
 
-// Nothing else may remove a draft, or mark it as done with.
+// Nothing else may remove a draft, give it to another file, or mark it as done with.
+claim never uses drafts.Draft.move_to except [recovery.offer]
 claim never uses drafts.Draft.remove except [recovery.offer]
 
 claim never uses drafts.Draft.hand_in except [
@@ -38,6 +39,7 @@ claim never uses files except [
   drafts.open_unless_busy,
   drafts.Draft.put_back,
   drafts.Draft.sync,
+  drafts.Draft.move_to,
   drafts.Draft.note_attempt,
   drafts.Draft.forget_attempt,
   drafts.Draft.hand_in,
@@ -47,7 +49,12 @@ claim never uses files except [
 fn run(options: Options) -> Ending {
   given = options.file.path()
   if options.create { shared_file.create(given) }
-  file = shared_file.locate(given)
+  file = shared_file.locate(given) catch e {
+    // Whatever goes wrong in looking for drafts, the error to report is the file's.
+    recovery.name_drafts_of(given, drafts.home()) catch _ {}
+    fail e
+  }
+
   editing = Session { file, source: file.display(), home: drafts.home() }
   recovery.offer_drafts(editing) else editing.run(editing.new_draft(), :reopen)
 }

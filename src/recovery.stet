@@ -60,14 +60,29 @@ fn offer(editing: Session, name: Str) -> (Draft, Step)? {
   claim before Draft.hand_in(_, _, _) { last Draft.is_waiting returned false }
   claim if succeeds and result is not none { last Draft.is_waiting returned false }
 
+  // Another file's draft is never marked as done with. It's only taken up as this file's, after the
+  // librarian has been shown both paths and has chosen to edit or save it.
+  claim before Draft.hand_in(_, _, _) { was_own(editing) }
+  claim if succeeds and result is not none { was_own(editing) or Draft.move_to returned _ }
+  claim before Session.conclude_attempt(_, _) { was_own(editing) or Draft.move_to returned _ }
+  claim before Draft.move_to(_, to) {
+    to == editing.source
+      and last ask returned :reopen | :save
+      and any say_file_is_gone(old_path, new_path, _) returned _ {
+        new_path == to and any Draft.source(_) returned found { found == old_path }
+      }
+  }
+
   draft = try drafts.open_unless_busy(editing.home, name)
   if not draft.may_have_work() {
     if draft.age() > finished_draft_life and not draft.is_waiting() { draft.remove() }
     return none
   }
 
-  if draft.source() != editing.source {
-    say("You also have an unfinished draft of {draft.source()}, at {draft.path()}")
+  source = draft.source()
+  is_own = source == editing.source
+  if not is_own and not shared_file.is_gone(source, editing.file) {
+    say("You also have an unfinished draft of {source}, at {draft.path()}")
     return none
   }
 
@@ -79,33 +94,79 @@ fn offer(editing: Session, name: Str) -> (Draft, Step)? {
   rescued = draft.rescue_files()
   text = draft.read() catch io.Error { reason: :missing, .. } {
     // The editor moved the copy aside, and there's no telling which of its files that is.
-    say("Your editor was interrupted while it saved a draft of this file. It left:")
+    which = if is_own { "this file" } else { source[..] }
+    say("Your editor was interrupted while it saved a draft of {which}. It left:")
     dialog.list(rescued.map(file => "{file}"))
     say("To have that work offered back, put it in {draft.path()}")
     return none
   }
 
-  editing.conclude_attempt(draft)
-  if rescued.is_empty() and editing.is_already_shared(draft, text) {
-    shared_file.sync(editing.file)
-    draft.hand_in(text, draft.pieces_in(text))
-    return none
+  if is_own {
+    editing.conclude_attempt(draft)
+    if rescued.is_empty() and editing.is_already_shared(draft, text) {
+      shared_file.sync(editing.file)
+      draft.hand_in(text, draft.pieces_in(text))
+      return none
+    }
+
+    say("You have an unfinished draft of this file, from {ago(draft.age())}.")
+  } else {
+    _ = editing.read_shared()  // A draft would be stranded with a file that isn't a repertoire.
+    say_file_is_gone(source, editing.source, draft.age())
   }
 
-  say("You have an unfinished draft of this file, from {ago(draft.age())}.")
   dialog.list(summary(draft, text))
   for file in rescued {
     say("  Your editor may have rescued unsaved typing in {file}")
   }
 
-  match ask([:reopen, :save, :discard]) {
-    :reopen => (draft, Step.reopen)
-    :save => (draft, Step.save)
+  answer = if is_own {
+    ask([:reopen, :save, :discard])
+  } else {
+    ask([:later, :reopen, :save, :discard])
+  }
+
+  step: Step = match answer {
+    :reopen => :reopen
+    :save => :save
     :discard => {
       draft.remove()
-      none
+      return none
     }
-    else => none
+    else => return none
+  }
+
+  if not is_own {
+    draft.move_to(editing.source)
+    editing.conclude_attempt(draft)
+  }
+
+  (draft, step)
+}
+
+spec fn was_own(editing: Session) -> Bool {
+  any Draft.source(_) returned source { source == editing.source }
+}
+
+fn say_file_is_gone(old_path: Str, new_path: Str, age: Duration) {
+  say("You have an unfinished draft from {ago(age)}. Its file is gone.")
+  say("  It began from {old_path}")
+  say("  Editing or saving it makes it a draft of {new_path}")
+  say("Its changes:")
+}
+
+// Says where the unfinished drafts of a file that can't be opened are.
+pub fn name_drafts_of(file: Path, home: Path) {
+  place = shared_file.destination(file.display())
+  for name in io.list_names(home) {
+    {
+      draft = drafts.open_unless_busy(home, name) else continue
+      if draft.may_have_work() and shared_file.destination(draft.source()) == place {
+        say("You have an unfinished draft of {draft.source()}, at {draft.path()}")
+      }
+    } catch e {
+      say("Skipped the draft in {home}/{name}: {e}")
+    }
   }
 }
 

@@ -28,6 +28,29 @@ pub fn create(path: Path) {
 // The file's full path with no link in it, which stays that file's wherever a link is pointed.
 pub fn locate(given: Path) -> Path { system.any_path(io.real_path(given)) }
 
+// Where a path leads, even if the file or a folder on the way to it is missing.
+pub fn destination(text: Str) -> Text {
+  path = system.any_path(text)
+  io.real_path(path) catch io.Error { reason: :missing, .. } {
+    name = path.name() else fail io.error(path, :missing)
+    folder = destination(path.parent()?.display() else ".")
+    is_link = io.exists(path)
+    if not is_link {
+      return "{folder.trim_suffix("/")}/{system.decode_file_name(name.bytes)}"
+    }
+
+    target = system.decode_file_name(file_details.link_target(path))
+    destination(if target.starts_with("/") { target } else { "{folder}/{target}" })
+  }
+}
+
+// Whether a file has left `old_path`, which isn't `opened`'s. A link from there to `opened` counts,
+// or a draft of it could never be offered. A place that can't be looked at doesn't.
+pub fn is_gone(old_path: Str, opened: Path) -> Bool {
+  path = system.any_path(old_path)
+  (io.stat(path)?.kind != :file or io.real_path(path) == opened.display()) catch _ { false }
+}
+
 pub fn read(path: Path) -> Pieces { records.parse(read_bytes(path), salt) }
 
 // A device or a pipe is refused, since it could never be replaced.

@@ -58,6 +58,17 @@ expect_exit 1 env XDG_STATE_HOME='~/state' EDITOR='f() { sed -i s/Mass/Missa/ "$
   expect_text err 'changed Missa (title)'
 )
 
+# That draft is only offered for another file once its own is gone. The limits have to let it look.
+cp mass.txt library.txt
+expect_exit 0 env EDITOR='sed -i /^title/ashelf:1' "$PROGRAM" library.txt
+expect_text err 'You also have an unfinished draft'
+rm mass.txt
+expect_exit 2 "$PROGRAM" mass.txt
+expect_text err /repertoire.txt
+echo s | "$PROGRAM" library.txt 2> err
+expect_text err 'Its file is gone'
+expect_text library.txt 'title: Missa'
+
 expect_exit 2 "$PROGRAM" missing
 expect_text err 'no such file or folder'
 
