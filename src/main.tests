@@ -1347,3 +1347,31 @@ test "a missing file's draft is named however the file is, and no other file's i
     expect ann.exit_code == 2 and ann.stderr.contains(draft) == (path != "choir.txt")
   })
 }
+
+// What Ann's next run lists when it offers her draft.
+fn listed_in_offer() -> List<Text> {
+  (offer, _) = edit_as("ann", "wait 60").stderr.cut_text("[e]dit")
+  offer.lines().filter_map(line => line.strip_prefix("  ")).map(line => copy line)
+}
+
+test "a draft with a half-typed line is offered with its other changes, and can't be saved"
+    with scenarios {
+  with_four_pieces(() => {
+    ann_is_interrupted("Bird>Byrd;{add_gloria};id: b>compo\nid: b")
+    mistake = "expected `field: value`. For a remark, write `note: ...`."
+    expect listed_in_offer()
+      == ["Line 12 of the draft: {mistake}", "changed Ave verum (composer)", "added Gloria"]
+
+    ann = edit_as("ann", "", "s\n")
+    expect ann.exit_code == 1 and ann.stderr.contains("Line 12 of your draft: {mistake}")
+    expect shared() == four_pieces
+  })
+}
+
+test "a draft of disagreements is offered with what's disputed, and its other changes"
+    with scenarios {
+  with_four_pieces(() => {
+    _ = ann_puts_off_a_disagreement(add_gloria)
+    expect listed_in_offer()[1..] == ["still disputed: Ave verum", "added Gloria"]
+  })
+}
