@@ -1375,3 +1375,72 @@ test "a draft of disagreements is offered with what's disputed, and its other ch
     expect listed_in_offer()[1..] == ["still disputed: Ave verum", "added Gloria"]
   })
 }
+
+test "however a line is spoiled, the other changes are listed, and only real deletions"
+    with scenarios {
+  with_four_pieces(() => {
+    ann_is_interrupted("")
+    text = "title: Gloria\n\n{ave}\n{locus}\n{lamb}"
+    var lines = text.lines().map(line => copy line.bytes)
+
+    // These are the lines of Locus iste, and the blank ones around it.
+    at = each(5..=9)
+    (kept, ending) = (each(0..=lines[at].size), each("".bytes, "?".bytes, "\n".bytes, [u8(0xe9)]))
+    lines[at] = concat([lines[at][..kept], ending])
+    spoiled = lines.join("\n".bytes)
+    is_readable = (records.parse(spoiled, "").size >= 0) catch _ { false }
+    if is_readable { return }
+
+    write_file("{state_folder}/{anns_drafts()[0]}/repertoire.txt", spoiled)
+    listed = listed_in_offer()
+    expect listed[0].starts_with("Line ") and listed.has("added Gloria")
+
+    // A scrap on its own, with neither a title nor an id, could be what's left of any piece.
+    is_scrap = at == 6 and 1 <= kept <= "title: ".size and ending == "\n".bytes
+    expect listed.filter(item => item.contains("deleted") or item.contains("Zadok")) == [
+      if is_scrap {
+        "can't find Zadok, which may be in an unreadable part"
+      } else {
+        "deleted Zadok"
+      },
+    ]
+  })
+}
+
+test "a piece that may be in the unreadable part isn't called deleted" with scenarios {
+  with_four_pieces(() => {
+    ann_is_interrupted("\n{locus}>{each("\ntitle: Os\nid b\n", "\ntitl\n", "title Locus\nid b\n")}")
+    expect listed_in_offer()[1..] == ["can't find Locus iste, which may be in an unreadable part"]
+  })
+}
+
+test "every change beside a mistake is listed, however many there are" with scenarios {
+  with_choir(() => {
+    write_file("shared/choir.txt", "{locus}\n" + "{new_piece}\n".repeat(25))
+    ann_is_interrupted("Hayden>Haydn;id: b>compo\nid: b")
+    expect listed_in_offer()[1..] == List.filled(25, "changed Mass (composer)")
+  })
+}
+
+test "each kind of disagreement is named until it's settled, and hides no deletion" with scenarios {
+  with_four_pieces(() => {
+    (anns, bens, title) = each(
+      ("Bruckner>A. Bruckner", "Bruckner>Anton", "Locus iste"),
+      ("Locus>Os", "Locus>Hic", "Os iste / Hic iste"),
+      ("Bruckner>A. Bruckner", "drop Locus", "Locus iste"),
+      ("drop Locus", "Bruckner>Anton", "Locus iste"),
+    )
+    _ = ann_edits("Bird>Byrd;drop Zadok;{anns};wait 600", "", () => ben_saves("Bird>W;{bens}"))
+    rest = ["still disputed: {title}", "deleted Zadok"]
+    listed = listed_in_offer()
+    expect listed[1] == "still disputed: Ave verum" and listed[2..] == rest
+
+    for name in anns_drafts() {
+      path = "{state_folder}/{name}/repertoire.txt"
+      both = "{records.mine_marker}\ncomposer: Byrd\n=======\ncomposer: W\n{records.theirs_marker}"
+      write_file(path, (read_file(path) else panic("it's gone")).replace(both, "composer: W"))
+    }
+
+    expect listed_in_offer()[1..] == rest
+  })
+}
