@@ -1,6 +1,6 @@
 // Describes what a draft changes, in a librarian's words.
 import ./order
-import ./records { Fields, Pieces }
+import ./records { Fields, Fragment, Pieces }
 
 // Maps are equal in any order, so this compares their keys too.
 pub fn are_none(base: Pieces, mine: Pieces) -> Bool {
@@ -33,6 +33,57 @@ pub fn describe(base: Pieces, mine: Pieces) -> List<Text> {
   if order.is_rearranged(mine.keys(), base.keys()) { lines.push("changed the order of the pieces") }
   lines
 }
+
+// Describes a draft of which only `mine` can be read.
+pub fn describe_partly(base: Pieces, mine: Pieces, fragments: [Fragment]) -> List<Text> {
+  var lines = fragments
+    .filter(fragment => fragment.is_disputed and not fragment.titles.is_empty())
+    .map(fragment => "still disputed: {Set.of(fragment.titles).keys().join(" / ")}")
+
+  unread = Set.of(fragments.flat_map(fragment => copy fragment.ids))
+  missing = base.keys().filter(id => not mine.has(id) and not unread.has(id))
+  traces = find_traces(fragments, Set.of(missing.map(id => copy base[id]["title"])))
+
+  var deleted = Set<Text>()
+  for id in missing {
+    title = base[id]["title"]
+    if traces.titles.has(title) { continue }
+    if traces.may_be_any_piece or traces.words.has(id) {
+      lines.push("can't find {title}, which may be in an unreadable part")
+    } else {
+      deleted.add(id)
+    }
+  }
+
+  var compared = copy base
+  compared.retain((id, _) => mine.has(id) or deleted.has(id))
+  lines + describe(compared, mine)
+}
+
+// What fragments show of pieces whose id line is missing or can't be read.
+type Traces { titles: Set<Text> = Set(), words: Set<Text> = Set(), may_be_any_piece: Bool = false }
+
+fn find_traces(fragments: [Fragment], missing_titles: Set<Text>) -> Traces {
+  var traces = Traces {}
+  for fragment in fragments {
+    for line in fragment.garbled + fragment.ids {
+      for word in line.words() { traces.words.add(word) }
+    }
+
+    piece_count = if fragment.is_disputed { 1 } else { max(fragment.titles.size, 1) }
+    if fragment.ids.size >= piece_count { continue }
+
+    if fragment.titles.any(title => missing_titles.has(title)) {
+      traces.titles.extend(fragment.titles)
+    } else if fragment.titles.is_empty() or fragment.garbled.any(line => may_be_id_line(line)) {
+      traces.may_be_any_piece = true
+    }
+  }
+
+  traces
+}
+
+fn may_be_id_line(line: Str) -> Bool { line.lower_ascii().starts_with("i") }
 
 // A slip in the editor or a full disk can empty a draft, which would pass for deleting its pieces.
 pub fn looks_cut_short(base: Pieces, mine: Pieces) -> Bool {

@@ -184,6 +184,10 @@ pub fn Draft.pieces_in(self, text: [u8]) -> Pieces {
   records.parse(text, @name, @new_pieces())
 }
 
+pub fn Draft.salvage(self, text: [u8]) -> (Pieces, List<records.Fragment>) {
+  records.salvage(text, @name, @new_pieces())
+}
+
 fn Draft.new_pieces_path(self) -> Path { "{@folder}/new_pieces" }
 
 fn Draft.new_pieces(self) -> Pieces {

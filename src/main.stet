@@ -1,6 +1,7 @@
 import cli
 import io
 import ./drafts
+import ./records
 import ./recovery
 import ./session { Ending, Session }
 import ./shared_file
@@ -23,6 +24,9 @@ claim never uses drafts.Draft.hand_in except [
   Session.save,
   Session.conclude_attempt,
 ]
+
+// A draft that can only be read in part is shown, and never saved.
+claim never uses records.salvage except [recovery.list_changes]
 
 // Nothing else may change the shared file or a draft. Starting the editor counts as using files.
 claim never uses shared_file.save except [Session.save]

@@ -1417,7 +1417,7 @@ test "a piece that may be in the unreadable part isn't called deleted" with scen
 test "every change beside a mistake is listed, however many there are" with scenarios {
   with_choir(() => {
     write_file("shared/choir.txt", "{locus}\n" + "{new_piece}\n".repeat(25))
-    ann_is_interrupted("Hayden>Haydn;id: b>compo\nid: b")
+    ann_is_interrupted("Hayden>Haydn;Bruckner>Bruckner\ncompo")
     expect listed_in_offer()[1..] == List.filled(25, "changed Mass (composer)")
   })
 }

@@ -49,7 +49,18 @@ pub fn Unreadable.in_file(self, name: Str) -> Text {
   "Line {@line_number} of {name}: {@mistake.message}."
 }
 
-type Paragraph { first_line: Int, fields: Fields = Map(), id: Text? = none }
+type Paragraph {
+  first_line: Int,
+  fields: Fields = Map(),
+  id: Text? = none,
+  refused: List<Refused> = [],
+}
+
+type Refused { line: Text, why: Unreadable }
+
+// What can be made out of a paragraph that can't be read. Pieces that have run together have
+// several titles and ids. `garbled` has the lines that aren't fields at all.
+pub data Fragment { titles: List<Text>, ids: List<Text>, garbled: List<Text>, is_disputed: Bool }
 
 // A piece with no id gets one that's made from `salt` and its contents. So reading the same text
 // again gives the same ids, and a save that's repeated after a crash doesn't add a piece twice.
@@ -57,12 +68,50 @@ type Paragraph { first_line: Int, fields: Fields = Map(), id: Text? = none }
 pub fn parse(contents: [u8], salt: Str, known: Pieces = Pieces()) -> Pieces {
   claim if succeeds { have_titles(result) }
 
-  paragraphs = split_paragraphs(contents)
+  identify(split_paragraphs(contents), salt, known)
+}
+
+// Reads the pieces that can be read. They're only for showing, since saving would delete the rest.
+pub fn salvage(contents: [u8], salt: Str, known: Pieces) -> (Pieces, List<Fragment>) {
+  var whole = List<Paragraph>(), fragments = List<Fragment>()
+  for paragraph in scan(contents) {
+    if paragraph.refused.is_empty() and paragraph.has_title() {
+      whole.push(paragraph)
+    } else {
+      fragments.push(paragraph.fragment())
+    }
+  }
+
+  (identify(whole, salt, known), fragments)
+}
+
+fn Paragraph.has_title(self) -> Bool { not (@fields.get("title") else "").is_empty() }
+
+fn Paragraph.fragment(self) -> Fragment {
+  var titles = List<Text>(), ids = List<Text>(), garbled = List<Text>(), is_disputed = false
+  if @has_title() { titles.push(@fields["title"]) }
+  if @id is some(id) { ids.push(id) }
+  for refused in @refused {
+    value = unicode.trim(refused.line.cut(':').1 else "")
+    match refused.why.mistake {
+      :unsettled => is_disputed = true
+      :second_title => titles.push(value)
+      :second_id | :repeated_id => ids.push(value)
+      else => garbled.push(refused.line)
+    }
+  }
+
+  Fragment { titles, ids, garbled, is_disputed }
+}
+
+fn identify(take paragraphs: List<Paragraph>, salt: Str, known: Pieces) -> Pieces {
+  claim if succeeds { have_titles(result) }
+
   recognized = recognize(paragraphs, known)
   var ids = IdMaker { salt, taken: written_ids(paragraphs).union(Set.of(known.keys())) }
   var pieces = Pieces()
   for at, paragraph in take paragraphs {
-    if (paragraph.fields.get("title") else "").is_empty() {
+    if not paragraph.has_title() {
       fail Unreadable { line_number: paragraph.first_line, mistake: :no_title }
     }
 
@@ -102,11 +151,22 @@ fn recognize(paragraphs: [Paragraph], known: Pieces) -> Map<Int, Text> {
   likeness.recognize(typed, without(known, written_ids(paragraphs)))
 }
 
+// Fails at the first line that can't be read.
 fn split_paragraphs(contents: [u8]) -> List<Paragraph> {
+  paragraphs = scan(contents)
+  for paragraph in paragraphs {
+    if paragraph.refused.first() is some(first) { fail first.why }
+  }
+
+  paragraphs
+}
+
+fn scan(contents: [u8]) -> List<Paragraph> {
   var paragraphs = List<Paragraph>(), ids = Set<Text>(), is_between_pieces = true, line_number = 0
   for bytes in (contents.strip_prefix("\u{feff}") else contents).split('\n') {
     line_number += 1
-    line = unicode.trim(bytes.utf8() else fail Unreadable { line_number, mistake: :not_utf8 })
+    text = bytes.utf8()
+    line = unicode.trim(text else "\u{fffd}")
     if line.starts_with(advice_mark) { continue }
     if line.is_empty() {
       is_between_pieces = true
@@ -115,8 +175,13 @@ fn split_paragraphs(contents: [u8]) -> List<Paragraph> {
 
     if is_between_pieces { paragraphs.push(Paragraph { first_line: line_number }) }
     is_between_pieces = false
-    paragraphs[paragraphs.size - 1].add(line, edit ids) catch mistake {
-      fail Unreadable { line_number, mistake }
+    edit paragraph = paragraphs[paragraphs.size - 1]
+    {
+      if text is none { fail Mistake.not_utf8 }
+      paragraph.add(line, edit ids)
+    } catch mistake {
+      why = Unreadable { line_number, mistake }
+      paragraph.refused.push(Refused { line: unicode.trim(bytes.utf8_lossy()), why })
     }
   }
 

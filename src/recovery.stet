@@ -115,7 +115,7 @@ fn offer(editing: Session, name: Str) -> (Draft, Step)? {
     say_file_is_gone(source, editing.source, draft.age())
   }
 
-  dialog.list(summary(draft, text))
+  list_changes(draft, text)
   for file in rescued {
     say("  Your editor may have rescued unsaved typing in {file}")
   }
@@ -170,12 +170,16 @@ pub fn name_drafts_of(file: Path, home: Path) {
   }
 }
 
-fn summary(draft: Draft, text: [u8]) -> List<Text> {
+fn list_changes(draft: Draft, text: [u8]) {
+  base = draft.base_pieces()
   mine = draft.pieces_in(text) catch records.Unreadable(mistake) {
-    return [mistake.in_file("the draft")]
+    say("  {mistake.in_file("the draft")}")
+    (readable, fragments) = draft.salvage(text)
+    for line in changes.describe_partly(base, readable, fragments) { say("  {line}") }
+    return
   }
 
-  changes.describe(draft.base_pieces(), mine)
+  dialog.list(changes.describe(base, mine))
 }
 
 fn ago(age: Duration) -> Text {
