@@ -1444,3 +1444,15 @@ test "each kind of disagreement is named until it's settled, and hides no deleti
     expect listed_in_offer()[1..] == rest
   })
 }
+
+test "what a window saves while its draft is on offer isn't discarded unseen" with scenarios {
+  with_four_pieces(() => {
+    ann_is_interrupted("Bird>Byrd")
+    ann = start_command(command("ann", "wait 60"))
+    _ = tasks.sleep(1m)
+    save_in_window(anns_drafts()[0], "Locus>Os")
+    ann.type_text("discard\n")
+    expect ann.wait_for_exit(5m) == 0
+    expect listed_in_offer() == ["changed Ave verum (composer)", "changed Os iste (title)"]
+  })
+}
