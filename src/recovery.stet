@@ -49,6 +49,13 @@ fn offer(editing: Session, name: Str) -> (Draft, Step)? {
     last Draft.may_have_work returned false or last ask returned :discard
   }
 
+  // After that answer, it was still found to have the text whose changes were listed.
+  claim before Draft.remove(_) {
+    every list_changes(_, listed) returned _ {
+      after ask(_) returned _ { Draft.read returned listed }
+    }
+  }
+
   // The text that's marked as done with is the one that was found in the shared file.
   claim before Draft.hand_in(_, handed, _) {
     Session.is_already_shared(text: handed) returned true
