@@ -24,7 +24,7 @@
 - A new piece stays behind the one that it was put after, or at the end if it was added there. Moving a piece that the other librarian deleted isn't a new order.
 - A draft that deletes more than half of the pieces, and more than one, has to be confirmed.
 - If the editor exits with an error, the librarian is asked before anything is saved.
-- If input ends at a question, the draft is kept for later. Discarding one takes the whole word "discard".
+- If input ends at a question, the draft is kept for later. Discarding one takes the whole word "discard", and is refused if an open window has saved it since it was listed.
 - A save waits up to 30 seconds for the lock. If that fails, or the shared file is missing, damaged or can't be written, the draft is kept and the save can be tried again.
 - A finished edit that was made straight in the shared file is merged like any other save. If it broke the format, it has to be mended there.
 - If a piece in the shared file has no id, the file is rewritten with one whenever a draft is begun, even if nothing is then saved. If it can't be, the editor isn't opened.

@@ -137,7 +137,12 @@ fn offer(editing: Session, name: Str) -> (Draft, Step)? {
     :reopen => :reopen
     :save => :save
     :discard => {
-      draft.remove()
+      if draft.read() == text {
+        draft.remove()
+      } else {
+        say("Your editor has saved that draft again, so it's kept, and will be offered next time.")
+      }
+
       return none
     }
     else => return none
