@@ -103,12 +103,13 @@ pub fn Draft.may_have_work(self) -> Bool {
 
 // Whether what this draft handed in is still in a draft of disagreements, of any round. The shared
 // file doesn't have those changes yet, so an undo of one would pass for being there already.
-pub fn Draft.is_waiting(self) -> Bool {
-  name = @successor() else return false
+pub fn Draft.is_waiting(self) -> Bool { @successor() is some(name) and is_unsettled(@home, name) }
 
+fn is_unsettled(home: Path, name: Str) -> Bool {
   // If it can't be opened, either another run is using it or it was discarded.
-  next = open_unless_busy(@home, name) else return io.exists("{@home}/{name}")
-  if io.exists("{next.folder}/handed_in") { next.is_waiting() } else { next.may_have_work() }
+  draft = open_unless_busy(home, name) else return io.exists("{home}/{name}")
+  if not io.exists("{draft.folder}/handed_in") { return draft.may_have_work() }
+  draft.successor() is some(next) and is_unsettled(home, next)
 }
 
 // Whether the last save got as far as a whole draft of disagreements.

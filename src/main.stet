@@ -20,7 +20,7 @@ claim never uses drafts.Draft.move_to except [recovery.offer]
 claim never uses drafts.Draft.remove except [recovery.offer]
 
 claim never uses drafts.Draft.hand_in except [
-  recovery.offer,
+  Session.finish_if_shared,
   Session.save,
   Session.conclude_attempt,
 ]

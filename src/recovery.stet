@@ -1,7 +1,7 @@
 // Offers back the drafts that earlier runs left unfinished.
 import io
 import ./changes
-import ./dialog { ask, say }
+import ./dialog { Answer, ask, say }
 import ./drafts { Draft }
 import ./records
 import ./session { Ending, Session, Step }
@@ -56,22 +56,15 @@ fn offer(editing: Session, name: Str) -> (Draft, Step)? {
     }
   }
 
-  // The text that's marked as done with is the one that was found in the shared file.
-  claim before Draft.hand_in(_, handed, _) {
-    Session.is_already_shared(text: handed) returned true
-      and shared_file.sync(editing.file) returned _
-  }
-
   // A draft that waits behind disagreements isn't removed, marked as done with or taken up.
   claim before Draft.remove(_) { last Draft.is_waiting returned false }
   claim before Draft.hand_in(_, _, _) { last Draft.is_waiting returned false }
   claim if succeeds and result is not none { last Draft.is_waiting returned false }
 
-  // Another file's draft is never marked as done with. It's only taken up as this file's, after the
-  // librarian has been shown both paths and has chosen to edit or save it.
-  claim before Draft.hand_in(_, _, _) { was_own(editing) }
+  // Another file's draft is only taken up or marked as done with once it has become this file's.
+  // For that, the librarian has to be shown both paths, and choose to edit or save it.
+  claim before Draft.hand_in(_, _, _) { was_own(editing) or Draft.move_to returned _ }
   claim if succeeds and result is not none { was_own(editing) or Draft.move_to returned _ }
-  claim before Session.conclude_attempt(_, _) { was_own(editing) or Draft.move_to returned _ }
   claim before Draft.move_to(_, to) {
     to == editing.source
       and last ask returned :reopen | :save
@@ -81,8 +74,9 @@ fn offer(editing: Session, name: Str) -> (Draft, Step)? {
   }
 
   draft = try drafts.open_unless_busy(editing.home, name)
+  is_waiting = draft.is_waiting()
   if not draft.may_have_work() {
-    if draft.age() > finished_draft_life and not draft.is_waiting() { draft.remove() }
+    if not is_waiting and draft.age() > finished_draft_life { draft.remove() }
     return none
   }
 
@@ -93,7 +87,7 @@ fn offer(editing: Session, name: Str) -> (Draft, Step)? {
     return none
   }
 
-  if draft.is_waiting() {
+  if is_waiting {
     say("What you saved in {draft.path()} waits until its disagreements are saved or discarded.")
     return none
   }
@@ -110,12 +104,7 @@ fn offer(editing: Session, name: Str) -> (Draft, Step)? {
 
   if is_own {
     editing.conclude_attempt(draft)
-    if rescued.is_empty() and editing.is_already_shared(draft, text) {
-      shared_file.sync(editing.file)
-      draft.hand_in(text, draft.pieces_in(text))
-      return none
-    }
-
+    if rescued.is_empty() and editing.finish_if_shared(draft, text) { return none }
     say("You have an unfinished draft of this file, from {ago(draft.age())}.")
   } else {
     _ = editing.read_shared()  // A draft would be stranded with a file that isn't a repertoire.
@@ -127,22 +116,13 @@ fn offer(editing: Session, name: Str) -> (Draft, Step)? {
     say("  Your editor may have rescued unsaved typing in {file}")
   }
 
-  answer = if is_own {
-    ask([:reopen, :save, :discard])
-  } else {
-    ask([:later, :reopen, :save, :discard])
-  }
-
-  step: Step = match answer {
+  var answers: List<Answer> = [:reopen, :save, :discard]
+  if not is_own { answers.insert(0, :later) }
+  step: Step = match ask(answers) {
     :reopen => :reopen
     :save => :save
     :discard => {
-      if draft.read() == text {
-        draft.remove()
-      } else {
-        say("Your editor has saved that draft again, so it's kept, and will be offered next time.")
-      }
-
+      discard(draft, text)
       return none
     }
     else => return none
@@ -154,6 +134,11 @@ fn offer(editing: Session, name: Str) -> (Draft, Step)? {
   }
 
   (draft, step)
+}
+
+fn discard(take draft: Draft, listed: [u8]) {
+  if draft.read() == listed { return draft.remove() }
+  say("Your editor has saved that draft again, so it's kept, and will be offered next time.")
 }
 
 spec fn was_own(editing: Session) -> Bool {

@@ -237,23 +237,35 @@ spec fn was_chosen(choice: OrderChoice?) -> Bool {
 // measured from its text, or an undo would look like no change at all.
 pub fn Session.conclude_attempt(self, draft: Draft) {
   claim before Draft.hand_in(_, handed, _) {
-    (last Draft.attempt returned some(tried) and tried == handed)
-      and (Draft.was_carried_on returned true
-        or (Session.is_already_shared(text: handed) returned true
-          and shared_file.sync(@file) returned _))
+    (any Draft.attempt(_) returned some(tried) { tried == handed })
+      and (Draft.was_carried_on returned true or was_found_shared(self, handed))
   }
 
   text = draft.attempt() else return
-  if not draft.was_carried_on() {
-    if not @is_already_shared(draft, text) { return draft.forget_attempt() }
-    shared_file.sync(@file)
+  if draft.was_carried_on() {
+    draft.hand_in(text, draft.pieces_in(text))
+  } else if not @finish_if_shared(draft, text) {
+    draft.forget_attempt()
   }
-
-  draft.hand_in(text, draft.pieces_in(text))
 }
 
-// That's so after a crash just between replacing the shared file and noting it in the draft.
-pub fn Session.is_already_shared(self, draft: Draft, text: [u8]) -> Bool {
+// Returns whether the shared file has all the changes in this text of the draft.
+pub fn Session.finish_if_shared(self, draft: Draft, text: [u8]) -> Bool {
+  // The text that's marked as done with is the one that was found in the shared file.
+  claim before Draft.hand_in(_, handed, _) { was_found_shared(self, handed) }
+
+  if not @is_already_shared(draft, text) { return false }
+  shared_file.sync(@file)
+  draft.hand_in(text, draft.pieces_in(text))
+  true
+}
+
+spec fn was_found_shared(editing: Session, handed: [u8]) -> Bool {
+  Session.is_already_shared(text: handed) returned true
+    and shared_file.sync(editing.file) returned _
+}
+
+fn Session.is_already_shared(self, draft: Draft, text: [u8]) -> Bool {
   // The draft can be read, the shared file has every change in it, and saving it wouldn't so much
   // as move a line there.
   claim if succeeds and result {
