@@ -42,15 +42,31 @@ versions. Keep the lines that you want, and remove the three marker lines.
     >>>>>>> theirs
     id: 5be01c77d2
 
+If your first window is still open, what you save there waits until the disagreements are saved or
+discarded. It's then offered back, even if it only undoes something.
+
 ## Drafts
 
 Drafts are in `~/.local/state/repertoire`, or in `$XDG_STATE_HOME/repertoire`. After a crash or a
 closed terminal, open the file again. You're shown what the draft changes, and can edit it, save it,
-discard it or keep it for later.
+discard it or keep it for later. If it has a mistake or a disagreement, you're shown that beside the
+changes that can be read, and it can't be saved until it's mended.
+
+A draft belongs to the file that it began from, wherever a link leads later. If that file is gone, the
+draft is offered for whichever file you open, with both paths. The program can't tell a renamed file
+from another choir's, so you decide: Enter keeps the draft as it is, and editing or saving it makes it
+this file's. Opening the missing file says where its drafts are.
 
 Some editors open a window and return at once. If yours returns within three seconds with nothing
 changed, the program waits for you to save and press Enter. Anything that you save in that window
 afterward is offered back the next time.
+
+## If saves are denied after a crash
+
+A killed save may leave a hidden lock file beside the repertoire, with a name such as
+`.choir.txt.9022109cd33f6702.saving~`, that other accounts can't open. Their saves are then denied,
+and their drafts are kept. Check that nobody is saving, and remove that file, or ask its owner to if
+the folder doesn't let you. Then save again. The repertoire itself is whole.
 
 ## What's proved, and what's tested
 
@@ -74,7 +90,14 @@ Proved, each with where its proof stops:
   needs a readable draft whose every change is in the shared file. That this covers a new order rests
   on the merge's ordering, which is only tested.
 - A draft is only removed if you typed "discard", or if its copy is missing or unchanged and no
-  rescue file was found beside it. Finding those files is only tested.
+  rescue file was found beside it. After "discard", the copy has to be found to still have the text that
+  you were offered. Finding rescue files, and what an offer lists, are only tested.
+- A draft that's found to be waiting behind disagreements isn't removed, marked as done with or taken
+  up. Finding that it waits, and offering it afterward, are only tested.
+- A draft that was stored for another path is only taken up after the message with both paths, and your
+  choice to edit or save it. A save only writes after finding, under the lock, that the file's path has
+  no link in it. That this is the path that the draft began from, and finding that a file is gone, are
+  only tested.
 - The draft's copy is synced when the editor exits, and again before it's marked as done with. That
   this is enough to survive a power cut is only tested.
 - The step that locks and replaces the file starts no editor, reads no answer, and asks to wait 30
@@ -82,8 +105,8 @@ Proved, each with where its proof stops:
   tested here.
 
 Also only tested: that the file keeps its mode, group and ACL, how a draft and its base are stored, and
-that unfinished drafts are offered back, each for its own file. No rule relies on a check at run
-time.
+that unfinished drafts are offered back, an undo after an interrupted save included. The rule about
+links is checked on every save.
 
 The tests simulate kills, power cuts, failing disks, a stuck lock and simultaneous saves. They also have
 another librarian, or an open window, save just before each file operation of a run. The scripts in
