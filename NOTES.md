@@ -2,6 +2,7 @@
 
 ## Open questions about the spec
 - What if a save is killed just after it replaced the file, and someone changes one of the same values before that librarian's next run? The program can't then tell that the save got through, and takes it that it didn't. An undo in the open window is missed, though rule 4 has no exception. Telling for sure would take a record of saves in the shared folder.
+- If a file is renamed and another file, or a link to one, takes its old path, should its draft be offered under the new name? It's only mentioned there until the old path is cleared, since something is at that path.
 - Should the offer of a readable draft list every change? It lists ten and counts the rest, while that of an unreadable one lists them all.
 
 ## Rules that must always hold

@@ -77,9 +77,10 @@ Proved, each with where its proof stops:
   same id. Recognizing a piece, by its id line or by its contents if it's new, and the order of the
   merged pieces, are only tested.
 - What a save writes is that merge, of one reading of your draft with what the shared file had under
-  the lock. If that file can be read, the merge is only held back for a disagreement, or to ask about
-  the order. Your answer only counts while the file has the order that you were asked about. Noticing
-  that two orders clash, reading that answer, and turning text into pieces and back, are only tested.
+  the lock. If that file can be read and is found in its place, the merge is only held back for a
+  disagreement, or to ask about the order. Your answer only counts while the file has the order that
+  you were asked about. Noticing that two orders clash, reading that answer, and turning text into
+  pieces and back, are only tested.
 - Writing down the ids of pieces that were typed straight into the file writes back just the pieces
   that were read under the lock. That it's done before each draft is only tested.
 - A draft of disagreements has all of your changes on your side and all of theirs on their side. Only
@@ -88,7 +89,8 @@ Proved, each with where its proof stops:
 - A draft's text is only marked as done with after that same text has been saved, has been carried
   into a draft of disagreements, or has turned out to hold nothing new. After a crash, that last case
   needs a readable draft whose every change is in the shared file. That this covers a new order rests
-  on the merge's ordering, which is only tested.
+  on the merge's ordering, which is only tested. So is finding, after a crash, that a text was carried
+  into a draft of disagreements.
 - A draft is only removed if you typed "discard", or if its copy is missing or unchanged and no
   rescue file was found beside it. After "discard", the copy has to be found to still have the text that
   you were offered. Finding rescue files, and what an offer lists, are only tested.
