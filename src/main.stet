@@ -1,6 +1,9 @@
 import cli
 import io
+import system
+import ./commands
 import ./drafts
+import ./loans { Name }
 import ./records
 import ./recovery
 import ./session { Ending, Session }
@@ -11,9 +14,13 @@ import ./shared_file
 data Options {
   file: cli.File,
   create: Bool,  // start an empty repertoire if FILE doesn't exist
+  loans: Bool,   // list who has what, in place of editing
+  to: Name?,     // list only this borrower's loans
 }
+  where not (create and loans), "choose only one of --create and --loans",
+    to is none or loans, "--to goes with --loans"
 
-Options is cli.Cli { file as "FILE" }
+Options is cli.Cli { file as "FILE", to as "--to NAME" }
 
 // Nothing else may remove a draft, give it to another file, or mark it as done with.
 claim never uses drafts.Draft.move_to except [recovery.offer]
@@ -52,6 +59,11 @@ claim never uses files except [
 
 fn run(options: Options) -> Ending {
   given = options.file.path()
+  if options.loans {
+    commands.list_loans(given, options.to)
+    return :finished
+  }
+
   if options.create { shared_file.create(given) }
   file = shared_file.locate(given) catch e {
     // Whatever goes wrong in looking for drafts, the error to report is the file's.
@@ -65,7 +77,14 @@ fn run(options: Options) -> Ending {
 
 fn main() -> u8 {
   options = cli.read<Options>("repertoire") catch e { return cli.report(e) }
-  ending = run(options) catch e { return io.report(2, "repertoire: {e}") }
+  ending = run(options) catch e {
+    return match e {
+      records.Unreadable(damage) =>
+        io.report(2, "repertoire: {system.unquoted_line(damage.in_file(options.file.text()))}")
+      else => io.report(2, "repertoire: {e}")
+    }
+  }
+
   match ending {
     :finished => 0
     :kept_for_later => 1

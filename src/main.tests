@@ -1456,3 +1456,83 @@ test "what a window saves while its draft is on offer isn't discarded unseen" wi
     expect listed_in_offer() == ["changed Ave verum (composer)", "changed Os iste (title)"]
   })
 }
+
+const byrds_loans = "borrowed: Ann, 2 copies\nborrowed: Ben, 1 copy\n"
+
+const library = """
+  title: Ave verum
+  composer: Byrd
+  copies: 40
+  {byrds_loans}id: a
+
+  title: Ave verum
+  composer: Mozart
+  copies: 5
+  id: m
+
+  title: The Lamb
+  borrowed: the altos
+  borrowed: Lee, Jo, 1
+  borrowed: ann, 1 copy
+  borrowed: LEE,  Jo, 2 copies
+  id: c
+
+  title: Zadok
+  id: d
+
+  """
+
+fn with_library(scene: fn()) {
+  with_choir(() => {
+    write_file("shared/choir.txt", library)
+    scene()
+  })
+}
+
+fn desk(options: Str) -> CommandResult { run_command("HOME=/home/ann shared/choir.txt {options}") }
+
+fn expect_prints(options: Str, lines: Str) {
+  expect desk(options) == CommandResult { stdout: "{lines}\n" }
+}
+
+const all_loans = """
+  Ave verum (Byrd): 3 out, 37 on the shelf
+    Ann, 2 copies
+    Ben, 1 copy
+  The Lamb: 4 out
+    Lee, Jo, 3 copies
+    ann, 1 copy
+    not counted: the altos
+  """
+
+test "loans are listed by piece, or for one borrower" with scenarios {
+  with_library(() => {
+    edit_by_hand("id: d\n>")
+    before = shared()
+    expect_prints("--loans", all_loans)
+    expect_prints("--loans --to ANN", "Ave verum (Byrd): 2 copies\nThe Lamb: 1 copy")
+    expect desk("--loans --to {each("Zoe", "'the altos'")}") == CommandResult {}
+    expect shared() == before
+  })
+}
+
+test "listing loans doesn't wait for the lock" with scenarios {
+  with_library(() => {
+    _ = tasks.all(
+      () => hold_lock(1h),
+      () => {
+        _ = tasks.sleep(1s)
+        began = Clock.monotonic()
+        expect_prints("--loans", all_loans)
+        expect Clock.monotonic() - began < 1s
+      },
+    )
+  })
+}
+
+test "a piece with only uncounted loans is listed, and can't control the terminal" with scenarios {
+  with_library(() => {
+    write_file("shared/choir.txt", "title: A\u{1b}\nborrowed: B\u{1b}")
+    expect_prints("--loans", "A\u{fffd}: 0 out\n  not counted: B\u{fffd}")
+  })
+}

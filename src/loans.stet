@@ -1,0 +1,86 @@
+// Reads a piece's loans. A loan is a `borrowed` line such as "Ann, 2 copies".
+import unicode
+import ./records { Fields }
+
+pub const field = "borrowed"
+
+pub const max_count = 9999
+pub type Count = Int where 1 <= it <= max_count
+
+// A borrower's name on the command line.
+pub type Name = Text
+  where key(it) != uncounted, "can't be blank",
+    not it.chars.any(c => c.is_unsafe_to_print()), "can't have a control character"
+
+// Names, and titles, match if they have the same key.
+pub fn key(name: Str) -> Text { unicode.name_key(unicode.words(name).join(" ")) }
+
+// The lines that aren't loans go under this in place of a borrower's key.
+pub const uncounted = ""
+
+// What one `borrowed` line says. `borrower` is the key of `name`.
+pub data Loan { borrower: Text, name: Text, count: Count }
+
+pub fn read(line: Str) -> Loan? {
+  (name, rest) = line.cut_last(',')
+  digits = match unicode.words(try rest) {
+    [number] | [number, "copy" | "copies"] => number
+    else => return none
+  }
+
+  count = try Count.of(try digits.parse_digits(10))
+  borrower = key(name)
+  if borrower == uncounted { none } else { Loan { borrower, name: unicode.trim(name), count } }
+}
+
+pub fn write(name: Str, count: Int) -> Text { "{name}, {copies(count)}" }
+
+// A thousands separator would be taken for the comma after the name.
+pub fn copies(count: Int) -> Text {
+  if count == 1 { "1 copy" } else { "{count} copies" }
+}
+
+pub fn borrower_of(line: Str) -> Text { read(line)?.borrower else uncounted }
+
+// The lines in the value of a `borrowed` field.
+pub fn lines(borrowed: read Text?) -> List<Text> {
+  text = borrowed else return []
+  text.split('\n').map(line => copy line)
+}
+
+pub fn lines_of(borrowed: read Text?, borrower: Str) -> List<Text> {
+  lines(borrowed).filter(line => borrower_of(line) == borrower)
+}
+
+fn total(loans: [Text]) -> Int { loans.sum(line => count_in(line)) }
+fn count_in(line: Str) -> Int { read(line)?.count else 0 }
+
+pub fn out(piece: Fields) -> Int { total(lines(piece.get(field))) }
+pub fn held(piece: Fields, borrower: Str) -> Int { total(lines_of(piece.get(field), borrower)) }
+
+// Returns none if the piece has no limit.
+pub fn owned(piece: Fields) -> Int? { (try piece.get("copies")).parse_digits(10) }
+
+// A line for each borrower, with the spelling of their first loan and the sum of them all.
+pub fn totals(piece: Fields) -> List<Text> {
+  lines(piece.get(field))
+    .filter_map(line => read(line))
+    .group_by(loan => copy loan.borrower)
+    .map((_, own) => write(own[0].name, own.sum(loan => Int(loan.count))))
+}
+
+pub fn heading(piece: Fields) -> Text {
+  composer = (piece.get("composer") else "").split('\n').first_where(line => not line.is_empty())
+  if composer is some(name) { "{piece["title"]} ({name})" } else { piece["title"] }
+}
+
+pub fn count_line(piece: Fields) -> Text {
+  lent = out(piece)
+  start = "{heading(piece)}: {lent} out"
+  limit = owned(piece) else return start
+  if lent > limit {
+    "{start}, but only {limit} owned"
+  } else {
+    "{start}, {limit - lent} on the shelf"
+  }
+}
