@@ -46,5 +46,5 @@
 - In the file, a loan's count and a piece's `copies` are plain digits, with no sign. `copy` or `copies` is in lower case, after a space. `copies: 0` is a limit, and a number of 2^63 or more is none.
 - An id is matched exactly. A new borrower's name is written as it was typed, without the spaces around it. A blank `composer` line isn't a composer.
 - Line and paragraph separators, marks that change the direction of text and bytes that aren't UTF-8 count as control characters in a name.
-- Refusals, and a save's warnings, go to standard error. An option that's given twice is refused.
+- Refusals, and a save's warnings, go to standard error. An option that takes a value is refused if it's given twice.
 - A return is never refused because the piece is over its limit.

@@ -1,8 +1,17 @@
 // The commands about loans. They open no editor, ask nothing, and leave drafts alone.
 import printf
+import ./lending { Request }
 import ./loans
 import ./records { Fields }
 import ./shared_file
+
+pub fn lend_or_return(file: Path, request: Request) {
+  claim never uses files except [files.read, shared_file.record]
+  claim never uses programs
+  claim never uses Stdin
+
+  print(loans.count_line(shared_file.record(shared_file.locate(file), request)))
+}
 
 // With a name, this lists only that borrower's loans.
 pub fn list_loans(file: Path, name: loans.Name?) {

@@ -48,6 +48,11 @@ pub fn lines(borrowed: read Text?) -> List<Text> {
   text.split('\n').map(line => copy line)
 }
 
+// The value of a `borrowed` field that has these lines.
+pub fn joined(loans: [Text]) -> Text? {
+  if loans.is_empty() { none } else { loans.join("\n") }
+}
+
 pub fn lines_of(borrowed: read Text?, borrower: Str) -> List<Text> {
   lines(borrowed).filter(line => borrower_of(line) == borrower)
 }

@@ -2,8 +2,10 @@ import cli
 import io
 import system
 import ./commands
+import ./dialog { say }
 import ./drafts
-import ./loans { Name }
+import ./lending { Request }
+import ./loans { Count, Name }
 import ./records
 import ./recovery
 import ./session { Ending, Session }
@@ -13,14 +15,38 @@ import ./shared_file
 // else's. The editor is the one in VISUAL or EDITOR, or else vi.
 data Options {
   file: cli.File,
-  create: Bool,  // start an empty repertoire if FILE doesn't exist
-  loans: Bool,   // list who has what, in place of editing
-  to: Name?,     // list only this borrower's loans
+  create: Bool,      // start an empty repertoire if FILE doesn't exist
+  lend: Text?,       // lend copies of the piece that has this id or title
+  take_back: Text?,  // take back copies of the piece that has this id or title
+  loans: Bool,       // list who has what
+  to: Name?,         // whom to lend to, or whose loans to list
+  from: Name?,       // who is returning copies
+  copies: Count?,    // how many, if not one for --lend, or all for --return
 }
-  where not (create and loans), "choose only one of --create and --loans",
-    to is none or loans, "--to goes with --loans"
+  where [create, lend is not none, take_back is not none, loans].count(given => given) <= 1,
+    "choose only one of --create, --lend, --return and --loans",
+    lend is none or to is not none, "--lend needs --to",
+    to is none or lend is not none or loans, "--to goes with --lend or --loans",
+    (take_back is none) == (from is none), "--return and --from go together",
+    copies is none or lend is not none or take_back is not none,
+    "--copies goes with --lend or --return"
 
-Options is cli.Cli { file as "FILE", to as "--to NAME" }
+Options is cli.Cli {
+  file as "FILE",
+  lend as "--lend PIECE",
+  take_back as "--return PIECE",
+  to as "--to NAME",
+  from as "--from NAME",
+  copies as "--copies N"
+}
+
+fn Options.request(self) -> Request? {
+  if @lend is some(piece) and @to is some(name) {
+    return Request { piece, name, change: :lend(@copies else 1) }
+  }
+
+  Request { piece: try @take_back, name: try @from, change: :take_back(@copies) }
+}
 
 // Nothing else may remove a draft, give it to another file, or mark it as done with.
 claim never uses drafts.Draft.move_to except [recovery.offer]
@@ -37,11 +63,13 @@ claim never uses records.salvage except [recovery.list_changes]
 
 // Nothing else may change the shared file or a draft. Starting the editor counts as using files.
 claim never uses shared_file.save except [Session.save]
+claim never uses shared_file.record except [commands.lend_or_return]
 
 claim never uses files except [
   files.read,
   Exec.spawn,
   shared_file.create,
+  shared_file.record,
   shared_file.save,
   shared_file.sync,
   shared_file.write_ids,
@@ -64,6 +92,11 @@ fn run(options: Options) -> Ending {
     return :finished
   }
 
+  if options.request() is some(request) {
+    commands.lend_or_return(given, request)
+    return :finished
+  }
+
   if options.create { shared_file.create(given) }
   file = shared_file.locate(given) catch e {
     // Whatever goes wrong in looking for drafts, the error to report is the file's.
@@ -76,9 +109,18 @@ fn run(options: Options) -> Ending {
 }
 
 fn main() -> u8 {
-  options = cli.read<Options>("repertoire") catch e { return cli.report(e) }
+  options = cli.read<Options>("repertoire", reject_repeats: true) catch e { return cli.report(e) }
   ending = run(options) catch e {
     return match e {
+      lending.Refusal(refusal) => {
+        say("repertoire: {refusal.reason}")
+        for choice in refusal.choices { say("  {choice}") }
+        2
+      }
+      shared_file.Unconfirmed(write) => io.report(
+        2,
+        "repertoire: {write.cause}. Check --loans before you try again, in case it was saved.",
+      )
       records.Unreadable(damage) =>
         io.report(2, "repertoire: {system.unquoted_line(damage.in_file(options.file.text()))}")
       else => io.report(2, "repertoire: {e}")

@@ -2,9 +2,10 @@
 import file_details
 import io
 import system
+import ./lending { Request }
 import ./merge
 import ./order { Side }
-import ./records { Pieces }
+import ./records { Fields, Pieces }
 
 // A save holds the lock for a moment, so a wait this long means that its holder is stuck.
 const lock_wait = 30s
@@ -17,6 +18,9 @@ pub data OrderChoice { side: Side, their_order: List<Text> }
 
 // Why a save needs the librarian. Each case holds what the shared file has now.
 pub type Disagreement = order(order.Clash, Pieces) | contents(Side, Pieces)
+
+// Writing the file failed, perhaps after it had been replaced.
+pub data Unconfirmed { cause: io.Error }
 
 // Starts an empty repertoire, unless the file is already there.
 pub fn create(path: Path) {
@@ -122,12 +126,36 @@ pub fn save(path: Path, base: Pieces, mine: Pieces, choice: OrderChoice?) {
         or (io.real_path(path) called and not was_found_in_place(path))
     }
 
-    if io.real_path(path) != path.display() { fail io.error(path, :link) }
-
-    // A missing file isn't an empty one. It may have been moved, or its disk may be unmounted.
-    theirs = records.parse(contents else fail io.error(path, :missing), salt)
+    theirs = read_locked(path, contents)
     records.render(combine(base, mine, theirs, choice)).into_bytes()
   })
+}
+
+// Lends or takes back copies, going by what the file has under the lock, and returns the piece as
+// it was saved. `path` has to come from `locate`.
+pub fn record(path: Path, request: Request) -> Fields {
+  var saved: Fields? = none
+  io.update(path, wait: lock_wait, contents => {
+    var pieces = read_locked(path, contents)
+    id = lending.find(pieces, request.piece)
+    piece = lending.changed(pieces[id], request.name, request.change)
+    pieces[id] = piece
+    saved = piece
+    records.render(pieces).into_bytes()
+  }) catch io.Error(cause) {
+    if saved is none { fail cause }
+    fail Unconfirmed { cause }
+  }
+
+  saved else panic("an update only succeeds after its function has")
+}
+
+// The pieces in the `contents` that an update of `path` was given.
+fn read_locked(path: Path, contents: [u8]?) -> Pieces {
+  if io.real_path(path) != path.display() { fail io.error(path, :link) }
+
+  // A missing file isn't an empty one. It may have been moved, or its disk may be unmounted.
+  records.parse(contents else fail io.error(path, :missing), salt)
 }
 
 spec fn was_found_in_place(path: Path) -> Bool {
