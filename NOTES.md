@@ -22,7 +22,7 @@
 - A save goes in whole, or waits whole in the draft.
 - The same change on both sides is agreement, even from `copies: 40` to `copies: 39`.
 - A repeated field other than `borrowed` merges as one value, and so do a piece's uncounted `borrowed` lines, in their order. So two librarians who each add such a line to one piece are asked, and can keep both lines.
-- Moving loans about, even one borrower's lines, never disagrees with a change to them or with deleting the piece. One librarian's new order of loans is kept, and of two, the later save's.
+- Moving loans about, even one borrower's lines, never disagrees with a change to them or with deleting the piece. One librarian's new order of loans is kept, and of two, the later save's. If both changed a piece's loans, a line that one of them put in the middle may go last.
 - If both add a piece with the same title, the file gets two pieces. Removing a piece's id deletes that piece and adds a new one.
 - A draft never gets the id lines of the pieces that were added in it. If it's edited after a save, as in a window that stayed open, such a piece is recognized by having the same title, or else the same other fields, if only one piece does. If both change at once, it counts as another piece.
 - A new piece stays behind the one that it was put after, or at the end if it was added there. Moving a piece that the other librarian deleted isn't a new order.

@@ -33,7 +33,7 @@ pub fn list_loans(file: Path, name: loans.Name?) {
 fn print_loans(piece: Fields) {
   print(loans.count_line(piece))
   for line in loans.totals(piece) { print("  {line}") }
-  for line in loans.lines_of(piece.get(loans.field), loans.uncounted) {
+  for line in loans.lines_of(loans.lines_in(piece), loans.uncounted) {
     print("  not counted: {line}")
   }
 }

@@ -72,7 +72,7 @@ fn outline_fields(base: Fields, mine: Fields, theirs: Fields) -> Map<Text, Field
 
     invariant every other: Text { not fields.has(other) or names[..at].has(other) }
 
-    match merge.choose(base.get(name), mine.get(name), theirs.get(name)) {
+    match merge.merge_field(name, base.get(name), mine.get(name), theirs.get(name)) {
       :gone => {}
       :kept(value) => fields[name] = :agreed(value)
       :disputed => fields[name] = :disputed(base.get(name), mine.get(name), theirs.get(name))

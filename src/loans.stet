@@ -53,22 +53,30 @@ pub fn joined(loans: [Text]) -> Text? {
   if loans.is_empty() { none } else { loans.join("\n") }
 }
 
-pub fn lines_of(borrowed: read Text?, borrower: Str) -> List<Text> {
-  lines(borrowed).filter(line => borrower_of(line) == borrower)
+pub fn lines_in(piece: Fields) -> List<Text> { lines(piece.get(field)) }
+
+pub fn lines_of(loans: [Text], borrower: Str) -> List<Text> {
+  loans.filter(line => borrower_of(line) == borrower)
 }
+
+// The lines of each borrower who has any.
+pub type Groups = Map<Text, List<Text>>
+
+pub fn by_borrower(loans: [Text]) -> Groups { loans.group_by(line => borrower_of(line)) }
+pub fn group(groups: Groups, borrower: Str) -> List<Text> { groups.get(borrower) else [] }
 
 fn total(loans: [Text]) -> Int { loans.sum(line => count_in(line)) }
 fn count_in(line: Str) -> Int { read(line)?.count else 0 }
 
-pub fn out(piece: Fields) -> Int { total(lines(piece.get(field))) }
-pub fn held(piece: Fields, borrower: Str) -> Int { total(lines_of(piece.get(field), borrower)) }
+pub fn out(piece: Fields) -> Int { total(lines_in(piece)) }
+pub fn held(piece: Fields, borrower: Str) -> Int { total(lines_of(lines_in(piece), borrower)) }
 
 // Returns none if the piece has no limit.
 pub fn owned(piece: Fields) -> Int? { (try piece.get("copies")).parse_digits(10) }
 
 // A line for each borrower, with the spelling of their first loan and the sum of them all.
 pub fn totals(piece: Fields) -> List<Text> {
-  lines(piece.get(field))
+  lines_in(piece)
     .filter_map(line => read(line))
     .group_by(loan => copy loan.borrower)
     .map((_, own) => write(own[0].name, own.sum(loan => Int(loan.count))))

@@ -1666,3 +1666,30 @@ test "whatever fails in a lending, one that was saved doesn't pass for a refusal
     }
   })
 }
+
+fn someone_runs(options: Str) { expect desk(options).exit_code == 0 }
+
+test "a loan in the editor merges with a lending and a return" with scenarios {
+  with_library(() => {
+    retitle = "verum\ncomposer: Byrd>verum corpus\ncomposer: Byrd"
+    ann = ann_edits("id: a>borrowed: Di, 4\nid: a;{retitle};wait 600", "", () => {
+      someone_runs("--return a --from Ben")
+      someone_runs("--lend a --to Cy")
+    })
+
+    expect ann == CommandResult { stderr: "Saved.\n  changed Ave verum corpus (title, borrowed)\n" }
+    expect shared()
+      == edited(library, retitle).replace("Ben, 1 copy", "Cy, 1 copy\nborrowed: Di, 4")
+    expect desk("--loans").stdout.starts_with("Ave verum corpus (Byrd): 7 out, 33 on the shelf\n")
+  })
+}
+
+test "a late save in an open window doesn't bring back a loan that was returned" with scenarios {
+  with_library(() => {
+    expect edit_as("ann", "id: a>borrowed: Di, 4\nid: a").exit_code == 0
+    someone_runs("--return a --from Di")
+    save_in_window(anns_drafts()[0], "id: a>borrowed: Ed, 1\nid: a")
+    expect edit_as("ann", "wait 60", "s\n").exit_code == 0
+    expect shared() == library.replace("id: a", "borrowed: Ed, 1\nid: a")
+  })
+}

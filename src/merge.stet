@@ -1,5 +1,7 @@
 // The three-way merge. `base` is what a draft began with, `mine` is the draft, and `theirs` is what
 // the shared file has now.
+import ./loan_merge
+import ./loans
 import ./order { Side }
 import ./records { Fields, Pieces, have_titles }
 
@@ -52,7 +54,18 @@ pub fn merge_piece(
   }
 
   // Someone added or deleted the piece, so it's judged as a whole.
-  choose(base, mine, theirs)
+  match (base, mine, theirs) {
+    (some(was), some(kept), none) | (some(was), none, some(kept)) if are_alike(kept, was) => :gone
+    (none, some(my), some(their)) if are_alike(my, their) => :kept(my)
+    else => choose(base, mine, theirs)
+  }
+}
+
+// Moving a piece's loans about doesn't change it.
+fn are_alike(one: Fields, other: Fields) -> Bool {
+  if one == other { return true }
+  (one.keys() + other.keys()).all(name => name == loans.field or one.get(name) == other.get(name))
+    and loan_merge.are_alike(loans.lines_in(one), loans.lines_in(other))
 }
 
 fn merge_fields(base: Fields, mine: Fields, theirs: Fields) -> Fields? {
@@ -73,7 +86,7 @@ fn merge_fields(base: Fields, mine: Fields, theirs: Fields) -> Fields? {
 
     invariant every other: Text { not merged.has(other) or names[..at].has(other) }
 
-    match choose(base.get(name), mine.get(name), theirs.get(name)) {
+    match merge_field(name, base.get(name), mine.get(name), theirs.get(name)) {
       :gone => {}
       :kept(text) => merged[name] = text
       :disputed => return none
@@ -83,13 +96,27 @@ fn merge_fields(base: Fields, mine: Fields, theirs: Fields) -> Fields? {
   merged
 }
 
+pub fn merge_field(
+  name: Str,
+  base: read Text?,
+  mine: read Text?,
+  theirs: read Text?,
+) -> Outcome<Text> {
+  whole = choose(base, mine, theirs)
+  if name != loans.field or whole is not :disputed { return whole }
+
+  merged = loan_merge.merge(loans.lines(base), loans.lines(mine), loans.lines(theirs))
+  if not merged.disputed.is_empty() { return :disputed }
+  if loans.joined(merged.lines) is some(borrowed) { :kept(borrowed) } else { :gone }
+}
+
 // The order of a piece's lines is never worth a question.
 pub fn field_names(base: Fields, mine: Fields, theirs: Fields) -> List<Text> {
   order.merge(base.keys(), mine.keys(), theirs.keys(), :mine)
 }
 
 // Takes the version of whoever changed it.
-pub fn choose<T: Equal + Copy>(base: read T?, mine: read T?, theirs: read T?) -> Outcome<T> {
+fn choose<T: Equal + Copy>(base: read T?, mine: read T?, theirs: read T?) -> Outcome<T> {
   if mine != base and theirs != base and mine != theirs { return :disputed }
   chosen = if mine == base { theirs } else { mine }
   if chosen is some(version) { :kept(version) } else { :gone }

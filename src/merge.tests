@@ -40,3 +40,26 @@ test "real disagreements aren't merged, whoever saves first" {
 test "moving a piece's lines about isn't an edit that stops its deletion" {
   expect merged("{locus}\ncomposer: Bird\nid: a\ntitle: Ave verum", locus) == locus
 }
+
+fn with_lines(lines: Str) -> Pieces { records.parse("title: A\nid: a\n{lines}", "") }
+
+test "only loans merge line by line, and returning them all leaves no field" {
+  name = each("borrowed", "note")
+  (ann, ben) = ("{name}: Ann, 1\n", "{name}: Ben, 1\n")
+  expect merge(with_lines(ann + ben), with_lines(ann), with_lines(ben), :mine)
+    == if name == "borrowed" { with_lines("") } else { none }
+}
+
+test "moving loans about doesn't disagree with deleting or adding the piece, but changing one does" {
+  base = with_lines("borrowed: Ann, 1\nborrowed: Ben, 1")
+  moved = with_lines("borrowed: Ben, 1\nborrowed: Ann, 1")
+  expect merge(base, moved, Pieces(), :mine) == Pieces()
+  expect merge(base, Pieces(), moved, :mine) == Pieces()
+  expect merge(Pieces(), moved, base, :mine) == moved
+
+  changed =
+    with_lines("borrowed: Ben, 1\n{each("", "borrowed: Ann, 2", "borrowed: Ann, 1\nshelf:")}")
+  expect merge(base, changed, Pieces(), :mine) is none
+  expect merge(base, Pieces(), changed, :mine) is none
+  expect merge(Pieces(), changed, base, :mine) is none
+}
