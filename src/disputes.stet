@@ -1,4 +1,6 @@
 // Writes out a merge that has disagreements, for the librarian to finish in the editor.
+import ./loan_merge
+import ./loans
 import ./merge
 import ./order { Side }
 import ./records { Fields, Pieces, advice_mark, divider, mine_marker, theirs_marker }
@@ -12,7 +14,10 @@ type Outline = Map<Text, Piece>
 
 type Piece = agreed(Fields) | by_field(Map<Text, Field>) | disputed(mine: Fields?, theirs: Fields?)
 
-type Field = agreed(Text) | disputed(base: Text?, mine: Text?, theirs: Text?)
+type Field =
+  | agreed(Text)
+  | disputed(base: Text?, mine: Text?, theirs: Text?)
+  | by_borrower(loan_merge.Merged)
 
 pub fn mark(base: Pieces, mine: Pieces, theirs: Pieces, preferred: Side) -> Marked {
   // Each librarian's changes are all there for whoever keeps that librarian's versions. Only real
@@ -75,11 +80,17 @@ fn outline_fields(base: Fields, mine: Fields, theirs: Fields) -> Map<Text, Field
     match merge.merge_field(name, base.get(name), mine.get(name), theirs.get(name)) {
       :gone => {}
       :kept(value) => fields[name] = :agreed(value)
-      :disputed => fields[name] = :disputed(base.get(name), mine.get(name), theirs.get(name))
+      :disputed =>
+        fields[name] = outline_dispute(name, base.get(name), mine.get(name), theirs.get(name))
     }
   }
 
   fields
+}
+
+fn outline_dispute(name: Str, base: read Text?, mine: read Text?, theirs: read Text?) -> Field {
+  if name != loans.field { return :disputed(base, mine, theirs) }
+  :by_borrower(loan_merge.merge(loans.lines(base), loans.lines(mine), loans.lines(theirs)))
 }
 
 fn write(pieces: Outline) -> Text { pieces.map((id, piece) => write_piece(id, piece)).join("\n") }
@@ -100,12 +111,44 @@ fn write_piece(id: Str, piece: Piece) -> Text {
 fn write_field(name: Str, field: Field) -> Text {
   match field {
     :agreed(value) => records.render_field(name, value)
-    :disputed(base, mine, theirs) => both_versions(
-      field_reason(name, base),
-      mine.map(value => records.render_field(name, value)),
-      theirs.map(value => records.render_field(name, value)),
-    )
+    :disputed(base, mine, theirs) =>
+      both_values(field_reason("\"{name}\"", base), name, mine, theirs)
+    :by_borrower(merged) => write_loans(merged)
   }
+}
+
+// A disagreement goes in the place of that borrower's first line.
+fn write_loans(merged: loan_merge.Merged) -> Text {
+  var text = "", shown = Set<Text>()
+  for line in merged.lines {
+    borrower = loans.borrower_of(line)
+    if merged.disputed.get(borrower) is some(versions) {
+      if shown.add(borrower) { text.add(write_disputed_loan(line, versions)) }
+    } else {
+      text.add(records.render_field(loans.field, line))
+    }
+  }
+
+  text
+}
+
+fn write_disputed_loan(first_line: Str, versions: loan_merge.Versions) -> Text {
+  subject = if loans.read(first_line) is some(loan) {
+    "the loan to {loan.name}"
+  } else {
+    "the uncounted lines"
+  }
+
+  reason = field_reason(subject, loans.joined(versions.base))
+  both_values(reason, loans.field, loans.joined(versions.mine), loans.joined(versions.theirs))
+}
+
+fn both_values(reason: Str, name: Str, mine: read Text?, theirs: read Text?) -> Text {
+  both_versions(
+    reason,
+    mine.map(value => records.render_field(name, value)),
+    theirs.map(value => records.render_field(name, value)),
+  )
 }
 
 fn piece_reason(mine: read Fields?, theirs: read Fields?) -> Str {
@@ -120,9 +163,9 @@ fn piece_reason(mine: read Fields?, theirs: read Fields?) -> Str {
   "You and someone else each added a piece with this id."
 }
 
-fn field_reason(name: Str, original: read Text?) -> Text {
-  value = original else return "You and someone else each filled in \"{name}\"."
-  "You and someone else each changed \"{name}\". It was: {value.replace("\n", " / ")}"
+fn field_reason(subject: Str, original: read Text?) -> Text {
+  value = original else return "You and someone else each filled in {subject}."
+  "You and someone else each changed {subject}. It was: {value.replace("\n", " / ")}"
 }
 
 fn both_versions(reason: Str, mine: Text?, theirs: Text?) -> Text {
@@ -151,6 +194,7 @@ spec fn version(piece: Piece?, name: Text, side: Side) -> Text? {
       none => none
       some(:agreed(value)) => value
       some(:disputed(_, mine, theirs)) => if side is :mine { mine } else { theirs }
+      some(:by_borrower(_)) => none
     }
   }
 }
@@ -180,5 +224,6 @@ spec fn shows_field(base: Text?, mine: Text?, theirs: Text?, field: Field?) -> B
     some(:agreed(value)) => merge.keeps_change(base, mine, theirs, some(value))
     some(:disputed(was, my, their)) =>
       merge.differ(base, mine, theirs) and (was, my, their) == (base, mine, theirs)
+    some(:by_borrower(_)) => false
   }
 }

@@ -130,3 +130,59 @@ test "the draft has the preferred order, with a disputed piece in its place" {
   settled = settle(mark(base, mine, theirs, preferred).text, each(Side.all))
   expect settled.keys() == if preferred is :mine { mine.keys() } else { theirs.keys() }
 }
+
+fn lent(lines: [Text]) -> Text {
+  "title: Ave\n{lines.map(line => "borrowed: {line}\n").join("")}id: a\n"
+}
+
+test "each disputed borrower is shown twice, and so are the uncounted lines" {
+  result = marked(
+    lent(["Ann, 1", "Ben, 1", "ann, 2"]),
+    lent(["Ann, 1", "Ben, 1", "ann, 3", "altos"]),
+    lent(["Ann, 2", "Ben, 4", "basses"]),
+  )
+  expect result.text == """
+    title: Ave
+    #| You and someone else each changed the loan to Ann. It was: Ann, 1 / ann, 2
+    <<<<<<< yours
+    borrowed: Ann, 1
+    borrowed: ann, 3
+    =======
+    borrowed: Ann, 2
+    >>>>>>> theirs
+    borrowed: Ben, 4
+    #| You and someone else each filled in the uncounted lines.
+    <<<<<<< yours
+    borrowed: altos
+    =======
+    borrowed: basses
+    >>>>>>> theirs
+    id: a
+
+    """
+}
+
+// Each borrower's count, where zero is no loan.
+type Few = Int where 0 <= it <= 2
+type Counts = [Few; 3]
+
+fn loan_lines(counts: [Few]) -> List<Text> {
+  var lines = List<Text>()
+  for at, count in counts {
+    if count > 0 { lines.push("Singer {at}, {count}") }
+  }
+
+  lines
+}
+
+test "whichever side is kept, no undisputed loan is lost, doubled or brought back" (
+  base: Counts,
+  mine: Counts,
+  theirs: Counts,
+  side: Side,
+) {
+  result = marked(lent(loan_lines(base)), lent(loan_lines(mine)), lent(loan_lines(theirs)))
+  (winner, loser) = if side is :mine { (mine, theirs) } else { (theirs, mine) }
+  expected = List.filled_by(3, at => if winner[at] == base[at] { loser[at] } else { winner[at] })
+  expect loans.lines_in(settle(result.text, side)["a"]).sorted() == loan_lines(expected)
+}

@@ -4,16 +4,21 @@ import ./loans { borrower_of, by_borrower, group, uncounted }
 import ./order
 
 // One version of a `disputed` borrower's lines is among the `lines`, to show where they go.
-pub data Merged { lines: List<Text>, disputed: Set<Text> }
+pub data Merged { lines: List<Text>, disputed: Map<Text, Versions> }
+
+pub data Versions { base: List<Text>, mine: List<Text>, theirs: List<Text> }
 
 pub fn merge(base: [Text], mine: [Text], theirs: [Text]) -> Merged {
   (base_groups, my_groups, their_groups) =
     (by_borrower(base), by_borrower(mine), by_borrower(theirs))
-  var from_mine = Set<Text>(), disputed = Set<Text>()
+  var from_mine = Set<Text>(), disputed = Map<Text, Versions>()
   for borrower in my_groups.keys() + their_groups.keys() {
     was = group(base_groups, borrower)
     (my, their) = (group(my_groups, borrower), group(their_groups, borrower))
-    if is_disputed(borrower, was, my, their) { disputed.add(borrower) }
+    if is_disputed(borrower, was, my, their) {
+      disputed[borrower] = Versions { base: was, mine: my, theirs: their }
+    }
+
     if takes_mine(borrower, was, my, their) { from_mine.add(borrower) }
   }
 

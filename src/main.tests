@@ -1693,3 +1693,31 @@ test "a late save in an open window doesn't bring back a loan that was returned"
     expect shared() == library.replace("id: a", "borrowed: Ed, 1\nid: a")
   })
 }
+
+test "a disagreement about one loan shows only that one twice" with scenarios {
+  with_library(() => {
+    ann = ann_edits("Ann, 2>Ann, 3;wait 600", "l\n", () => {
+      someone_runs("--return a --from Ann")
+      someone_runs("--lend a --to Cy")
+    })
+
+    others = "borrowed: Ben, 1 copy\nborrowed: Cy, 1 copy\n"
+    expect ann.stderr.starts_with("Nothing is saved yet.")
+    expect shared() == library.replace(byrds_loans, others)
+
+    path = ann.stderr.words().last() else panic("the draft wasn't named")
+    both = """
+      #| You and someone else each changed the loan to Ann. It was: Ann, 2 copies
+      <<<<<<< yours
+      borrowed: Ann, 3 copies
+      =======
+      #| (deleted)
+      >>>>>>> theirs
+      """
+    expect read_file(path) is some(draft)
+      and draft.ends_with(library.replace(byrds_loans, "{both}\n{others}"))
+
+    expect edit_as("ann", "keep theirs", "e\n").exit_code == 0
+    expect shared() == library.replace(byrds_loans, others)
+  })
+}
