@@ -1,6 +1,6 @@
 // Reads a piece's loans. A loan is a `borrowed` line such as "Ann, 2 copies".
 import unicode
-import ./records { Fields }
+import ./records { Fields, Pieces }
 
 pub const field = "borrowed"
 
@@ -73,6 +73,21 @@ pub fn held(piece: Fields, borrower: Str) -> Int { total(lines_of(lines_in(piece
 
 // Returns none if the piece has no limit.
 pub fn owned(piece: Fields) -> Int? { (try piece.get("copies")).parse_digits(10) }
+
+// How many more are out than are owned.
+fn excess(piece: Fields) -> Int {
+  limit = owned(piece) else return 0
+  max(out(piece) - limit, 0)
+}
+
+// The count line of each piece that's further over its limit than it was.
+pub fn warnings(earlier: Pieces, now: Pieces) -> List<Text> {
+  now.filter_map((id, piece) => {
+    over = excess(piece)
+    is_worse = over > 0 and over > (earlier.get(id).map(excess) else 0)
+    if is_worse { count_line(piece) } else { none }
+  })
+}
 
 // A line for each borrower, with the spelling of their first loan and the sum of them all.
 pub fn totals(piece: Fields) -> List<Text> {

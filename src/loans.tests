@@ -48,3 +48,18 @@ test "the count line has a limit only if copies is one whole number" {
 
 expect heading(piece("composer:\ncomposer: Byrd\ncomposer: Tallis")) == "Ave (Byrd)"
 expect heading(piece("composer:")) == "Ave"
+
+test "a warning goes by how far over its limit a piece is, however it got there" {
+  over = "title: Ave\ncopies: 3\nborrowed: Ann, 5\nid: a"
+  (earlier, is_worse) = each(
+    ("", true),
+    (over.replace("3", "4"), true),
+    (over.replace("3", "many"), true),
+    (over.replace("5", "4"), true),
+    (over.replace("5", "6"), false),
+    (over.replace("3", "2").replace("5", "4"), false),
+    (over.replace("Ann", "Ben"), false),
+  )
+  expect warnings(records.parse(earlier, ""), records.parse(over, "")).join("")
+    == if is_worse { "Ave: 5 out, but only 3 owned" } else { "" }
+}

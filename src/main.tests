@@ -1721,3 +1721,25 @@ test "a disagreement about one loan shows only that one twice" with scenarios {
     expect shared() == library.replace(byrds_loans, others)
   })
 }
+
+test "lending too many in the editor is saved with one warning" with scenarios {
+  with_library(() => {
+    ann = ann_edits("id: m>borrowed: Di, 3 copies\nid: m;wait 600", "", () => {
+      someone_runs("--lend m --to Cy --copies 3")
+    })
+
+    warning = "Warning: Ave verum (Mozart): 6 out, but only 5 owned\n"
+    expect ann == CommandResult { stderr: "Saved.\n  changed Ave verum (borrowed)\n{warning}" }
+    expect edit_as("ann", "id: m>shelf: 4\nid: m")
+      == CommandResult { stderr: "Saved.\n  changed Ave verum (shelf)\n" }
+    expect desk("--lend m --to Ed").exit_code == 2
+    expect_prints("--return m --from Di", "Ave verum (Mozart): 3 out, 2 on the shelf")
+  })
+}
+
+test "a piece that's over its limit can be returned a copy at a time" with scenarios {
+  with_library(() => {
+    edit_by_hand("copies: 40>copies: 1")
+    expect_prints("--return a --from Ann --copies 1", "Ave verum (Byrd): 2 out, but only 1 owned")
+  })
+}

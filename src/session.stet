@@ -190,7 +190,7 @@ fn Session.save(self, edit draft: Draft) -> Step {
   loop {
     invariant choice is none or was_chosen(choice)
 
-    shared_file.save(@file, base, mine, choice) catch e {
+    warnings = shared_file.save(@file, base, mine, choice) catch e {
       match e {
         Disagreement(:order(clash, theirs)) => {
           side = ask_order(clash, mine, theirs) else return :stop(:kept_for_later)
@@ -212,6 +212,7 @@ fn Session.save(self, edit draft: Draft) -> Step {
 
     say("Saved.")
     dialog.list(changes.describe(base, mine))
+    for line in warnings { say("Warning: {line}") }
     draft.hand_in(text, mine)
     return :stop(:finished)
   }

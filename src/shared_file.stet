@@ -3,6 +3,7 @@ import file_details
 import io
 import system
 import ./lending { Request }
+import ./loans
 import ./merge
 import ./order { Side }
 import ./records { Fields, Pieces }
@@ -94,8 +95,8 @@ pub fn sync(path: Path) {
 
 // Merges the changes from `base` to `mine` into the file, and replaces it atomically. The lock is
 // only held during this call, which never waits for an editor or an answer. `path` has to come
-// from `locate`.
-pub fn save(path: Path, base: Pieces, mine: Pieces, choice: OrderChoice?) {
+// from `locate`. Returns a warning for each piece that this leaves further over its limit.
+pub fn save(path: Path, base: Pieces, mine: Pieces, choice: OrderChoice?) -> List<Text> {
   claim never uses programs
   claim never uses Stdin
 
@@ -107,6 +108,7 @@ pub fn save(path: Path, base: Pieces, mine: Pieces, choice: OrderChoice?) {
 
   claim if succeeds { io.update returned _ }
 
+  var warnings = List<Text>()
   io.update(path, wait: lock_wait, contents => {
     // What's written is the merge of this draft with what was read under the lock.
     claim if succeeds {
@@ -127,8 +129,12 @@ pub fn save(path: Path, base: Pieces, mine: Pieces, choice: OrderChoice?) {
     }
 
     theirs = read_locked(path, contents)
-    records.render(combine(base, mine, theirs, choice)).into_bytes()
+    merged = combine(base, mine, theirs, choice)
+    warnings = loans.warnings(theirs, merged)
+    records.render(merged).into_bytes()
   })
+
+  warnings
 }
 
 // Lends or takes back copies, going by what the file has under the lock, and returns the piece as

@@ -14,7 +14,7 @@ fn disk() -> FakeDisk {
 with Fs, Disk, FileInfo, FileControl = disk()
 
 fn save_text(mine: Str, choice: OrderChoice? = none) {
-  save(located, records.parse(original, ""), records.parse(mine, ""), choice)
+  _ = save(located, records.parse(original, ""), records.parse(mine, ""), choice)
 }
 
 fn in_order(ids: Str) -> Text {
@@ -66,8 +66,8 @@ test "two librarians agree on the ids of a file that was typed by hand" {
   io.save("choir.txt", "title: A\n")
   base = read("choir.txt")
   text = records.render(base)
-  save(located, base, records.parse(text.replace("title: A", "title: Ave"), "ann"), none)
-  save(located, base, records.parse("{text}shelf: 1", "ben"), none)
+  _ = save(located, base, records.parse(text.replace("title: A", "title: Ave"), "ann"), none)
+  _ = save(located, base, records.parse("{text}shelf: 1", "ben"), none)
   expect io.read_text("choir.txt") == text.replace("title: A", "title: Ave\nshelf: 1")
 }
 
