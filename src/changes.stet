@@ -1,4 +1,5 @@
 // Describes what a draft changes, in a librarian's words.
+import ./loans
 import ./order
 import ./records { Fields, Fragment, Pieces }
 
@@ -89,6 +90,18 @@ fn may_be_id_line(line: Str) -> Bool { line.lower_ascii().starts_with("i") }
 pub fn looks_cut_short(base: Pieces, mine: Pieces) -> Bool {
   deleted = deleted_titles(base, mine).size
   deleted > 1 and deleted * 2 > base.size
+}
+
+// Names each deleted piece that has loans, and its borrowers.
+pub fn deleted_loans(base: Pieces, mine: Pieces) -> List<Text> {
+  var lines = List<Text>()
+  for id, piece in base {
+    if not mine.has(id) and loans.out(piece) > 0 {
+      lines.push("{loans.heading(piece)}: {loans.totals(piece).join("; ")}")
+    }
+  }
+
+  lines
 }
 
 fn deleted_titles(base: Pieces, mine: Pieces) -> List<Text> {

@@ -1743,3 +1743,38 @@ test "a piece that's over its limit can be returned a copy at a time" with scena
     expect_prints("--return a --from Ann --copies 1", "Ave verum (Byrd): 2 out, but only 1 owned")
   })
 }
+
+const byrds_borrowers = "  Ave verum (Byrd): Ann, 2 copies; Ben, 1 copy\n"
+
+test "deleting a piece with loans has to be confirmed, even after a crash" with scenarios {
+  with_library(() => {
+    ann = edit_as("ann", "drop Byrd;wait 60", each("", "\n"))
+    expect ann.exit_code == 1 and ann.stderr.contains(byrds_borrowers) and shared() == library
+    expect edit_as("ann", "", "s\n").exit_code == 1 and shared() == library
+    expect edit_as("ann", "", "s\ns\n").exit_code == 0 and shared() == edited(library, "drop Byrd")
+  })
+}
+
+test "deleting a piece with no loans isn't a question" with scenarios {
+  with_library(() => {
+    if each(true, false) { edit_by_hand("id: d>borrowed: the basses\nid: d") }
+    expect edit_as("ann", "drop Zadok") == CommandResult { stderr: "Saved.\n  deleted Zadok\n" }
+  })
+}
+
+test "one question covers deleting most pieces, and names every borrower" with scenarios {
+  with_library(() => {
+    write_file("shared/choir.txt", "title: A\nborrowed: Cy, 1\n\n".repeat(12))
+    ann = edit_as("ann", "drop Cy", "s\n")
+    expect ann.exit_code == 0 and ann.stderr.count("  A: Cy, 1 copy\n") == 12 and shared() == ""
+  })
+}
+
+test "deleting a piece that was lent meanwhile is a disagreement, and is then confirmed"
+    with scenarios {
+  with_library(() => {
+    ann = ann_edits(insisting("drop Zadok"), "e\n", () => someone_runs("--lend d --to Cy"))
+    expect ann.exit_code == 1 and ann.stderr.contains("  Zadok: Cy, 1 copy\n")
+    expect shared() == library.replace("id: d", "borrowed: Cy, 1 copy\nid: d")
+  })
+}

@@ -178,12 +178,8 @@ fn Session.save(self, edit draft: Draft) -> Step {
     return :stop(:finished)
   }
 
-  if changes.looks_cut_short(base, mine) {
-    say("Your draft deletes most of the pieces. Is that what you meant?")
-    dialog.list(changes.describe(base, mine))
-    step = next_step([:reopen, :save])
-    if step is not :save { return step }
-  }
+  step = confirm_deletions(base, mine)
+  if step is not :save { return step }
 
   draft.note_attempt(text, mine)
   var choice: OrderChoice? = none
@@ -216,6 +212,22 @@ fn Session.save(self, edit draft: Draft) -> Step {
     draft.hand_in(text, mine)
     return :stop(:finished)
   }
+}
+
+fn confirm_deletions(base: Pieces, mine: Pieces) -> Step {
+  is_cut_short = changes.looks_cut_short(base, mine)
+  if is_cut_short {
+    say("Your draft deletes most of the pieces. Is that what you meant?")
+    dialog.list(changes.describe(base, mine))
+  }
+
+  lent = changes.deleted_loans(base, mine)
+  if not lent.is_empty() {
+    say("Your draft deletes music that singers still have copies of. Is that what you meant?")
+    for line in lent { say("  {line}") }
+  }
+
+  if is_cut_short or not lent.is_empty() { next_step([:reopen, :save]) } else { :save }
 }
 
 // Whether these are the pieces of the draft's base and of the text that was read from it.
