@@ -65,14 +65,14 @@ fn outline_piece(base: read Fields?, mine: read Fields?, theirs: read Fields?) -
 
 fn outline_fields(base: Fields, mine: Fields, theirs: Fields) -> Map<Text, Field> {
   claim every name: Text {
-    shows_field(base.get(name), mine.get(name), theirs.get(name), result.get(name))
+    shows_field(name, base.get(name), mine.get(name), theirs.get(name), result.get(name))
   }
 
   var fields = Map<Text, Field>()
   names = merge.field_names(base, mine, theirs)
   for at, name in names {
     invariant every done in names[..at] {
-      shows_field(base.get(done), mine.get(done), theirs.get(done), fields.get(done))
+      shows_field(done, base.get(done), mine.get(done), theirs.get(done), fields.get(done))
     }
 
     invariant every other: Text { not fields.has(other) or names[..at].has(other) }
@@ -175,13 +175,39 @@ fn both_versions(reason: Str, mine: Text?, theirs: Text?) -> Text {
 
 // Every value that a librarian added, changed or removed is that way in their side of the draft.
 spec fn keeps_work(base: Fields?, mine: Fields?, theirs: Fields?, piece: Piece?) -> Bool {
+  opaque
   every name: Text {
     was = merge.value(base, name)
     my = merge.value(mine, name)
     their = merge.value(theirs, name)
-    (my == was or version(piece, name, :mine) == my)
-      and (their == was or version(piece, name, :theirs) == their)
+    if merge.goes_by_borrower(name, was, my, their) {
+      keeps_loans(was, my, piece, :mine) and keeps_loans(was, their, piece, :theirs)
+    } else {
+      (my == was or version(piece, name, :mine) == my)
+        and (their == was or version(piece, name, :theirs) == their)
+    }
   }
+}
+
+spec fn keeps_loans(base: Text?, changed: Text?, piece: Piece?, side: Side) -> Bool {
+  every borrower: Text {
+    loan_merge.agree(loans.listed(changed), loans.listed(base), borrower)
+      or loan_merge.same(
+        borrower,
+        loan_version(piece, borrower, side),
+        loans.own(loans.listed(changed), borrower),
+      )
+  }
+}
+
+// The lines that a borrower has once the librarian has kept one side's lines.
+spec fn loan_version(piece: Piece?, borrower: Text, side: Side) -> [[u8]] {
+  if piece is some(:by_field(fields)) and fields.get("borrowed") is some(:by_borrower(merged)) {
+    versions = merged.disputed.get(borrower) else return loans.own(merged.lines, borrower)
+    return if side is :mine { versions.mine } else { versions.theirs }
+  }
+
+  loans.own(loans.listed(version(piece, "borrowed", side)), borrower)
 }
 
 // The value that a field has once the librarian has kept one side's lines.
@@ -194,12 +220,13 @@ spec fn version(piece: Piece?, name: Text, side: Side) -> Text? {
       none => none
       some(:agreed(value)) => value
       some(:disputed(_, mine, theirs)) => if side is :mine { mine } else { theirs }
-      some(:by_borrower(_)) => none
+      some(:by_borrower(_)) => none  // See `loan_version`.
     }
   }
 }
 
 spec fn shows(base: Fields?, mine: Fields?, theirs: Fields?, piece: Piece?) -> Bool {
+  opaque
   is_disputed = merge.disagree(base, mine, theirs)
   match piece {
     none => not is_disputed and merge.keeps_changes(base, mine, theirs, none)
@@ -213,17 +240,27 @@ spec fn shows(base: Fields?, mine: Fields?, theirs: Fields?, piece: Piece?) -> B
       and mine is some(my)
       and theirs is some(their)
       and every name: Text {
-        shows_field(was.get(name), my.get(name), their.get(name), fields.get(name))
+        shows_field(name, was.get(name), my.get(name), their.get(name), fields.get(name))
       }
   }
 }
 
-spec fn shows_field(base: Text?, mine: Text?, theirs: Text?, field: Field?) -> Bool {
+spec fn shows_field(name: Text, base: Text?, mine: Text?, theirs: Text?, field: Field?) -> Bool {
   match field {
-    none => merge.keeps_change(base, mine, theirs, none)
-    some(:agreed(value)) => merge.keeps_change(base, mine, theirs, some(value))
-    some(:disputed(was, my, their)) =>
-      merge.differ(base, mine, theirs) and (was, my, their) == (base, mine, theirs)
-    some(:by_borrower(_)) => false
+    none => merge.keeps_value(name, base, mine, theirs, none)
+    some(:agreed(value)) => merge.keeps_value(name, base, mine, theirs, some(value))
+    some(:disputed(was, my, their)) => name != "borrowed"
+      and merge.differ(base, mine, theirs)
+      and (was, my, their) == (base, mine, theirs)
+    some(:by_borrower(merged)) => merge.goes_by_borrower(name, base, mine, theirs)
+      and every borrower: Text {
+        loan_merge.settles(
+          loans.listed(base),
+          loans.listed(mine),
+          loans.listed(theirs),
+          merged,
+          borrower,
+        )
+      }
   }
 }

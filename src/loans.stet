@@ -44,12 +44,21 @@ pub fn borrower_of(line: Str) -> Text { read(line)?.borrower else uncounted }
 
 // The lines in the value of a `borrowed` field.
 pub fn lines(borrowed: read Text?) -> List<Text> {
+  claim result == listed(borrowed)
+  claim every line in result { not line.bytes.has('\n') }
+
   text = borrowed else return []
   text.split('\n').map(line => copy line)
 }
 
+pub spec fn listed(borrowed: Text?) -> [[u8]] {
+  if borrowed is some(text) { text.bytes.parts('\n') } else { [] }
+}
+
 // The value of a `borrowed` field that has these lines.
 pub fn joined(loans: [Text]) -> Text? {
+  claim if every line in loans { not line.bytes.has('\n') } { listed(result) == loans }
+
   if loans.is_empty() { none } else { loans.join("\n") }
 }
 
@@ -62,8 +71,23 @@ pub fn lines_of(loans: [Text], borrower: Str) -> List<Text> {
 // The lines of each borrower who has any.
 pub type Groups = Map<Text, List<Text>>
 
-pub fn by_borrower(loans: [Text]) -> Groups { loans.group_by(line => borrower_of(line)) }
+pub fn by_borrower(loans: [Text]) -> Groups {
+  claim every borrower: Text { group(result, borrower) == own(loans, borrower) }
+
+  loans.group_by(line => borrower_of(line))
+}
+
 pub fn group(groups: Groups, borrower: Str) -> List<Text> { groups.get(borrower) else [] }
+
+// One borrower's lines.
+pub spec fn own(loans: [[u8]], borrower: Text) -> [[u8]] {
+  loans.filter(line => owner(line) == borrower)
+}
+
+// This is `borrower_of`. Only a proof's text can fail the test.
+pub spec fn owner(line: [u8]) -> Text {
+  if line.size <= Size.max_items() and is_utf8(line) { borrower_of(line) } else { uncounted }
+}
 
 fn total(loans: [Text]) -> Int { loans.sum(line => count_in(line)) }
 fn count_in(line: Str) -> Int { read(line)?.count else 0 }

@@ -63,17 +63,30 @@ pub fn merge_piece(
 
 // Moving a piece's loans about doesn't change it.
 fn are_alike(one: Fields, other: Fields) -> Bool {
+  claim result == is_same_piece(one, other)
+  claim if result { one.has("borrowed") == other.has("borrowed") } by {
+    prove every line in loans.listed(one.get("borrowed")) {
+      loans.own(loans.listed(one.get("borrowed")), loans.owner(line)).size > 0
+    }
+
+    prove every line in loans.listed(other.get("borrowed")) {
+      loans.own(loans.listed(other.get("borrowed")), loans.owner(line)).size > 0
+    }
+  }
+
   if one == other { return true }
   (one.keys() + other.keys()).all(name => name == loans.field or one.get(name) == other.get(name))
     and loan_merge.are_alike(loans.lines_in(one), loans.lines_in(other))
 }
 
 fn merge_fields(base: Fields, mine: Fields, theirs: Fields) -> Fields? {
-  claim (result is none)
-    == any name: Text { differ(base.get(name), mine.get(name), theirs.get(name)) }
+  claim (result is none) == any name: Text {
+    clash(name, base.get(name), mine.get(name), theirs.get(name))
+  }
+
   claim if result is some(merged) {
     every name: Text {
-      keeps_change(base.get(name), mine.get(name), theirs.get(name), merged.get(name))
+      keeps_value(name, base.get(name), mine.get(name), theirs.get(name), merged.get(name))
     }
   }
 
@@ -81,7 +94,8 @@ fn merge_fields(base: Fields, mine: Fields, theirs: Fields) -> Fields? {
   names = field_names(base, mine, theirs)
   for at, name in names {
     invariant every done in names[..at] {
-      keeps_change(base.get(done), mine.get(done), theirs.get(done), merged.get(done))
+      not clash(done, base.get(done), mine.get(done), theirs.get(done))
+        and keeps_value(done, base.get(done), mine.get(done), theirs.get(done), merged.get(done))
     }
 
     invariant every other: Text { not merged.has(other) or names[..at].has(other) }
@@ -102,6 +116,10 @@ pub fn merge_field(
   mine: read Text?,
   theirs: read Text?,
 ) -> Outcome<Text> {
+  claim (result is :disputed) == clash(name, base, mine, theirs)
+  claim if result is :gone { keeps_value(name, base, mine, theirs, none) }
+  claim if result is :kept(text) { keeps_value(name, base, mine, theirs, text) }
+
   whole = choose(base, mine, theirs)
   if name != loans.field or whole is not :disputed { return whole }
 
@@ -140,12 +158,63 @@ pub spec fn value(piece: Fields?, name: Text) -> Text? {
 
 pub spec fn keeps_changes(base: Fields?, mine: Fields?, theirs: Fields?, merged: Fields?) -> Bool {
   keeps_change(base is none, mine is none, theirs is none, merged is none) and every name: Text {
-    keeps_change(value(base, name), value(mine, name), value(theirs, name), value(merged, name))
+    keeps_value(
+      name,
+      value(base, name),
+      value(mine, name),
+      value(theirs, name),
+      value(merged, name),
+    )
   }
 }
 
 pub spec fn differ(base: Text?, mine: Text?, theirs: Text?) -> Bool {
   mine != base and theirs != base and mine != theirs
+}
+
+// If both changed a piece's loans, the rules for a field hold of each borrower's lines.
+pub spec fn goes_by_borrower(name: Text, base: Text?, mine: Text?, theirs: Text?) -> Bool {
+  name == "borrowed" and differ(base, mine, theirs)
+}
+
+pub spec fn clash(name: Text, base: Text?, mine: Text?, theirs: Text?) -> Bool {
+  if not goes_by_borrower(name, base, mine, theirs) { return differ(base, mine, theirs) }
+  any borrower: Text {
+    loan_merge.disagree(loans.listed(base), loans.listed(mine), loans.listed(theirs), borrower)
+  }
+}
+
+pub spec fn keeps_value(
+  name: Text,
+  base: Text?,
+  mine: Text?,
+  theirs: Text?,
+  merged: Text?,
+) -> Bool {
+  if not goes_by_borrower(name, base, mine, theirs) {
+    return keeps_change(base, mine, theirs, merged)
+  }
+
+  every borrower: Text {
+    loan_merge.keeps_change(
+      loans.listed(base),
+      loans.listed(mine),
+      loans.listed(theirs),
+      loans.listed(merged),
+      borrower,
+    )
+  }
+}
+
+spec fn is_same_piece(one: Fields, other: Fields) -> Bool {
+  (every name: Text { name == "borrowed" or one.get(name) == other.get(name) })
+    and every borrower: Text {
+      loan_merge.agree(
+        loans.listed(one.get("borrowed")),
+        loans.listed(other.get("borrowed")),
+        borrower,
+      )
+    }
 }
 
 pub spec fn keeps_change<T: Exact + Equal>(base: T, mine: T, theirs: T, merged: T) -> Bool {
@@ -158,12 +227,13 @@ pub spec fn disagree(base: Fields?, mine: Fields?, theirs: Fields?) -> Bool {
   match (base, mine, theirs) {
     // Both changed one field, in different ways.
     (some(was), some(my), some(their)) => any name: Text {
-      differ(was.get(name), my.get(name), their.get(name))
+      clash(name, was.get(name), my.get(name), their.get(name))
     }
     // One edited a piece that the other deleted.
-    (some(was), some(edited), none) | (some(was), none, some(edited)) => edited != was
+    (some(was), some(edited), none) | (some(was), none, some(edited)) =>
+      not is_same_piece(edited, was)
     // Both added a piece, with the same id and different contents.
-    (none, some(my), some(their)) => my != their
+    (none, some(my), some(their)) => not is_same_piece(my, their)
     else => false
   }
 }
