@@ -94,6 +94,8 @@ pub fn looks_cut_short(base: Pieces, mine: Pieces) -> Bool {
 
 // Names each deleted piece that has loans, and its borrowers.
 pub fn deleted_loans(base: Pieces, mine: Pieces) -> List<Text> {
+  claim result.is_empty() == keeps_lent_pieces(base, mine)
+
   var lines = List<Text>()
   for id, piece in base {
     if not mine.has(id) and loans.out(piece) > 0 {
@@ -102,6 +104,12 @@ pub fn deleted_loans(base: Pieces, mine: Pieces) -> List<Text> {
   }
 
   lines
+}
+
+pub spec fn keeps_lent_pieces(base: Pieces, mine: Pieces) -> Bool {
+  every id, piece in base {
+    mine.has(id) or loans.sum_of(loans.listed(piece.get("borrowed"))) <= 0
+  }
 }
 
 fn deleted_titles(base: Pieces, mine: Pieces) -> List<Text> {

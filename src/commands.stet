@@ -10,6 +10,10 @@ pub fn lend_or_return(file: Path, request: Request) {
   claim never uses programs
   claim never uses Stdin
 
+  // It's never tried again, since a write that's said to have failed may have got through.
+  claim before shared_file.record(_, made) { made == request and not shared_file.record called }
+  claim if succeeds { shared_file.record returned _ }
+
   print(loans.count_line(shared_file.record(shared_file.locate(file), request)))
 }
 

@@ -1,6 +1,6 @@
 // The rules for lending and returning copies.
 import unicode
-import ./loans { Count, Name, copies, heading, held, out, owned }
+import ./loans { Count, Name, copies, heading, held, listed, out, own, owned, sum_of }
 import ./records { Fields, Pieces }
 
 // A return with no count is of all that the borrower has.
@@ -28,6 +28,12 @@ pub fn find(pieces: Pieces, wanted: Str) -> Text {
 }
 
 pub fn changed(piece: Fields, name: Name, change: Change) -> Fields {
+  claim if succeeds { is_counted_once(piece, result, loans.key(name), change) }
+  claim succeeds == is_allowed(piece, loans.key(name), change)
+
+  // Lending never leaves more copies out than the choir owns.
+  claim if succeeds and change is :lend(_) and owned(result) is some(limit) { out(result) <= limit }
+
   had = held(piece, loans.key(name))
   count = match change {
     :lend(wanted) => {
@@ -63,17 +69,48 @@ pub fn changed(piece: Fields, name: Name, change: Change) -> Fields {
 
 // Leaves the borrower one line, with the place and spelling of their first, or none at zero.
 fn with_loan(lines: [Text], name: Name, count: Int) -> List<Text> {
+  spec who = loans.key(name)
+  claim sum_of(own(result, who)) == count
+  claim sum_of(result) == sum_of(lines) - sum_of(own(lines, who)) + count
+  claim every other: Text { other == who or own(result, other) == own(lines, other) }
+  claim every line in result { lines.has(line) or not line.bytes.has('\n') }
+
   borrower = loans.key(name)
-  var kept = lines.filter(line => loans.borrower_of(line) != borrower)
-  if count == 0 { return kept }
+  others = without(lines, borrower)
+  if count == 0 { return others }
 
   first = lines.find_where(line => loans.borrower_of(line) == borrower) else lines.size
   earlier = if lines.get(first) is some(line) { loans.read(line) } else { none }
-  kept.insert(first, loans.write(earlier?.name else unicode.trim(name), count))
+  loan = loans.write(earlier?.name else unicode.trim(name), count)
+  if loans.borrower_of(loan) != borrower or loans.count_in(loan) != count or loan.bytes.has('\n') {
+    panic("a loan reads as it was written")
+  }
+
+  (above, below) = (others[..first], others[first..])
+  prove others == above + below
+  prove every other: Text { own(others, other) == own(above, other) + own(below, other) }
+  above + [loan] + below
+}
+
+fn without(lines: [Text], borrower: Str) -> List<Text> {
+  claim leaves_out(lines, borrower, result)
+
+  var kept = List<Text>()
+  for at, line in lines {
+    invariant leaves_out(lines[..at], borrower, kept)
+
+    if loans.borrower_of(line) != borrower { kept.push(line) }
+  }
+
   kept
 }
 
 fn with_lines(take piece: Fields, lines: [Text]) -> Fields {
+  claim if every line in lines { not line.bytes.has('\n') } { lent(result) == lines }
+  claim every name: Text {
+    name == "borrowed" or result.get(name) == (old piece).get(name)
+  }
+
   if loans.joined(lines) is some(borrowed) {
     piece[loans.field] = borrowed
   } else {
@@ -81,4 +118,45 @@ fn with_lines(take piece: Fields, lines: [Text]) -> Fields {
   }
 
   piece
+}
+
+spec fn lent(piece: Fields) -> [[u8]] { listed(piece.get("borrowed")) }
+
+// How many more copies a borrower has afterward, if they `had` this many.
+spec fn gain(change: Change, had: Int) -> Int {
+  match change {
+    :lend(count) => count
+    :take_back(some(count)) => -count
+    :take_back(none) => -had
+  }
+}
+
+spec fn is_allowed(piece: Fields, borrower: Text, change: Change) -> Bool {
+  had = sum_of(own(lent(piece), borrower))
+  0 <= had + gain(change, had) <= 9999 and match change {
+    :lend(count) => if owned(piece) is some(limit) {
+      count <= limit - sum_of(lent(piece))
+    } else {
+      true
+    }
+    :take_back(_) => had != 0
+  }
+}
+
+// The borrower's loan and the number out each change by just that much, and nothing else changes.
+pub spec fn is_counted_once(was: Fields, now: Fields, borrower: Text, change: Change) -> Bool {
+  had = sum_of(own(lent(was), borrower))
+  sum_of(own(lent(now), borrower)) == had + gain(change, had)
+    and sum_of(lent(now)) == sum_of(lent(was)) + gain(change, had)
+    and (every other: Text {
+      other == borrower or own(lent(now), other) == own(lent(was), other)
+    })
+    and every name: Text { name == "borrowed" or now.get(name) == was.get(name) }
+}
+
+spec fn leaves_out(lines: [[u8]], borrower: Text, kept: [[u8]]) -> Bool {
+  own(kept, borrower).size == 0
+    and sum_of(kept) == sum_of(lines) - sum_of(own(lines, borrower))
+    and (every other: Text { other == borrower or own(kept, other) == own(lines, other) })
+    and every line in kept { lines.has(line) }
 }

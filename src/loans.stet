@@ -89,11 +89,35 @@ pub spec fn owner(line: [u8]) -> Text {
   if line.size <= Size.max_items() and is_utf8(line) { borrower_of(line) } else { uncounted }
 }
 
-fn total(loans: [Text]) -> Int { loans.sum(line => count_in(line)) }
-fn count_in(line: Str) -> Int { read(line)?.count else 0 }
+fn total(loans: [Text]) -> Int {
+  claim result == sum_of(loans)
+
+  var sum = 0
+  for at, line in loans {
+    invariant sum == sum_of(loans[..at])
+
+    sum += count_in(line)
+  }
+
+  sum
+}
+
+pub fn count_in(line: Str) -> Size { read(line)?.count else 0 }
+
+pub spec fn sum_of(loans: [[u8]]) -> Int { loans.sum(line => counted(line)) }
+
+// This is `count_in`, as `owner` is `borrower_of`.
+pub spec fn counted(line: [u8]) -> Int {
+  if line.size <= Size.max_items() and is_utf8(line) { count_in(line) } else { 0 }
+}
 
 pub fn out(piece: Fields) -> Int { total(lines_in(piece)) }
-pub fn held(piece: Fields, borrower: Str) -> Int { total(lines_of(lines_in(piece), borrower)) }
+
+pub fn held(piece: Fields, borrower: Str) -> Int {
+  claim result == sum_of(own(listed(piece.get(field)), borrower))
+
+  total(lines_of(lines_in(piece), borrower))
+}
 
 // Returns none if the piece has no limit.
 pub fn owned(piece: Fields) -> Int? { (try piece.get("copies")).parse_digits(10) }

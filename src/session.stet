@@ -136,6 +136,9 @@ fn Session.save(self, edit draft: Draft) -> Step {
     any Draft.note_attempt(_, noted, _) returned _ { Draft.read returned noted }
   }
 
+  // A piece with loans is only deleted if the librarian confirms it.
+  claim before shared_file.save(_, base, mine, _) { confirm_deletions(base, mine) returned :save }
+
   // A choice of order is the librarian's own answer, and is tied to the order that was shown.
   claim before shared_file.save(_, _, _, choice) { choice is none or was_chosen(choice) }
 
@@ -215,6 +218,10 @@ fn Session.save(self, edit draft: Draft) -> Step {
 }
 
 fn confirm_deletions(base: Pieces, mine: Pieces) -> Step {
+  claim if result is :save {
+    changes.keeps_lent_pieces(base, mine) or last ask returned :save
+  }
+
   is_cut_short = changes.looks_cut_short(base, mine)
   if is_cut_short {
     say("Your draft deletes most of the pieces. Is that what you meant?")

@@ -140,8 +140,30 @@ pub fn save(path: Path, base: Pieces, mine: Pieces, choice: OrderChoice?) -> Lis
 // Lends or takes back copies, going by what the file has under the lock, and returns the piece as
 // it was saved. `path` has to come from `locate`.
 pub fn record(path: Path, request: Request) -> Fields {
+  claim never uses files except [io.update, io.real_path]
+  claim before io.update(updated, _, wait, _) {
+    updated == path and wait == 30s and not io.update called
+  }
+
+  claim if succeeds { io.update returned _ }
+
   var saved: Fields? = none
   io.update(path, wait: lock_wait, contents => {
+    // What's written is what was read under the lock, with this one change.
+    claim if succeeds {
+      contents is some(found)
+        and records.parse(found, salt) returns current
+        and any records.render(written) returned text {
+          result == text.bytes and any lending.find(searched, wanted) returned id {
+            identical(searched, current)
+              and wanted == request.piece
+              and is_recorded(current, id, request.name, request.change, written)
+          }
+        }
+    }
+
+    claim if succeeds { was_found_in_place(path) }
+
     var pieces = read_locked(path, contents)
     id = lending.find(pieces, request.piece)
     piece = lending.changed(pieces[id], request.name, request.change)
@@ -154,6 +176,19 @@ pub fn record(path: Path, request: Request) -> Fields {
   }
 
   saved else panic("an update only succeeds after its function has")
+}
+
+spec fn is_recorded(
+  current: Pieces,
+  id: Text,
+  name: loans.Name,
+  change: lending.Change,
+  written: Pieces,
+) -> Bool {
+  current.get(id) is some(was)
+    and lending.changed(was, name, change) returns now
+    and written.get(id) == now
+    and every other: Text { other == id or written.get(other) == current.get(other) }
 }
 
 // The pieces in the `contents` that an update of `path` was given.
