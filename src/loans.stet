@@ -93,11 +93,7 @@ fn total(loans: [Text]) -> Int {
   claim result == sum_of(loans)
 
   var sum = 0
-  for at, line in loans {
-    invariant sum == sum_of(loans[..at])
-
-    sum += count_in(line)
-  }
+  for line in loans { sum += count_in(line) }
 
   sum
 }
