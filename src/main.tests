@@ -1778,3 +1778,21 @@ test "deleting a piece that was lent meanwhile is a disagreement, and is then co
     expect shared() == library.replace("id: d", "borrowed: Cy, 1 copy\nid: d")
   })
 }
+
+test "whatever fails in saving a loan, it counts once beside a later lending, and can be undone"
+    with scenarios {
+  set_time_limit(120s)
+  with_library(() => {
+    dis = "borrowed: Di, 4\n"
+    ann_is_interrupted("id: a>{dis}id: a")
+    window = anns_drafts()[0]
+    _ = simulate(() => edit_as("ann", "wait 60", "s\n"))
+    someone_runs("--lend a --to Cy")
+
+    is_undone = each(true, false)
+    if is_undone { save_in_window(window, "{dis}>") }
+    expect edit_as("ann", "wait 60", "s\n").exit_code == 0
+    expect shared().count(dis) == if is_undone { 0 } else { 1 }
+    expect shared().replace(dis, "") == library.replace("id: a", "borrowed: Cy, 1 copy\nid: a")
+  })
+}
