@@ -13,7 +13,7 @@
 6. An editor that I leave open, or a question that I leave unanswered, never blocks anyone.
 7. My draft never goes into a file other than the one that it began from, unless I was shown both paths and chose that.
 8. `--lend` never hands out a copy that isn't on the shelf, however many run at once, and each lending or return that succeeds counts exactly once.
-9. Loans to different borrowers merge without a question. No merge loses a loan, doubles one, or brings back one that was returned.
+9. Loans to different borrowers merge without a question. No merge loses a loan, doubles one, or brings back one that was returned. The limit in rule 4 applies here too.
 
 ## Other rules
 - The file is UTF-8, and is written back in a standard form: field names in lower case, no extra spaces, a repeated field's lines together, the id last, and Unix line endings.

@@ -2,7 +2,8 @@
 
 Lets choir librarians edit one repertoire file at the same time, each in their own editor. You get a
 private copy. When your editor exits, your changes are merged with anyone else's, piece by piece and
-field by field, and the shared file is replaced in one step. It runs on Linux.
+field by field, and the shared file is replaced in one step. It also keeps track of who has borrowed
+copies. It runs on Linux.
 
     stet build -o tmp/repertoire
     tmp/repertoire choir.txt --create    # the first time
@@ -10,7 +11,7 @@ field by field, and the shared file is replaced in one step. It runs on Linux.
 
 The editor is the command in `VISUAL` or `EDITOR`, or else `vi`. Every librarian needs permission to
 write the file and its folder, usually through a shared group. The exit code is 0 when it's finished,
-1 when your draft is kept for later, and 2 for an error.
+1 when your draft is kept for later, and 2 for an error or a refusal.
 
 ## The file
 
@@ -26,6 +27,45 @@ write the file and its folder, usually through a shared group. The exit code is 
 A blank line separates pieces. Each has one `title`, and any other fields that you like, which may be
 repeated. The program gives a new piece its `id`, which is how it's recognized after it has been moved
 or retitled. So leave that line with its piece, and remove it from a copy.
+
+## Loans
+
+A loan is a `borrowed` line with a name, a comma and a count from 1 to 9999, perhaps followed by `copy`
+or `copies`. The count follows the last comma. Names match regardless of case and extra spaces, and one
+borrower's lines add up. Any other `borrowed` line is kept, but isn't counted. A piece owns as many as
+its `copies` says, if that's one line with just a whole number. Otherwise it has no limit.
+
+    $ tmp/repertoire choir.txt --lend "ave verum" --to Ann --copies 3
+    Ave verum (Byrd): 3 out, 37 on the shelf
+    $ tmp/repertoire choir.txt --return "ave verum" --from ann --copies 1
+    Ave verum (Byrd): 2 out, 38 on the shelf
+    $ tmp/repertoire choir.txt --loans
+    Ave verum (Byrd): 2 out, 38 on the shelf
+      Ann, 2 copies
+    The Lamb: 1 out
+      Ben, 1 copy
+      not counted: the altos
+    $ tmp/repertoire choir.txt --loans --to Ann
+    Ave verum (Byrd): 2 copies
+
+Name a piece by its id, or by its whole title, which is matched as names are. If several pieces have
+that title, they're listed with their ids. Without `--copies`, `--lend` lends one and `--return` takes
+back all. Either leaves that borrower one line, or none at zero. You can't lend more than are on the
+shelf, leave a loan above 9999, or take back more than someone has. A refusal says why, exits with 2
+and leaves the file as it was.
+
+These commands open no editor, ask nothing and leave drafts alone, and `--loans` never writes or waits
+for the lock. If a lending or a return is interrupted, or says that it may have been saved, look at
+`--loans` before you run it again.
+
+You can also change loans in your editor. They merge borrower by borrower, so a disagreement shows only
+that borrower twice, and their order is never a question. The uncounted lines merge as one more field.
+A save isn't held up for lending too many, but warns about each piece that it leaves further over its
+limit:
+
+    Warning: Ave verum (Byrd): 41 out, but only 40 owned
+
+If your draft deletes a piece that has loans, you're told who has copies, and have to confirm it.
 
 ## When you disagree
 
@@ -61,6 +101,11 @@ Some editors open a window and return at once. If yours returns within three sec
 changed, the program waits for you to save and press Enter. Anything that you save in that window
 afterward is offered back the next time.
 
+There's one limit. If a save is killed just after it replaced the file, and someone changes one of the
+same values before your next run, the program can't tell that the save got through, and takes it that
+it didn't. An undo in your open window is then missed. And the draft is offered as unsaved, so saving
+it could bring back a loan in it that has since been returned.
+
 ## If saves are denied after a crash
 
 A killed save may leave a hidden lock file beside the repertoire, with a name such as
@@ -76,6 +121,18 @@ Proved, each with where its proof stops:
   different ways, one edited a piece that the other deleted, or both added different pieces with the
   same id. Recognizing a piece, by its id line or by its contents if it's new, and the order of the
   merged pieces, are only tested.
+- For loans, that holds of each borrower's lines, in any order, and of the uncounted lines together.
+  So a merge loses no loan, doubles none and brings back none that was returned since the draft began,
+  and changes to different borrowers never disagree. Reading the name and the count from a line,
+  matching names, and the order of the merged loans, are only tested.
+- A lending or a return updates the file at most once, from what it read under the lock. It changes that
+  borrower's total and the number out by just that many, and no other borrower, field or piece. A
+  lending never leaves more out than are owned. Once the piece is found, it's refused exactly when
+  there aren't enough on the shelf or with the borrower, or the loan would be above 9999. That the new
+  line reads back as that loan is checked on every call. Reading the options and `copies`, finding the
+  piece, the line's place and spelling, and all that's printed, warnings included, are only tested.
+- A draft that deletes a piece that had loans when it began is only saved after you choose to save.
+  That the question names the borrowers is only tested.
 - What a save writes is that merge, of one reading of your draft with what the shared file had under
   the lock. If that file can be read and is found in its place, the merge is only held back for a
   disagreement, or to ask about the order. Your answer only counts while the file has the order that
@@ -112,8 +169,9 @@ links is checked on every save.
 
 The tests simulate kills, power cuts, failing disks, a stuck lock and simultaneous saves. They also have
 another librarian, or an open window, save just before each file operation of a run. The scripts in
-test/ use real processes, a real terminal, real groups and ACLs, and a file of 20,000 pieces. The one
-for permissions is reported as skipped if the user has only one group, or the disk has no ACLs.
+test/ use real processes, a real terminal, real groups and ACLs, twelve lendings at once, and a file of
+20,000 pieces. The one for permissions is reported as skipped if the user has only one group, or the
+disk has no ACLs.
 
 Not tried: separate Unix accounts, except on a simulated disk, and network folders. Librarians on
 different machines need a file system whose locks reach all of them, which a folder that's synced by
