@@ -123,8 +123,9 @@ Proved, each with where its proof stops:
   merged pieces, are only tested.
 - For loans, that holds of each borrower's lines, in any order, and of the uncounted lines together.
   So a merge loses no loan, doubles none and brings back none that was returned since the draft began,
-  and changes to different borrowers never disagree. Reading the name and the count from a line,
-  matching names, and the order of the merged loans, are only tested.
+  and changes to different borrowers never disagree. The very same change on both sides counts once.
+  Reading the name and the count from a line, matching names, and the order of the merged loans, are
+  only tested.
 - A lending or a return updates the file at most once, from what it read under the lock. It changes that
   borrower's total and the number out by just that many, and no other borrower, field or piece. A
   lending never leaves more out than are owned. Once the piece is found, it's refused exactly when
