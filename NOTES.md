@@ -1,8 +1,7 @@
 # Notes
 
 ## Open questions about the spec
-- If I type `borrowed: Cy, 1 copy` while someone runs `--lend` for one copy to Cy, is that one loan or two? It's one, since the same change to a field is agreement. If the two lines differ at all, even as `Cy, 1`, it's a disagreement.
-- What should `--return` do if a borrower's lines add up to so many that more than 9999 would be left? One line can't hold that and still be counted, so it's refused. They can return more, or all, or be changed in the editor.
+None.
 
 ## Rules that must always hold
 1. My save never undoes what another librarian saved, and never drops a change of mine.
@@ -14,13 +13,15 @@
 7. My draft never goes into a file other than the one that it began from, unless I was shown both paths and chose that.
 8. `--lend` never hands out a copy that isn't on the shelf, however many run at once, and each lending or return that succeeds counts exactly once.
 9. Loans to different borrowers merge without a question. No merge loses a loan, doubles one, or brings back one that was returned. The limit in rule 4 applies here too.
+10. Copies are only lent or returned for the piece that I picked, or the only one that fits.
+11. If I pick no piece, the command writes nothing.
 
 ## Other rules
 - The file is UTF-8, and is written back in a standard form: field names in lower case, no extra spaces, a repeated field's lines together, the id last, and Unix line endings.
 - The file has no comments. A line that begins with `#|` is the program's advice and is dropped, and any other line that isn't a field is sent back with its number.
 - Two different new orders are a question: the later librarian sees where they part, and chooses. One librarian's sort merges quietly.
 - A save goes in whole, or waits whole in the draft.
-- The same change on both sides is agreement, even from `copies: 40` to `copies: 39`.
+- The same change on both sides is agreement, even from `copies: 40` to `copies: 39`. So if I type the very line that someone's `--lend` wrote meanwhile, it's one loan. If the two lines differ at all, it's a disagreement.
 - A repeated field other than `borrowed` merges as one value, and so do a piece's uncounted `borrowed` lines, in their order. So two librarians who each add such a line to one piece are asked, and can keep both lines.
 - Moving loans about, even one borrower's lines, never disagrees with a change to them or with deleting the piece. One librarian's new order of loans is kept, and of two, the later save's. If both changed a piece's loans, a line that one of them put in the middle may go last.
 - If both add a piece with the same title, the file gets two pieces. Removing a piece's id deletes that piece and adds a new one.
@@ -48,3 +49,8 @@
 - Line and paragraph separators, marks that change the direction of text and bytes that aren't UTF-8 count as control characters in a name.
 - Refusals, and a save's warnings, go to standard error. An option that takes a value is refused if it's given twice.
 - A return is never refused because the piece is over its limit.
+- A return that would leave a borrower more than 9999, as several lines can, is refused. They can return more, or all.
+- A number picks the piece that was listed with it, even if the file is sorted or that piece is retitled before I answer. Its copies and loans are counted as they are after I answer. If it's gone by then, the command is refused.
+- A piece with no id line is known by its contents, and identical ones by their order. So a pick is refused if such a piece was changed straight in the file meanwhile, or if a look-alike with no id line may have taken over the picked piece's id.
+- If a title only comes to fit several pieces while the command waits for the lock, it's refused with the list, even on a terminal.
+- The question lists every piece that fits, however many. Its answer is plain digits, with no sign. An uncounted `borrowed` line doesn't make a piece fit a return.
