@@ -12,18 +12,38 @@ pub data Request { piece: Text, name: Name, change: Change }
 // `choices` lists the pieces that a title could mean.
 pub data Refusal { reason: Text, choices: List<Text> = [] }
 
+// The ids of the pieces that a request could mean, in the file's order.
+pub fn fitting(pieces: Pieces, request: Request) -> List<Text> {
+  if pieces.has(request.piece) { return [request.piece] }
+  ids = titled(pieces, request.piece)
+  if request.change is :lend(_) { return ids }
+  borrower = loans.key(request.name)
+  ids.filter(id => held(pieces[id], borrower) > 0)
+}
+
+fn titled(pieces: Pieces, title: Str) -> List<Text> {
+  wanted = loans.key(title)
+  pieces.keys().filter(id => loans.key(pieces[id]["title"]) == wanted)
+}
+
 // Returns the id of the piece that's meant.
-pub fn find(pieces: Pieces, wanted: Str) -> Text {
-  if pieces.has(wanted) { return wanted }
-  title = loans.key(wanted)
-  ids = pieces.keys().filter(id => loans.key(pieces[id]["title"]) == title)
+pub fn find(pieces: Pieces, request: Request) -> Text {
+  ids = fitting(pieces, request)
   match ids {
     [id] => id
-    [] => fail Refusal { reason: "No piece has the id or title \"{wanted}\"." }
+    [] => fail Refusal { reason: why_none_fits(pieces, request) }
     else => fail Refusal {
       reason: "Several pieces have that title. Use the id of the one that you mean:",
       choices: ids.map(id => "{heading(pieces[id])}, id: {id}"),
     }
+  }
+}
+
+fn why_none_fits(pieces: Pieces, request: Request) -> Text {
+  match titled(pieces, request.piece) {
+    [] => "No piece has the id or title \"{request.piece}\"."
+    [id] => "{request.name} has no copies of {heading(pieces[id])}."
+    else => "{request.name} has no copies of any piece with that title."
   }
 }
 

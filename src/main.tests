@@ -1796,3 +1796,74 @@ test "whatever fails in saving a loan, it counts once beside a later lending, an
     expect shared().replace(dis, "") == library.replace("id: a", "borrowed: Cy, 1 copy\nid: a")
   })
 }
+
+const mozart = "title: Ave verum\ncomposer: Mozart\ncopies: 5\nborrowed: Ben, 2 copies\nid: m\n"
+
+const namesakes = """
+  title: Ave verum
+  composer: Byrd
+  copies: 40
+  {byrds_loans}id: a
+
+  title: Zadok
+  id: d
+
+  {mozart}
+  title: AVE VERUM
+  id: e
+
+  """
+
+fn with_namesakes(scene: fn()) {
+  with_choir(() => {
+    write_file("shared/choir.txt", namesakes)
+    scene()
+  })
+}
+
+test "nothing is asked if an id is given, or only one piece fits" with scenarios {
+  with_namesakes(() => {
+    (options, line) = each(
+      ("--return 'ave verum' --from Ann", "Ave verum (Byrd): 1 out, 39 on the shelf"),
+      ("--lend m --to Cy", "Ave verum (Mozart): 3 out, 2 on the shelf"),
+      ("--lend zadok --to Cy", "Zadok: 1 out"),
+    )
+    result = run_command("shared/choir.txt {options}", has_terminal: each(true, false))
+    expect result.exit_code == 0 and result.stdout.lines() == [line] and result.stderr == ""
+  })
+}
+
+test "a return that no piece fits is refused without a question" with scenarios {
+  with_namesakes(() => {
+    (piece, why) = each(
+      ("'ave verum'", "Zoe has no copies of any piece with that title."),
+      ("zadok", "Zoe has no copies of Zadok."),
+      ("m", "Zoe has no copies of Ave verum (Mozart)."),
+      ("Gloria", "No piece has the id or title \"Gloria\"."),
+    )
+    edit_by_hand("id: e>borrowed: Zoe\nid: e\n\ntitle: m\nborrowed: Zoe, 1")
+    before = shared()
+    line = "shared/choir.txt --return {piece} --from Zoe"
+    result = run_command(line, has_terminal: each(true, false))
+    expect (result.stdout + result.stderr).trim() == "repertoire: {why}"
+    expect result.exit_code == 2 and shared() == before
+  })
+}
+
+const use_an_id = """
+  repertoire: Several pieces have that title. Use the id of the one that you mean:
+    Ave verum (Byrd), id: a
+    Ave verum (Mozart), id: m
+
+  """
+
+test "without a terminal, the pieces that fit are listed, and input picks none" with scenarios {
+  with_namesakes(() => {
+    (options, stderr) = each(
+      ("--lend 'ave verum' --to Cy", "{use_an_id}  AVE VERUM, id: e\n"),
+      ("--return 'ave verum' --from ben", "{use_an_id}"),
+    )
+    result = run_command("shared/choir.txt {options}", input: "2\n")
+    expect result == CommandResult { exit_code: 2, stderr } and shared() == namesakes
+  })
+}

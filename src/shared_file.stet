@@ -156,7 +156,7 @@ pub fn record(path: Path, request: Request) -> Fields {
         and any records.render(written) returned text {
           result == text.bytes and any lending.find(searched, wanted) returned id {
             identical(searched, current)
-              and wanted == request.piece
+              and wanted == request
               and is_recorded(current, id, request.name, request.change, written)
           }
         }
@@ -165,7 +165,7 @@ pub fn record(path: Path, request: Request) -> Fields {
     claim if succeeds { was_found_in_place(path) }
 
     var pieces = read_locked(path, contents)
-    id = lending.find(pieces, request.piece)
+    id = lending.find(pieces, request)
     piece = lending.changed(pieces[id], request.name, request.change)
     pieces[id] = piece
     saved = piece
