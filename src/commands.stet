@@ -1,6 +1,7 @@
-// The commands about loans. They open no editor, ask nothing, and leave drafts alone.
+// The commands about loans. They open no editor, and leave drafts alone.
 import printf
-import ./lending { Request }
+import ./dialog
+import ./lending { Pick, Refusal, Request }
 import ./loans
 import ./records { Fields }
 import ./shared_file
@@ -8,13 +9,31 @@ import ./shared_file
 pub fn lend_or_return(file: Path, request: Request) {
   claim never uses files except [files.read, shared_file.record]
   claim never uses programs
-  claim never uses Stdin
+  claim never uses Stdin except [ask_which]
 
   // It's never tried again, since a write that's said to have failed may have got through.
-  claim before shared_file.record(_, made) { made == request and not shared_file.record called }
+  claim before shared_file.record(_, made, _) { made == request and not shared_file.record called }
   claim if succeeds { shared_file.record returned _ }
 
-  print(loans.count_line(shared_file.record(shared_file.locate(file), request)))
+  path = shared_file.locate(file)
+  pick = ask_which(path, request)
+  print(loans.count_line(shared_file.record(path, request, pick)))
+}
+
+// Returns none if there's nothing to ask, or nobody to ask. It takes no lock, so a question that's
+// left unanswered blocks nobody.
+fn ask_which(path: Path, request: Request) -> Pick? {
+  claim never uses files except [files.read]
+
+  if not (Terminal.is_terminal(:input) and Terminal.is_terminal(:error)) { return none }
+  pieces = shared_file.read(path)
+  ids = lending.fitting(pieces, request)
+  if ids.size < 2 { return none }
+
+  dialog.say("Several pieces have that title:")
+  at = dialog.choose(ids.map(id => "{loans.count_line(pieces[id])}, id: {id}"))
+    else fail Refusal { reason: "Nothing was changed." }
+  Pick { id: ids[at] }
 }
 
 // With a name, this lists only that borrower's loans.

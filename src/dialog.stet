@@ -2,6 +2,7 @@
 import io
 import printf
 import system
+import unicode
 
 pub table Answer | word: Str | label: Str {
   reopen         | "edit"    | "[e]dit the draft"
@@ -56,3 +57,35 @@ expect match_answer("edit", [:reopen, :later]) == :reopen
 expect match_answer("s", [:reopen, :later]) is none
 expect match_answer("d", [:reopen, :discard]) is none
 expect match_answer("discard", [:reopen, :discard]) == :discard
+
+// Lists the items with numbers from 1, and returns the index of the one whose number is typed.
+// Returns none after a blank answer, or if nobody is there to give one.
+pub fn choose(items: [Text]) -> Size? {
+  for at, item in items { say("  {at + 1}. {item}") }
+
+  loop {
+    _ = Stderr.write("Which number, or Enter for none? ")
+    line = io.read_stdin_line(system.no_limit) catch _ { none }
+    if line is none { say("") }
+    match read_choice(try line, items.size) {
+      :item(at) => return at
+      :blank => return none
+      :other => {}
+    }
+  }
+}
+
+type Choice = item(Size) | blank | other
+
+fn read_choice(line: [u8], count: Size) -> Choice {
+  typed = unicode.trim(line.utf8() else return :other)
+  if typed.is_empty() { return :blank }
+  number = typed.parse_digits(10) else return :other
+  if 1 <= number <= count { :item(number - 1) } else { :other }
+}
+
+expect read_choice("1", 3) == :item(0)
+expect read_choice("\t12\u{a0}", 12) == :item(11)
+expect read_choice(each("", " \t"), 3) == :blank
+expect read_choice(each("0", "4", "-1", "+1", "1.", "1 2", "18446744073709551617"), 3) == :other
+expect read_choice([0xff], 3) == :other

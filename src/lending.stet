@@ -9,6 +9,9 @@ pub type Change = lend(Count) | take_back(Count?)
 // `piece` is an id or a title.
 pub data Request { piece: Text, name: Name, change: Change }
 
+// The piece that the librarian chose, of several that fit a request.
+pub data Pick { id: Text }
+
 // `choices` lists the pieces that a title could mean.
 pub data Refusal { reason: Text, choices: List<Text> = [] }
 
@@ -27,7 +30,12 @@ fn titled(pieces: Pieces, title: Str) -> List<Text> {
 }
 
 // Returns the id of the piece that's meant.
-pub fn find(pieces: Pieces, request: Request) -> Text {
+pub fn find(pieces: Pieces, request: Request, pick: Pick?) -> Text {
+  if pick is some(picked) {
+    if pieces.has(picked.id) { return picked.id }
+    fail Refusal { reason: "The file has changed, and the piece that you picked can't be found." }
+  }
+
   ids = fitting(pieces, request)
   match ids {
     [id] => id

@@ -2,7 +2,7 @@
 import file_details
 import io
 import system
-import ./lending { Request }
+import ./lending { Pick, Request }
 import ./loans
 import ./merge
 import ./order { Side }
@@ -139,7 +139,8 @@ pub fn save(path: Path, base: Pieces, mine: Pieces, choice: OrderChoice?) -> Lis
 
 // Lends or takes back copies, going by what the file has under the lock, and returns the piece as
 // it was saved. `path` has to come from `locate`.
-pub fn record(path: Path, request: Request) -> Fields {
+pub fn record(path: Path, request: Request, pick: Pick?) -> Fields {
+  claim never uses Stdin
   claim never uses files except [io.update, io.real_path]
   claim before io.update(updated, _, wait, _) {
     updated == path and wait == 30s and not io.update called
@@ -154,9 +155,10 @@ pub fn record(path: Path, request: Request) -> Fields {
       contents is some(found)
         and records.parse(found, salt) returns current
         and any records.render(written) returned text {
-          result == text.bytes and any lending.find(searched, wanted) returned id {
+          result == text.bytes and any lending.find(searched, wanted, picked) returned id {
             identical(searched, current)
               and wanted == request
+              and picked == pick
               and is_recorded(current, id, request.name, request.change, written)
           }
         }
@@ -165,7 +167,7 @@ pub fn record(path: Path, request: Request) -> Fields {
     claim if succeeds { was_found_in_place(path) }
 
     var pieces = read_locked(path, contents)
-    id = lending.find(pieces, request)
+    id = lending.find(pieces, request, pick)
     piece = lending.changed(pieces[id], request.name, request.change)
     pieces[id] = piece
     saved = piece
