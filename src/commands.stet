@@ -26,14 +26,14 @@ fn ask_which(path: Path, request: Request) -> Pick? {
   claim never uses files except [files.read]
 
   if not (Terminal.is_terminal(:input) and Terminal.is_terminal(:error)) { return none }
-  pieces = shared_file.read(path)
-  ids = lending.fitting(pieces, request)
+  seen = shared_file.snapshot(path)
+  ids = lending.fitting(seen.pieces, request)
   if ids.size < 2 { return none }
 
   dialog.say("Several pieces have that title:")
-  at = dialog.choose(ids.map(id => "{loans.count_line(pieces[id])}, id: {id}"))
+  at = dialog.choose(ids.map(id => "{loans.count_line(seen.pieces[id])}, id: {id}"))
     else fail Refusal { reason: "Nothing was changed." }
-  Pick { id: ids[at] }
+  seen.pick(ids[at])
 }
 
 // With a name, this lists only that borrower's loans.

@@ -9,8 +9,9 @@ pub type Change = lend(Count) | take_back(Count?)
 // `piece` is an id or a title.
 pub data Request { piece: Text, name: Name, change: Change }
 
-// The piece that the librarian chose, of several that fit a request.
-pub data Pick { id: Text }
+// The piece that the librarian chose, of several that fit a request. `heirs` has the ids of any
+// pieces that were in line for its id. Once one of those is missing, `id` may mean another piece.
+pub data Pick { id: Text, heirs: List<Text> }
 
 // `choices` lists the pieces that a title could mean.
 pub data Refusal { reason: Text, choices: List<Text> = [] }
@@ -32,7 +33,7 @@ fn titled(pieces: Pieces, title: Str) -> List<Text> {
 // Returns the id of the piece that's meant.
 pub fn find(pieces: Pieces, request: Request, pick: Pick?) -> Text {
   if pick is some(picked) {
-    if pieces.has(picked.id) { return picked.id }
+    if pieces.has(picked.id) and picked.heirs.all(heir => pieces.has(heir)) { return picked.id }
     fail Refusal { reason: "The file has changed, and the piece that you picked can't be found." }
   }
 

@@ -2018,3 +2018,42 @@ test "a pick goes to the file that was listed, wherever the link leads now" with
     expect shared().contains("Cy, 1 copy") and read_file("shared/other.txt") == namesakes
   })
 }
+
+const twins = "title: Gloria\n\ntitle: Gloria\n"
+
+test "a piece with no id can be picked, even if a save gives it one meanwhile" with scenarios {
+  with_choir(() => {
+    write_file("shared/choir.txt", "{twins}\ntitle: Gloria\nkey: D\n\ntitle: Zadok")
+    asked = at_question("--lend gloria --to Cy")
+    edit_by_hand("key: D>key: G")
+    if each(true, false) { someone_runs("--lend zadok --to Di") }
+    at = each(0, 1)
+    expect_picks(asked, "{at + 1}", "Gloria: 1 out")
+    expect shared().split_text("\n\n").list().find_where(piece => piece.contains("Cy")) == at
+  })
+}
+
+test "a pick doesn't pass to a twin with no id when the picked one is changed by hand"
+    with scenarios {
+  with_choir(() => {
+    write_file("shared/choir.txt", twins)
+    asked = at_question("--lend gloria --to Cy")
+    edit_by_hand("Gloria\n\n>Gloria\ncomposer: Vivaldi\n\n")
+    if each(true, false) {
+      expect_picks(at_question("--lend gloria --to Di"), "2", "Gloria: 1 out")
+    }
+
+    expect_refuses(asked, "1", "can't be found")
+  })
+}
+
+test "a pick doesn't pass to a piece that's given the id of the deleted one" with scenarios {
+  with_choir(() => {
+    write_file("shared/choir.txt", "title: Gloria\n")
+    someone_runs("--lend gloria --to Di")
+    write_file("shared/choir.txt", "{shared()}\ntitle: Gloria\n")
+    asked = at_question("--lend gloria --to Cy")
+    edit_by_hand("drop Di")
+    expect_refuses(asked, "1", "can't be found")
+  })
+}

@@ -132,6 +132,19 @@ fn without(pieces: Pieces, ids: Set<Text>) -> Pieces {
   Map.of(pieces.keys().filter(id => not ids.has(id)), id => (copy id, copy pieces[id]))
 }
 
+// Of the pieces that were read from `contents`, those that would get another id if the piece with
+// this `id` were gone. They have no id line, and the first of them would be given that very id.
+pub fn heirs(contents: [u8], salt: Str, pieces: Pieces, id: Str) -> List<Text> {
+  typed = new_pieces(contents, pieces)
+  written = pieces.keys().filter(other => other != id and not typed.has(other))
+  var ids = IdMaker { salt, taken: Set.of(written) }, shifted = List<Text>()
+  for other, fields in typed {
+    if other != id and ids.make(fields) != other { shifted.push(other) }
+  }
+
+  shifted
+}
+
 pub fn has_all_ids(contents: [u8]) -> Bool {
   split_paragraphs(contents).all(paragraph => paragraph.id is not none)
 }

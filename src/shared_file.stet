@@ -58,6 +58,19 @@ pub fn is_gone(old_path: Str, opened: Path) -> Bool {
 
 pub fn read(path: Path) -> Pieces { records.parse(read_bytes(path), salt) }
 
+// What the file had at one moment, for the librarian to pick from.
+pub data Snapshot { contents: List<u8>, pieces: Pieces }
+
+pub fn snapshot(path: Path) -> Snapshot {
+  contents = read_bytes(path)
+  pieces = records.parse(contents, salt)
+  Snapshot { contents, pieces }
+}
+
+pub fn Snapshot.pick(self, id: Str) -> Pick {
+  Pick { id, heirs: records.heirs(@contents, salt, @pieces, id) }
+}
+
 // A device or a pipe is refused, since it could never be replaced.
 fn read_bytes(path: Path) -> List<u8> { file_details.open_regular_file(path).read_all() }
 
