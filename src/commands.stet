@@ -1,4 +1,5 @@
 // The commands about loans. They open no editor, and leave drafts alone.
+import io
 import printf
 import ./dialog
 import ./lending { Pick, Refusal, Request }
@@ -15,6 +16,11 @@ pub fn lend_or_return(file: Path, request: Request) {
   claim before shared_file.record(_, made, _) { made == request and not shared_file.record called }
   claim if succeeds { shared_file.record returned _ }
 
+  // It goes by the answer to any question, so nothing is written after picking none.
+  claim before shared_file.record(written, _, picked) {
+    last ask_which(written, request) returned answer and answer == picked
+  }
+
   path = shared_file.locate(file)
   pick = ask_which(path, request)
   print(loans.count_line(shared_file.record(path, request, pick)))
@@ -24,6 +30,20 @@ pub fn lend_or_return(file: Path, request: Request) {
 // left unanswered blocks nobody.
 fn ask_which(path: Path, request: Request) -> Pick? {
   claim never uses files except [files.read]
+  claim never uses Stdin except [io.read_stdin_line]
+
+  // A script never loses a line of its input to the question.
+  claim before io.read_stdin_line(_) {
+    Terminal.is_terminal(:input) returned true and Terminal.is_terminal(:error) returned true
+  }
+
+  // Once it has asked, it either fails or returns the piece in the place that was chosen.
+  claim if succeeds and result is none { dialog.choose never called }
+  claim if succeeds and result is some(pick) {
+    last lending.fitting(_, request) returned listed
+      and last dialog.choose returned some(chosen)
+      and listed.get(chosen) == pick.id
+  }
 
   if not (Terminal.is_terminal(:input) and Terminal.is_terminal(:error)) { return none }
   seen = shared_file.snapshot(path)

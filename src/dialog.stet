@@ -61,6 +61,10 @@ expect match_answer("discard", [:reopen, :discard]) == :discard
 // Lists the items with numbers from 1, and returns the index of the one whose number is typed.
 // Returns none after a blank answer, or if nobody is there to give one.
 pub fn choose(items: [Text]) -> Size? {
+  claim if result is some(at) {
+    at < items.size and last io.read_stdin_line returned some(said) and is_number(said, at + 1)
+  }
+
   for at, item in items { say("  {at + 1}. {item}") }
 
   loop {
@@ -78,10 +82,18 @@ pub fn choose(items: [Text]) -> Size? {
 type Choice = item(Size) | blank | other
 
 fn read_choice(line: [u8], count: Size) -> Choice {
+  claim if result is :item(at) { at < count and is_number(line, at + 1) }
+
   typed = unicode.trim(line.utf8() else return :other)
   if typed.is_empty() { return :blank }
   number = typed.parse_digits(10) else return :other
   if 1 <= number <= count { :item(number - 1) } else { :other }
+}
+
+pub spec fn is_number(line: List<u8>, number: Int) -> Bool {
+  line.utf8() is some(text)
+    and unicode.trim(text).parse_digits(10) is some(typed)
+    and typed == number
 }
 
 expect read_choice("1", 3) == :item(0)

@@ -18,6 +18,9 @@ pub data Refusal { reason: Text, choices: List<Text> = [] }
 
 // The ids of the pieces that a request could mean, in the file's order.
 pub fn fitting(pieces: Pieces, request: Request) -> List<Text> {
+  claim every id: Text { result.has(id) == fits(pieces, request, id) }
+  claim result.all_distinct(id => id)
+
   if pieces.has(request.piece) { return [request.piece] }
   ids = titled(pieces, request.piece)
   if request.change is :lend(_) { return ids }
@@ -26,18 +29,36 @@ pub fn fitting(pieces: Pieces, request: Request) -> List<Text> {
 }
 
 fn titled(pieces: Pieces, title: Str) -> List<Text> {
+  claim result.all_distinct(id => id)
+
   wanted = loans.key(title)
   pieces.keys().filter(id => loans.key(pieces[id]["title"]) == wanted)
 }
 
 // Returns the id of the piece that's meant.
 pub fn find(pieces: Pieces, request: Request, pick: Pick?) -> Text {
+  // It's the one that was picked, or else the only one that fits.
+  claim if succeeds and pick is some(picked) { result == picked.id }
+  claim if pick is none {
+    every id: Text {
+      (succeeds and result == id) == is_only_fit(pieces, request, id)
+    }
+  }
+
+  claim if pick is some(picked) {
+    succeeds == (pieces.has(picked.id) and every heir in picked.heirs { pieces.has(heir) })
+  }
+
   if pick is some(picked) {
     if pieces.has(picked.id) and picked.heirs.all(heir => pieces.has(heir)) { return picked.id }
     fail Refusal { reason: "The file has changed, and the piece that you picked can't be found." }
   }
 
   ids = fitting(pieces, request)
+  prove if ids.size > 1 {
+    ids[0] != ids[1] and fits(pieces, request, ids[0]) and fits(pieces, request, ids[1])
+  }
+
   match ids {
     [id] => id
     [] => fail Refusal { reason: why_none_fits(pieces, request) }
@@ -147,6 +168,19 @@ fn with_lines(take piece: Fields, lines: [Text]) -> Fields {
   }
 
   piece
+}
+
+pub spec fn fits(pieces: Pieces, request: Request, id: Text) -> Bool {
+  if pieces.has(request.piece) { return id == request.piece }
+  pieces.get(id) is some(piece)
+    and piece.get("title") is some(title)
+    and loans.key(title) == loans.key(request.piece)
+    and (request.change is :lend(_) or sum_of(own(lent(piece), loans.key(request.name))) > 0)
+}
+
+spec fn is_only_fit(pieces: Pieces, request: Request, id: Text) -> Bool {
+  fits(pieces, request, id)
+    and every other: Text { other == id or not fits(pieces, request, other) }
 }
 
 spec fn lent(piece: Fields) -> [[u8]] { listed(piece.get("borrowed")) }
