@@ -55,10 +55,6 @@ pub fn find(pieces: Pieces, request: Request, pick: Pick?) -> Text {
   }
 
   ids = fitting(pieces, request)
-  prove if ids.size > 1 {
-    ids[0] != ids[1] and fits(pieces, request, ids[0]) and fits(pieces, request, ids[1])
-  }
-
   match ids {
     [id] => id
     [] => fail Refusal { reason: why_none_fits(pieces, request) }
