@@ -48,15 +48,29 @@ its `copies` says, if that's one line with just a whole number. Otherwise it has
     $ tmp/repertoire choir.txt --loans --to Ann
     Ave verum (Byrd): 2 copies
 
-Name a piece by its id, or by its whole title, which is matched as names are. If several pieces have
-that title, they're listed with their ids. Without `--copies`, `--lend` lends one and `--return` takes
-back all. Either leaves that borrower one line, or none at zero. You can't lend more than are on the
-shelf, leave a loan above 9999, or take back more than someone has. A refusal says why, exits with 2
-and leaves the file as it was.
+Name a piece by its id, or else by its whole title, which is matched as names are. Without `--copies`,
+`--lend` lends one and `--return` takes back all. Either leaves that borrower one line, or none at
+zero. You can't lend more than are on the shelf, leave a loan above 9999, or take back more than
+someone has. A refusal says why, exits with 2 and leaves the file as it was.
 
-These commands open no editor, ask nothing and leave drafts alone, and `--loans` never writes or waits
-for the lock. If a lending or a return is interrupted, or says that it may have been saved, look at
-`--loans` before you run it again.
+For `--lend`, every piece with that title fits. For `--return`, only those that the borrower has a loan
+of do. If several fit, you're asked:
+
+    $ tmp/repertoire choir.txt --lend "ave verum" --to Cy --copies 2
+    Several pieces have that title:
+      1. Ave verum (Byrd): 3 out, 37 on the shelf, id: a
+      2. Ave verum (Mozart): 2 out, 3 on the shelf, id: m
+      3. AVE VERUM: 0 out, id: e
+    Which number, or Enter for none? 2
+    Ave verum (Mozart): 4 out, 1 on the shelf
+
+Enter or Ctrl-D changes nothing, and exits with 2. Others can save while you decide. The question needs
+standard input and standard error both to be terminals. Otherwise no input is read, and the command is
+refused with the ids of the pieces that fit.
+
+These commands open no editor and leave drafts alone, and `--loans` never writes or waits for the lock.
+If a lending or a return is interrupted, or says that it may have been saved, look at `--loans` before
+you run it again.
 
 You can also change loans in your editor. They merge borrower by borrower, so a disagreement shows only
 that borrower twice, and their order is never a question. The uncounted lines merge as one more field.
@@ -130,8 +144,15 @@ Proved, each with where its proof stops:
   borrower's total and the number out by just that many, and no other borrower, field or piece. A
   lending never leaves more out than are owned. Once the piece is found, it's refused exactly when
   there aren't enough on the shelf or with the borrower, or the loan would be above 9999. That the new
-  line reads back as that loan is checked on every call. Reading the options and `copies`, finding the
-  piece, the line's place and spelling, and all that's printed, warnings included, are only tested.
+  line reads back as that loan is checked on every call. Reading the options and `copies`, the line's
+  place and spelling, and all that's printed, warnings included, are only tested.
+- Copies are only lent or returned for the piece with the id that you picked by its number or, if you
+  weren't asked, the only one that fits under the lock. If you're asked and pick none, nothing is
+  written. Matching titles, the list's order and the number shown beside each piece, and noticing that
+  an id has passed to a look-alike with no id line, are only tested.
+- A lending or a return reads no input unless standard input and standard error are both terminals, and
+  none while it holds the lock. That it does ask when several fit, and again after a wrong answer, is
+  only tested.
 - A draft that deletes a piece that had loans when it began is only saved after you choose to save.
   That the question names the borrowers is only tested.
 - What a save writes is that merge, of one reading of your draft with what the shared file had under
