@@ -129,65 +129,66 @@ the folder doesn't let you. Then save again. The repertoire itself is whole.
 
 ## What's proved, and what's tested
 
-Proved, each with where its proof stops:
-- A merge keeps every piece and value that either librarian added, changed or removed, alters no
-  other, and leaves no piece without a title. It's refused exactly when both changed one field in
-  different ways, one edited a piece that the other deleted, or both added different pieces with the
-  same id. Recognizing a piece, by its id line or by its contents if it's new, and the order of the
-  merged pieces, are only tested.
-- For loans, that holds of each borrower's lines, in any order, and of the uncounted lines together.
-  So a merge loses no loan, doubles none and brings back none that was returned since the draft began,
-  and changes to different borrowers never disagree. The very same change on both sides counts once.
-  Reading the name and the count from a line, matching names, and the order of the merged loans, are
-  only tested.
-- A lending or a return updates the file at most once, from what it read under the lock. It changes that
-  borrower's total and the number out by just that many, and no other borrower, field or piece. A
-  lending never leaves more out than are owned. Once the piece is found, it's refused exactly when
-  there aren't enough on the shelf or with the borrower, or the loan would be above 9999. That the new
-  line reads back as that loan is checked on every call. Reading the options and `copies`, the line's
-  place and spelling, and all that's printed, warnings included, are only tested.
-- Copies are only lent or returned for the piece with the id that you picked by its number or, if you
-  weren't asked, the only one that fits under the lock. If you're asked and pick none, nothing is
-  written. Matching titles, the list's order and the number shown beside each piece, and noticing that
-  an id has passed to a look-alike with no id line, are only tested.
-- A lending or a return reads no input unless standard input and standard error are both terminals, and
-  none while it holds the lock. That it does ask when several fit, and again after a wrong answer, is
-  only tested.
-- A draft that deletes a piece that had loans when it began is only saved after you choose to save.
-  That the question names the borrowers is only tested.
-- What a save writes is that merge, of one reading of your draft with what the shared file had under
-  the lock. If that file can be read and is found in its place, the merge is only held back for a
-  disagreement, or to ask about the order. Your answer only counts while the file has the order that
-  you were asked about. Noticing that two orders clash, reading that answer, and turning text into
-  pieces and back, are only tested.
-- Writing down the ids of pieces that were typed straight into the file writes back just the pieces
-  that were read under the lock. That it's done before each draft is only tested.
-- A draft of disagreements has all of your changes on your side and all of theirs on their side. Only
-  what you really disagree about is there twice, and the rest is merged. It's measured from the very
-  file that your save was refused against. Writing it out with its marker lines is only tested.
-- A draft's text is only marked as done with after that same text has been saved, has been carried
-  into a draft of disagreements, or has turned out to hold nothing new. After a crash, that last case
-  needs a readable draft whose every change is in the shared file. That this covers a new order rests
-  on the merge's ordering, which is only tested. So is finding, after a crash, that a text was carried
-  into a draft of disagreements.
-- A draft is only removed if you typed "discard", or if its copy is missing or unchanged and no
-  rescue file was found beside it. After "discard", the copy has to be found to still have the text that
-  you were offered. Finding rescue files, and what an offer lists, are only tested.
-- A draft that's found to be waiting behind disagreements isn't removed, marked as done with or taken
-  up. Finding that it waits, and offering it afterward, are only tested.
-- A draft that was stored for another path is only taken up after the message with both paths, and your
-  choice to edit or save it. A save only writes after finding, under the lock, that the file's path has
-  no link in it. That this is the path that the draft began from, and finding that a file is gone, are
-  only tested.
-- The draft's copy is synced when the editor exits, and again before it's marked as done with. That
-  this is enough to survive a power cut is only tested.
-- The step that locks and replaces the file starts no editor, reads no answer, and asks to wait 30
-  seconds for the lock. The lock and the atomic replacement are Stet's `io.update`, and are only
-  tested here.
+The rules below are proved, except where they say otherwise. They all rest on some jobs that are only
+tested:
+- Reading pieces, loans, `copies` and options from text, and writing pieces and marker lines back.
+- Matching names and titles, and recognizing a piece by its id line, or by its contents if it has none.
+- All that's printed, and understanding your answers, except a piece's number and "discard".
+- The order of pieces and lines, and noticing that two orders clash.
+- The lock and the atomic replacement, which are Stet's `io.update`, and that the file keeps its mode,
+  group and ACL.
 
-Also only tested: that the file keeps its mode, group and ACL, how a draft and its base are stored, and
-that unfinished drafts are offered back, an undo after an interrupted save included. The rule about
-links is checked on every save.
+**Merging.** A merge compares your draft, and the shared file as it is now, with what the draft began
+from. So these rules don't cover a change that was made and then reversed in between. If you and someone
+else both record the same loan, and it's returned before you save, your save brings it back. If you both
+record a return, and that singer borrows as many again before you save, your save loses the new loan.
+- A merge keeps every addition, change and removal by either librarian, alters nothing else, and leaves
+  no piece without a title. The very same change on both sides counts once.
+- It's refused exactly when both changed one field in different ways, one edited a piece that the other
+  deleted, or both added different pieces with the same id.
+- Each borrower's lines count as one field, in any order, and the uncounted lines as another. So changes
+  to different borrowers are all kept, and never disagree.
+- A draft of disagreements has all of your changes on your side, and all of theirs on theirs. Only what
+  you really disagree about is there twice. It begins from the shared file as your refused save found it.
+
+**Saving.**
+- A save writes the merge of one version of your draft with what the shared file has under the lock. If
+  that file can be read and is in its place, the merge is only held back for a disagreement, or to ask
+  about the order. Your answer only counts while the file has the order that you were asked about.
+- A draft that deletes a piece that had loans when it began is only saved after you choose to save.
+- Writing down the ids of pieces that were typed straight into the file changes no piece. That it's done
+  before each draft is only tested.
+- A save, a lending or a return asks to wait 30 seconds for the lock. While it holds the lock, it starts
+  no editor and reads no input. Before it writes, it checks every time that no link has taken the place
+  of the file or its folder.
+
+**Lending and returning.**
+- A lending or a return updates the file at most once, from what it read under the lock. It changes that
+  borrower's total and the number out by just that many, and no other borrower, field or piece. That the
+  new line reads back as that loan is checked on every call.
+- A lending never leaves more out than are owned, going by the lines that are counted. A count is refused
+  exactly when there aren't enough on the shelf or with the borrower, or the loan would be above 9999.
+  That nothing else holds up a good request is only tested.
+- Copies are only lent or returned for the id that you picked by its number or, if you weren't asked, for
+  the only piece that fits under the lock. If you're asked, nothing is written unless you type one of the
+  numbers. That you're asked when several fit, and what follows a blank or wrong answer, are only tested.
+  So is noticing that a look-alike with no id line has taken over the picked id, which can be missed.
+- Neither command reads input unless standard input and standard error are both terminals.
+
+**Drafts.** Storing drafts, finding them again and offering them back are only tested. That includes
+finding an editor's rescue files, that a draft's file is gone, that a draft waits behind disagreements or
+went into them before a crash, and an undo after an interrupted save.
+- What you saved in your editor only counts as finished once that same text has been saved to the shared
+  file, has gone into a draft of disagreements, or has turned out to hold nothing new. After a crash,
+  "nothing new" means that the draft can be read, and the shared file has every change in it.
+- A draft is only removed in two cases. You typed "discard", and it still has the text that you were
+  offered. Or its copy is missing or has nothing new, and no rescue file was found beside it.
+- A draft that's found to be waiting behind disagreements isn't removed, counted as finished, or opened
+  for editing or saving.
+- Another file's draft only becomes this file's after the message with both paths, and your choice to
+  edit or save it.
+- Your draft is synced to disk when the editor exits, and again before it counts as finished. That this
+  is enough to survive a power cut is only tested.
 
 The tests simulate kills, power cuts, failing disks, a stuck lock and simultaneous saves. They also have
 another librarian, or an open window, save just before each file operation of a run. The scripts in
