@@ -2057,3 +2057,122 @@ test "a pick doesn't pass to a piece that's given the id of the deleted one" wit
     expect_refuses(asked, "1", "can't be found")
   })
 }
+
+const anns_loan = "borrowed: Ann, 2 copies\n"
+const respell_ann = "Ann, 2>Anne, 2"
+const delete_anns_loan = "{anns_loan}>"
+
+// The draft that a run said it had kept.
+fn kept_draft(ann: CommandResult) -> Text {
+  path = ann.stderr.words().last() else panic("the draft wasn't named")
+  read_file(path) else panic("the draft is gone")
+}
+
+// Ann makes a change while someone else does, and puts off their disagreement. Returns its draft.
+fn ann_is_asked_about(change: Str, meanwhile: concurrent fn()) -> Text {
+  (ann, theirs) = tasks.all(
+    () => edit_as("ann", "{change};wait 600"),
+    () => {
+      _ = tasks.sleep(1m)
+      meanwhile()
+      shared()
+    },
+  )
+
+  expect ann.exit_code == 1 and ann.stderr.starts_with("Nothing is saved yet.")
+  expect shared() == theirs
+  kept_draft(ann)
+}
+
+fn ann_keeps(side: Side) {
+  expect edit_as("ann", "keep {side.name}", "e\n").exit_code == 0
+}
+
+fn advice_in(draft: Str) -> Text {
+  draft.lines().filter(line => line.starts_with(records.advice_mark)).join("\n")
+}
+
+fn both_sides(mine: Str, theirs: Str) -> Text {
+  "{records.mine_marker}\n{mine}{records.divider}\n{theirs}{records.theirs_marker}\n"
+}
+
+const annes_loan = "borrowed: Anne, 2 copies\n"
+
+test "respelling a loan that was returned meanwhile is a disagreement" with scenarios {
+  with_namesakes(() => {
+    draft = ann_is_asked_about(respell_ann, () => someone_runs("--return a --from Ann"))
+    expect draft.contains("{both_sides(annes_loan, "")}borrowed: Ben, 1 copy\nid: a")
+    expect advice_in(draft).contains("Ann, 2 copies")
+
+    ann_keeps(:theirs)
+    expect shared() == namesakes.replace(anns_loan, "")
+    expect desk("--loans").stdout.starts_with("Ave verum (Byrd): 1 out, 39 on the shelf\n")
+  })
+}
+
+test "deleting a loan that was respelled meanwhile is a disagreement" with scenarios {
+  with_namesakes(() => {
+    draft = ann_is_asked_about(delete_anns_loan, () => ben_saves(respell_ann))
+    expect draft.contains(both_sides("", annes_loan)) and advice_in(draft).contains("Ann, 2 copies")
+    ann_keeps(:mine)
+    expect shared() == namesakes.replace(anns_loan, "")
+  })
+}
+
+test "a loan that's respelled in two ways counts once, whichever is kept" with scenarios {
+  with_namesakes(() => {
+    _ = ann_is_asked_about(respell_ann, () => ben_saves("Ann, 2>Ann Lee, 2"))
+    (side, name) = each((Side.mine, "Anne"), (Side.theirs, "Ann Lee"))
+    ann_keeps(side)
+    expect desk("--loans").stdout.lines()[..4].sorted() == [
+      "  {name}, 2 copies",
+      "  Ben, 1 copy",
+      "Ave verum (Byrd): 3 out, 37 on the shelf",
+      "Ave verum (Mozart): 2 out, 3 on the shelf",
+    ]
+  })
+}
+
+test "moving a loan that was returned meanwhile is a disagreement" with scenarios {
+  with_namesakes(() => {
+    move = "{delete_anns_loan};id: m>{anns_loan}id: m"
+    draft = ann_is_asked_about(move, () => someone_runs("--return a --from Ann"))
+    expect draft.contains("borrowed: Ben, 2 copies\n{records.advice_mark}")
+    ann_keeps(:theirs)
+    expect shared() == namesakes.replace(anns_loan, "")
+  })
+}
+
+test "mending an uncounted loan that was deleted meanwhile is a disagreement" with scenarios {
+  with_namesakes(() => {
+    edit_by_hand("Ann, 2>Ann 2")
+    draft = ann_is_asked_about("Ann 2>Ann, 2", () => ben_saves("borrowed: Ann 2 copies\n>"))
+    expect advice_in(draft).contains("Ann 2 copies")
+    ann_keeps(:theirs)
+    expect shared() == namesakes.replace(anns_loan, "")
+  })
+}
+
+test "a loan that can't be one that we both took away isn't a question" with scenarios {
+  with_namesakes(() => {
+    cys_loan = "borrowed: Cy, 1 copy\n"
+    (anns, theirs, byrds, zadoks) = each(
+      ("{delete_anns_loan};id: d>{cys_loan}id: d", "", "borrowed: Ben, 1 copy\n", "{cys_loan}"),
+      ("{respell_ann}", "respell", "{annes_loan}borrowed: Ben, 1 copy\n", ""),
+      ("{respell_ann}", "lend", "{annes_loan}{cys_loan}", ""),
+    )
+    ann = ann_edits("{anns};wait 600", "", () => {
+      if theirs == "respell" {
+        ben_saves(respell_ann)
+      } else if theirs == "lend" {
+        someone_runs("--return a --from Ben")
+        someone_runs("--lend a --to Cy")
+      } else {
+        someone_runs("--return a --from Ann")
+      }
+    })
+
+    expect ann.exit_code == 0 and ann.stderr.starts_with("Saved.")
+    expect shared() == namesakes.replace(byrds_loans, byrds).replace("id: d", "{zadoks}id: d")
+  })
+}
