@@ -97,3 +97,65 @@ test "a save that couldn't keep the file's group is refused" {
   expect save_text(original.replace("A", "Ave")) fails io.Error { reason: :denied, .. }
   expect io.read_text("choir.txt") == original
 }
+
+// What a librarian can do to the line of a loan. Toggling adds or drops the comma that counts it.
+type Fate = left | returned | respelled(Side) | moved(Place) | toggled
+
+// `new` is a piece that the librarian adds.
+type Place = a | b | new
+
+// Each loan has a count that no other has, so that it can be followed whatever is done to it.
+data Followed { name: Text, count: Int, place: Place, is_counted: Bool }
+
+fn Followed.after(self, fate: Fate) -> Followed? {
+  match fate {
+    :left => copy self
+    :returned => none
+    :respelled(way) => Followed { ..self, name: "{@name} {way.name}" }
+    :moved(place) => Followed { ..self, place }
+    :toggled => Followed { ..self, is_counted: not @is_counted }
+  }
+}
+
+fn library_of(lent: [Followed], librarian: Str) -> Pieces {
+  var text = ""
+  for place in Place.all {
+    lines = lent
+      .filter(loan => loan.place == place)
+      .map(loan => "borrowed: {loan.name}{if loan.is_counted { "," } else { "" }} {loan.count}\n")
+    if place is :new and lines.is_empty() { continue }
+    text.add(
+      "title: T\n{lines.join("")}id: {if place is :new { librarian } else { place.name }}\n\n"
+    )
+  }
+
+  records.parse(text, "")
+}
+
+data History { is_counted: Bool, mine: Fate, theirs: Fate }
+
+test "no quiet save doubles a loan or undoes its return, however it's been corrected or moved" (
+  histories: [History; 3],
+) {
+  var base = List<Followed>(), mine = List<Followed>(), theirs = List<Followed>()
+  for at, history in histories {
+    place: Place = if at < 2 { :a } else { :b }
+    loan = Followed { name: "Singer {at}", count: at + 1, place, is_counted: history.is_counted }
+    base.push(loan)
+    if loan.after(history.mine) is some(now) { mine.push(now) }
+    if loan.after(history.theirs) is some(now) { theirs.push(now) }
+  }
+
+  their_file = records.render(library_of(theirs, "ben"))
+  io.save("choir.txt", their_file)
+  _ = save(located, library_of(base, ""), library_of(mine, "ann"), none) catch Disagreement(_) {
+    expect mine != base and theirs != base and io.read_text("choir.txt") == their_file
+    return
+  }
+
+  saved = io.read_text("choir.txt")
+  for at, history in histories {
+    is_returned = history.mine is :returned or history.theirs is :returned
+    expect saved.count(" {at + 1}\n") == if is_returned { 0 } else { 1 }
+  }
+}
