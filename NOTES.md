@@ -12,9 +12,10 @@ None.
 6. An editor that I leave open, or a question that I leave unanswered, never blocks anyone.
 7. My draft never goes into a file other than the one that it began from, unless I was shown both paths and chose that.
 8. `--lend` never hands out a copy that isn't on the shelf, however many run at once, and each lending or return that succeeds counts exactly once.
-9. Loans to different borrowers merge without a question. No merge loses a loan, doubles one, or brings back one that was returned. The limit in rule 4 applies here too.
+9. Loans to different borrowers merge without a question, unless one may be a loan that we both took away. No merge loses a loan, doubles one, or brings back one that was returned. The limits that README.md gives apply here.
 10. Copies are only lent or returned for the piece that I picked, or the only one that fits.
 11. If I pick no piece, the command writes nothing.
+12. Correcting a loan's name, or moving it, never doubles it or undoes its return unasked, within those same limits.
 
 ## Other rules
 - The file is UTF-8, and is written back in a standard form: field names in lower case, no extra spaces, a repeated field's lines together, the id last, and Unix line endings.
@@ -24,6 +25,7 @@ None.
 - The same change on both sides is agreement, even from `copies: 40` to `copies: 39`. So if I type the very line that someone's `--lend` wrote meanwhile, it's one loan. If the two lines differ at all, it's a disagreement.
 - A repeated field other than `borrowed` merges as one value, and so do a piece's uncounted `borrowed` lines, in their order. So two librarians who each add such a line to one piece are asked, and can keep both lines.
 - Moving loans about, even one borrower's lines, never disagrees with a change to them or with deleting the piece. One librarian's new order of loans is kept, and of two, the later save's. If both changed a piece's loans, a line that one of them put in the middle may go last.
+- Deleting a piece takes away its loans. A borrower's loan counts as increased if it has a higher total or more lines. An uncounted line that we both took away is in doubt on another piece if it has the same text there.
 - If both add a piece with the same title, the file gets two pieces. Removing a piece's id deletes that piece and adds a new one.
 - A draft never gets the id lines of the pieces that were added in it. If it's edited after a save, as in a window that stayed open, such a piece is recognized by having the same title, or else the same other fields, if only one piece does. If both change at once, it counts as another piece.
 - A new piece stays behind the one that it was put after, or at the end if it was added there. Moving a piece that the other librarian deleted isn't a new order.

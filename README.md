@@ -81,6 +81,17 @@ limit:
 
 If your draft deletes a piece that has loans, you're told who has copies, and have to confirm it.
 
+A loan has no id, so correcting its name or moving it looks like a return and a new loan. If you and
+someone else both took away a borrower's whole loan of a piece, or the same uncounted line, you're asked
+about each `borrowed` line that just one of you added or increased, on that piece or for that borrower on
+another. The advice names what was taken away. Keep the line if it's really another loan.
+
+That misses these, where a loan can still be doubled or brought back:
+- Only part of a loan is respelled or moved, while someone returns or moves just as much.
+- A line is moved to another piece and is also given another name, or its comma.
+- The copies are given to a borrower whose own loan is lowered by as many in the same edit.
+- You type a loan that someone else lends and takes back before you save. The file shows no trace of that.
+
 ## When you disagree
 
 If you both changed the same field in different ways, or one of you edited a piece that the other

@@ -1,4 +1,5 @@
 // Writes out a merge that has disagreements, for the librarian to finish in the editor.
+import ./doubts { Doubts }
 import ./loan_merge
 import ./loans
 import ./merge
@@ -19,16 +20,24 @@ type Field =
   | disputed(base: Text?, mine: Text?, theirs: Text?)
   | by_borrower(loan_merge.Merged)
 
+// A loan that's in doubt is shown as each librarian has it, though the outline has it merged.
+type Question { reason: Text, mine: Text?, theirs: Text? }
+
+// One piece's questions, by borrower.
+type Questions = Map<Text, Question>
+
 pub fn mark(base: Pieces, mine: Pieces, theirs: Pieces, preferred: Side) -> Marked {
   // Each librarian's changes are all there for whoever keeps that librarian's versions. Only real
-  // disagreements have two versions, and everything else is merged.
-  claim any write(pieces) returned text {
+  // disagreements have two versions in the outline, and everything else is merged.
+  claim any write(pieces, _, _) returned text {
     result.text == text and every id: Text {
       keeps_work(base.get(id), mine.get(id), theirs.get(id), pieces.get(id))
         and shows(base.get(id), mine.get(id), theirs.get(id), pieces.get(id))
     }
   }
 
+  found = doubts.find(base, mine, theirs)
+  questions = loan_questions(found, base, mine, theirs)
   var pieces = Outline(), titles = List<Text>()
   ids = order.merge(base.keys(), mine.keys(), theirs.keys(), preferred)
   for at, id in ids {
@@ -40,11 +49,14 @@ pub fn mark(base: Pieces, mine: Pieces, theirs: Pieces, preferred: Side) -> Mark
     invariant every other: Text { not pieces.has(other) or ids[..at].has(other) }
 
     piece = outline_piece(base.get(id), mine.get(id), theirs.get(id)) else continue
-    if piece is not :agreed(_) { titles.push((mine.get(id) else theirs[id])["title"]) }
+    if piece is not :agreed(_) or questions.has(id) {
+      titles.push((mine.get(id) else theirs[id])["title"])
+    }
+
     pieces[id] = piece
   }
 
-  Marked { text: write(pieces), titles }
+  Marked { text: write(pieces, questions, list_taken_away(found, base)), titles }
 }
 
 // Returns none for a piece that's deleted, with no disagreement.
@@ -93,37 +105,104 @@ fn outline_dispute(name: Str, base: read Text?, mine: read Text?, theirs: read T
   :by_borrower(loan_merge.merge(loans.lines(base), loans.lines(mine), loans.lines(theirs)))
 }
 
-fn write(pieces: Outline) -> Text { pieces.map((id, piece) => write_piece(id, piece)).join("\n") }
+// Returns the questions about each piece that has any, by its id.
+fn loan_questions(
+  found: Doubts,
+  base: Pieces,
+  mine: Pieces,
+  theirs: Pieces,
+) -> Map<Text, Questions> {
+  by_piece = found.taken_away.group_by(loan => copy loan.id)
+  by_holder = found.taken_away.group_by(loan => copy loan.holder)
+  var questions = Map<Text, Questions>()
+  for id, added in found.added.group_by(loan => copy loan.id) {
+    my = loans.by_borrower(loans.lines_at(mine, id))
+    their = loans.by_borrower(loans.lines_at(theirs, id))
+    edit asked = questions.get_or_insert(id, Questions())
+    for loan in added {
+      borrower = if loan.holder is :borrower(key) { key[..] } else { loans.uncounted }
+      if asked.has(borrower) { continue }
+      cause = (by_holder.get(loan.holder) else by_piece[id])[0]
+      more = if found.taken_away.size > 1 { ", and the others listed at the top" } else { "" }
+      asked[borrower] = Question {
+        reason: "You and someone else both took away {describe(cause, base)}{more}.",
+        mine: loans.joined(loans.group(my, borrower)),
+        theirs: loans.joined(loans.group(their, borrower)),
+      }
+    }
+  }
 
-fn write_piece(id: Str, piece: Piece) -> Text {
+  questions
+}
+
+fn describe(taken_away: doubts.Loan, base: Pieces) -> Text {
+  line = loans.summary(taken_away.base) else taken_away.base[0]
+  "\"{line}\" from {loans.heading(base[taken_away.id])}"
+}
+
+// Each question names just one of these, or a long list would be repeated at every one.
+fn list_taken_away(found: Doubts, base: Pieces) -> Text {
+  if found.are_none() or found.taken_away.size < 2 { return "" }
+  lines = found.taken_away.map(loan => "{advice_mark}   {describe(loan, base)}\n")
+  "{advice_mark} You and someone else both took away:\n{lines.join("")}\n"
+}
+
+fn Question.advice(self) -> Text {
+  """
+    {advice_mark} {@reason}
+    {advice_mark} What only one of you added here may be the same loan. If it's still out, keep it once.
+
+    """
+}
+
+fn write(pieces: Outline, questions: Map<Text, Questions>, preface: Str) -> Text {
+  no_questions = Questions()
+  preface
+    + pieces
+      .map((id, piece) => write_piece(id, piece, questions.get(id) else no_questions))
+      .join("\n")
+}
+
+fn write_piece(id: Str, piece: Piece, questions: Questions) -> Text {
+  id_line = records.render_field("id", id)
   match piece {
-    :agreed(fields) => records.render_piece(id, fields)
-    :by_field(fields) => fields.map((name, field) => write_field(name, field)).join("")
-      + records.render_field("id", id)
-    :disputed(mine, theirs) => both_versions(
-      piece_reason(mine, theirs),
-      mine.map(fields => records.render_piece(id, fields)),
-      theirs.map(fields => records.render_piece(id, fields)),
-    )
+    :agreed(fields) =>
+      fields.map((name, value) => write_field(name, :agreed(value), questions)).join("") + id_line
+    :by_field(fields) =>
+      fields.map((name, field) => write_field(name, field, questions)).join("") + id_line
+    :disputed(mine, theirs) => questions.map((_, question) => question.advice()).join("")
+      + both_versions(
+        piece_reason(mine, theirs),
+        mine.map(fields => records.render_piece(id, fields)),
+        theirs.map(fields => records.render_piece(id, fields)),
+      )
   }
 }
 
-fn write_field(name: Str, field: Field) -> Text {
+fn write_field(name: Str, field: Field, questions: Questions) -> Text {
   match field {
+    :agreed(value) if name == loans.field and not questions.is_empty() =>
+      write_loans(loan_merge.Merged { lines: loans.lines(value), disputed: Map() }, questions)
     :agreed(value) => records.render_field(name, value)
     :disputed(base, mine, theirs) =>
       both_values(field_reason("\"{name}\"", base), name, mine, theirs)
-    :by_borrower(merged) => write_loans(merged)
+    :by_borrower(merged) => write_loans(merged, questions)
   }
 }
 
 // A disagreement goes in the place of that borrower's first line.
-fn write_loans(merged: loan_merge.Merged) -> Text {
+fn write_loans(merged: loan_merge.Merged, questions: Questions) -> Text {
   var text = "", shown = Set<Text>()
   for line in merged.lines {
     borrower = loans.borrower_of(line)
+    if not shown.has(borrower) and questions.get(borrower) is some(question) {
+      text.add(question.advice())
+    }
+
     if merged.disputed.get(borrower) is some(versions) {
       if shown.add(borrower) { text.add(write_disputed_loan(line, versions)) }
+    } else if questions.get(borrower) is some(question) {
+      if shown.add(borrower) { text.add(write_doubted_loan(question)) }
     } else {
       text.add(records.render_field(loans.field, line))
     }
@@ -141,6 +220,14 @@ fn write_disputed_loan(first_line: Str, versions: loan_merge.Versions) -> Text {
 
   reason = field_reason(subject, loans.joined(versions.base))
   both_values(reason, loans.field, loans.joined(versions.mine), loans.joined(versions.theirs))
+}
+
+// A side that has no line never had one, so it isn't marked as deleted.
+fn write_doubted_loan(question: Question) -> Text {
+  between_markers(
+    question.mine.map(value => records.render_field(loans.field, value)) else "",
+    question.theirs.map(value => records.render_field(loans.field, value)) else "",
+  )
 }
 
 fn both_values(reason: Str, name: Str, mine: read Text?, theirs: read Text?) -> Text {
@@ -170,7 +257,11 @@ fn field_reason(subject: Str, original: read Text?) -> Text {
 
 fn both_versions(reason: Str, mine: Text?, theirs: Text?) -> Text {
   deleted = "{advice_mark} (deleted)\n"
-  "{advice_mark} {reason}\n{mine_marker}\n{mine else deleted}{divider}\n{theirs else deleted}{theirs_marker}\n"
+  "{advice_mark} {reason}\n{between_markers(mine else deleted, theirs else deleted)}"
+}
+
+fn between_markers(mine: Str, theirs: Str) -> Text {
+  "{mine_marker}\n{mine}{divider}\n{theirs}{theirs_marker}\n"
 }
 
 // Every value that a librarian added, changed or removed is that way in their side of the draft.

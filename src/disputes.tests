@@ -79,6 +79,23 @@ fn pieces_of(drawn: [Drawn]) -> Pieces {
   })
 }
 
+fn times(pieces: Pieces, id: Str, word: Word) -> Int {
+  (pieces.get(id)?.get("borrowed") else "").count(word.text)
+}
+
+// Whether just one side added a line to this piece that may be one that both took away.
+fn is_in_doubt(base: Pieces, one: Pieces, other: Pieces, id: Str) -> Bool {
+  Word.all.any(added => {
+    (first, second) = (times(one, id, added), times(other, id, added))
+    first != second and max(first, second) > times(base, id, added) and base.keys().any(from => {
+      Word.all.any(gone => {
+        (from == id or gone == added)
+          and max(times(one, from, gone), times(other, from, gone)) < times(base, from, gone)
+      })
+    })
+  })
+}
+
 // What the repertoire should be if `winner` gets their way in every disagreement.
 fn model(base: Pieces, winner: Pieces, loser: Pieces) -> Pieces {
   var expected = copy loser
@@ -100,6 +117,14 @@ fn model(base: Pieces, winner: Pieces, loser: Pieces) -> Pieces {
     }
   }
 
+  for id in expected.keys().filter(id => is_in_doubt(base, winner, loser, id)) {
+    if winner.get(id)?.get("borrowed") is some(lines) {
+      expected[id]["borrowed"] = lines
+    } else {
+      expected[id].swap_remove("borrowed")
+    }
+  }
+
   expected
 }
 
@@ -111,7 +136,8 @@ test "either version can be chosen, and neither choice loses an undisputed chang
   expect settle(result.text, :mine) == model(base, mine, theirs)
   expect settle(result.text, :theirs) == model(base, theirs, mine)
 
-  if merge.merge(base, mine, theirs, :mine) is some(merged) {
+  has_doubts = Word.all.any(id => is_in_doubt(base, mine, theirs, id.text))
+  if not has_doubts and merge.merge(base, mine, theirs, :mine) is some(merged) {
     expect result == Marked { text: records.render(merged), titles: [] }
   } else {
     expect not result.titles.is_empty()
@@ -183,6 +209,61 @@ test "whichever side is kept, no undisputed loan is lost, doubled or brought bac
 ) {
   result = marked(lent(loan_lines(base)), lent(loan_lines(mine)), lent(loan_lines(theirs)))
   (winner, loser) = if side is :mine { (mine, theirs) } else { (theirs, mine) }
-  expected = List.filled_by(3, at => if winner[at] == base[at] { loser[at] } else { winner[at] })
+  both_took_one = [0, 1, 2].any(at => base[at] > 0 and mine[at] == 0 and theirs[at] == 0)
+  expected = List.filled_by(3, at => {
+    is_in_doubt = both_took_one and loser[at] > base[at]
+    if winner[at] == base[at] and not is_in_doubt { loser[at] } else { winner[at] }
+  })
+
   expect loans.lines_in(settle(result.text, side)["a"]).sorted() == loan_lines(expected)
+}
+
+test "each loan that may be one that both took away is shown twice, and the advice names them all" {
+  (zadok, mass) = ("\ntitle: Zadok\nid: d\n", "\ntitle: Mass\nborrowed: Cy, 1\nid: m\n")
+  result = marked(
+    lent(["Ann, 1", "ann, 1", "Ben, 1", "altos", "Cy, 1"]) + zadok,
+    lent(["Ben, 3", "Cy, 1"]) + zadok + mass,
+    lent(["Ben, 1"]) + zadok.replace("id", "borrowed: altos\nborrowed: Di, 1\nid"),
+  )
+  rest = """
+    from Ave, and the others listed at the top.
+    #| What only one of you added here may be the same loan. If it's still out, keep it once.
+    """
+  expect result.titles == ["Ave", "Zadok"]
+  expect result.text == """
+    #| You and someone else both took away:
+    #|   "Ann, 2 copies" from Ave
+    #|   "altos" from Ave
+
+    title: Ave
+    #| You and someone else both took away "Ann, 2 copies" {rest}
+    <<<<<<< yours
+    borrowed: Ben, 3
+    =======
+    borrowed: Ben, 1
+    >>>>>>> theirs
+    id: a
+
+    title: Zadok
+    #| You and someone else both took away "altos" {rest}
+    <<<<<<< yours
+    =======
+    borrowed: altos
+    >>>>>>> theirs
+    borrowed: Di, 1
+    id: d
+    {mass}
+    """
+}
+
+test "the advice names what was taken away, whatever else is disputed about the loan or its piece" {
+  (mine, theirs) = each(
+    (lent(["Anne, 2"]), lent(["Anne, 1"])),
+    (lent(["Anne, 2"]), lent([]).replace("Ave", "Mass")),
+    (lent(["Anne, 2"]), ""),
+    ("title: Mass\nborrowed: Ann, 2\nid: m", ""),
+  )
+  text = marked(lent(["Ann, 2"]), mine, theirs).text
+  expect text.count("both took away \"Ann, 2 copies\" from Ave.\n") == 1
+  expect text.count(mine_marker) == 1
 }

@@ -64,6 +64,11 @@ pub fn joined(loans: [Text]) -> Text? {
 
 pub fn lines_in(piece: Fields) -> List<Text> { lines(piece.get(field)) }
 
+// A piece that isn't there has none.
+pub fn lines_at(pieces: Pieces, id: Str) -> List<Text> {
+  if pieces.get(id) is some(piece) { lines_in(piece) } else { [] }
+}
+
 pub fn lines_of(loans: [Text], borrower: Str) -> List<Text> {
   loans.filter(line => borrower_of(line) == borrower)
 }
@@ -89,7 +94,7 @@ pub spec fn owner(line: [u8]) -> Text {
   if line.size <= Size.max_items() and is_utf8(line) { borrower_of(line) } else { uncounted }
 }
 
-fn total(loans: [Text]) -> Int {
+pub fn total(loans: [Text]) -> Int {
   claim result == sum_of(loans)
 
   var sum = 0
@@ -135,11 +140,11 @@ pub fn warnings(earlier: Pieces, now: Pieces) -> List<Text> {
 
 // A line for each borrower, with the spelling of their first loan and the sum of them all.
 pub fn totals(piece: Fields) -> List<Text> {
-  lines_in(piece)
-    .filter_map(line => read(line))
-    .group_by(loan => copy loan.borrower)
-    .map((_, own) => write(own[0].name, own.sum(loan => Int(loan.count))))
+  by_borrower(lines_in(piece)).filter_map((_, own) => summary(own))
 }
+
+// The same for one borrower's lines. Returns none if they aren't counted.
+pub fn summary(own: [Text]) -> Text? { write((try read(try own.first())).name, total(own)) }
 
 pub fn heading(piece: Fields) -> Text {
   composer = (piece.get("composer") else "").split('\n').first_where(line => not line.is_empty())

@@ -2,6 +2,7 @@
 import file_details
 import io
 import system
+import ./doubts
 import ./lending { Pick, Request }
 import ./loans
 import ./merge
@@ -226,6 +227,7 @@ fn combine(base: Pieces, mine: Pieces, theirs: Pieces, choice: OrderChoice?) -> 
     side = chosen.side
   }
 
+  if not doubts.find(base, mine, theirs).are_none() { fail Disagreement.contents(side, theirs) }
   merge.merge(base, mine, theirs, side) else fail Disagreement.contents(side, theirs)
 }
 
@@ -246,6 +248,7 @@ spec fn is_merge(
     and identical(merge.merge(base, mine, theirs, side), merged)
     and merge.keeps_all_changes(base, mine, theirs, merged)
     and not merge.has_disagreement(base, mine, theirs)
+    and doubts.find(base, mine, theirs).are_none()
     and (records.have_titles(merged) or not records.have_titles(mine))
 }
 
@@ -260,6 +263,7 @@ spec fn is_real(
     :order(_, shown) => identical(shown, theirs) and side_for(base, mine, theirs, choice) is none
     :contents(side, shown) => identical(shown, theirs)
       and side_for(base, mine, theirs, choice) == side
-      and merge.has_disagreement(base, mine, theirs)
+      and (merge.has_disagreement(base, mine, theirs)
+        or not doubts.find(base, mine, theirs).are_none())
   }
 }
