@@ -2176,3 +2176,17 @@ test "a loan that can't be one that we both took away isn't a question" with sce
     expect shared() == namesakes.replace(byrds_loans, byrds).replace("id: d", "{zadoks}id: d")
   })
 }
+
+const bens_loan = "borrowed: Ben, 1 copy\n"
+const respell_ben = "Ben, 1>Benny, 1"
+
+test "after a crash, a return doesn't pass for saved because someone respelled the loan"
+    with scenarios {
+  with_namesakes(() => {
+    ann_is_interrupted("{bens_loan}>")
+    ben_saves(respell_ben)
+    ann = edit_as("ann", "keep mine", "s\ne\n")
+    expect ann.stderr.starts_with(offered) and ann.stderr.contains("Nothing is saved yet.")
+    expect shared() == namesakes.replace(bens_loan, "")
+  })
+}
