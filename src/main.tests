@@ -2190,3 +2190,31 @@ test "after a crash, a return doesn't pass for saved because someone respelled t
     expect shared() == namesakes.replace(bens_loan, "")
   })
 }
+
+test "whatever fails in saving a return, respelling the loan doesn't undo it unasked"
+    with scenarios {
+  set_time_limit(120s)
+  with_namesakes(() => {
+    ann_is_interrupted("{bens_loan}>")
+    _ = simulate(() => edit_as("ann", "wait 60", "s\n"))
+    ben_saves("wait 60;{respell_ben}")
+    expect edit_as("ann", "wait 60;keep mine", "e\n".repeat(4)).exit_code == 0
+    expect shared() == namesakes.replace(bens_loan, "")
+  })
+}
+
+test "whatever fails in saving a return, an undo isn't lost beside a later lending" with scenarios {
+  set_time_limit(120s)
+  with_namesakes(() => {
+    ann_is_interrupted("{bens_loan}>")
+    window = anns_drafts()[0]
+    _ = simulate(() => edit_as("ann", "wait 60", "s\n"))
+    someone_runs("--lend a --to Cy")
+
+    undo = "{anns_loan}>{byrds_loans}"
+    is_in_window = each(true, false)
+    if is_in_window { save_in_window(window, undo) }
+    expect edit_as("ann", if is_in_window { "wait 60" } else { undo }, "e\n").exit_code == 0
+    expect desk("--loans").stdout.starts_with("Ave verum (Byrd): 4 out")
+  })
+}
