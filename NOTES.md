@@ -44,7 +44,7 @@ None.
 - A draft with no saved changes is still offered if an interrupted editor left a swap or rescue file beside it. After a save, only a file that was written since counts. If the editor had moved the draft itself to `repertoire.txt~`, it's put back. If it was moved aside to an unknown name, the editor's files are only named, on each run, and it can't be saved or discarded until the librarian puts one back.
 - `XDG_STATE_HOME` is ignored unless it's a full path, and `HOME` then has to be one.
 - While a draft of disagreements is unsettled, through any number of rounds, a later save in the window that it came from waits, and is only mentioned. Once the disagreements are saved or discarded, it's offered in that run or the next, if it would then change the file. It brings only what changed in that window since the disagreement.
-- A save that failed or was interrupted counts as made if the shared file is then found to have all of its changes, or if it led to a draft of disagreements. A later undo is then a change like any other.
+- A save that failed or was interrupted counts as made if the shared file is then found to have all of its changes, or if it led to a draft of disagreements. A later undo is then a change like any other. But if the file has its changes and saving it again would be a question, it stays on offer, and only counts as made once I take back one of those changes.
 - A finished draft is removed after 30 days, unless its disagreements are still unsettled. An unfinished one stays until it's saved or discarded.
 - In the file, a loan's count and a piece's `copies` are plain digits, with no sign. `copy` or `copies` is in lower case, after a space. `copies: 0` is a limit, and a number of 2^63 or more is none.
 - An id is matched exactly. A new borrower's name is written as it was typed, without the spaces around it. A blank `composer` line isn't a composer.

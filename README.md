@@ -90,6 +90,8 @@ That misses these, where a loan can still be doubled or brought back:
 - Only part of a loan is respelled or moved, while someone returns or moves just as much.
 - A line is moved to another piece and is also given another name, or its comma.
 - The copies are given to a borrower whose own loan is lowered by as many in the same edit.
+- Your save of a return fails or is killed, someone respells or moves that loan, and you then take back
+  part of that save. So as not to lose your undo, the program takes it that the save got through.
 - You type a loan that someone else lends and takes back before you save. The file shows no trace of that.
 
 ## When you disagree

@@ -5,6 +5,7 @@ import system
 import ./changes
 import ./dialog { Answer, ask, say }
 import ./disputes
+import ./doubts
 import ./drafts { Draft }
 import ./editor
 import ./merge
@@ -62,6 +63,7 @@ pub fn Session.run(self, take first_draft: Draft, first_step: Step) -> Ending {
     match step {
       :reopen => step = open_editor(draft)
       :save => {
+        @conclude_attempt(draft) catch _ {}  // The save will say what's wrong.
         step = @save(edit draft)
         @conclude_attempt(draft) catch _ {}  // The save has said what's wrong.
       }
@@ -262,33 +264,53 @@ pub fn Session.conclude_attempt(self, draft: Draft) {
   }
 
   text = draft.attempt() else return
-  if draft.was_carried_on() {
-    draft.hand_in(text, draft.pieces_in(text))
-  } else if not @finish_if_shared(draft, text) {
-    draft.forget_attempt()
+  if draft.was_carried_on() { return draft.hand_in(text, draft.pieces_in(text)) }
+  match @standing(draft, text) {
+    :unshared => draft.forget_attempt()
+
+    // There's no telling whether it got through. It's left open, so that the next save asks, unless
+    // there's an undo to lose by that.
+    :in_doubt if not is_taken_back(draft, text) => {}
+    else => @finish(draft, text)
   }
 }
 
-// Returns whether the shared file has all the changes in this text of the draft.
+// Whether the copy has since lost any change that this earlier text of it made.
+fn is_taken_back(draft: Draft, earlier: [u8]) -> Bool {
+  now = draft.pieces_in(draft.read()) catch records.Unreadable(_) { return false }
+  not has_all_changes(draft.base_pieces(), draft.pieces_in(earlier), now)
+}
+
+// Returns whether the shared file has all the changes in this text of the draft, beyond doubt.
 pub fn Session.finish_if_shared(self, draft: Draft, text: [u8]) -> Bool {
   // The text that's marked as done with is the one that was found in the shared file.
-  claim before Draft.hand_in(_, handed, _) { was_found_shared(self, handed) }
+  claim before Draft.hand_in(_, handed, _) {
+    was_found_shared(self, handed) and Session.standing(text: handed) returned :shared
+  }
 
-  if not @is_already_shared(draft, text) { return false }
-  shared_file.sync(@file)
-  draft.hand_in(text, draft.pieces_in(text))
+  if @standing(draft, text) is not :shared { return false }
+  @finish(draft, text)
   true
 }
 
+fn Session.finish(self, draft: Draft, text: [u8]) {
+  shared_file.sync(@file)
+  draft.hand_in(text, draft.pieces_in(text))
+}
+
 spec fn was_found_shared(editing: Session, handed: [u8]) -> Bool {
-  Session.is_already_shared(text: handed) returned true
+  Session.standing(text: handed) returned :shared | :in_doubt
     and shared_file.sync(editing.file) returned _
 }
 
-fn Session.is_already_shared(self, draft: Draft, text: [u8]) -> Bool {
+// Whether the shared file has a draft's changes. It's `in_doubt` if it does, but saving the draft
+// would be a question, as when the loan that it deletes may only have been respelled there.
+type Standing = shared | in_doubt | unshared
+
+fn Session.standing(self, draft: Draft, text: [u8]) -> Standing {
   // The draft can be read, the shared file has every change in it, and saving it wouldn't so much
   // as move a line there.
-  claim if succeeds and result {
+  claim if succeeds and result is not :unshared {
     last Draft.pieces_in(draft, text) returned mine
       and last Draft.base_pieces(draft) returned base
       and last shared_file.read(@file) returned theirs
@@ -298,10 +320,15 @@ fn Session.is_already_shared(self, draft: Draft, text: [u8]) -> Bool {
   }
 
   base = draft.base_pieces()
-  mine = draft.pieces_in(text) catch records.Unreadable(_) { return false }
+  mine = draft.pieces_in(text) catch records.Unreadable(_) { return :unshared }
   theirs = @read_shared()
-  merged = merge.merge(base, mine, theirs, :mine) else return false
-  changes.are_none(theirs, merged)
+  if not has_all_changes(base, mine, theirs) { return :unshared }
+  if doubts.find(base, mine, theirs).are_none() { :shared } else { :in_doubt }
+}
+
+// Whether saving `mine` would leave `other` as it is.
+fn has_all_changes(base: Pieces, mine: Pieces, other: Pieces) -> Bool {
+  merge.merge(base, mine, other, :mine) is some(merged) and changes.are_none(other, merged)
 }
 
 fn ask_order(clash: order.Clash, mine: Pieces, theirs: Pieces) -> Side? {
