@@ -2218,3 +2218,16 @@ test "whatever fails in saving a return, an undo isn't lost beside a later lendi
     expect desk("--loans").stdout.starts_with("Ave verum (Byrd): 4 out")
   })
 }
+
+test "the offer and the save both give a changed loan's borrower and counts" with scenarios {
+  with_namesakes(() => {
+    ann_is_interrupted("id: d>borrowed: Cy, 1 copy\nid: d;Ann, 2>Ann, 3")
+    listed = """
+        changed Ave verum (borrowed): Ann from 2 to 3
+        changed Zadok (borrowed): Cy from 0 to 1
+
+      """
+    ann = edit_as("ann", "", "s\n")
+    expect ann.stderr.contains(" ago.\n{listed}") and ann.stderr.ends_with("Saved.\n{listed}")
+  })
+}
