@@ -2231,3 +2231,24 @@ test "the offer and the save both give a changed loan's borrower and counts" wit
     expect ann.stderr.contains(" ago.\n{listed}") and ann.stderr.ends_with("Saved.\n{listed}")
   })
 }
+
+test "every list of changes has each changed loan, however much else has changed" with scenarios {
+  with_namesakes(() => {
+    write_file("shared/choir.txt", "{new_piece}\n".repeat(12) + namesakes)
+    (change, line) = each(
+      ("id: e>borrowed: Cy, 1\nborrowed: cy, 2\nid: e", "AVE VERUM (borrowed): Cy from 0 to 3"),
+      ("{respell_ann}", "Ave verum (borrowed): Ann from 2 to 0; Anne from 0 to 2"),
+      ("Ann, 2 copies>Ann 2 copies", "Ave verum (borrowed): Ann from 2 to 0"),
+      ("id: e>id: e\n\ntitle: Gloria\nborrowed: Cy, 4", "added Gloria: Cy from 0 to 4"),
+      ("drop Mozart", "deleted Ave verum: Ben from 2 to 0"),
+    )
+    (others, is_readable) =
+      each(("Hayden>Haydn", true), ("drop Hayden", true), ("id: d>x\nid: d", false))
+    ann_is_interrupted("{change};{others}")
+
+    ann = edit_as("ann", "wait 60", "s\ns\n")
+    lists = 1 + ann.stderr.count("Saved.") + ann.stderr.count("deletes most of the pieces")
+    expect ann.stderr.count("{line}\n") == lists and (lists > 1) == is_readable
+    expect ann.stderr.count(" more\n") == if is_readable { lists } else { 0 }
+  })
+}
