@@ -39,7 +39,7 @@ None.
 - A save goes to the file that the draft began from, wherever a link leads by then. If a link has taken the place of that file or of its folder, the save is refused and the draft is kept.
 - A draft belongs to the file's full path. One for another path that has a file, even a new one that took a renamed file's place, or whose path can't be looked at, is only mentioned. One that's open in another terminal isn't offered.
 - If a draft's path leads to no file, it's offered for whichever readable repertoire is opened, even one that has its changes already. If the path now leads to a file through a link, it's offered in the same way, but only for that file.
-- The offer of a readable draft lists ten changes, and counts the rest.
+- The offer of a readable draft, and the list after a save, give the first ten changes and every other that changes a borrower's count. They count the rest.
 - The offer of a draft that can't be read gives its first error, the pieces that are still disputed, and every change in the pieces that can be read. A piece whose id or title is in an unreadable paragraph isn't listed as deleted. If such a paragraph could be any piece, the missing ones are listed as "can't find".
 - A draft with no saved changes is still offered if an interrupted editor left a swap or rescue file beside it. After a save, only a file that was written since counts. If the editor had moved the draft itself to `repertoire.txt~`, it's put back. If it was moved aside to an unknown name, the editor's files are only named, on each run, and it can't be saved or discarded until the librarian puts one back.
 - `XDG_STATE_HOME` is ignored unless it's a full path, and `HOME` then has to be one.

@@ -94,6 +94,10 @@ That misses these, where a loan can still be doubled or brought back:
   part of that save. So as not to lose your undo, the program takes it that the save got through.
 - You type a loan that someone else lends and takes back before you save. The file shows no trace of that.
 
+So that you can spot these, every list of your changes gives each changed loan's borrower and both counts:
+
+    changed Zadok (borrowed): Cy from 0 to 1
+
 ## When you disagree
 
 If you both changed the same field in different ways, or one of you edited a piece that the other

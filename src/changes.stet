@@ -19,20 +19,67 @@ pub spec fn is_unchanged(base: Pieces, mine: Pieces) -> Bool {
   }
 }
 
-pub fn describe(base: Pieces, mine: Pieces) -> List<Text> {
-  // Deletions come first, since a long list is cut short when it's shown.
-  var lines = deleted_titles(base, mine).map(title => "deleted {title}")
-  for id, fields in mine {
-    if base.get(id) is some(original) {
-      names = changed_fields(original, fields)
-      if not names.is_empty() { lines.push("changed {fields["title"]} ({names.join(", ")})") }
-    } else {
-      lines.push("added {fields["title"]}")
-    }
+// `counts` has an item for each borrower whose loan is changed.
+type Change { summary: Text, counts: List<Text> = [] }
+
+fn Change.line(self) -> Text {
+  if @counts.is_empty() { copy @summary } else { "{@summary}: {@counts.join("; ")}" }
+}
+
+fn describe(base: Pieces, mine: Pieces) -> List<Text> {
+  find(base, mine).map(change => change.line())
+}
+
+// Describes the first `max_listed` changes, and counts the rest. A change to a loan is never left
+// out, since only the librarian can spot one that has been returned meanwhile.
+pub fn describe_briefly(base: Pieces, mine: Pieces, max_listed: Size) -> List<Text> {
+  all = find(base, mine)
+  var lines = List<Text>()
+  for at, change in all {
+    if at < max_listed or not change.counts.is_empty() { lines.push(change.line()) }
   }
 
-  if order.is_rearranged(mine.keys(), base.keys()) { lines.push("changed the order of the pieces") }
+  if lines.size < all.size { lines.push("and {all.size - lines.size} more") }
   lines
+}
+
+fn find(base: Pieces, mine: Pieces) -> List<Change> {
+  // Deletions come first, since a long list is cut short when it's shown.
+  var found = List<Change>()
+  for id, fields in base {
+    if mine.has(id) { continue }
+    found.push(Change { summary: "deleted {fields["title"]}", counts: counts(base, mine, id) })
+  }
+
+  for id, fields in mine {
+    summary = if base.get(id) is some(original) {
+      names = changed_fields(original, fields)
+      if names.is_empty() { continue }
+      "changed {fields["title"]} ({names.join(", ")})"
+    } else {
+      "added {fields["title"]}"
+    }
+
+    found.push(Change { summary, counts: counts(base, mine, id) })
+  }
+
+  if order.is_rearranged(mine.keys(), base.keys()) {
+    found.push(Change { summary: "changed the order of the pieces" })
+  }
+
+  found
+}
+
+fn counts(base: Pieces, mine: Pieces, id: Str) -> List<Text> {
+  (was, now) = (loans.lines_at(base, id), loans.lines_at(mine, id))
+  if was == now { return [] }
+  (earlier, later) = (loans.by_borrower(was), loans.by_borrower(now))
+  Set.of(earlier.keys() + later.keys()).keys().filter_map(borrower => {
+    (had, has) = (loans.group(earlier, borrower), loans.group(later, borrower))
+    name = (try loans.read(has.first() else had[0])).name
+    (from, to) = (loans.total(had), loans.total(has))
+    if from == to { none } else { "{name} from {from} to {to}" }
+  })
 }
 
 // Describes a draft of which only `mine` can be read.
@@ -88,7 +135,7 @@ fn may_be_id_line(line: Str) -> Bool { line.lower_ascii().starts_with("i") }
 
 // A slip in the editor or a full disk can empty a draft, which would pass for deleting its pieces.
 pub fn looks_cut_short(base: Pieces, mine: Pieces) -> Bool {
-  deleted = deleted_titles(base, mine).size
+  deleted = base.count((id, _) => not mine.has(id))
   deleted > 1 and deleted * 2 > base.size
 }
 
@@ -110,10 +157,6 @@ pub spec fn keeps_lent_pieces(base: Pieces, mine: Pieces) -> Bool {
   every id, piece in base {
     mine.has(id) or loans.sum_of(loans.listed(piece.get("borrowed"))) <= 0
   }
-}
-
-fn deleted_titles(base: Pieces, mine: Pieces) -> List<Text> {
-  base.filter_map((id, fields) => if mine.has(id) { none } else { fields["title"] })
 }
 
 fn changed_fields(base: Fields, mine: Fields) -> List<Text> {

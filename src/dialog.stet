@@ -3,6 +3,8 @@ import io
 import printf
 import system
 import unicode
+import ./changes
+import ./records { Pieces }
 
 pub table Answer | word: Str | label: Str {
   reopen         | "edit"    | "[e]dit the draft"
@@ -21,6 +23,10 @@ const max_listed = 10
 pub fn list(items: [Text]) {
   for item in items.first_items(max_listed) { say("  {item}") }
   if items.size > max_listed { say("  and {items.size - max_listed} more") }
+}
+
+pub fn list_changes(base: Pieces, mine: Pieces) {
+  for line in changes.describe_briefly(base, mine, max_listed) { say("  {line}") }
 }
 
 // Enter chooses the first answer. Keeping the draft for later is always offered too, and it's the

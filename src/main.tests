@@ -1677,7 +1677,8 @@ test "a loan in the editor merges with a lending and a return" with scenarios {
       someone_runs("--lend a --to Cy")
     })
 
-    expect ann == CommandResult { stderr: "Saved.\n  changed Ave verum corpus (title, borrowed)\n" }
+    listed = "  changed Ave verum corpus (title, borrowed): Di from 0 to 4\n"
+    expect ann == CommandResult { stderr: "Saved.\n{listed}" }
     expect shared()
       == edited(library, retitle).replace("Ben, 1 copy", "Cy, 1 copy\nborrowed: Di, 4")
     expect desk("--loans").stdout.starts_with("Ave verum corpus (Byrd): 7 out, 33 on the shelf\n")
@@ -1729,7 +1730,8 @@ test "lending too many in the editor is saved with one warning" with scenarios {
     })
 
     warning = "Warning: Ave verum (Mozart): 6 out, but only 5 owned\n"
-    expect ann == CommandResult { stderr: "Saved.\n  changed Ave verum (borrowed)\n{warning}" }
+    listed = "  changed Ave verum (borrowed): Di from 0 to 3\n"
+    expect ann == CommandResult { stderr: "Saved.\n{listed}{warning}" }
     expect edit_as("ann", "id: m>shelf: 4\nid: m")
       == CommandResult { stderr: "Saved.\n  changed Ave verum (shelf)\n" }
     expect desk("--lend m --to Ed").exit_code == 2

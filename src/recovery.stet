@@ -176,7 +176,7 @@ fn list_changes(draft: Draft, text: [u8]) {
     return
   }
 
-  dialog.list(changes.describe(base, mine))
+  dialog.list_changes(base, mine)
 }
 
 fn ago(age: Duration) -> Text {

@@ -212,7 +212,7 @@ fn Session.save(self, edit draft: Draft) -> Step {
     }
 
     say("Saved.")
-    dialog.list(changes.describe(base, mine))
+    dialog.list_changes(base, mine)
     for line in warnings { say("Warning: {line}") }
     draft.hand_in(text, mine)
     return :stop(:finished)
@@ -227,7 +227,7 @@ fn confirm_deletions(base: Pieces, mine: Pieces) -> Step {
   is_cut_short = changes.looks_cut_short(base, mine)
   if is_cut_short {
     say("Your draft deletes most of the pieces. Is that what you meant?")
-    dialog.list(changes.describe(base, mine))
+    dialog.list_changes(base, mine)
   }
 
   lent = changes.deleted_loans(base, mine)
