@@ -2254,3 +2254,42 @@ test "every list of changes has each changed loan, however much else has changed
     expect ann.stderr.count(" more\n") == if is_readable { lists } else { 0 }
   })
 }
+
+const append_gloria = "id: e>id: e\n\ntitle: Gloria"
+
+// Leaves the shared file just its first pieces, and returns what it has then.
+fn cut_to(count: Size) -> Text {
+  kept = namesakes.split_text("\n\n").list().first_items(count).map(piece => "{piece}\n").join("\n")
+  write_file("shared/choir.txt", kept)
+  kept
+}
+
+test "a save into a file that has lost most of its pieces is a question, and Enter keeps the draft"
+    with scenarios {
+  with_namesakes(() => {
+    (left, also) = each((1, ""), (0, ""), (0, ";Zadok>Zadok the Priest"))
+    ann = start_command(command("ann", "{append_gloria}{also};wait 600"))
+    _ = tasks.sleep(1m)
+    cut = cut_to(left)
+    _ = tasks.sleep(1h)
+
+    draft = "{state_folder}/{anns_drafts()[0]}/repertoire.txt"
+    expect ann.stderr().contains("{4 - left} of 4 pieces are missing")
+      and ann.stderr().contains(draft)
+    ann.type_text("\n")
+    expect ann.wait_for_exit(1m) == 1 and shared() == cut and anns_drafts().size == 1
+    expect read_file(draft)?.count("title: ") == 5
+    expect edit_as("ann", "wait 60").stderr.starts_with(offered)
+  })
+}
+
+test "choosing to save into a file that was cut short merges, and half of it isn't a question"
+    with scenarios {
+  with_namesakes(() => {
+    left = each(1, 2)
+    ann = ann_edits("{append_gloria};wait 600", "s\n", () => { _ = cut_to(left) })
+    expect ann.exit_code == 0 and ann.stderr.contains("are missing") == (left == 1)
+    saved = shared()
+    expect without_ids(saved) == without_ids("{cut_to(left)}\ntitle: Gloria")
+  })
+}
