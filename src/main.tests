@@ -2293,3 +2293,54 @@ test "choosing to save into a file that was cut short merges, and half of it isn
     expect without_ids(saved) == without_ids("{cut_to(left)}\ntitle: Gloria")
   })
 }
+
+test "whatever a draft changes, it isn't done with unasked once the file is emptied"
+    with scenarios {
+  with_namesakes(() => {
+    change = each("drop Zadok", "Zadok>Zadok the Priest", "{append_gloria}")
+    ann = if each(true, false) {
+      ann_edits("{change};wait 600", "\n", () => { _ = cut_to(0) })
+    } else {
+      ann_is_interrupted(change)
+      _ = cut_to(0)
+      edit_as("ann", "", "s\n\n")
+    }
+
+    expect ann.exit_code == 1 and ann.stderr.contains("are missing") and shared() == ""
+
+    // The file is put back from a backup.
+    write_file("shared/choir.txt", namesakes)
+    expect edit_as("ann", "", "s\n").exit_code == 0
+    expect without_ids(shared()) == without_ids(edited(namesakes, change))
+  })
+}
+
+test "the question about missing pieces blocks nobody, and is asked again if more go"
+    with scenarios {
+  with_namesakes(() => {
+    ann = start_command(command("ann", "{append_gloria};wait 600"))
+    _ = tasks.sleep(1m)
+    _ = cut_to(1)
+    _ = tasks.sleep(1h)
+    someone_runs("--lend a --to Cy")
+    more_go = each(true, false)
+    if more_go { _ = cut_to(0) }
+
+    ann.type_text("s\n\n")
+    expect ann.wait_for_exit(1m) == if more_go { 1 } else { 0 }
+    expect ann.stderr().contains("4 of 4 pieces are missing") == more_go
+    expect shared().contains("Gloria") == not more_go
+  })
+}
+
+test "missing pieces are asked about once, before the order and the disagreements" with scenarios {
+  with_choir(() => {
+    write_file("shared/choir.txt", "{original}\n{mass}\n" + "title: T\n\n".repeat(4))
+    ann = ann_edits(insisting("{ann_sorts};Bird>Byrd"), "s\ny\ne\n", () => {
+      write_file("shared/choir.txt", "{mass}\n{original.replace("Bird", "W. Byrd")}")
+    })
+
+    expect ann.exit_code == 0 and ann.stderr.count("4 of 7 pieces are missing") == 1
+    expect shared() == "{ave.replace("Bird", "Byrd")}\n{locus}\n{mass}"
+  })
+}

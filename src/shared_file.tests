@@ -159,3 +159,33 @@ test "no quiet save doubles a loan or undoes its return, however it's been corre
     expect saved.count(" {at + 1}\n") == if is_returned { 0 } else { 1 }
   }
 }
+
+// Who has deleted a piece. `both` doesn't count as missing.
+type Deleter = nobody | librarian | someone_else | both
+
+test "a file is saved into unasked unless most of the draft's pieces are missing from it" (
+  pieces: List<Deleter>,
+  added_by_them: Bool,
+) {
+  var base = "", mine = "title: Gloria\n\n", theirs = ""
+  for at, deleter in pieces {
+    piece = "title: T\nid: {at}\n\n"
+    base.add(piece)
+    if deleter is :nobody | :someone_else { mine.add(piece) }
+    if deleter is :nobody | :librarian { theirs.add(piece) }
+  }
+
+  if added_by_them { theirs.add("title: New\n\n".repeat(pieces.size)) }
+  io.save("choir.txt", theirs)
+  _ = save(
+    located,
+    records.parse(base, ""),
+    records.parse(mine, "ann"),
+    none,
+  ) catch Disagreement(_) {
+    []
+  }
+
+  missing = pieces.count(deleter => deleter is :someone_else)
+  expect (io.read_text("choir.txt") == theirs) == (missing > 1 and missing > pieces.size - missing)
+}
