@@ -16,6 +16,7 @@ None.
 10. Copies are only lent or returned for the piece that I picked, or the only one that fits.
 11. If I pick no piece, the command writes nothing.
 12. Correcting a loan's name, or moving it, never doubles it or undoes its return unasked, within those same limits.
+13. I'm asked before saving into a file that has lost most of its pieces.
 
 ## Other rules
 - The file is UTF-8, and is written back in a standard form: field names in lower case, no extra spaces, a repeated field's lines together, the id last, and Unix line endings.
@@ -30,6 +31,7 @@ None.
 - A draft never gets the id lines of the pieces that were added in it. If it's edited after a save, as in a window that stayed open, such a piece is recognized by having the same title, or else the same other fields, if only one piece does. If both change at once, it counts as another piece.
 - A new piece stays behind the one that it was put after, or at the end if it was added there. Moving a piece that the other librarian deleted isn't a new order.
 - A draft that deletes more than half of the pieces, and more than one, has to be confirmed. One question covers that and any deleted pieces with loans. Those are the loans that the draft began with, and uncounted lines need no confirming.
+- When the shared file lacks pieces, those that I deleted too aren't counted as missing, but do count among those that my draft began with. That question comes before the one about the order, and is asked again if another piece goes before I answer. A draft with no changes isn't a save, so it asks nothing.
 - If the editor exits with an error, the librarian is asked before anything is saved.
 - If input ends at a question, the draft is kept for later. Discarding one takes the whole word "discard", and is refused if an open window has saved it since it was listed.
 - A save waits up to 30 seconds for the lock. If that fails, or the shared file is missing, damaged or can't be written, the draft is kept and the save can be tried again.

@@ -116,6 +116,13 @@ versions. Keep the lines that you want, and remove the three marker lines.
 If your first window is still open, what you save there waits until the disagreements are saved or
 discarded. It's then offered back, even if it only undoes something.
 
+## If the shared file has lost its pieces
+
+If it lacks more than half of the pieces that your draft began with, and more than one, you're told how
+many are missing and where your draft is. Pieces that you deleted too aren't counted. Enter keeps the
+draft, which still has them, and leaves the file alone. Restore the file, and the draft can be saved as
+usual. If you choose to save at once, the missing pieces are taken for someone's deletions.
+
 ## Drafts
 
 Drafts are in `~/.local/state/repertoire`, or in `$XDG_STATE_HOME/repertoire`. After a crash or a

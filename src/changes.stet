@@ -135,8 +135,28 @@ fn may_be_id_line(line: Str) -> Bool { line.lower_ascii().starts_with("i") }
 
 // A slip in the editor or a full disk can empty a draft, which would pass for deleting its pieces.
 pub fn looks_cut_short(base: Pieces, mine: Pieces) -> Bool {
-  deleted = base.count((id, _) => not mine.has(id))
-  deleted > 1 and deleted * 2 > base.size
+  is_most(base.count((id, _) => not mine.has(id)), base)
+}
+
+// The same can happen to the shared file. If it has, this returns the ids of the pieces that only
+// it has lost.
+pub fn missing_if_cut_short(base: Pieces, mine: Pieces, theirs: Pieces) -> List<Text>? {
+  claim (result is not none) == lacks_most(base, mine, theirs)
+  claim if result is some(ids) {
+    every id: Text {
+      ids.has(id) == (base.has(id) and mine.has(id) and not theirs.has(id))
+    }
+  }
+
+  missing = base.keys().filter(id => mine.has(id) and not theirs.has(id))
+  if is_most(missing.size, base) { missing } else { none }
+}
+
+fn is_most(count: Size, base: Pieces) -> Bool { count > 1 and count * 2 > base.size }
+
+pub spec fn lacks_most(base: Pieces, mine: Pieces, theirs: Pieces) -> Bool {
+  lost = base.keys().count(id => mine.has(id) and not theirs.has(id))
+  lost >= 2 and lost > base.size - lost
 }
 
 // Names each deleted piece that has loans, and its borrowers.

@@ -131,25 +131,30 @@ fn Session.save(self, edit draft: Draft) -> Step {
   claim Draft.read.calls.size <= 1
   claim before Draft.read(opened) { opened.name == (old draft).name }
   claim before Draft.base_pieces(opened) { opened.name == (old draft).name }
-  claim before shared_file.save(file, base, mine, _) { file == @file and was_read(base, mine) }
+  claim before shared_file.save(file, base, mine, _, _) { file == @file and was_read(base, mine) }
 
   // If the run ends before the hand-in, the next one can tell what may have been shared.
-  claim before shared_file.save(_, _, _, _) {
+  claim before shared_file.save(_, _, _, _, _) {
     any Draft.note_attempt(_, noted, _) returned _ { Draft.read returned noted }
   }
 
   // A piece with loans is only deleted if the librarian confirms it.
-  claim before shared_file.save(_, base, mine, _) { confirm_deletions(base, mine) returned :save }
+  claim before shared_file.save(_, base, mine, _, _) {
+    confirm_deletions(base, mine) returned :save
+  }
 
   // A choice of order is the librarian's own answer, and is tied to the order that was shown.
-  claim before shared_file.save(_, _, _, choice) { choice is none or was_chosen(choice) }
+  claim before shared_file.save(_, _, _, choice, _) { choice is none or was_chosen(choice) }
+
+  // Pieces are only excused for being missing by the librarian's answer about those very ones.
+  claim before shared_file.save(_, _, _, _, excused) { excused.is_empty() or was_excused(excused) }
 
   // The disagreements are between this draft and what the refused save read under the lock. Those
   // same pieces are the new draft's base, or it would undo a save that has landed since.
   claim before drafts.create(_, source, new_base, new_text, origin) {
     source == @source
       and origin?.name == (old draft).name
-      and any shared_file.save(_, base, mine, _) failed Disagreement.contents(side, theirs) {
+      and any shared_file.save(_, base, mine, _, _) failed Disagreement.contents(side, theirs) {
         new_base == records.render(theirs)
           and new_text == dispute_text(disputes.mark(base, mine, theirs, side))
       }
@@ -187,12 +192,18 @@ fn Session.save(self, edit draft: Draft) -> Step {
   if step is not :save { return step }
 
   draft.note_attempt(text, mine)
-  var choice: OrderChoice? = none
+  var choice: OrderChoice? = none, excused = List<Text>()
   loop {
     invariant choice is none or was_chosen(choice)
+    invariant excused.is_empty() or was_excused(excused)
 
-    warnings = shared_file.save(@file, base, mine, choice) catch e {
+    warnings = shared_file.save(@file, base, mine, choice, excused) catch e {
       match e {
+        Disagreement(:cut_short(missing)) => {
+          if not confirm_missing(missing, base, draft) { return :stop(:kept_for_later) }
+          excused = missing
+          continue
+        }
         Disagreement(:order(clash, theirs)) => {
           side = ask_order(clash, mine, theirs) else return :stop(:kept_for_later)
           choice = OrderChoice { side, their_order: theirs.keys() }
@@ -237,6 +248,21 @@ fn confirm_deletions(base: Pieces, mine: Pieces) -> Step {
   }
 
   if is_cut_short or not lent.is_empty() { next_step([:reopen, :save]) } else { :save }
+}
+
+fn confirm_missing(missing: List<Text>, base: Pieces, draft: Draft) -> Bool {
+  claim if result { last ask returned :save }
+
+  say(
+    "The shared file may have been emptied or cut short: {missing.size} of {base.size} pieces are missing."
+  )
+  say("Your draft still has them. It's at {draft.path()}")
+  say("Saving it now won't put them back.")
+  ask([:later, :save]) is :save
+}
+
+spec fn was_excused(ids: List<Text>) -> Bool {
+  any confirm_missing(missing, _, _) returned true { missing == ids }
 }
 
 // Whether these are the pieces of the draft's base and of the text that was read from it.
@@ -304,7 +330,8 @@ spec fn was_found_shared(editing: Session, handed: [u8]) -> Bool {
 }
 
 // Whether the shared file has a draft's changes. It's `in_doubt` if it does, but saving the draft
-// would be a question, as when the loan that it deletes may only have been respelled there.
+// would be a question, as when the loan that it deletes may only have been respelled there, or
+// the piece that it deletes has gone with most of the others.
 type Standing = shared | in_doubt | unshared
 
 fn Session.standing(self, draft: Draft, text: [u8]) -> Standing {
@@ -323,7 +350,8 @@ fn Session.standing(self, draft: Draft, text: [u8]) -> Standing {
   mine = draft.pieces_in(text) catch records.Unreadable(_) { return :unshared }
   theirs = @read_shared()
   if not has_all_changes(base, mine, theirs) { return :unshared }
-  if doubts.find(base, mine, theirs).are_none() { :shared } else { :in_doubt }
+  is_whole = changes.missing_if_cut_short(base, mine, theirs) is none
+  if is_whole and doubts.find(base, mine, theirs).are_none() { :shared } else { :in_doubt }
 }
 
 // Whether saving `mine` would leave `other` as it is.

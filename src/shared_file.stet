@@ -2,6 +2,7 @@
 import file_details
 import io
 import system
+import ./changes
 import ./doubts
 import ./lending { Pick, Request }
 import ./loans
@@ -18,8 +19,11 @@ const salt = ""
 // A choice between two orders only stands while the shared file has the order that was shown.
 pub data OrderChoice { side: Side, their_order: List<Text> }
 
-// Why a save needs the librarian. Each case holds what the shared file has now.
-pub type Disagreement = order(order.Clash, Pieces) | contents(Side, Pieces)
+// Why a save needs the librarian. `Pieces` is what the shared file has now.
+pub type Disagreement =
+  | cut_short(missing: List<Text>)
+  | order(order.Clash, Pieces)
+  | contents(Side, Pieces)
 
 // Writing the file failed, perhaps after it had been replaced.
 pub data Unconfirmed { cause: io.Error }
@@ -110,7 +114,14 @@ pub fn sync(path: Path) {
 // Merges the changes from `base` to `mine` into the file, and replaces it atomically. The lock is
 // only held during this call, which never waits for an editor or an answer. `path` has to come
 // from `locate`. Returns a warning for each piece that this leaves further over its limit.
-pub fn save(path: Path, base: Pieces, mine: Pieces, choice: OrderChoice?) -> List<Text> {
+// `excused` has the ids of any missing pieces that the librarian has chosen to save without.
+pub fn save(
+  path: Path,
+  base: Pieces,
+  mine: Pieces,
+  choice: OrderChoice?,
+  excused: List<Text> = [],
+) -> List<Text> {
   claim never uses programs
   claim never uses Stdin
 
@@ -131,6 +142,7 @@ pub fn save(path: Path, base: Pieces, mine: Pieces, choice: OrderChoice?) -> Lis
         and any records.render(merged) returned text {
           result == text.bytes and is_merge(base, mine, current, choice, merged)
         }
+        and is_whole_enough(base, mine, current, excused)
     }
 
     // Nothing is written through a link that has taken the place of the file, or of its folder.
@@ -138,11 +150,16 @@ pub fn save(path: Path, base: Pieces, mine: Pieces, choice: OrderChoice?) -> Lis
 
     // A readable file is otherwise only refused for a disagreement, which holds what was read.
     claim if fails and contents is some(found) and records.parse(found, salt) returns current {
-      (fails Disagreement(why) and is_real(why, base, mine, current, choice))
+      (fails Disagreement(why) and is_real(why, base, mine, current, choice, excused))
         or (io.real_path(path) called and not was_found_in_place(path))
     }
 
     theirs = read_locked(path, contents)
+    if changes.missing_if_cut_short(base, mine, theirs) is some(missing)
+        and not Set.of(excused).has_all(Set.of(missing)) {
+      fail Disagreement.cut_short(missing)
+    }
+
     merged = combine(base, mine, theirs, choice)
     warnings = loans.warnings(theirs, merged)
     records.render(merged).into_bytes()
@@ -252,14 +269,25 @@ spec fn is_merge(
     and (records.have_titles(merged) or not records.have_titles(mine))
 }
 
+// The file has most of the draft's pieces, or the librarian has excused every one that it lacks.
+spec fn is_whole_enough(base: Pieces, mine: Pieces, theirs: Pieces, excused: List<Text>) -> Bool {
+  not changes.lacks_most(base, mine, theirs) or every id: Text {
+    if base.has(id) and mine.has(id) { theirs.has(id) or excused.has(id) }
+  }
+}
+
 spec fn is_real(
   why: Disagreement,
   base: Pieces,
   mine: Pieces,
   theirs: Pieces,
   choice: OrderChoice?,
+  excused: List<Text>,
 ) -> Bool {
+  // Missing pieces are asked about before anything else.
+  if not is_whole_enough(base, mine, theirs, excused) { return why is :cut_short(_) }
   match why {
+    :cut_short(_) => false
     :order(_, shown) => identical(shown, theirs) and side_for(base, mine, theirs, choice) is none
     :contents(side, shown) => identical(shown, theirs)
       and side_for(base, mine, theirs, choice) == side
