@@ -2344,3 +2344,49 @@ test "missing pieces are asked about once, before the order and the disagreement
     expect shared() == "{ave.replace("Bird", "Byrd")}\n{locus}\n{mass}"
   })
 }
+
+// Saves a file in the folder of Ann's only draft, and returns its path.
+fn save_beside_draft(name: Str) -> Text {
+  path = "{state_folder}/{anns_drafts()[0]}/{name}"
+  write_file(path, "my work")
+  path
+}
+
+test "work that was saved under another name is named on each run, until it's removed"
+    with scenarios {
+  with_choir(() => {
+    first = ann_edits("wait 600", "", () => { _ = save_beside_draft("choir.txt") })
+    path: Path = "{state_folder}/{anns_drafts()[0]}/choir.txt"
+    named = CommandResult {
+      stderr: """
+        You saved this beside a draft. It isn't shared, and is kept until you remove it:
+          {path}
+        No changes to save.
+
+        """,
+    }
+
+    expect first == named
+    for days in [0, 40, 40] {
+      scenarios.move_clock(24h * days)
+      expect edit_as("ann", "wait 60") == named and read_file("{path}") == "my work"
+    }
+
+    on_disk(() => io.remove(path))
+    expect edit_as("ann", "wait 60") == CommandResult { stderr: "No changes to save.\n" }
+  })
+}
+
+test "an editor's own files aren't named after a save, and go with the draft" with scenarios {
+  with_choir(() => {
+    ann = ann_edits("wait 600;Bird>Byrd", "", () => {
+      for name in ["repertoire.txt~", ".repertoire.txt.un~"] { _ = save_beside_draft(name) }
+    })
+
+    expect ann == CommandResult { stderr: "Saved.\n  changed Ave verum (composer)\n" }
+    name = anns_drafts()[0]
+    scenarios.move_clock(24h * 31)
+    expect edit_as("ann", "wait 60") == CommandResult { stderr: "No changes to save.\n" }
+    expect not anns_drafts().has(name)
+  })
+}
