@@ -2390,3 +2390,70 @@ test "an editor's own files aren't named after a save, and go with the draft" wi
     expect not anns_drafts().has(name)
   })
 }
+
+// How a run ends, after Ann has saved something beside its draft.
+table Sequel      | script: Str                 | answers: Str | next_answers: Str | exit_code: Int {
+  nothing_changed | "wait 600"                  | ""           | ""                | 0
+  saved           | "wait 600;Bird>Byrd"        | ""           | ""                | 0
+  editor_failed   | "wait 600;exit 1"           | ""           | ""                | 2
+  discarded       | "wait 600;Bird>Byrd;exit 1" | "l\n"        | "discard\n"       | 1
+  disputed        | "wait 600;Locus>Hic"        | "l\n"        | "discard\n"       | 1
+}
+
+test "whatever it's called, and whatever becomes of the draft, work beside it is named and kept"
+    with scenarios {
+  with_choir(() => {
+    name = each("choir.txt", "repertoire.txt.new", "repertoire2.txt", ".choir", "choir.save", "old")
+    sequel = each(Sequel.all)
+    first = ann_edits(sequel.script, sequel.answers, () => {
+      _ = save_beside_draft(name)
+      _ = save_beside_draft("{name}~")
+      ben_saves("Locus>Os")
+      if sequel is :editor_failed {
+        on_disk(() => io.remove("{state_folder}/{anns_drafts()[0]}/{name}~"))
+      }
+    })
+
+    path = first.stderr.words().first_where(word => word.ends_with("/{name}"))
+      else panic("it isn't named")
+    expect first.exit_code == sequel.exit_code
+    expect edit_as("ann", "wait 60", sequel.next_answers).stderr.contains("  {path}\n")
+
+    for _ in 0..2 {
+      scenarios.move_clock(24h * 40)
+      ann = edit_as("ann", "wait 60")
+      expect ann.exit_code == 0 and ann.stderr.lines()[1..] == ["  {path}", "No changes to save."]
+      expect read_file(path) == "my work" and read_file("{path}~") is none
+    }
+  })
+}
+
+test "work beside a draft is named whichever file is opened, and while the draft is in use"
+    with scenarios {
+  with_choir(() => {
+    write_file("shared/youth.txt", original)
+    ann = start_command(command("ann", ""))
+    _ = tasks.sleep(1m)
+    paths = List.filled_by(12, at => save_beside_draft("part {at}"))
+    other = ann_opens(each("shared/choir.txt", "shared/youth.txt", "shared/missing.txt"), "wait 60")
+
+    // The editor had returned at once, so its window was still open.
+    ann.type_text("\n")
+    expect ann.wait_for_exit(1m) == 0
+    expect paths.all(
+      path => other.stderr.contains("{path}\n") and ann.stderr().count("{path}\n") == 1
+    )
+  })
+}
+
+test "whatever fails while a draft is discarded, the work beside it stays" with scenarios {
+  set_time_limit(120s)
+  with_choir(() => {
+    ann_is_interrupted("Bird>Byrd")
+    path = save_beside_draft("choir.txt")
+    _ = simulate(() => edit_as("ann", "wait 60", "discard\n"))
+    next = edit_as("ann", "wait 60", "discard\n")
+    expect next.exit_code == 0 and not next.stderr.contains("Skipped")
+    expect next.stderr.contains("  {path}\n") and read_file(path) == "my work"
+  })
+}
