@@ -17,6 +17,7 @@ None.
 11. If I pick no piece, the command writes nothing.
 12. Correcting a loan's name, or moving it, never doubles it or undoes its return unasked, within those same limits.
 13. I'm asked before saving into a file that has lost most of its pieces.
+14. Work that I saved beside my draft is never deleted.
 
 ## Other rules
 - The file is UTF-8, and is written back in a standard form: field names in lower case, no extra spaces, a repeated field's lines together, the id last, and Unix line endings.
@@ -44,6 +45,7 @@ None.
 - The offer of a readable draft, and the list after a save, give the first ten changes and every other that changes a borrower's count. They count the rest.
 - The offer of a draft that can't be read gives its first error, the pieces that are still disputed, and every change in the pieces that can be read. A piece whose id or title is in an unreadable paragraph isn't listed as deleted. If such a paragraph could be any piece, the missing ones are listed as "can't find".
 - A draft with no saved changes is still offered if an interrupted editor left a swap or rescue file beside it. After a save, only a file that was written since counts. If the editor had moved the draft itself to `repertoire.txt~`, it's put back. If it was moved aside to an unknown name, the editor's files are only named, on each run, and it can't be saved or discarded until the librarian puts one back.
+- A file that I saved beside any draft is named whichever repertoire I open to edit, but not by `--lend`, `--return` or `--loans`. A folder there is named and kept as a whole. Such a file doesn't keep the draft itself from being removed.
 - `XDG_STATE_HOME` is ignored unless it's a full path, and `HOME` then has to be one.
 - While a draft of disagreements is unsettled, through any number of rounds, a later save in the window that it came from waits, and is only mentioned. Once the disagreements are saved or discarded, it's offered in that run or the next, if it would then change the file. It brings only what changed in that window since the disagreement.
 - A save that failed or was interrupted counts as made if the shared file is then found to have all of its changes, or if it led to a draft of disagreements. A later undo is then a change like any other. But if the file has its changes and saving it again would be a question, it stays on offer, and only counts as made once I take back one of those changes.

@@ -139,6 +139,15 @@ Some editors open a window and return at once. If yours returns within three sec
 changed, the program waits for you to save and press Enter. Anything that you save in that window
 afterward is offered back the next time.
 
+A file that you save in a draft's folder under another name isn't shared, and is never deleted, even if
+you discard the draft. You're given its path when the editor exits, and each time that you open a
+repertoire to edit, until you remove it. An editor's own files go with the draft, and are told apart by
+their names alone, so don't use these for your work:
+- A name that ends with `~`, as backups and undo files do.
+- A swap file's, which is a hidden name, or `repertoire.txt`, followed by `.swa` to `.swp` or `.kate-swp`.
+- Emacs's `#NAME#` and `.#NAME`, and nano's `repertoire.txt.save`, perhaps with a number after it.
+- The program's own `source`, `base`, `attempt`, `handed_in`, `new_pieces` and `successor`.
+
 There's one limit. If a save is killed just after it replaced the file, and someone changes one of the
 same values before your next run, the program can't tell that the save got through, and takes it that
 it didn't. An undo in your open window is then missed. And the draft is offered as unsaved, so saving

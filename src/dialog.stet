@@ -29,6 +29,13 @@ pub fn list_changes(base: Pieces, mine: Pieces) {
   for line in changes.describe_briefly(base, mine, max_listed) { say("  {line}") }
 }
 
+pub fn name_saved_beside(paths: [Text]) {
+  for path in paths {
+    say("You saved this beside a draft. It isn't shared, and is kept until you remove it:")
+    say("  {path}")
+  }
+}
+
 // Enter chooses the first answer. Keeping the draft for later is always offered too, and it's the
 // answer if nobody is there to give one.
 pub fn ask(offered: [Answer]) -> Answer {

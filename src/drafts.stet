@@ -8,6 +8,8 @@
 //     new_pieces      the pieces with no id in that text or in a save since, and the ids they got
 //     successor       the name of the draft of disagreements that its last save led to, if any
 //
+// Any other file there is the editor's, or else is work that the librarian saved beside the draft.
+//
 // The program never rewrites the editor's copy or its base. An editor that still had the old text
 // open could write it back, which would then look like undoing the other librarian's changes.
 import codec
@@ -123,18 +125,51 @@ fn Draft.successor(self) -> Text? {
   io.read_text(@successor_path()) catch io.Error { reason: :missing, .. } { return none }
 }
 
+// They're removed in this order.
 const own_files: List<Text> = [
-  "source", "base", "repertoire.txt", "attempt", "handed_in", "new_pieces", "successor",
+  "repertoire.txt", "source", "base", "attempt", "handed_in", "new_pieces", "successor",
 ]
+
+type Owner = program | editor | librarian
+
+// A file is the librarian's unless its name shows otherwise, since only theirs is never removed.
+fn owner_of(name: Str) -> Owner {
+  if own_files.has(name) or file_trees.is_unfinished(name) { return :program }
+  if is_editors(name) { :editor } else { :librarian }
+}
+
+fn is_editors(name: Str) -> Bool {
+  extension = name.cut_last('.').1 else ""
+  is_swap = extension == "kate-swp" or extension.bytes is ['s', 'w', 'a'..='p']
+  is_nanos = name == "repertoire.txt.save"
+    or name.strip_prefix("repertoire.txt.save.")?.parse_digits(10) is not none
+  is_emacss = name.starts_with(".#") or (name.starts_with("#") and name.ends_with("#"))
+  name.ends_with("~")
+    or is_nanos
+    or is_emacss
+    or (is_swap and (name.starts_with(".") or name == "repertoire.txt.{extension}"))
+}
+
+// What the librarian saved in a draft's folder under another name. It needn't be locked for this.
+pub fn saved_beside(home: Path, draft_name: Str) -> List<Text> {
+  folder: Path = "{home}/{draft_name}"
+  io.list_names(folder).filter(name => owner_of(name) is :librarian).map(name => "{folder}/{name}")
+}
+
+pub fn Draft.saved_beside(self) -> List<Text> { saved_beside(@home, @name) }
 
 // What an interrupted editor left beside the copy, such as vim's .swp file or nano's .save file.
 // One that was there when the draft was handed in is only a backup, unless the copy has gone since.
+// Then any file may be the copy, moved aside.
 pub fn Draft.rescue_files(self) -> List<Path> {
   names = io.list_names(@folder)
-  handed_in = if names.has("repertoire.txt") { io.stat("{@folder}/handed_in") } else { none }
+  has_copy = names.has("repertoire.txt")
+  if not has_copy and not names.has("source") { return [] }  // The draft has been removed.
+  handed_in = if has_copy { io.stat("{@folder}/handed_in") } else { none }
   var files = List<Path>()
   for name in names {
-    if own_files.has(name) or file_trees.is_unfinished(name) { continue }
+    owner = owner_of(name)
+    if owner is :program or (owner is :librarian and has_copy) { continue }
     file: Path = "{@folder}/{name}"
     is_backup = handed_in is some(done)
       and file_details.metadata(file, false) is some(found)
@@ -155,13 +190,23 @@ pub fn Draft.age(self) -> Duration {
 
 // If this is interrupted, it leaves no editor's file without the copy, and no copy without a base.
 pub fn Draft.remove(take self) {
-  for name in io.list_names(@folder) {
-    if not own_files.has(name) { io.remove_tree("{@folder}/{name}") }
+  // What the librarian saved beside the draft stays, even if it's only being saved now.
+  claim never uses files except [files.read, Draft.remove_file, io.remove_folder_if_empty]
+  claim before Draft.remove_file(_, name) { owner_of(name) is not :librarian }
+
+  names = io.list_names(@folder)
+  for name in names {
+    if not own_files.has(name) and owner_of(name) is not :librarian { @remove_file(name) }
   }
 
-  io.remove(@path())
-  io.remove_tree(@folder)
+  for name in own_files {
+    if names.has(name) { @remove_file(name) }
+  }
+
+  _ = io.remove_folder_if_empty(@folder)
 }
+
+fn Draft.remove_file(self, name: Str) { io.remove_tree("{@folder}/{name}") }
 
 // The text that the draft's changes are measured from.
 pub fn Draft.base(self) -> List<u8> {

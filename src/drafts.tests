@@ -16,8 +16,20 @@ test "each draft has its own copy, and is measured from what was last handed in"
 test "a removal that fails doesn't leave the editor's files without the copy" {
   draft = create("home", "/choir.txt", "old", "new")
   (folder, path) = (draft.folder, draft.path())
-  io.save("{folder}/swap", "typing")
-  Fs.denied = ["home/{draft.name}/swap"]
+  io.save("{folder}/repertoire.txt.swp", "typing")
+  Fs.denied = ["home/{draft.name}/repertoire.txt.swp"]
   expect (take draft).remove() fails io.Error { reason: :denied, .. }
   expect io.exists(path)
+}
+
+test "only the names that editors give to their own files pass for theirs" {
+  editors = [
+    "repertoire.txt~", "repertoire.txt.~2~", ".repertoire.txt.un~", ".repertoire.txt.swp",
+    ".choir.txt.swo", ".repertoire.txt.kate-swp", "#repertoire.txt#", ".#repertoire.txt",
+    "repertoire.txt.save", "repertoire.txt.save.1",
+  ]
+  expect owner_of(each(editors)) is :editor
+
+  others = ["choir.swp", "#2.txt", "~choir", "repertoire.txt.bak", "repertoire.txt.saved", "swp"]
+  expect owner_of(each(others)) is :librarian
 }

@@ -12,6 +12,7 @@ const finished_draft_life = 24h * 30
 
 // Returns none if the librarian took up no draft, and so wants a new one.
 pub fn offer_drafts(editing: Session) -> Ending? {
+  name_saved_beside(editing.home)
   var ending: Ending? = none
   for name in names_in_turn(editing.home) {
     // One damaged draft mustn't keep the librarian from working.
@@ -152,8 +153,17 @@ fn say_file_is_gone(old_path: Str, new_path: Str, age: Duration) {
   say("Its changes:")
 }
 
+// Gives the path of each file that was saved beside any draft.
+fn name_saved_beside(home: Path) {
+  for name in io.list_names(home) {
+    // A damaged draft is reported when its turn comes.
+    dialog.name_saved_beside(drafts.saved_beside(home, name) catch _ { continue })
+  }
+}
+
 // Says where the unfinished drafts of a file that can't be opened are.
 pub fn name_drafts_of(file: Path, home: Path) {
+  name_saved_beside(home)
   place = shared_file.destination(file.display())
   for name in io.list_names(home) {
     {

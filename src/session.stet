@@ -100,6 +100,7 @@ fn open_editor(draft: Draft) -> Step {
   began = Clock.monotonic()
   outcome = editor.run(draft.path())
   was_quick = Clock.monotonic() - began < detached_editor_time
+  named = name_saved_beside(draft, except: [])
   draft.put_back()
   draft.sync()
 
@@ -115,10 +116,23 @@ fn open_editor(draft: Draft) -> Step {
     say(
       "Your editor returned at once. If it's open in another window, save there before you go on."
     )
-    return next_step([:save, :reopen])
+    step = next_step([:save, :reopen])
+    _ = name_saved_beside(draft, except: named)
+    return step
   }
 
   :save
+}
+
+// Returns the paths that it gave. Failing to look holds up no save.
+fn name_saved_beside(draft: Draft, except: [Text]) -> List<Text> {
+  paths = draft.saved_beside() catch e {
+    say("Couldn't look for files beside your draft. {e.unquoted()}.")
+    return []
+  }
+
+  dialog.name_saved_beside(paths.filter(path => not except.has(path)))
+  paths
 }
 
 spec fn is_synced_since_editing(draft: Draft) -> Bool {
