@@ -2457,3 +2457,45 @@ test "whatever fails while a draft is discarded, the work beside it stays" with 
     expect next.stderr.contains("  {path}\n") and read_file(path) == "my work"
   })
 }
+
+const vivaldi = "title: Gloria\ncomposer: Vivaldi\n"
+const retitle_vivaldi = "{vivaldi}>title: Gloria in D\ncomposer: Vivaldi\n"
+const add_rutter = "id: d>id: d\n\ntitle: Gloria\ncomposer: Rutter"
+
+// Ann adds and saves Vivaldi's Gloria. Returns the name of the draft that her window has open.
+fn ann_adds_vivaldi() -> Text {
+  expect edit_as("ann", "id: e>id: e\n\n{vivaldi}").exit_code == 0
+  anns_drafts()[0]
+}
+
+fn cys_loans() -> Text { desk("--loans --to Cy").stdout }
+
+test "a new piece whose title has gone to another is a disagreement if it was lent" with scenarios {
+  with_namesakes(() => {
+    window = ann_adds_vivaldi()
+    someone_runs("--lend gloria --to Cy")
+    before = shared()
+    for step in [retitle_vivaldi, add_rutter] { save_in_window(window, step) }
+
+    ann = edit_as("ann", "", "s\n")
+    expect ann.exit_code == 1
+      and ann.stderr.contains("Nothing is saved yet.")
+      and shared() == before
+    side = each(Side.all)
+    draft = without_ids(settled(kept_draft(ann), side))
+    expect draft.contains("title: Gloria\ncomposer: Rutter\n\n")
+      and draft.contains("title: Gloria in D\ncomposer: Vivaldi")
+    expect draft.count("Cy, 1") == if side is :mine { 0 } else { 1 }
+    expect draft.contains("{vivaldi}borrowed: Cy, 1 copy") == (side is :theirs)
+  })
+}
+
+test "only retitling a new piece, or only adding its namesake, leaves its loan" with scenarios {
+  with_namesakes(() => {
+    window = ann_adds_vivaldi()
+    someone_runs("--lend gloria --to Cy")
+    (step, title) = each((retitle_vivaldi, "Gloria in D"), (add_rutter, "Gloria"))
+    save_in_window(window, step)
+    expect edit_as("ann", "", "s\n").exit_code == 0 and cys_loans() == "{title} (Vivaldi): 1 copy\n"
+  })
+}
