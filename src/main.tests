@@ -2499,3 +2499,60 @@ test "only retitling a new piece, or only adding its namesake, leaves its loan" 
     expect edit_as("ann", "", "s\n").exit_code == 0 and cys_loans() == "{title} (Vivaldi): 1 copy\n"
   })
 }
+
+// Each leaves one piece with the Vivaldi's title, and another with its other fields.
+const mix_ups: List<Text> = [
+  "{retitle_vivaldi};{add_rutter}",
+  "{retitle_vivaldi};{add_rutter};{add_rutter}",
+  "Vivaldi>Vivaldi\ncopies: 9;id: d>id: d\n\ntitle: Credo\ncomposer: Vivaldi",
+]
+
+test "whatever someone does to a new piece, and whenever, it doesn't go to a guess" with scenarios {
+  with_namesakes(() => {
+    window = ann_adds_vivaldi()
+    for step in each(mix_ups).split(';') { save_in_window(window, step) }
+    bens = each("Vivaldi>Vivaldi\nborrowed: Cy, 1", "Gloria>Gloria RV 589", "drop Vivaldi")
+
+    ann_is_first = each(true, false)
+    (ben, ann) = tasks.all(
+      () => edit_as("ben", "{bens};wait 600"),
+      () => {
+        _ = tasks.sleep(if ann_is_first { 1m } else { 1h })
+        edit_as("ann", "", "s\n")
+      },
+    )
+
+    // Whoever saves second is asked, unless all they do is delete a piece that's gone already.
+    (first, second) = if ann_is_first { (ann, ben) } else { (ben, ann) }
+    is_asked = not (ann_is_first and bens == "drop Vivaldi")
+    expect first.exit_code == 0 and second.stderr.contains("Nothing is saved yet.") == is_asked
+  })
+}
+
+test "a new piece that can't be told apart is no question if nobody else changed it"
+    with scenarios {
+  with_namesakes(() => {
+    window = ann_adds_vivaldi()
+    someone_runs("--lend d --to Cy")
+    for step in each(mix_ups).split(';') { save_in_window(window, step) }
+    expect edit_as("ann", "", "s\n").exit_code == 0
+    typed = read_file("{state_folder}/{window}/repertoire.txt") else panic("the draft is gone")
+    expect without_ids(typed).ends_with(without_ids(shared()).replace("borrowed: Cy, 1 copy\n", ""))
+  })
+}
+
+test "whatever fails as a new piece is disputed, its loan never goes to the other one"
+    with scenarios {
+  set_time_limit(120s)
+  with_namesakes(() => {
+    window = ann_adds_vivaldi()
+    someone_runs("--lend gloria --to Cy")
+    for step in [retitle_vivaldi, add_rutter] { save_in_window(window, step) }
+    _ = simulate(() => edit_as("ann", "", "s\n"))
+    expect edit_as("ann", "wait 60;keep theirs", "e\n".repeat(4)).exit_code == 0
+
+    save_in_window(window, "Rutter>John Rutter")
+    expect edit_as("ann", "", "s\n").exit_code == 0
+    expect cys_loans() == "Gloria (Vivaldi): 1 copy\n" and shared().count("Rutter") == 1
+  })
+}
