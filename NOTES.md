@@ -29,7 +29,8 @@ None.
 - Moving loans about, even one borrower's lines, never disagrees with a change to them or with deleting the piece. One librarian's new order of loans is kept, and of two, the later save's. If both changed a piece's loans, a line that one of them put in the middle may go last.
 - Deleting a piece takes away its loans. A borrower's loan counts as increased if it has a higher total or more lines. An uncounted line that we both took away is in doubt on another piece if it has the same text there.
 - If both add a piece with the same title, the file gets two pieces. Removing a piece's id deletes that piece and adds a new one.
-- A draft never gets the id lines of the pieces that were added in it. If it's edited after a save, as in a window that stayed open, such a piece is recognized by having the same title, or else the same other fields, if only one piece does. If both change at once, it counts as another piece.
+- A draft never gets the id lines of the pieces that were added in it. If it's edited after a save, as in a window that stayed open, such a piece is recognized by having the same title, or else the same other fields, if only one piece does. If both change at once, it counts as another piece. Having no other fields counts as having the same ones.
+- If a new piece's title is on one piece in my draft and its other fields are on another, it's listed as deleted and they as added, with new ids. So if I had typed a loan in it, I confirm that deletion. If someone else deleted it, each of the two is a disagreement.
 - A new piece stays behind the one that it was put after, or at the end if it was added there. Moving a piece that the other librarian deleted isn't a new order.
 - A draft that deletes more than half of the pieces, and more than one, has to be confirmed. One question covers that and any deleted pieces with loans. Those are the loans that the draft began with, and uncounted lines need no confirming.
 - When the shared file lacks pieces, those that I deleted too aren't counted as missing, but do count among those that my draft began with. That question comes before the one about the order, and is asked again if another piece goes before I answer. A draft with no changes isn't a save, so it asks nothing.

@@ -139,6 +139,14 @@ Some editors open a window and return at once. If yours returns within three sec
 changed, the program waits for you to save and press Enter. Anything that you save in that window
 afterward is offered back the next time.
 
+That window never gets the ids of the pieces that you added in it, so they're recognized by their title,
+or else by their other fields. If the title of one is now on one piece and its other fields are on
+another, the program doesn't guess. Both get new ids, and if someone else has changed it, that's a
+disagreement, with their version beside your two. There's a limit to this. If you change a new piece's
+title and another field between two saves, it counts as another piece. And if you then give its old
+title to a second piece, or add one just like it was, that one is taken for it, and gets its loans. To be
+safe, close the window and open the file again.
+
 A file that you save in a draft's folder under another name isn't shared, and is never deleted, even if
 you discard the draft. You're given its path when the editor exits, and each time that you open a
 repertoire to edit, until you remove it. An editor's own files go with the draft, and are told apart by

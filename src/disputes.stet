@@ -26,18 +26,34 @@ type Question { reason: Text, mine: Text?, theirs: Text? }
 // One piece's questions, by borrower.
 type Questions = Map<Text, Question>
 
-pub fn mark(base: Pieces, mine: Pieces, theirs: Pieces, preferred: Side) -> Marked {
+// What's written beside the outline, for the doubts. `loans` and `reasons` go by a piece's id. A
+// piece that has a reason is shown twice, as a whole.
+type Overlay { preface: Text, loans: Map<Text, Questions>, reasons: Map<Text, Text> }
+
+// `unsure` is as for `doubts.find`.
+pub fn mark(
+  base: Pieces,
+  mine: Pieces,
+  theirs: Pieces,
+  preferred: Side,
+  unsure: Pieces = Pieces(),
+) -> Marked {
   // Each librarian's changes are all there for whoever keeps that librarian's versions. Only real
   // disagreements have two versions in the outline, and everything else is merged.
-  claim any write(pieces, _, _) returned text {
+  claim any write(pieces, _) returned text {
     result.text == text and every id: Text {
       keeps_work(base.get(id), mine.get(id), theirs.get(id), pieces.get(id))
         and shows(base.get(id), mine.get(id), theirs.get(id), pieces.get(id))
     }
   }
 
-  found = doubts.find(base, mine, theirs)
-  questions = loan_questions(found, base, mine, theirs)
+  found = doubts.find(base, mine, theirs, unsure)
+  overlay = Overlay {
+    preface: list_taken_away(found, base),
+    loans: loan_questions(found, base, mine, theirs),
+    reasons: piece_reasons(found, base, unsure),
+  }
+
   var pieces = Outline(), titles = List<Text>()
   ids = order.merge(base.keys(), mine.keys(), theirs.keys(), preferred)
   for at, id in ids {
@@ -49,14 +65,14 @@ pub fn mark(base: Pieces, mine: Pieces, theirs: Pieces, preferred: Side) -> Mark
     invariant every other: Text { not pieces.has(other) or ids[..at].has(other) }
 
     piece = outline_piece(base.get(id), mine.get(id), theirs.get(id)) else continue
-    if piece is not :agreed(_) or questions.has(id) {
+    if piece is not :agreed(_) or overlay.loans.has(id) or overlay.reasons.has(id) {
       titles.push((mine.get(id) else theirs[id])["title"])
     }
 
     pieces[id] = piece
   }
 
-  Marked { text: write(pieces, questions, list_taken_away(found, base)), titles }
+  Marked { text: write(pieces, overlay), titles }
 }
 
 // Returns none for a piece that's deleted, with no disagreement.
@@ -142,7 +158,7 @@ fn describe(taken_away: doubts.Loan, base: Pieces) -> Text {
 
 // Each question names just one of these, or a long list would be repeated at every one.
 fn list_taken_away(found: Doubts, base: Pieces) -> Text {
-  if found.are_none() or found.taken_away.size < 2 { return "" }
+  if found.added.is_empty() or found.taken_away.size < 2 { return "" }
   lines = found.taken_away.map(loan => "{advice_mark}   {describe(loan, base)}\n")
   "{advice_mark} You and someone else both took away:\n{lines.join("")}\n"
 }
@@ -155,28 +171,56 @@ fn Question.advice(self) -> Text {
     """
 }
 
-fn write(pieces: Outline, questions: Map<Text, Questions>, preface: Str) -> Text {
-  no_questions = Questions()
-  preface
-    + pieces
-      .map((id, piece) => write_piece(id, piece, questions.get(id) else no_questions))
-      .join("\n")
+const unsure_reason = """
+  Someone else changed this piece. One of yours has its title, and another has its other fields.
+  {advice_mark} Keep their version, bring it up to date from the right one of yours, and delete that one.
+  """
+
+const lookalike_reason =
+  "This has the title, or the other fields, of a piece that someone else changed or deleted."
+
+fn piece_reasons(found: Doubts, base: Pieces, unsure: Pieces) -> Map<Text, Text> {
+  var reasons = Map<Text, Text>()
+  for id in found.lookalikes { reasons[id] = lookalike_reason }
+  for id in unsure.keys().filter(id => base.has(id)) { reasons[id] = unsure_reason }
+  reasons
 }
 
-fn write_piece(id: Str, piece: Piece, questions: Questions) -> Text {
+fn write(pieces: Outline, overlay: Overlay) -> Text {
+  no_questions = Questions()
+  written = pieces.map((id, piece) => {
+    write_piece(id, piece, overlay.loans.get(id) else no_questions, overlay.reasons.get(id))
+  })
+
+  overlay.preface + written.join("\n")
+}
+
+fn write_piece(id: Str, piece: Piece, questions: Questions, reason: read Text?) -> Text {
   id_line = records.render_field("id", id)
   match piece {
+    :agreed(fields) if reason is some(why) => both_pieces(why, id, fields, none, questions)
     :agreed(fields) =>
       fields.map((name, value) => write_field(name, :agreed(value), questions)).join("") + id_line
     :by_field(fields) =>
       fields.map((name, field) => write_field(name, field, questions)).join("") + id_line
-    :disputed(mine, theirs) => questions.map((_, question) => question.advice()).join("")
-      + both_versions(
-        piece_reason(mine, theirs),
-        mine.map(fields => records.render_piece(id, fields)),
-        theirs.map(fields => records.render_piece(id, fields)),
-      )
+    :disputed(mine, theirs) =>
+      both_pieces(reason else piece_reason(mine, theirs), id, mine, theirs, questions)
   }
+}
+
+fn both_pieces(
+  reason: Str,
+  id: Str,
+  mine: read Fields?,
+  theirs: read Fields?,
+  questions: Questions,
+) -> Text {
+  advice = questions.map((_, question) => question.advice()).join("")
+  advice + both_versions(
+    reason,
+    mine.map(fields => records.render_piece(id, fields)),
+    theirs.map(fields => records.render_piece(id, fields)),
+  )
 }
 
 fn write_field(name: Str, field: Field, questions: Questions) -> Text {

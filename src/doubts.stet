@@ -1,5 +1,7 @@
-// Finds what would merge quietly, but may be two changes to one loan. A loan has no id, so a merge
-// takes correcting its name, or moving it to another piece, for one return and an unrelated loan.
+// Finds what would merge quietly, but may be two changes to one thing that has no id. A merge takes
+// correcting a loan's name, or moving it, for one return and an unrelated loan. And it takes a new
+// piece that couldn't be recognized for one deletion and an unrelated piece.
+import ./likeness
 import ./loans
 import ./records { Pieces }
 
@@ -10,18 +12,28 @@ pub type Holder = borrower(Text) | uncounted(line: Text)
 pub data Loan { id: Text, holder: Holder, base: List<Text>, mine: List<Text>, theirs: List<Text> }
 
 // Both librarians took away each loan in `taken_away`. Only one of them added or increased each in
-// `added`, and it has the piece or the holder of one that was taken away.
-pub data Doubts { taken_away: List<Loan>, added: List<Loan> }
+// `added`, and it has the piece or the holder of one that was taken away. `lookalikes` has the ids
+// of pieces that only I added, which may be an unsure piece.
+pub data Doubts { taken_away: List<Loan>, added: List<Loan>, lookalikes: List<Text> }
 
-pub fn Doubts.are_none(self) -> Bool { @added.is_empty() }
+pub fn Doubts.are_none(self) -> Bool { @added.is_empty() and @lookalikes.is_empty() }
 
-pub fn find(base: Pieces, mine: Pieces, theirs: Pieces) -> Doubts {
+// `unsure` has the pieces that `mine` lacks only because they could be either of two there.
+pub fn find(base: Pieces, mine: Pieces, theirs: Pieces, unsure: Pieces = Pieces()) -> Doubts {
   touched = touched_loans(base, mine, theirs)
   taken_away = touched.filter(loan => loan.is_taken_away())
   ids = Set.of(taken_away.map(loan => copy loan.id))
   holders = Set.of(taken_away.map(loan => copy loan.holder))
   added = touched.filter(loan => (ids.has(loan.id) or holders.has(loan.holder)) and loan.is_added())
-  Doubts { taken_away, added }
+  Doubts { taken_away, added, lookalikes: lookalikes(base, mine, theirs, unsure) }
+}
+
+// If they edited an unsure piece, the merge finds that it disagrees with deleting it. This is for
+// one that they deleted, or that's only in their version, after an interrupted save.
+fn lookalikes(base: Pieces, mine: Pieces, theirs: Pieces, unsure: Pieces) -> List<Text> {
+  originals = unsure.keys().filter(id => base.has(id) != theirs.has(id)).map(id => copy unsure[id])
+  if originals.is_empty() { return [] }
+  likeness.lookalikes(mine, originals).filter(id => not base.has(id) and not theirs.has(id))
 }
 
 fn Loan.is_taken_away(self) -> Bool {

@@ -19,6 +19,7 @@ import file_trees
 import io
 import settings
 import time
+import ./likeness
 import ./records { Pieces }
 
 // The lock marks the draft as in use. The system releases it however this program ends.
@@ -228,6 +229,11 @@ pub fn Draft.pieces_in(self, text: [u8]) -> Pieces {
   }
 
   records.parse(text, @name, @new_pieces())
+}
+
+// The pieces that were added in an earlier version, and could be either of two in `mine`.
+pub fn Draft.unsure_pieces(self, base: Pieces, mine: Pieces) -> Pieces {
+  likeness.unsure_pieces(@new_pieces(), base, mine)
 }
 
 pub fn Draft.salvage(self, text: [u8]) -> (Pieces, List<records.Fragment>) {

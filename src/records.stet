@@ -128,7 +128,7 @@ pub fn new_pieces(contents: [u8], pieces: Pieces) -> Pieces {
   without(pieces, written_ids(paragraphs))
 }
 
-fn without(pieces: Pieces, ids: Set<Text>) -> Pieces {
+pub fn without(pieces: Pieces, ids: Set<Text>) -> Pieces {
   Map.of(pieces.keys().filter(id => not ids.has(id)), id => (copy id, copy pieces[id]))
 }
 

@@ -89,6 +89,8 @@ test "a piece that's like several, or like none, isn't guessed at" {
   expect recognized("Ave/Elgar") == "-"
   expect recognized("Mass/Bach Mass/Verdi") == "--"
   expect recognized("Missa/Bach") == "-"
+  expect recognized("Missa/Haydn Mass/Bach") == "--"
+  expect recognized("Mass/Byrd Ave/Haydn Ave/Mozart") == "--b"
 }
 
 test "a known id isn't given to a second piece" {

@@ -145,32 +145,38 @@ fn Session.save(self, edit draft: Draft) -> Step {
   claim Draft.read.calls.size <= 1
   claim before Draft.read(opened) { opened.name == (old draft).name }
   claim before Draft.base_pieces(opened) { opened.name == (old draft).name }
-  claim before shared_file.save(file, base, mine, _, _) { file == @file and was_read(base, mine) }
+  claim before shared_file.save(file, base, mine, _, _, _) {
+    file == @file and was_read(base, mine)
+  }
 
   // If the run ends before the hand-in, the next one can tell what may have been shared.
-  claim before shared_file.save(_, _, _, _, _) {
+  claim before shared_file.save(_, _, _, _, _, _) {
     any Draft.note_attempt(_, noted, _) returned _ { Draft.read returned noted }
   }
 
   // A piece with loans is only deleted if the librarian confirms it.
-  claim before shared_file.save(_, base, mine, _, _) {
+  claim before shared_file.save(_, base, mine, _, _, _) {
     confirm_deletions(base, mine) returned :save
   }
 
   // A choice of order is the librarian's own answer, and is tied to the order that was shown.
-  claim before shared_file.save(_, _, _, choice, _) { choice is none or was_chosen(choice) }
+  claim before shared_file.save(_, _, _, choice, _, _) { choice is none or was_chosen(choice) }
 
   // Pieces are only excused for being missing by the librarian's answer about those very ones.
-  claim before shared_file.save(_, _, _, _, excused) { excused.is_empty() or was_excused(excused) }
+  claim before shared_file.save(_, _, _, _, excused, _) {
+    excused.is_empty() or was_excused(excused)
+  }
 
   // The disagreements are between this draft and what the refused save read under the lock. Those
   // same pieces are the new draft's base, or it would undo a save that has landed since.
   claim before drafts.create(_, source, new_base, new_text, origin) {
     source == @source
       and origin?.name == (old draft).name
-      and any shared_file.save(_, base, mine, _, _) failed Disagreement.contents(side, theirs) {
+      and any shared_file.save(_, base, mine, _, _, unsure) failed Disagreement.contents(
+        side, theirs,
+      ) {
         new_base == records.render(theirs)
-          and new_text == dispute_text(disputes.mark(base, mine, theirs, side))
+          and new_text == dispute_text(disputes.mark(base, mine, theirs, side, unsure))
       }
   }
 
@@ -205,13 +211,14 @@ fn Session.save(self, edit draft: Draft) -> Step {
   step = confirm_deletions(base, mine)
   if step is not :save { return step }
 
+  unsure = draft.unsure_pieces(base, mine)
   draft.note_attempt(text, mine)
   var choice: OrderChoice? = none, excused = List<Text>()
   loop {
     invariant choice is none or was_chosen(choice)
     invariant excused.is_empty() or was_excused(excused)
 
-    warnings = shared_file.save(@file, base, mine, choice, excused) catch e {
+    warnings = shared_file.save(@file, base, mine, choice, excused, unsure) catch e {
       match e {
         Disagreement(:cut_short(missing)) => {
           if not confirm_missing(missing, base, draft) { return :stop(:kept_for_later) }
@@ -224,7 +231,8 @@ fn Session.save(self, edit draft: Draft) -> Step {
           continue
         }
         Disagreement(:contents(side, theirs)) => {
-          successor = @draft_of_disputes(draft, disputes.mark(base, mine, theirs, side), theirs)
+          marked = disputes.mark(base, mine, theirs, side, unsure)
+          successor = @draft_of_disputes(draft, marked, theirs)
           draft.hand_in(text, mine)
           draft = successor
           return next_step([:reopen])

@@ -115,12 +115,14 @@ pub fn sync(path: Path) {
 // only held during this call, which never waits for an editor or an answer. `path` has to come
 // from `locate`. Returns a warning for each piece that this leaves further over its limit.
 // `excused` has the ids of any missing pieces that the librarian has chosen to save without.
+// `unsure` is as for `doubts.find`.
 pub fn save(
   path: Path,
   base: Pieces,
   mine: Pieces,
   choice: OrderChoice?,
   excused: List<Text> = [],
+  unsure: Pieces = Pieces(),
 ) -> List<Text> {
   claim never uses programs
   claim never uses Stdin
@@ -140,7 +142,7 @@ pub fn save(
       contents is some(found)
         and records.parse(found, salt) returns current
         and any records.render(merged) returned text {
-          result == text.bytes and is_merge(base, mine, current, choice, merged)
+          result == text.bytes and is_merge(base, mine, current, choice, unsure, merged)
         }
         and is_whole_enough(base, mine, current, excused)
     }
@@ -150,7 +152,7 @@ pub fn save(
 
     // A readable file is otherwise only refused for a disagreement, which holds what was read.
     claim if fails and contents is some(found) and records.parse(found, salt) returns current {
-      (fails Disagreement(why) and is_real(why, base, mine, current, choice, excused))
+      (fails Disagreement(why) and is_real(why, base, mine, current, choice, excused, unsure))
         or (io.real_path(path) called and not was_found_in_place(path))
     }
 
@@ -160,7 +162,7 @@ pub fn save(
       fail Disagreement.cut_short(missing)
     }
 
-    merged = combine(base, mine, theirs, choice)
+    merged = combine(base, mine, theirs, choice, unsure)
     warnings = loans.warnings(theirs, merged)
     records.render(merged).into_bytes()
   })
@@ -236,7 +238,13 @@ spec fn was_found_in_place(path: Path) -> Bool {
   any io.real_path(asked) returned real { asked == path and real == path.display() }
 }
 
-fn combine(base: Pieces, mine: Pieces, theirs: Pieces, choice: OrderChoice?) -> Pieces {
+fn combine(
+  base: Pieces,
+  mine: Pieces,
+  theirs: Pieces,
+  choice: OrderChoice?,
+  unsure: Pieces,
+) -> Pieces {
   var side: Side = :mine
   if order.find_clash(base.keys(), mine.keys(), theirs.keys()) is some(clash) {
     chosen = choice else fail Disagreement.order(clash, theirs)
@@ -244,7 +252,10 @@ fn combine(base: Pieces, mine: Pieces, theirs: Pieces, choice: OrderChoice?) -> 
     side = chosen.side
   }
 
-  if not doubts.find(base, mine, theirs).are_none() { fail Disagreement.contents(side, theirs) }
+  if not doubts.find(base, mine, theirs, unsure).are_none() {
+    fail Disagreement.contents(side, theirs)
+  }
+
   merge.merge(base, mine, theirs, side) else fail Disagreement.contents(side, theirs)
 }
 
@@ -259,13 +270,14 @@ spec fn is_merge(
   mine: Pieces,
   theirs: Pieces,
   choice: OrderChoice?,
+  unsure: Pieces,
   merged: Pieces,
 ) -> Bool {
   side_for(base, mine, theirs, choice) is some(side)
     and identical(merge.merge(base, mine, theirs, side), merged)
     and merge.keeps_all_changes(base, mine, theirs, merged)
     and not merge.has_disagreement(base, mine, theirs)
-    and doubts.find(base, mine, theirs).are_none()
+    and doubts.find(base, mine, theirs, unsure).are_none()
     and (records.have_titles(merged) or not records.have_titles(mine))
 }
 
@@ -283,6 +295,7 @@ spec fn is_real(
   theirs: Pieces,
   choice: OrderChoice?,
   excused: List<Text>,
+  unsure: Pieces,
 ) -> Bool {
   // Missing pieces are asked about before anything else.
   if not is_whole_enough(base, mine, theirs, excused) { return why is :cut_short(_) }
@@ -292,6 +305,6 @@ spec fn is_real(
     :contents(side, shown) => identical(shown, theirs)
       and side_for(base, mine, theirs, choice) == side
       and (merge.has_disagreement(base, mine, theirs)
-        or not doubts.find(base, mine, theirs).are_none())
+        or not doubts.find(base, mine, theirs, unsure).are_none())
   }
 }
