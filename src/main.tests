@@ -2556,3 +2556,26 @@ test "whatever fails as a new piece is disputed, its loan never goes to the othe
     expect cys_loans() == "Gloria (Vivaldi): 1 copy\n" and shared().count("Rutter") == 1
   })
 }
+
+test "a bare link or time is sent back, and a field that holds one is saved as it was typed"
+    with scenarios {
+  with_namesakes(() => {
+    line = each("https://cpdl.org/Zadok", "Sung at 10:30")
+    ann = edit_as("ann", "id: d>{line}\nid: d")
+    expect ann.stderr.starts_with("Line 14 of your draft: expected `field: value`.")
+    expect ann.exit_code == 1 and shared() == namesakes
+
+    fields = "link: https://cpdl.org/Zadok\nrehearsal: 19:30\n"
+    expect edit_as("ann", "{line}>{fields}copies:40\nMaße: A4", "e\n").exit_code == 0
+    expect shared() == namesakes.replace("id: d", "{fields}copies: 40\nmaße: A4\nid: d")
+  })
+}
+
+test "a file that has a link with a space in it still opens" with scenarios {
+  with_namesakes(() => {
+    edit_by_hand("id: d>https: //cpdl.org/Zadok\nsung at 10: 30\nid: d")
+    before = shared()
+    expect edit_as("ann", "Byrd>W. Byrd").exit_code == 0
+    expect shared() == before.replace("Byrd", "W. Byrd")
+  })
+}
