@@ -122,3 +122,34 @@ test "a damaged file is refused, or reads the same once it's written" (at: u8, b
   pieces = parse(contents, "") catch _ { return }
   expect_round_trip(pieces)
 }
+
+// Links and times, and letters that are more than put in lower case when text is compared.
+table Scrap | typed: Str | saved: Str {
+  word      | "Sung"     | "sung"
+  sharp_s   | "Maße"     | "maße"
+  ligature  | "ﬁn"       | "ﬁn"
+  micro     | "µ"        | "µ"
+  greek     | "Ήχος"     | "ήχος"
+  accent    | "E\u{301}" | "é"
+  digit     | "1"        | "1"
+  wide      | "１"       | "１"
+  slash     | "/"        | "/"
+  slashes   | "//"       | "//"
+}
+
+test "a line is refused if a space after its colon would split a link or a time, or else is kept" (
+  name: List<Scrap>,
+  value: List<Scrap>,
+  is_spaced: Bool,
+) {
+  typed_name = name.map(scrap => scrap.typed).join("")
+  typed_value = value.map(scrap => scrap.typed).join("")
+  text = "title: A\nx{typed_name}:{if is_spaced { " " } else { "" }}{typed_value}"
+  is_time = name.last() is some(:digit | :wide) and value.first() is some(:digit | :wide)
+  if not is_spaced and (is_time or typed_value.starts_with("//")) {
+    expect mistake_in(text) == (2, :not_a_field)
+  } else {
+    saved_name = "x" + name.map(scrap => scrap.saved).join("")
+    expect parse(text, "").values()[0].get(saved_name) == typed_value
+  }
+}
