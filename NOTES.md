@@ -20,8 +20,8 @@ None.
 14. Work that I saved beside my draft is never deleted.
 
 ## Other rules
-- The file is UTF-8, and is written back in a standard form: field names in lower case, no extra spaces, a repeated field's lines together, the id last, and Unix line endings.
-- The file has no comments. A line that begins with `#|` is the program's advice and is dropped, and any other line that isn't a field is sent back with its number.
+- The file is UTF-8, and is written back in a standard form: field names in lower case but never respelled, with an accent as one character where it can be, no extra spaces, a repeated field's lines together, the id last, and Unix line endings.
+- The file has no comments. A line that begins with `#|` is the program's advice and is dropped, and any other line that isn't a field is sent back with its number. A bare link or time isn't a field in the shared file either, and its digits may be of any script.
 - Two different new orders are a question: the later librarian sees where they part, and chooses. One librarian's sort merges quietly.
 - A save goes in whole, or waits whole in the draft.
 - The same change on both sides is agreement, even from `copies: 40` to `copies: 39`. So if I type the very line that someone's `--lend` wrote meanwhile, it's one loan. If the two lines differ at all, it's a disagreement.

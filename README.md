@@ -28,6 +28,9 @@ A blank line separates pieces. Each has one `title`, and any other fields that y
 repeated. The program gives a new piece its `id`, which is how it's recognized after it has been moved
 or retitled. So leave that line with its piece, and remove it from a copy.
 
+A line isn't a field if its first colon is directly followed by `//`, or is directly between two digits.
+So give a link or a time a name, as in `link: https://cpdl.org` or `rehearsal: 19:30`.
+
 ## Loans
 
 A loan is a `borrowed` line with a name, a comma and a count from 1 to 9999, perhaps followed by `copy`

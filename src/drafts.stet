@@ -217,7 +217,9 @@ pub fn Draft.base(self) -> List<u8> {
 }
 
 pub fn Draft.base_pieces(self) -> Pieces {
-  @pieces_in(@base()) catch records.Unreadable(_) { fail @damaged() }
+  @pieces_in(records.with_old_fields_spaced(@base())) catch records.Unreadable(_) {
+    fail @damaged()
+  }
 }
 
 // Reads one version of the copy.
@@ -275,7 +277,8 @@ pub fn Draft.note_attempt(self, text: [u8], mine: Pieces) {
 }
 
 pub fn Draft.attempt(self) -> List<u8>? {
-  io.read(@attempt_path()) catch io.Error { reason: :missing, .. } { return none }
+  text = io.read(@attempt_path()) catch io.Error { reason: :missing, .. } { return none }
+  records.with_old_fields_spaced(text)
 }
 
 pub fn Draft.forget_attempt(self) {

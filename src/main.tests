@@ -2579,3 +2579,18 @@ test "a file that has a link with a space in it still opens" with scenarios {
     expect shared() == before.replace("Byrd", "W. Byrd")
   })
 }
+
+test "a draft that an earlier version saved with a bare link can still be carried on"
+    with scenarios {
+  with_namesakes(() => {
+    ann_is_interrupted("id: d>https://cpdl.org/Zadok\nid: d")
+    window = anns_drafts()[0]
+    text = read_file("{state_folder}/{window}/repertoire.txt") else panic("the draft is gone")
+    write_file("{state_folder}/{window}/{each("handed_in", "attempt")}", text)
+    edit_by_hand("id: d>https: //cpdl.org/Zadok\nid: d")
+
+    save_in_window(window, "https:>link: https:")
+    expect edit_as("ann", "", "s\n").stderr.ends_with("Saved.\n  changed Zadok (link, https)\n")
+    expect shared() == namesakes.replace("id: d", "link: https://cpdl.org/Zadok\nid: d")
+  })
+}

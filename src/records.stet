@@ -205,9 +205,9 @@ fn scan(contents: [u8]) -> List<Paragraph> {
 fn Paragraph.add(edit self, line: Str, edit ids: Set<Text>) {
   if line == mine_marker or line == divider or line == theirs_marker { fail Mistake.unsettled }
   (label, some(rest)) = line.cut(':') else fail Mistake.not_a_field
-  name = unicode.name_key(label)
+  name = unicode.nfc(unicode.lower(unicode.trim(label)))
   value = unicode.trim(rest)
-  if not is_field_name(name) { fail Mistake.not_a_field }
+  if not is_field_name(name) or is_link_or_time(label, rest) { fail Mistake.not_a_field }
 
   if name == "id" {
     if @id is not none { fail Mistake.second_id }
@@ -224,6 +224,27 @@ fn Paragraph.add(edit self, line: Str, edit ids: Set<Text>) {
 
 fn is_field_name(name: Str) -> Bool {
   name.decode_char(0) is some((first, _)) and (unicode.is_letter(first) or first.is_digit())
+}
+
+// Whether the colon between these is part of something like https://cpdl.org or 10:30.
+fn is_link_or_time(before: Str, after: Str) -> Bool {
+  (_, digits_before) = unicode.split_suffix_where(before, unicode.is_digit)
+  (digits_after, _) = unicode.split_prefix_where(after, unicode.is_digit)
+  after.starts_with("//") or not (digits_before.is_empty() or digits_after.is_empty())
+}
+
+// Earlier versions took a bare link or time for a field, so a text that they saved may have one.
+// This gives it the space that it got in the shared file.
+pub fn with_old_fields_spaced(contents: [u8]) -> List<u8> {
+  contents.split('\n')
+    .map(line => {
+      if line.utf8()?.cut(':') is some((label, some(rest))) and is_link_or_time(label, rest) {
+        concat([label, ": ", rest])
+      } else {
+        copy line
+      }
+    })
+    .join("\n".bytes)
 }
 
 // `attempts` saves a long run of identical pieces from trying the same ids again and again.
