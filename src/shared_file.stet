@@ -278,6 +278,7 @@ spec fn is_merge(
     and merge.keeps_all_changes(base, mine, theirs, merged)
     and not merge.has_disagreement(base, mine, theirs)
     and doubts.find(base, mine, theirs, unsure).are_none()
+    and doubts.hides_no_loan(base, mine, theirs)
     and (records.have_titles(merged) or not records.have_titles(mine))
 }
 
