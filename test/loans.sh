@@ -45,3 +45,15 @@ EDITOR='sh editor.sh' "$PROGRAM" large.txt < /dev/null
 "$PROGRAM" large.txt --loans > out
 grep -qx "Messiah: $((pieces + 3)) out" out
 [ "$("$PROGRAM" large.txt --loans --to ann | wc -l)" = $((pieces + 1)) ]
+
+# Two librarians respell every one of those loans, in different ways.
+cat > editor.sh <<'END'
+sed -i 's/: Ann,/: Annie,/; s/: Singer/: Alto/' large.txt
+sed -i 's/: Ann,/: Anne,/; s/: Singer/: Bass/' "$1"
+END
+code=0
+EDITOR='sh editor.sh' "$PROGRAM" large.txt < /dev/null 2> err || code=$?
+[ "$code" = 1 ]
+draft=$(sed -n "s/.*It's at //p" err)
+[ "$(grep -c '^<<<<<<<' "$draft")" = $((pieces * 4 + 2)) ]
+[ "$(grep -c '^#|   "' "$draft")" = $((pieces * 2 + 1)) ]

@@ -69,6 +69,20 @@ echo s | "$PROGRAM" library.txt 2> err
 expect_text err 'Its file is gone'
 expect_text library.txt 'title: Missa'
 
+# Work that's saved beside a draft outlasts it, whatever its name. Emacs's lock is a broken link.
+cat > save_as.sh <<'END'
+cd "$(dirname "$1")"
+cp "$1" "$(printf 'caf\351.txt')"
+ln -s nowhere '.#repertoire.txt'
+sed -i s/Credo/Sanctus/ "$1"
+END
+expect_exit 0 env XDG_STATE_HOME="$PWD/state" EDITOR='sh save_as.sh' "$PROGRAM" "$odd"
+expect_text err /caf
+find state -exec touch -h -d '40 days ago' {} +
+expect_exit 0 env XDG_STATE_HOME="$PWD/state" EDITOR='sed -i s/Sanctus/Credo/' "$PROGRAM" "$odd"
+expect_text err /caf
+[ "$(ls -A "$(dirname state/repertoire/*/caf*)")" = "$odd" ]
+
 expect_exit 2 "$PROGRAM" missing
 expect_text err 'no such file or folder'
 
