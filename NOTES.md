@@ -1,7 +1,8 @@
 # Notes
 
 ## Open questions about the spec
-None.
+- Should the pieces that I deleted too be left out of the whole, as well as of the missing? For now they count in the whole, so if I delete 1 of 4 and the file lacks it and 2 more, I'm not asked.
+- Should `--lend`, `--return` and `--loans` name work that's saved beside a draft? For now they don't, since they leave drafts alone.
 
 ## Rules that must always hold
 1. My save never undoes what another librarian saved, and never drops a change of mine.
@@ -30,10 +31,10 @@ None.
 - Deleting a piece takes away its loans. A borrower's loan counts as increased if it has a higher total or more lines. An uncounted line that we both took away is in doubt on another piece if it has the same text there.
 - If both add a piece with the same title, the file gets two pieces. Removing a piece's id deletes that piece and adds a new one.
 - A draft never gets the id lines of the pieces that were added in it. If it's edited after a save, as in a window that stayed open, such a piece is recognized by having the same title, or else the same other fields, if only one piece does. If both change at once, it counts as another piece. Having no other fields counts as having the same ones.
-- If a new piece's title is on one piece in my draft and its other fields are on another, it's listed as deleted and they as added, with new ids. So if I had typed a loan in it, I confirm that deletion. If someone else deleted it, each of the two is a disagreement.
+- If a new piece's title is on one piece in my draft and its other fields are on another, it's listed as deleted and they as added, with new ids. So if I had typed a loan in it, I confirm that deletion. If someone else had deleted it, each of the two is a disagreement. If they delete it after my save, both stay.
 - A new piece stays behind the one that it was put after, or at the end if it was added there. Moving a piece that the other librarian deleted isn't a new order.
 - A draft that deletes more than half of the pieces, and more than one, has to be confirmed. One question covers that and any deleted pieces with loans. Those are the loans that the draft began with, and uncounted lines need no confirming.
-- When the shared file lacks pieces, those that I deleted too aren't counted as missing, but do count among those that my draft began with. That question comes before the one about the order, and is asked again if another piece goes before I answer. A draft with no changes isn't a save, so it asks nothing.
+- The question about pieces that are missing from the shared file comes before the one about the order, and is asked again if another piece goes before I answer. A draft with no changes isn't a save, so it asks nothing.
 - If the editor exits with an error, the librarian is asked before anything is saved.
 - If input ends at a question, the draft is kept for later. Discarding one takes the whole word "discard", and is refused if an open window has saved it since it was listed.
 - A save waits up to 30 seconds for the lock. If that fails, or the shared file is missing, damaged or can't be written, the draft is kept and the save can be tried again.
@@ -46,7 +47,7 @@ None.
 - The offer of a readable draft, and the list after a save, give the first ten changes and every other that changes a borrower's count. They count the rest.
 - The offer of a draft that can't be read gives its first error, the pieces that are still disputed, and every change in the pieces that can be read. A piece whose id or title is in an unreadable paragraph isn't listed as deleted. If such a paragraph could be any piece, the missing ones are listed as "can't find".
 - A draft with no saved changes is still offered if an interrupted editor left a swap or rescue file beside it. After a save, only a file that was written since counts. If the editor had moved the draft itself to `repertoire.txt~`, it's put back. If it was moved aside to an unknown name, the editor's files are only named, on each run, and it can't be saved or discarded until the librarian puts one back.
-- A file that I saved beside any draft is named whichever repertoire I open to edit, but not by `--lend`, `--return` or `--loans`. A folder there is named and kept as a whole. Such a file doesn't keep the draft itself from being removed.
+- A file that I saved beside any draft is named whichever repertoire I open to edit. A folder there is named and kept as a whole. Such a file doesn't keep the draft itself from being removed.
 - `XDG_STATE_HOME` is ignored unless it's a full path, and `HOME` then has to be one.
 - While a draft of disagreements is unsettled, through any number of rounds, a later save in the window that it came from waits, and is only mentioned. Once the disagreements are saved or discarded, it's offered in that run or the next, if it would then change the file. It brings only what changed in that window since the disagreement.
 - A save that failed or was interrupted counts as made if the shared file is then found to have all of its changes, or if it led to a draft of disagreements. A later undo is then a change like any other. But if the file has its changes and saving it again would be a question, it stays on offer, and only counts as made once I take back one of those changes.

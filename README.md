@@ -93,8 +93,8 @@ That misses these, where a loan can still be doubled or brought back:
 - Only part of a loan is respelled or moved, while someone returns or moves just as much.
 - A line is moved to another piece and is also given another name, or its comma.
 - The copies are given to a borrower whose own loan is lowered by as many in the same edit.
-- Your save of a return fails or is killed, someone respells or moves that loan, and you then take back
-  part of that save. So as not to lose your undo, the program takes it that the save got through.
+- Your save of a return fails, is put off or is killed, someone respells or moves that loan, and you then
+  take back part of that save. So as not to lose your undo, the program takes it that the save got through.
 - You type a loan that someone else lends and takes back before you save. The file shows no trace of that.
 
 So that you can spot these, every list of your changes gives each changed loan's borrower and both counts:
@@ -162,7 +162,8 @@ their names alone, so don't use these for your work:
 There's one limit. If a save is killed just after it replaced the file, and someone changes one of the
 same values before your next run, the program can't tell that the save got through, and takes it that
 it didn't. An undo in your open window is then missed. And the draft is offered as unsaved, so saving
-it could bring back a loan in it that has since been returned.
+it could bring back a loan in it that has since been returned. If that run finds that saving it again
+would be a question, it offers the draft, and this limit lasts until you've dealt with that.
 
 ## If saves are denied after a crash
 
@@ -188,17 +189,24 @@ else both record the same loan, and it's returned before you save, your save bri
 record a return, and that singer borrows as many again before you save, your save loses the new loan.
 - A merge keeps every addition, change and removal by either librarian, alters nothing else, and leaves
   no piece without a title. The very same change on both sides counts once.
-- It's refused exactly when both changed one field in different ways, one edited a piece that the other
+- A merge fails exactly when both changed one field in different ways, one edited a piece that the other
   deleted, or both added different pieces with the same id.
 - Each borrower's lines count as one field, in any order, and the uncounted lines as another. So changes
-  to different borrowers are all kept, and never disagree.
+  to different borrowers are all kept, and never make it fail.
+- If you both took away a borrower's whole loan of a piece, nothing is saved while just one of you has
+  raised a count on that piece, or that borrower's on another. The same for uncounted lines, the question
+  about a new piece that can't be told apart, and that such doubts aren't raised needlessly, are only tested.
 - A draft of disagreements has all of your changes on your side, and all of theirs on theirs. Only what
-  you really disagree about is there twice. It begins from the shared file as your refused save found it.
+  you really disagree about is there twice, apart from those doubts, and showing them is only tested. It
+  begins from the shared file as your refused save found it.
 
 **Saving.**
 - A save writes the merge of one version of your draft with what the shared file has under the lock. If
-  that file can be read and is in its place, the merge is only held back for a disagreement, or to ask
-  about the order. Your answer only counts while the file has the order that you were asked about.
+  that file can be read and is in its place, the merge is only held back for a disagreement or a doubt, or
+  to ask about the order or missing pieces. Your answer about the order only counts while the file has the
+  order that you were asked about.
+- If the file has lost most of your draft's pieces, that's asked about before the order or any
+  disagreement. Nothing is written unless you chose to save, when every one of those was already missing.
 - A draft that deletes a piece that had loans when it began is only saved after you choose to save.
 - Writing down the ids of pieces that were typed straight into the file changes no piece. That it's done
   before each draft is only tested.
@@ -227,6 +235,8 @@ went into them before a crash, and an undo after an interrupted save.
   "nothing new" means that the draft can be read, and the shared file has every change in it.
 - A draft is only removed in two cases. You typed "discard", and it still has the text that you were
   offered. Or its copy is missing or has nothing new, and no rescue file was found beside it.
+- Removing a draft leaves every file whose name makes it yours. Telling which names those are, and giving
+  you the paths, are only tested.
 - A draft that's found to be waiting behind disagreements isn't removed, counted as finished, or opened
   for editing or saving.
 - Another file's draft only becomes this file's after the message with both paths, and your choice to

@@ -181,3 +181,8 @@ Right: I can see where they part, as NOTES.md says. I'm shown `yours has  Ave ve
 18. **Should lines that end in a bare carriage return be refused?** Such a shared file is read as one long
     title, so `--loans` prints nothing. Such a draft is read as one line of advice, so the first pieces
     that are typed into an empty repertoire get "No changes to save.".
+
+## 2027-01-07, since those reviews
+
+Bugs 2, 3 and 4 are fixed, and questions 1, 8 and 11 are settled. Bug 1 stays as a limit, which README.md
+gives. Bugs 5, 6 and 7 and the other questions are still open.
