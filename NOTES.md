@@ -1,24 +1,19 @@
 # Notes
 
-## Open questions about the spec
-- Should the pieces that I deleted too be left out of the whole, as well as of the missing? For now they count in the whole, so if I delete 1 of 4 and the file lacks it and 2 more, I'm not asked.
-- Should `--lend`, `--return` and `--loans` name work that's saved beside a draft? For now they don't, since they leave drafts alone.
-
 ## Rules that must always hold
-1. My save never undoes what another librarian saved, and never drops a change of mine.
-2. Changes to different fields merge without a question, even if someone sorted the file or retitled the piece.
-3. When we really disagree, including when I edit a piece that someone deleted, I see both versions, and nothing is saved until I choose.
-4. Whatever I saved in my editor, an undo included, is either in the shared file or offered back to me, whatever crashed. The one exception is the limit that README.md gives, after a killed save.
-5. The shared file is always whole, old or new, and keeps its permissions.
+"Limits" means that section of README.md.
+
+1. My save never undoes what another librarian saved, and never drops a change of mine. See Limits for a change that was made and then reversed.
+2. Changes to different fields merge without a question, even if someone sorted the file or retitled the piece. See Limits for a new piece in a window that stays open.
+3. When we really disagree, including when I edit a piece that someone deleted, I see both versions, and nothing is saved until I choose. See Limits for the question about the order.
+4. Whatever I saved in my editor, an undo included, is either in the shared file or offered back to me, whatever crashed. What I saved beside my draft is never deleted. See Limits for an undo after a killed save.
+5. The shared file is always whole, old or new, and keeps its permissions. See Limits for the setgid bit, and for a mode that can't be set.
 6. An editor that I leave open, or a question that I leave unanswered, never blocks anyone.
 7. My draft never goes into a file other than the one that it began from, unless I was shown both paths and chose that.
 8. `--lend` never hands out a copy that isn't on the shelf, however many run at once, and each lending or return that succeeds counts exactly once.
-9. Loans to different borrowers merge without a question, unless one may be a loan that we both took away. No merge loses a loan, doubles one, or brings back one that was returned. The limits that README.md gives apply here.
-10. Copies are only lent or returned for the piece that I picked, or the only one that fits.
-11. If I pick no piece, the command writes nothing.
-12. Correcting a loan's name, or moving it, never doubles it or undoes its return unasked, within those same limits.
-13. I'm asked before saving into a file that has lost most of its pieces.
-14. Work that I saved beside my draft is never deleted.
+9. Loans to different borrowers merge without a question, unless one may be a loan that we both took away. No merge loses a loan, doubles one or brings back a returned one unasked, even if its name was corrected or it was moved. See Limits for what a merge can't see.
+10. Copies are only lent or returned for the piece that I picked, or the only one that fits. If I pick none, nothing is written.
+11. I'm asked before saving into a file that has lost most of its pieces.
 
 ## Other rules
 - The file is UTF-8, and is written back in a standard form: field names in lower case but never respelled, with an accent as one character where it can be, no extra spaces, a repeated field's lines together, the id last, and Unix line endings.
@@ -34,7 +29,7 @@
 - If a new piece's title is on one piece in my draft and its other fields are on another, it's listed as deleted and they as added, with new ids. So if I had typed a loan in it, I confirm that deletion. If someone else had deleted it, each of the two is a disagreement. If they delete it after my save, both stay.
 - A new piece stays behind the one that it was put after, or at the end if it was added there. Moving a piece that the other librarian deleted isn't a new order.
 - A draft that deletes more than half of the pieces, and more than one, has to be confirmed. One question covers that and any deleted pieces with loans. Those are the loans that the draft began with, and uncounted lines need no confirming.
-- The question about pieces that are missing from the shared file comes before the one about the order, and is asked again if another piece goes before I answer. A draft with no changes isn't a save, so it asks nothing.
+- The question about pieces that are missing from the shared file comes before the one about the order, and is asked again if another piece goes before I answer. Pieces that I deleted too count in the whole, so if I delete 1 of 4 and the file lacks it and 2 more, I'm not asked. A draft with no changes isn't a save, so it asks nothing.
 - If the editor exits with an error, the librarian is asked before anything is saved.
 - If input ends at a question, the draft is kept for later. Discarding one takes the whole word "discard", and is refused if an open window has saved it since it was listed.
 - A save waits up to 30 seconds for the lock. If that fails, or the shared file is missing, damaged or can't be written, the draft is kept and the save can be tried again.
@@ -47,7 +42,7 @@
 - The offer of a readable draft, and the list after a save, give the first ten changes and every other that changes a borrower's count. They count the rest.
 - The offer of a draft that can't be read gives its first error, the pieces that are still disputed, and every change in the pieces that can be read. A piece whose id or title is in an unreadable paragraph isn't listed as deleted. If such a paragraph could be any piece, the missing ones are listed as "can't find".
 - A draft with no saved changes is still offered if an interrupted editor left a swap or rescue file beside it. After a save, only a file that was written since counts. If the editor had moved the draft itself to `repertoire.txt~`, it's put back. If it was moved aside to an unknown name, the editor's files are only named, on each run, and it can't be saved or discarded until the librarian puts one back.
-- A file that I saved beside any draft is named whichever repertoire I open to edit. A folder there is named and kept as a whole. Such a file doesn't keep the draft itself from being removed.
+- A file that I saved beside any draft is named whichever repertoire I open to edit, but not by the loan commands. A folder there is named and kept as a whole. Such a file doesn't keep the draft itself from being removed.
 - `XDG_STATE_HOME` is ignored unless it's a full path, and `HOME` then has to be one.
 - While a draft of disagreements is unsettled, through any number of rounds, a later save in the window that it came from waits, and is only mentioned. Once the disagreements are saved or discarded, it's offered in that run or the next, if it would then change the file. It brings only what changed in that window since the disagreement.
 - A save that failed or was interrupted counts as made if the shared file is then found to have all of its changes, or if it led to a draft of disagreements. A later undo is then a change like any other. But if the file has its changes and saving it again would be a question, it stays on offer, and only counts as made once I take back one of those changes.
