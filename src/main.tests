@@ -79,11 +79,12 @@ fn settled(text: Str, side: Side) -> Text {
   kept
 }
 
-fn with_choir(scene: fn()) {
+// Runs a scene on a machine whose shared file has these contents.
+fn with_choir(contents: Str, scene: fn()) {
   scenarios.run(
     main,
     autostart: false,
-    files: [("shared/choir.txt", original)],
+    files: [("shared/choir.txt", contents)],
     other_programs: play_editor,
     scene,
   )
@@ -102,7 +103,7 @@ fn shared() -> Text {
 }
 
 test "an editor left open over dinner blocks nobody, and both saves are kept" with scenarios {
-  with_choir(() => {
+  with_choir(original, () => {
     (ann, _) = tasks.all(
       () => edit_as("ann", "id: a>borrowed: Cy\nid: a;wait 7200"),
       () => {
@@ -119,7 +120,7 @@ test "an editor left open over dinner blocks nobody, and both saves are kept" wi
 }
 
 test "a missing file is only created on request" with scenarios {
-  with_choir(() => {
+  with_choir(original, () => {
     line = "HOME=/home/ann SCRIPT='away.>away.\ntitle: A\nid: a' shared/new.txt"
     expect run_command(line).exit_code == 2
     expect read_file("shared/new.txt") is none
@@ -148,7 +149,7 @@ fn insisting(change: Str) -> Text {
 }
 
 test "a disagreement goes back, and the file waits until it's settled" with scenarios {
-  with_choir(() => {
+  with_choir(original, () => {
     ann = ann_edits(insisting("Bird>Byrd;Locus>Os"), "what?\ne\n", () => {
       ben_saves("Bird>W. Byrd")
       _ = tasks.sleep(15m)
@@ -174,7 +175,7 @@ test "a disagreement goes back, and the file waits until it's settled" with scen
 }
 
 test "editing a piece that someone deleted is the librarian's decision" with scenarios {
-  with_choir(() => {
+  with_choir(original, () => {
     insists = each(true, false)
     ann = ann_edits(
       insisting("Bird>Byrd"),
@@ -192,8 +193,7 @@ const ann_sorts = "{original}>{ave}\n{locus}"
 const ben_sorts = "{mass}>;{locus}>{mass}\n{locus}"
 
 test "two different sorts are a question, and the fields merge either way" with scenarios {
-  with_choir(() => {
-    write_file("shared/choir.txt", "{original}\n{mass}")
+  with_choir("{original}\n{mass}", () => {
     answer = each("y", "t")
     ann = ann_edits("{ann_sorts};Bird>Byrd;wait 600", "{answer}\n", () => ben_saves(ben_sorts))
     expect ann.stderr.contains("  yours has  Ave verum\n  theirs has Mass\n")
@@ -203,8 +203,7 @@ test "two different sorts are a question, and the fields merge either way" with 
 }
 
 test "the order that was chosen is kept through a disagreement" with scenarios {
-  with_choir(() => {
-    write_file("shared/choir.txt", "{original}\n{mass}")
+  with_choir("{original}\n{mass}", () => {
     answer = each("y", "t")
     ann = ann_edits(insisting("{ann_sorts};Bird>Byrd"), "{answer}\ne\n", () => {
       ben_saves("{ben_sorts};Bird>W. Byrd")
@@ -218,8 +217,7 @@ test "the order that was chosen is kept through a disagreement" with scenarios {
 
 test "an open question about the order blocks nobody, and is asked again after a new sort"
     with scenarios {
-  with_choir(() => {
-    write_file("shared/choir.txt", "{original}\n{mass}")
+  with_choir("{original}\n{mass}", () => {
     ann = start_command(command("ann", "{ann_sorts};wait 600"))
     _ = tasks.sleep(1m)
     ben_saves(ben_sorts)
@@ -234,7 +232,7 @@ test "an open question about the order blocks nobody, and is asked again after a
 }
 
 test "a mistake goes back to the editor with its line number" with scenarios {
-  with_choir(() => {
+  with_choir(original, () => {
     ann = edit_as("ann", "by Byrd>composer: Byrd;composer: Bird>by Byrd", "e\n")
     expect ann.stderr.starts_with("Line 11 of your draft: expected `field: value`.")
     expect ann.exit_code == 0 and shared() == original.replace("Bird", "Byrd")
@@ -242,7 +240,7 @@ test "a mistake goes back to the editor with its line number" with scenarios {
 }
 
 test "an editor that fails doesn't save anything unasked" with scenarios {
-  with_choir(() => {
+  with_choir(original, () => {
     expect edit_as("ann", "exit 1") == CommandResult {
       exit_code: 2,
       stderr: "repertoire: Your editor (vi) exited with code 1.\n",
@@ -255,7 +253,7 @@ test "an editor that fails doesn't save anything unasked" with scenarios {
 }
 
 test "a shared file that someone damaged is left alone" with scenarios {
-  with_choir(() => {
+  with_choir(original, () => {
     ann = ann_edits("Bird>Byrd;wait 600", "", () => write_file("shared/choir.txt", "scribble"))
     expect ann.exit_code == 1 and ann.stderr.starts_with("Couldn't save. Line 1 of ")
     expect edit_as("ben", "").exit_code == 2 and shared() == "scribble"
@@ -271,8 +269,7 @@ fn edit_by_hand(step: Str) { write_file("shared/choir.txt", edited(shared(), ste
 
 test "a piece that was typed by hand keeps its identity when it's corrected by hand"
     with scenarios {
-  with_choir(() => {
-    write_file("shared/choir.txt", "title: Mass\ncomposer: Hayden\n")
+  with_choir("title: Mass\ncomposer: Hayden\n", () => {
     ann = ann_edits("Mass>Mass in G;wait 600", "", () => edit_by_hand("Hayden>Haydn"))
     expect ann == CommandResult { stderr: "Saved.\n  changed Mass in G (title)\n" }
     expect without_ids(shared()) == "title: Mass in G\ncomposer: Haydn"
@@ -299,7 +296,7 @@ fn expect_merged(start: Str, anns: Edit, other: Edit, ann: CommandResult) {
 }
 
 test "any edit by hand merges with any other, however the piece got into the draft" with scenarios {
-  with_choir(() => {
+  with_choir(original, () => {
     (anns, by_hand) = (each(Edit.all), each(Edit.all))
     typed = "id: a>id: a\n\n{new_piece}"
     ann = if each(true, false) {
@@ -322,7 +319,7 @@ test "any edit by hand merges with any other, however the piece got into the dra
 }
 
 test "opening the file only rewrites it if a piece has no id" with scenarios {
-  with_choir(() => {
+  with_choir(original, () => {
     untidy = original.replace("title: ", "Title:")
     write_file("shared/choir.txt", untidy)
     expect edit_as("ann", "wait 60").exit_code == 0 and shared() == untidy
@@ -334,8 +331,7 @@ test "opening the file only rewrites it if a piece has no id" with scenarios {
 }
 
 test "a title in the shared file can't control the terminal" with scenarios {
-  with_choir(() => {
-    write_file("shared/choir.txt", original.replace("verum", "\u{1b}[8mverum"))
+  with_choir(original.replace("verum", "\u{1b}[8mverum"), () => {
     ann = run_command(command("ann", "Bird>Byrd"), has_terminal: true)
     printed = ann.stdout + ann.stderr
     expect printed.contains("verum (composer)") and not printed.contains("\u{1b}")
@@ -343,7 +339,7 @@ test "a title in the shared file can't control the terminal" with scenarios {
 }
 
 test "deleting most of the pieces has to be confirmed" with scenarios {
-  with_choir(() => {
+  with_choir(original, () => {
     expect edit_as("ann", "{original}>").exit_code == 1 and shared() == original
     expect edit_as("ben", "{original}>", "s\n").exit_code == 0 and shared() == ""
   })
@@ -360,7 +356,7 @@ fn ann_is_interrupted(script: Str, signal: unix.SignalKind = :kill) {
 const offered = "You have an unfinished draft of this file"
 
 test "after a crash or a closed terminal, the draft is offered back and merged" with scenarios {
-  with_choir(() => {
+  with_choir(original, () => {
     ann_is_interrupted("Bird>Byrd", each(:kill, :hup, :term))
     ben_saves("Ave verum>Ave verum corpus")
     _ = tasks.sleep(3h)
@@ -374,7 +370,7 @@ test "after a crash or a closed terminal, the draft is offered back and merged" 
 }
 
 test "a draft that was left with a half-typed line is offered back" with scenarios {
-  with_choir(() => {
+  with_choir(original, () => {
     ann_is_interrupted("Locus>Os;composer: Bird>compos")
     later = edit_as("ann", "wait 60", "l\n")
     expect later.stderr.starts_with("{offered}, from a moment ago.\n  Line 11 of the draft: ")
@@ -385,7 +381,7 @@ test "a draft that was left with a half-typed line is offered back" with scenari
 }
 
 test "a draft is offered back however little it changes" with scenarios {
-  with_choir(() => {
+  with_choir(original, () => {
     (before, after) = each(
       ("{original}", "{ave}\n{locus}"),
       ("title: Ave verum\ncomposer: Bird\n", "composer: Bird\ntitle: Ave verum\n"),
@@ -401,7 +397,7 @@ test "a draft is offered back however little it changes" with scenarios {
 }
 
 test "a draft is offered back unless all of it is in the shared file" with scenarios {
-  with_choir(() => {
+  with_choir(original, () => {
     anns = "Bird>Byrd;Locus>Os"
     ann_is_interrupted(anns)
     bens = each("Bird>Byrd", "Bird>W. Byrd;Locus>Os", "{ave}>;Locus>Os", "{anns}")
@@ -411,8 +407,7 @@ test "a draft is offered back unless all of it is in the shared file" with scena
 }
 
 test "a sort that someone else's sort contradicts is offered back" with scenarios {
-  with_choir(() => {
-    write_file("shared/choir.txt", "{original}\n{mass}")
+  with_choir("{original}\n{mass}", () => {
     ann_is_interrupted(ann_sorts)
     ben_saves(ben_sorts)
     expect edit_as("ann", "wait 60", "s\ny\n").stderr.starts_with(offered)
@@ -421,7 +416,7 @@ test "a sort that someone else's sort contradicts is offered back" with scenario
 }
 
 test "a draft keeps being offered until it's saved or discarded" with scenarios {
-  with_choir(() => {
+  with_choir(original, () => {
     ann_is_interrupted("Bird>Byrd")
     expect edit_as("ann", "wait 60", each("", "l\n", "d\n")).stderr.starts_with(offered)
     answer = each("save", "discard")
@@ -433,7 +428,7 @@ test "a draft keeps being offered until it's saved or discarded" with scenarios 
 }
 
 test "a disagreement that was put off is offered back once" with scenarios {
-  with_choir(() => {
+  with_choir(original, () => {
     expect ann_edits("Bird>Byrd;wait 600", "l\n", () => ben_saves("Bird>W. Byrd")).exit_code == 1
     ann = edit_as("ann", "keep mine", "e\n")
     expect ann.exit_code == 0 and ann.stderr.count(offered) == 1
@@ -442,7 +437,7 @@ test "a disagreement that was put off is offered back once" with scenarios {
 }
 
 test "an untouched draft is only offered if the editor rescued something" with scenarios {
-  with_choir(() => {
+  with_choir(original, () => {
     script = each("", "swap")
     ann_is_interrupted(script)
     expect edit_as("ann", "wait 60").stderr.contains("repertoire.txt.swp") == (script == "swap")
@@ -450,7 +445,7 @@ test "an untouched draft is only offered if the editor rescued something" with s
 }
 
 test "a draft that the editor had moved to its usual backup is offered back" with scenarios {
-  with_choir(() => {
+  with_choir(original, () => {
     ann_is_interrupted("Bird>Byrd;back up")
     expect edit_as("ann", "wait 60", "s\n").stderr.starts_with(offered)
     expect shared() == original.replace("Bird", "Byrd")
@@ -458,7 +453,7 @@ test "a draft that the editor had moved to its usual backup is offered back" wit
 }
 
 test "a draft that the editor had moved elsewhere is named, and can be put back" with scenarios {
-  with_choir(() => {
+  with_choir(original, () => {
     ann_is_interrupted("Bird>Byrd;hide")
     name = anns_drafts()[0]
     draft: Path = "{state_folder}/{name}/repertoire.txt"
@@ -472,7 +467,7 @@ test "a draft that the editor had moved elsewhere is named, and can be put back"
 
 test "a late save isn't forgotten if its editor is interrupted while it has the copy aside"
     with scenarios {
-  with_choir(() => {
+  with_choir(original, () => {
     expect edit_as("ann", "Bird>Byrd").exit_code == 0
     name = anns_drafts()[0]
     save_in_window(name, "Locus>Os")
@@ -487,7 +482,7 @@ test "a late save isn't forgotten if its editor is interrupted while it has the 
 
 test "a copy that was moved aside is named, though it's older than the draft's last save"
     with scenarios {
-  with_choir(() => {
+  with_choir(original, () => {
     draft: Path = "{state_folder}/{draft_at(:saved)}/repertoire.txt"
     main_host().run_function(() => io.rename(draft, "{draft}.old") catch e { panic("{e}") })
     expect edit_as("ann", "wait 60").stderr.contains("  {draft}.old\n")
@@ -511,7 +506,7 @@ fn draft_at(stage: Stage) -> Text {
 
 test "wherever an editor leaves new work, and however far the draft had got, it's named and kept"
     with scenarios {
-  with_choir(() => {
+  with_choir(original, () => {
     draft: Path = "{state_folder}/{draft_at(each(Stage.all))}/repertoire.txt"
     _ = tasks.sleep(1m)
     rescue = "{draft}" + each(".swp", ".old")
@@ -527,7 +522,7 @@ test "wherever an editor leaves new work, and however far the draft had got, it'
 }
 
 test "a draft that's open in another terminal isn't offered" with scenarios {
-  with_choir(() => {
+  with_choir(original, () => {
     first = ann_edits("Bird>Byrd;wait 600", "", () => {
       expect edit_as("ann", "Locus>Os").stderr == "Saved.\n  changed Os iste (title)\n"
     })
@@ -538,7 +533,7 @@ test "a draft that's open in another terminal isn't offered" with scenarios {
 }
 
 test "a draft of another file is mentioned, and never merged into this one" with scenarios {
-  with_choir(() => {
+  with_choir(original, () => {
     ann_is_interrupted("Bird>Byrd")
     write_file("shared/youth.txt", original)
     ann = run_command("HOME=/home/ann SCRIPT='wait 60' shared/youth.txt", input: "s\n")
@@ -560,7 +555,7 @@ fn save_in_window(name: Str, step: Str) {
 }
 
 test "an editor that returns at once is waited for, and blocks nobody" with scenarios {
-  with_choir(() => {
+  with_choir(original, () => {
     ann = start_command(command("ann", ""))
     _ = tasks.sleep(1h)
     expect ann.stderr().starts_with("Your editor returned at once.")
@@ -574,14 +569,14 @@ test "an editor that returns at once is waited for, and blocks nobody" with scen
 }
 
 test "only an editor that returns within three seconds is waited for" with scenarios {
-  with_choir(() => {
+  with_choir(original, () => {
     expect edit_as("ann", "wait 2").stderr.starts_with("Your editor returned at once.")
     expect edit_as("ann", "wait 4") == CommandResult { stderr: "No changes to save.\n" }
   })
 }
 
 test "a save after the program has ended is offered, and brings only what's new" with scenarios {
-  with_choir(() => {
+  with_choir(original, () => {
     expect edit_as("ann", "Bird>Byrd;id: a>id: a\n\ntitle: Mass").exit_code == 0
     ben_saves("Byrd>William Byrd;title: Mass>title: Mass in G")
     before = shared()
@@ -594,7 +589,7 @@ test "a save after the program has ended is offered, and brings only what's new"
 
 test "a new piece that's corrected in a window that stayed open is still the same piece"
     with scenarios {
-  with_choir(() => {
+  with_choir(original, () => {
     expect edit_as("ann", "id: a>id: a\n\n{new_piece}").exit_code == 0
     ben_saves("voices>borrowed: Cy\nvoices")
     before = shared()
@@ -608,7 +603,7 @@ test "a new piece that's corrected in a window that stayed open is still the sam
 
 test "any late edit to a new piece merges with any other, however often it was saved before"
     with scenarios {
-  with_choir(() => {
+  with_choir(original, () => {
     (anns, bens) = (each(Edit.all), each(Edit.all))
 
     // Ann may take several saves to get the piece right, and ends up changing all of it.
@@ -631,7 +626,7 @@ test "any late edit to a new piece merges with any other, however often it was s
 
 test "every unfinished draft is offered, and a damaged one is kept and hides no other"
     with scenarios {
-  with_choir(() => {
+  with_choir(original, () => {
     _ = tasks.map(["Bird>Byrd", "Locus>Os", "verum>Maria"], script => ann_is_interrupted(script))
     folder = "{state_folder}/{anns_drafts()[each(0..3)]}"
     text = read_file("{folder}/repertoire.txt")
@@ -650,7 +645,7 @@ test "every unfinished draft is offered, and a damaged one is kept and hides no 
 }
 
 test "a draft is offered back however the file is named" with scenarios {
-  with_choir(() => {
+  with_choir(original, () => {
     ann_is_interrupted("Bird>Byrd")
     path = each("./shared/choir.txt", "/here/shared/choir.txt")
     expect run_command("HOME=/home/ann {path}", input: "s\n").stderr.starts_with(offered)
@@ -659,7 +654,7 @@ test "a draft is offered back however the file is named" with scenarios {
 }
 
 test "drafts are kept in XDG_STATE_HOME if it's set" with scenarios {
-  with_choir(() => {
+  with_choir(original, () => {
     expect run_command("XDG_STATE_HOME=/state {command("ann", "Bird>Byrd;exit 1")}").exit_code == 1
     ann = run_command("XDG_STATE_HOME=/state {command("elsewhere", "")}", input: "s\n")
     expect ann.stderr.starts_with(offered) and shared() == original.replace("Bird", "Byrd")
@@ -668,7 +663,7 @@ test "drafts are kept in XDG_STATE_HOME if it's set" with scenarios {
 
 test "a saved draft doesn't come back, after a power cut or for its editor's backup"
     with scenarios {
-  with_choir(() => {
+  with_choir(original, () => {
     expect edit_as("ann", "Bird>Byrd;swap").exit_code == 0
     scenarios.power_loss()
     ben_saves("Byrd>Bird")
@@ -677,7 +672,7 @@ test "a saved draft doesn't come back, after a power cut or for its editor's bac
 }
 
 test "old drafts are cleared away, unless they have work in them" with scenarios {
-  with_choir(() => {
+  with_choir(original, () => {
     ann_is_interrupted("Bird>Byrd")
     unfinished = anns_drafts()[0]
     expect edit_as("ann", "Locus>Os", "l\n").exit_code == 0
@@ -691,7 +686,7 @@ test "old drafts are cleared away, unless they have work in them" with scenarios
 }
 
 test "a draft's age counts from its last save, even one that was made in place" with scenarios {
-  with_choir(() => {
+  with_choir(original, () => {
     expect edit_as("ann", "Bird>Byrd").exit_code == 0
     name = anns_drafts()[0]
     draft: Path = "{state_folder}/{name}/repertoire.txt"
@@ -715,7 +710,7 @@ test "a draft's age counts from its last save, even one that was made in place" 
 
 test "whatever fails, what the editor saved gets into the file, and only once" with scenarios {
   set_time_limit(120s)
-  with_choir(() => {
+  with_choir(original, () => {
     ann = simulate(() => edit_as("ann", "id: a>shelf: 4\nid: a\n\ntitle: Mass;report"))
     is_complete = shared().contains("Mass")
     expect is_complete or (shared() == original and ann.exit_code != 0)
@@ -735,7 +730,7 @@ test "whatever fails, what the editor saved gets into the file, and only once" w
 test "whatever fails as the editor saves by way of a backup, its earlier save can be shared"
     with scenarios {
   set_time_limit(120s)
-  with_choir(() => {
+  with_choir(original, () => {
     ann = simulate(() => edit_as("ann", "Bird>Byrd;report;back up;rewrite"))
     expect edit_as("ann", "wait 60", "s\n").exit_code == 0
     if ann.stdout == "written" { expect shared() == original.replace("Bird", "Byrd") }
@@ -743,7 +738,7 @@ test "whatever fails as the editor saves by way of a backup, its earlier save ca
 }
 
 test "wherever an editor fails in such a save, the same run can go on" with scenarios {
-  with_choir(() => {
+  with_choir(original, () => {
     script = "if Bird;Bird>Byrd;{each("back up", "back up;rewrite")};exit 1"
     expect edit_as("ann", script, each("s\n", "e\ns\n")).exit_code == 0
     expect shared() == original.replace("Bird", "Byrd")
@@ -753,7 +748,7 @@ test "wherever an editor fails in such a save, the same run can go on" with scen
 test "whatever fails as a piece is added, editing it afterward doesn't add it twice"
     with scenarios {
   set_time_limit(120s)
-  with_choir(() => {
+  with_choir(original, () => {
     ann_is_interrupted("id: a>id: a\n\n{new_piece}")
     name = anns_drafts()[0]
     _ = simulate(() => edit_as("ann", "wait 60", "s\n"))
@@ -767,7 +762,7 @@ test "whatever fails as a piece is added, editing it afterward doesn't add it tw
 
 test "whatever fails in a late save, a new piece keeps its id" with scenarios {
   set_time_limit(120s)
-  with_choir(() => {
+  with_choir(original, () => {
     expect edit_as("ann", "id: a>id: a\n\n{new_piece}").exit_code == 0
     (name, before) = (anns_drafts()[0], shared())
     save_in_window(name, Edit.retitle.step)
@@ -782,7 +777,7 @@ test "whatever fails in a late save, a new piece keeps its id" with scenarios {
 
 test "whatever fails during a disagreement, neither librarian's work is lost" with scenarios {
   set_time_limit(120s)
-  with_choir(() => {
+  with_choir(original, () => {
     ann_is_interrupted("Bird>Byrd;Locus>Os")
     ben_saves("Bird>W. Byrd;Bruckner>A. Bruckner")
     bens = shared()
@@ -796,7 +791,7 @@ test "whatever fails during a disagreement, neither librarian's work is lost" wi
 
 test "whatever fails while a draft is discarded, it's gone or it's offered whole" with scenarios {
   set_time_limit(120s)
-  with_choir(() => {
+  with_choir(original, () => {
     ann_is_interrupted(each("Bird>Byrd", "Bird>Byrd;swap"))
     _ = simulate(() => edit_as("ann", "wait 60", "discard\n"))
     next = edit_as("ann", "wait 60", "s\n")
@@ -811,7 +806,7 @@ test "whatever fails while a draft is discarded, it's gone or it's offered whole
 test "whatever fails while a finished draft is cleared away, it isn't heard of again"
     with scenarios {
   set_time_limit(120s)
-  with_choir(() => {
+  with_choir(original, () => {
     expect edit_as("ann", "id: a>id: a\n\n{new_piece};swap").exit_code == 0
     scenarios.move_clock(24h * 31)
     _ = simulate(() => edit_as("ann", "wait 60"))
@@ -821,7 +816,7 @@ test "whatever fails while a finished draft is cleared away, it isn't heard of a
 
 test "librarians who save at the same moment all get their changes in" with scenarios {
   set_time_limit(120s)
-  with_choir(() => {
+  with_choir(original, () => {
     edits = [("ann", "Bird>Byrd"), ("ben", "Locus>Os"), ("cy", "verum>Maria")]
     results = simulate(only: [], () => tasks.map(edits, ((name, script)) => edit_as(name, script)))
     expect results.all(result => result.exit_code == 0)
@@ -849,7 +844,7 @@ fn ann_resumes(script: Str, answers: Str, meanwhile: concurrent fn()) -> Command
 
 test "a save that lands at any point of someone's disagreement isn't undone" with scenarios {
   set_time_limit(120s)
-  with_choir(() => {
+  with_choir(original, () => {
     ann_is_interrupted("Bird>Byrd")
     ben_saves("Bird>W. Byrd")
     ann = ann_resumes("keep mine", "s\ne\n", () => ben_saves("Locus>Os")) else return
@@ -862,7 +857,7 @@ test "what an open window saves at any point of a save is in the file or offered
     with scenarios {
   set_time_limit(120s)
   run_as_written()  // The shorter tests run the same code on damaged files.
-  with_choir(() => {
+  with_choir(original, () => {
     ann_is_interrupted("Bird>Byrd")
     name = anns_drafts()[0]
 
@@ -889,7 +884,7 @@ fn hold_lock(time: Duration) {
 }
 
 test "a save waits 30 seconds for the lock, and can then be tried again" with scenarios {
-  with_choir(() => {
+  with_choir(original, () => {
     (_, ann) = tasks.all(
       () => hold_lock(1h),
       () => {
@@ -909,7 +904,7 @@ test "a save waits 30 seconds for the lock, and can then be tried again" with sc
 }
 
 test "what an open window saves during the wait for the lock is offered back" with scenarios {
-  with_choir(() => {
+  with_choir(original, () => {
     (_, ann) = tasks.all(
       () => hold_lock(20s),
       () => {
@@ -929,7 +924,7 @@ test "what an open window saves during the wait for the lock is offered back" wi
 
 test "a power cut after the editor exits loses nothing, though the editor didn't sync"
     with scenarios {
-  with_choir(() => {
+  with_choir(original, () => {
     // The first stops at a question before the save, and the second at one in it.
     script = each("Bird>Byrd;exit 1", "Bird>Byrd;Locus>Locus\nhalf typed")
     ann = start_command(command("ann", "no sync;{script}"))
@@ -953,7 +948,7 @@ fn save_unsynced(name: Str, before: Str, after: Str) {
 }
 
 test "a power cut after a window's changes were saved doesn't offer to undo them" with scenarios {
-  with_choir(() => {
+  with_choir(original, () => {
     ann = start_command(command("ann", ""))
     _ = tasks.sleep(1m)
     save_unsynced(anns_drafts()[0], "Bird", "Byrd")
@@ -967,7 +962,7 @@ test "a power cut after a window's changes were saved doesn't offer to undo them
 }
 
 test "a power cut doesn't lose a window's draft that was kept for later" with scenarios {
-  with_choir(() => {
+  with_choir(original, () => {
     ann = start_command(command("ann", ""))
     _ = tasks.sleep(1m)
     save_unsynced(anns_drafts()[0], "Bird", "Byrd")
@@ -982,7 +977,7 @@ test "a power cut doesn't lose a window's draft that was kept for later" with sc
 
 test "a draft isn't done with while a power cut could still undo its save" with scenarios {
   set_time_limit(120s)
-  with_choir(() => {
+  with_choir(original, () => {
     ann_is_interrupted("Bird>Byrd")
     _ = simulate(() => edit_as("ann", "wait 60", "s\n"))
     expect edit_as("ann", "wait 60", "l\n").exit_code == 0
@@ -996,13 +991,6 @@ test "a draft isn't done with while a power cut could still undo its save" with 
 const lamb = "title: The Lamb\ncomposer: Tavener\nid: c\n"
 const zadok = "title: Zadok\ncomposer: Handel\nid: d\n"
 const four_pieces = "{ave}\n{locus}\n{lamb}\n{zadok}"
-
-fn with_four_pieces(scene: fn()) {
-  with_choir(() => {
-    write_file("shared/choir.txt", four_pieces)
-    scene()
-  })
-}
 
 // Drafts are named by their date, so this has the next one come before or after those so far.
 fn vary_order_of_drafts() { scenarios.move_clock(24h * each(-2, 2)) }
@@ -1019,7 +1007,7 @@ fn ann_puts_off_a_disagreement(change: Str) -> Text {
 }
 
 test "an undo in the old window is offered once the disagreement is settled" with scenarios {
-  with_four_pieces(() => {
+  with_choir(four_pieces, () => {
     save_in_window(ann_puts_off_a_disagreement("\n{zadok}>"), "{lamb}>{lamb}\n{zadok}")
     ann = edit_as("ann", "keep theirs", "e\ns\n")
     expect ann.exit_code == 0 and ann.stderr.contains(" ago.\n  added Zadok\n")
@@ -1028,7 +1016,7 @@ test "an undo in the old window is offered once the disagreement is settled" wit
 }
 
 test "a save in the old window is offered once the disagreement is discarded" with scenarios {
-  with_four_pieces(() => {
+  with_choir(four_pieces, () => {
     save_in_window(ann_puts_off_a_disagreement("\n{zadok}>"), "id: c>shelf: 3\nid: c")
     ann = edit_as("ann", "", "discard\ns\n")
     expect ann.exit_code == 0 and ann.stderr.contains(" ago.\n  changed The Lamb (shelf)\n")
@@ -1049,7 +1037,7 @@ const regrets: List<(Text, Text)> = [
 test "any undo outlasts the disagreements, however many rounds they take and however they end"
     with scenarios {
   set_time_limit(120s)
-  with_four_pieces(() => {
+  with_choir(four_pieces, () => {
     (change, undo) = each(regrets)
     var window = ann_puts_off_a_disagreement(change)
     if each(false, true) {
@@ -1074,7 +1062,7 @@ test "any undo outlasts the disagreements, however many rounds they take and how
 }
 
 test "an undo waits while the disagreements are open in another terminal" with scenarios {
-  with_four_pieces(() => {
+  with_choir(four_pieces, () => {
     window = ann_puts_off_a_disagreement("Handel>Haydn")
     _ = ann_edits("wait 600;keep theirs", "e\nl\n", () => {
       save_in_window(window, "Haydn>Handel")
@@ -1088,7 +1076,7 @@ test "an undo waits while the disagreements are open in another terminal" with s
 
 test "the old window's draft isn't cleared away while its disagreements are unsettled"
     with scenarios {
-  with_four_pieces(() => {
+  with_choir(four_pieces, () => {
     window = ann_puts_off_a_disagreement("Handel>Haydn")
     scenarios.move_clock(24h * 40)
     expect edit_as("ann", "wait 60", "l\n").exit_code == 0 and anns_drafts().has(window)
@@ -1097,7 +1085,7 @@ test "the old window's draft isn't cleared away while its disagreements are unse
 
 test "whatever fails in a save, an undo in the window afterward isn't lost" with scenarios {
   set_time_limit(120s)
-  with_four_pieces(() => {
+  with_choir(four_pieces, () => {
     (change, undo) = regrets[0]
     ann_is_interrupted(change)
     window = anns_drafts()[0]
@@ -1112,7 +1100,7 @@ test "whatever fails in a save, an undo in the window afterward isn't lost" with
 test "whatever fails as a disagreement is written out, an undo afterward isn't lost"
     with scenarios {
   set_time_limit(120s)
-  with_four_pieces(() => {
+  with_choir(four_pieces, () => {
     ann_is_interrupted("Handel>Haydn;Bird>Byrd")
     window = anns_drafts()[0]
     ben_saves("Bird>William Byrd")
@@ -1126,7 +1114,7 @@ test "whatever fails as a disagreement is written out, an undo afterward isn't l
 
 test "if a save is said to have failed, an undo in the same run isn't lost" with scenarios {
   set_time_limit(120s)
-  with_four_pieces(() => {
+  with_choir(four_pieces, () => {
     ann_is_interrupted("Handel>Haydn")
     ann = simulate(() => edit_as("ann", "if Haydn;Haydn>Handel;report", "s\ne\n"))
     expect edit_as("ann", "wait 60", "s\n").exit_code == 0
@@ -1166,7 +1154,7 @@ fn ann_adds_gloria(path: Str, meanwhile: concurrent fn()) -> CommandResult {
 
 test "a save goes to the file that the draft began from, wherever the link leads now"
     with scenarios {
-  with_four_pieces(() => {
+  with_choir(four_pieces, () => {
     write_file("shared/other.txt", mass)
     point("current.txt", "/here/shared/choir.txt")
     ann = ann_adds_gloria("current.txt", () => point("current.txt", "/here/shared/other.txt"))
@@ -1180,7 +1168,7 @@ test "a save goes to the file that the draft began from, wherever the link leads
 
 test "whichever name on the way to the file comes to lead elsewhere, no other file gets the save"
     with scenarios {
-  with_four_pieces(() => {
+  with_choir(four_pieces, () => {
     write_file("youth/choir.txt", four_pieces)
     point("season", "/here/shared")
     point("latest.txt", "/here/season/choir.txt")
@@ -1226,7 +1214,7 @@ fn was_offered_for(ann: CommandResult, file: Str) -> Bool {
 
 test "a draft whose file was renamed is offered for the new name, and Enter keeps it"
     with scenarios {
-  with_four_pieces(() => {
+  with_choir(four_pieces, () => {
     ann_is_interrupted("Bird>Byrd")
     draft = "{state_folder}/{anns_drafts()[0]}/repertoire.txt"
     rename_choir()
@@ -1247,7 +1235,7 @@ test "a draft whose file was renamed is offered for the new name, and Enter keep
 }
 
 test "a draft whose file was copied is only offered for its own" with scenarios {
-  with_four_pieces(() => {
+  with_choir(four_pieces, () => {
     ann_is_interrupted("Bird>Byrd")
     write_file("shared/library.txt", four_pieces)
     ann = ann_opens("shared/library.txt", "wait 60", "s\n")
@@ -1279,7 +1267,7 @@ fn depart(how: Departure) {
 
 test "however its file went, a draft only becomes another file's if the librarian chooses that"
     with scenarios {
-  with_four_pieces(() => {
+  with_choir(four_pieces, () => {
     ann_is_interrupted("Bird>Byrd")
     how = each(Departure.all)
     depart(how)
@@ -1299,7 +1287,7 @@ test "however its file went, a draft only becomes another file's if the libraria
 
 test "a draft whose file is gone isn't done with just because another file has its changes"
     with scenarios {
-  with_four_pieces(() => {
+  with_choir(four_pieces, () => {
     ann_is_interrupted("Bird>Byrd")
     rename_choir()
     write_file("shared/youth.txt", four_pieces.replace("Bird", "Byrd"))
@@ -1309,7 +1297,7 @@ test "a draft whose file is gone isn't done with just because another file has i
 }
 
 test "a draft can't become that of a file that isn't a repertoire" with scenarios {
-  with_four_pieces(() => {
+  with_choir(four_pieces, () => {
     ann_is_interrupted("Bird>Byrd")
     rename_choir()
     write_file("shared/minutes.txt", "scribble")
@@ -1319,7 +1307,7 @@ test "a draft can't become that of a file that isn't a repertoire" with scenario
 }
 
 test "an undo still waits behind its disagreements after the file is renamed" with scenarios {
-  with_four_pieces(() => {
+  with_choir(four_pieces, () => {
     save_in_window(ann_puts_off_a_disagreement("Handel>Haydn"), "Haydn>Handel")
     rename_choir()
     ann = ann_opens("shared/library.txt", "keep theirs", "e\ns\n")
@@ -1329,7 +1317,7 @@ test "an undo still waits behind its disagreements after the file is renamed" wi
 }
 
 test "a missing file's draft is named however the file is, and no other file's is" with scenarios {
-  with_four_pieces(() => {
+  with_choir(four_pieces, () => {
     point("current.txt", each("shared/choir.txt", "/here/shared/choir.txt"))
     point("season", "shared")
     ann_is_interrupted("Bird>Byrd")
@@ -1356,7 +1344,7 @@ fn listed_in_offer() -> List<Text> {
 
 test "a draft with a half-typed line is offered with its other changes, and can't be saved"
     with scenarios {
-  with_four_pieces(() => {
+  with_choir(four_pieces, () => {
     ann_is_interrupted("Bird>Byrd;{add_gloria};id: b>compo\nid: b")
     mistake = "expected `field: value`. For a remark, write `note: ...`."
     expect listed_in_offer()
@@ -1370,7 +1358,7 @@ test "a draft with a half-typed line is offered with its other changes, and can'
 
 test "a draft of disagreements is offered with what's disputed, and its other changes"
     with scenarios {
-  with_four_pieces(() => {
+  with_choir(four_pieces, () => {
     _ = ann_puts_off_a_disagreement(add_gloria)
     expect listed_in_offer()[1..] == ["still disputed: Ave verum", "added Gloria"]
   })
@@ -1378,7 +1366,7 @@ test "a draft of disagreements is offered with what's disputed, and its other ch
 
 test "however a line is spoiled, the other changes are listed, and only real deletions"
     with scenarios {
-  with_four_pieces(() => {
+  with_choir(four_pieces, () => {
     ann_is_interrupted("")
     text = "title: Gloria\n\n{ave}\n{locus}\n{lamb}"
     var lines = text.lines().map(line => copy line.bytes)
@@ -1408,22 +1396,21 @@ test "however a line is spoiled, the other changes are listed, and only real del
 }
 
 test "a piece that may be in the unreadable part isn't called deleted" with scenarios {
-  with_four_pieces(() => {
+  with_choir(four_pieces, () => {
     ann_is_interrupted("\n{locus}>{each("\ntitle: Os\nid b\n", "\ntitl\n", "title Locus\nid b\n")}")
     expect listed_in_offer()[1..] == ["can't find Locus iste, which may be in an unreadable part"]
   })
 }
 
 test "every change beside a mistake is listed, however many there are" with scenarios {
-  with_choir(() => {
-    write_file("shared/choir.txt", "{locus}\n" + "{new_piece}\n".repeat(25))
+  with_choir("{locus}\n" + "{new_piece}\n".repeat(25), () => {
     ann_is_interrupted("Hayden>Haydn;Bruckner>Bruckner\ncompo")
     expect listed_in_offer()[1..] == List.filled(25, "changed Mass (composer)")
   })
 }
 
 test "each kind of disagreement is named until it's settled, and hides no deletion" with scenarios {
-  with_four_pieces(() => {
+  with_choir(four_pieces, () => {
     (anns, bens, title) = each(
       ("Bruckner>A. Bruckner", "Bruckner>Anton", "Locus iste"),
       ("Locus>Os", "Locus>Hic", "Os iste / Hic iste"),
@@ -1446,7 +1433,7 @@ test "each kind of disagreement is named until it's settled, and hides no deleti
 }
 
 test "what a window saves while its draft is on offer isn't discarded unseen" with scenarios {
-  with_four_pieces(() => {
+  with_choir(four_pieces, () => {
     ann_is_interrupted("Bird>Byrd")
     ann = start_command(command("ann", "wait 60"))
     _ = tasks.sleep(1m)
@@ -1482,13 +1469,6 @@ const library = """
 
   """
 
-fn with_library(scene: fn()) {
-  with_choir(() => {
-    write_file("shared/choir.txt", library)
-    scene()
-  })
-}
-
 fn desk(options: Str) -> CommandResult { run_command("HOME=/home/ann shared/choir.txt {options}") }
 
 fn expect_prints(options: Str, lines: Str) {
@@ -1506,7 +1486,7 @@ const all_loans = """
   """
 
 test "loans are listed by piece, or for one borrower" with scenarios {
-  with_library(() => {
+  with_choir(library, () => {
     edit_by_hand("id: d\n>")
     before = shared()
     expect_prints("--loans", all_loans)
@@ -1517,7 +1497,7 @@ test "loans are listed by piece, or for one borrower" with scenarios {
 }
 
 test "listing loans doesn't wait for the lock" with scenarios {
-  with_library(() => {
+  with_choir(library, () => {
     _ = tasks.all(
       () => hold_lock(1h),
       () => {
@@ -1531,15 +1511,14 @@ test "listing loans doesn't wait for the lock" with scenarios {
 }
 
 test "a piece with only uncounted loans is listed, and can't control the terminal" with scenarios {
-  with_library(() => {
-    write_file("shared/choir.txt", "title: A\u{1b}\nborrowed: B\u{1b}")
+  with_choir("title: A\u{1b}\nborrowed: B\u{1b}", () => {
     expect_prints("--loans", "A\u{fffd}: 0 out\n  not counted: B\u{fffd}")
   })
 }
 
 test "lending and returning leave one line, with the first one's place and spelling"
     with scenarios {
-  with_library(() => {
+  with_choir(library, () => {
     expect_prints("--lend a --to ann --copies 3", "Ave verum (Byrd): 6 out, 34 on the shelf")
     expect_prints("--return a --from Ben", "Ave verum (Byrd): 5 out, 35 on the shelf")
     expect_prints("--return 'the lamb' --from 'lee, jo' --copies 2", "The Lamb: 2 out")
@@ -1552,7 +1531,7 @@ test "lending and returning leave one line, with the first one's place and spell
 }
 
 test "a new borrower goes last, and returning everything leaves no line" with scenarios {
-  with_library(() => {
+  with_choir(library, () => {
     (id, lent) = each(("c", "The Lamb: 10003 out"), ("d", "Zadok: 9999 out"))
     expect_prints("--lend {id} --to ' Al, 2 ' --copies 9999", lent)
     expect shared() == library.replace("id: {id}", "borrowed: Al, 2, 9999 copies\nid: {id}")
@@ -1561,7 +1540,7 @@ test "a new borrower goes last, and returning everything leaves no line" with sc
 }
 
 test "a refusal says why, and leaves the file unchanged to the byte" with scenarios {
-  with_library(() => {
+  with_choir(library, () => {
     (options, why) = each(
       ("--lend 'Ave verum' --to Cy", "\n  Ave verum (Byrd), id: a\n  Ave verum (Mozart), id: m\n"),
       ("--lend m --to Cy --copies 6", "5 on the shelf"),
@@ -1602,7 +1581,7 @@ test "a refusal says why, and leaves the file unchanged to the byte" with scenar
 }
 
 test "an id comes before a title, and one that was only listed can be used" with scenarios {
-  with_library(() => {
+  with_choir(library, () => {
     edit_by_hand("id: d>id: d\n\ntitle: m\n\ntitle: Zadok\ncomposer: Handel")
     listed = desk("--lend zadok --to Cy").stderr.words().last() else panic("nothing was listed")
     expect_prints("--lend {listed} --to Cy", "Zadok (Handel): 1 out")
@@ -1611,7 +1590,7 @@ test "an id comes before a title, and one that was only listed can be used" with
 }
 
 test "a return can't leave more than a line can count" with scenarios {
-  with_library(() => {
+  with_choir(library, () => {
     edit_by_hand("id: d>borrowed: Cy, 9999\nborrowed: Cy, 2\nid: d")
     expect desk("--return d --from Cy --copies 1").exit_code == 2
     expect_prints("--return d --from Cy --copies 2", "Zadok: 9999 out")
@@ -1621,7 +1600,7 @@ test "a return can't leave more than a line can count" with scenarios {
 const loan_commands = ["--loans", "--lend a --to Cy", "--return a --from Ann"]
 
 test "the loan commands leave drafts alone" with scenarios {
-  with_library(() => {
+  with_choir(library, () => {
     ann_is_interrupted("Zadok>Zadok the Priest")
     before = anns_drafts()
     result = desk(each(loan_commands))
@@ -1631,7 +1610,7 @@ test "the loan commands leave drafts alone" with scenarios {
 }
 
 test "the loan commands refuse a file that's damaged or missing" with scenarios {
-  with_library(() => {
+  with_choir(library, () => {
     options = each(loan_commands)
     write_file("shared/choir.txt", "scribble")
     result = desk(options)
@@ -1643,7 +1622,7 @@ test "the loan commands refuse a file that's damaged or missing" with scenarios 
 
 test "a loan command counts once, wherever in it another one runs" with scenarios {
   set_time_limit(120s)
-  with_library(() => {
+  with_choir(library, () => {
     (first, second) = each(
       ("--lend m --to Cy --copies 3", "--lend m --to Di --copies 3"),
       ("--lend m --to Cy", "--lend m --to Cy"),
@@ -1656,7 +1635,7 @@ test "a loan command counts once, wherever in it another one runs" with scenario
 
 test "whatever fails in a lending, one that was saved doesn't pass for a refusal" with scenarios {
   set_time_limit(120s)
-  with_library(() => {
+  with_choir(library, () => {
     result = simulate(() => desk("--lend a --to Ann"))
     if shared() == library {
       expect result.exit_code != 0 and result.stdout == ""
@@ -1670,7 +1649,7 @@ test "whatever fails in a lending, one that was saved doesn't pass for a refusal
 fn someone_runs(options: Str) { expect desk(options).exit_code == 0 }
 
 test "a loan in the editor merges with a lending and a return" with scenarios {
-  with_library(() => {
+  with_choir(library, () => {
     retitle = "verum\ncomposer: Byrd>verum corpus\ncomposer: Byrd"
     ann = ann_edits("id: a>borrowed: Di, 4\nid: a;{retitle};wait 600", "", () => {
       someone_runs("--return a --from Ben")
@@ -1686,7 +1665,7 @@ test "a loan in the editor merges with a lending and a return" with scenarios {
 }
 
 test "a late save in an open window doesn't bring back a loan that was returned" with scenarios {
-  with_library(() => {
+  with_choir(library, () => {
     expect edit_as("ann", "id: a>borrowed: Di, 4\nid: a").exit_code == 0
     someone_runs("--return a --from Di")
     save_in_window(anns_drafts()[0], "id: a>borrowed: Ed, 1\nid: a")
@@ -1696,7 +1675,7 @@ test "a late save in an open window doesn't bring back a loan that was returned"
 }
 
 test "a disagreement about one loan shows only that one twice" with scenarios {
-  with_library(() => {
+  with_choir(library, () => {
     ann = ann_edits("Ann, 2>Ann, 3;wait 600", "l\n", () => {
       someone_runs("--return a --from Ann")
       someone_runs("--lend a --to Cy")
@@ -1724,7 +1703,7 @@ test "a disagreement about one loan shows only that one twice" with scenarios {
 }
 
 test "lending too many in the editor is saved with one warning" with scenarios {
-  with_library(() => {
+  with_choir(library, () => {
     ann = ann_edits("id: m>borrowed: Di, 3 copies\nid: m;wait 600", "", () => {
       someone_runs("--lend m --to Cy --copies 3")
     })
@@ -1740,7 +1719,7 @@ test "lending too many in the editor is saved with one warning" with scenarios {
 }
 
 test "a piece that's over its limit can be returned a copy at a time" with scenarios {
-  with_library(() => {
+  with_choir(library, () => {
     edit_by_hand("copies: 40>copies: 1")
     expect_prints("--return a --from Ann --copies 1", "Ave verum (Byrd): 2 out, but only 1 owned")
   })
@@ -1749,7 +1728,7 @@ test "a piece that's over its limit can be returned a copy at a time" with scena
 const byrds_borrowers = "  Ave verum (Byrd): Ann, 2 copies; Ben, 1 copy\n"
 
 test "deleting a piece with loans has to be confirmed, even after a crash" with scenarios {
-  with_library(() => {
+  with_choir(library, () => {
     ann = edit_as("ann", "drop Byrd;wait 60", each("", "\n"))
     expect ann.exit_code == 1 and ann.stderr.contains(byrds_borrowers) and shared() == library
     expect edit_as("ann", "", "s\n").exit_code == 1 and shared() == library
@@ -1758,15 +1737,14 @@ test "deleting a piece with loans has to be confirmed, even after a crash" with 
 }
 
 test "deleting a piece with no loans isn't a question" with scenarios {
-  with_library(() => {
+  with_choir(library, () => {
     if each(true, false) { edit_by_hand("id: d>borrowed: the basses\nid: d") }
     expect edit_as("ann", "drop Zadok") == CommandResult { stderr: "Saved.\n  deleted Zadok\n" }
   })
 }
 
 test "one question covers deleting most pieces, and names every borrower" with scenarios {
-  with_library(() => {
-    write_file("shared/choir.txt", "title: A\nborrowed: Cy, 1\n\n".repeat(12))
+  with_choir("title: A\nborrowed: Cy, 1\n\n".repeat(12), () => {
     ann = edit_as("ann", "drop Cy", "s\n")
     expect ann.exit_code == 0 and ann.stderr.count("  A: Cy, 1 copy\n") == 12 and shared() == ""
   })
@@ -1774,7 +1752,7 @@ test "one question covers deleting most pieces, and names every borrower" with s
 
 test "deleting a piece that was lent meanwhile is a disagreement, and is then confirmed"
     with scenarios {
-  with_library(() => {
+  with_choir(library, () => {
     ann = ann_edits(insisting("drop Zadok"), "e\n", () => someone_runs("--lend d --to Cy"))
     expect ann.exit_code == 1 and ann.stderr.contains("  Zadok: Cy, 1 copy\n")
     expect shared() == library.replace("id: d", "borrowed: Cy, 1 copy\nid: d")
@@ -1784,7 +1762,7 @@ test "deleting a piece that was lent meanwhile is a disagreement, and is then co
 test "whatever fails in saving a loan, it counts once beside a later lending, and can be undone"
     with scenarios {
   set_time_limit(120s)
-  with_library(() => {
+  with_choir(library, () => {
     dis = "borrowed: Di, 4\n"
     ann_is_interrupted("id: a>{dis}id: a")
     window = anns_drafts()[0]
@@ -1816,15 +1794,8 @@ const namesakes = """
 
   """
 
-fn with_namesakes(scene: fn()) {
-  with_choir(() => {
-    write_file("shared/choir.txt", namesakes)
-    scene()
-  })
-}
-
 test "nothing is asked if an id is given, or only one piece fits" with scenarios {
-  with_namesakes(() => {
+  with_choir(namesakes, () => {
     (options, line) = each(
       ("--return 'ave verum' --from Ann", "Ave verum (Byrd): 1 out, 39 on the shelf"),
       ("--lend m --to Cy", "Ave verum (Mozart): 3 out, 2 on the shelf"),
@@ -1836,7 +1807,7 @@ test "nothing is asked if an id is given, or only one piece fits" with scenarios
 }
 
 test "a return that no piece fits is refused without a question" with scenarios {
-  with_namesakes(() => {
+  with_choir(namesakes, () => {
     (piece, why) = each(
       ("'ave verum'", "Zoe has no copies of any piece with that title."),
       ("zadok", "Zoe has no copies of Zadok."),
@@ -1860,7 +1831,7 @@ const use_an_id = """
   """
 
 test "without a terminal, the pieces that fit are listed, and input picks none" with scenarios {
-  with_namesakes(() => {
+  with_choir(namesakes, () => {
     (options, stderr) = each(
       ("--lend 'ave verum' --to Cy", "{use_an_id}  AVE VERUM, id: e\n"),
       ("--return 'ave verum' --from ben", "{use_an_id}"),
@@ -1905,7 +1876,7 @@ fn expect_refuses(process: HostProcess, answer: Str, why: Str) {
 }
 
 test "a number picks the piece to lend, and nothing else changes" with scenarios {
-  with_namesakes(() => {
+  with_choir(namesakes, () => {
     asked = at_question("{lend_to_cy} --copies 2")
     expect screen(asked) == all_three + which_number
     expect_picks(asked, "2", "Ave verum (Mozart): 4 out, 1 on the shelf")
@@ -1914,7 +1885,7 @@ test "a number picks the piece to lend, and nothing else changes" with scenarios
 }
 
 test "any other answer repeats the question's last line" with scenarios {
-  with_namesakes(() => {
+  with_choir(namesakes, () => {
     asked = at_question(lend_to_cy)
     expect_picks(asked, "0\r4\rm\r 3 ", "AVE VERUM: 1 out")
     expect screen(asked) == all_three + which_number.repeat(4)
@@ -1923,7 +1894,7 @@ test "any other answer repeats the question's last line" with scenarios {
 }
 
 test "a blank answer, or the end of input, changes nothing" with scenarios {
-  with_namesakes(() => {
+  with_choir(namesakes, () => {
     // Any save would tidy this, and give it an id.
     edit_by_hand("title: Zadok\nid: d>Title:Zadok")
     before = shared()
@@ -1936,13 +1907,13 @@ test "a blank answer, or the end of input, changes nothing" with scenarios {
 }
 
 test "a refusal of the piece that was picked ends the command" with scenarios {
-  with_namesakes(() => {
+  with_choir(namesakes, () => {
     expect_refuses(at_question("{lend_to_cy} --copies 4"), "2", "3 on the shelf")
   })
 }
 
 test "a return only lists the pieces that the borrower has" with scenarios {
-  with_namesakes(() => {
+  with_choir(namesakes, () => {
     asked = at_question(return_from_ben)
     expect screen(asked) == bens_two + which_number
     expect_picks(asked, "2", "Ave verum (Mozart): 0 out, 5 on the shelf")
@@ -1951,7 +1922,7 @@ test "a return only lists the pieces that the borrower has" with scenarios {
 }
 
 test "piped input isn't asked, even if errors go to a terminal" with scenarios {
-  with_namesakes(() => {
+  with_choir(namesakes, () => {
     piped = start_command("shared/choir.txt {lend_to_cy}", piped_input: "2\n", has_terminal: true)
     expect piped.wait_for_exit(1s) == 2 and shared() == namesakes
     expect screen(piped) == "{use_an_id}  AVE VERUM, id: e\n"
@@ -1959,7 +1930,7 @@ test "piped input isn't asked, even if errors go to a terminal" with scenarios {
 }
 
 test "the question lists every piece that fits, and can't control the terminal" with scenarios {
-  with_namesakes(() => {
+  with_choir(namesakes, () => {
     glorias = List.filled_by(12, at => "title: Gloria\ncomposer: \u{1b}{at + 1}\nid: g{at + 1}\n")
     write_file("shared/choir.txt", glorias.join("\n"))
     asked = at_question("--lend gloria --to Cy")
@@ -1970,7 +1941,7 @@ test "the question lists every piece that fits, and can't control the terminal" 
 
 test "an open question blocks nobody, and its answer counts what was lent meanwhile"
     with scenarios {
-  with_namesakes(() => {
+  with_choir(namesakes, () => {
     [cy, di, ed] = ["Cy", "Di", "Ed"].map(name => at_question("--lend 'ave verum' --to {name}"))
       else panic("three were asked")
     someone_runs("--lend m --to Flo")
@@ -1982,7 +1953,7 @@ test "an open question blocks nobody, and its answer counts what was lent meanwh
 
 test "a number means the piece that was listed, however it's been moved or retitled"
     with scenarios {
-  with_namesakes(() => {
+  with_choir(namesakes, () => {
     asked = at_question(lend_to_cy)
     title = each("Ave verum", "Ave verum corpus")
     others = edited(namesakes, "drop Mozart")
@@ -1995,7 +1966,7 @@ test "a number means the piece that was listed, however it's been moved or retit
 
 test "no other piece stands in for a picked one that's gone, even with its id for a title"
     with scenarios {
-  with_namesakes(() => {
+  with_choir(namesakes, () => {
     asked = at_question(each([lend_to_cy, return_from_ben]))
     edit_by_hand("{mozart}>title: {each("m", "Ave verum")}\nborrowed: Ben, 1\nid: x\n")
     expect_refuses(asked, "2", "can't be found")
@@ -2003,7 +1974,7 @@ test "no other piece stands in for a picked one that's gone, even with its id fo
 }
 
 test "a picked loan that was returned meanwhile doesn't return the other one" with scenarios {
-  with_namesakes(() => {
+  with_choir(namesakes, () => {
     asked = at_question(return_from_ben)
     someone_runs("--return m --from Ben")
     expect_refuses(asked, "2", "ben has no copies of Ave verum (Mozart).")
@@ -2011,7 +1982,7 @@ test "a picked loan that was returned meanwhile doesn't return the other one" wi
 }
 
 test "a pick goes to the file that was listed, wherever the link leads now" with scenarios {
-  with_namesakes(() => {
+  with_choir(namesakes, () => {
     write_file("shared/other.txt", namesakes)
     point("shared/link.txt", "choir.txt")
     asked = at_question(lend_to_cy, "shared/link.txt")
@@ -2024,8 +1995,7 @@ test "a pick goes to the file that was listed, wherever the link leads now" with
 const twins = "title: Gloria\n\ntitle: Gloria\n"
 
 test "a piece with no id can be picked, even if a save gives it one meanwhile" with scenarios {
-  with_choir(() => {
-    write_file("shared/choir.txt", "{twins}\ntitle: Gloria\nkey: D\n\ntitle: Zadok")
+  with_choir("{twins}\ntitle: Gloria\nkey: D\n\ntitle: Zadok", () => {
     asked = at_question("--lend gloria --to Cy")
     edit_by_hand("key: D>key: G")
     if each(true, false) { someone_runs("--lend zadok --to Di") }
@@ -2037,8 +2007,7 @@ test "a piece with no id can be picked, even if a save gives it one meanwhile" w
 
 test "a pick doesn't pass to a twin with no id when the picked one is changed by hand"
     with scenarios {
-  with_choir(() => {
-    write_file("shared/choir.txt", twins)
+  with_choir(twins, () => {
     asked = at_question("--lend gloria --to Cy")
     edit_by_hand("Gloria\n\n>Gloria\ncomposer: Vivaldi\n\n")
     if each(true, false) {
@@ -2050,8 +2019,7 @@ test "a pick doesn't pass to a twin with no id when the picked one is changed by
 }
 
 test "a pick doesn't pass to a piece that's given the id of the deleted one" with scenarios {
-  with_choir(() => {
-    write_file("shared/choir.txt", "title: Gloria\n")
+  with_choir("title: Gloria\n", () => {
     someone_runs("--lend gloria --to Di")
     write_file("shared/choir.txt", "{shared()}\ntitle: Gloria\n")
     asked = at_question("--lend gloria --to Cy")
@@ -2101,7 +2069,7 @@ fn both_sides(mine: Str, theirs: Str) -> Text {
 const annes_loan = "borrowed: Anne, 2 copies\n"
 
 test "respelling a loan that was returned meanwhile is a disagreement" with scenarios {
-  with_namesakes(() => {
+  with_choir(namesakes, () => {
     draft = ann_is_asked_about(respell_ann, () => someone_runs("--return a --from Ann"))
     expect draft.contains("{both_sides(annes_loan, "")}borrowed: Ben, 1 copy\nid: a")
     expect advice_in(draft).contains("Ann, 2 copies")
@@ -2113,7 +2081,7 @@ test "respelling a loan that was returned meanwhile is a disagreement" with scen
 }
 
 test "deleting a loan that was respelled meanwhile is a disagreement" with scenarios {
-  with_namesakes(() => {
+  with_choir(namesakes, () => {
     draft = ann_is_asked_about(delete_anns_loan, () => ben_saves(respell_ann))
     expect draft.contains(both_sides("", annes_loan)) and advice_in(draft).contains("Ann, 2 copies")
     ann_keeps(:mine)
@@ -2122,7 +2090,7 @@ test "deleting a loan that was respelled meanwhile is a disagreement" with scena
 }
 
 test "a loan that's respelled in two ways counts once, whichever is kept" with scenarios {
-  with_namesakes(() => {
+  with_choir(namesakes, () => {
     _ = ann_is_asked_about(respell_ann, () => ben_saves("Ann, 2>Ann Lee, 2"))
     (side, name) = each((Side.mine, "Anne"), (Side.theirs, "Ann Lee"))
     ann_keeps(side)
@@ -2136,7 +2104,7 @@ test "a loan that's respelled in two ways counts once, whichever is kept" with s
 }
 
 test "moving a loan that was returned meanwhile is a disagreement" with scenarios {
-  with_namesakes(() => {
+  with_choir(namesakes, () => {
     move = "{delete_anns_loan};id: m>{anns_loan}id: m"
     draft = ann_is_asked_about(move, () => someone_runs("--return a --from Ann"))
     expect draft.contains("borrowed: Ben, 2 copies\n{records.advice_mark}")
@@ -2146,7 +2114,7 @@ test "moving a loan that was returned meanwhile is a disagreement" with scenario
 }
 
 test "mending an uncounted loan that was deleted meanwhile is a disagreement" with scenarios {
-  with_namesakes(() => {
+  with_choir(namesakes, () => {
     edit_by_hand("Ann, 2>Ann 2")
     draft = ann_is_asked_about("Ann 2>Ann, 2", () => ben_saves("borrowed: Ann 2 copies\n>"))
     expect advice_in(draft).contains("Ann 2 copies")
@@ -2156,7 +2124,7 @@ test "mending an uncounted loan that was deleted meanwhile is a disagreement" wi
 }
 
 test "a loan that can't be one that we both took away isn't a question" with scenarios {
-  with_namesakes(() => {
+  with_choir(namesakes, () => {
     cys_loan = "borrowed: Cy, 1 copy\n"
     (anns, theirs, byrds, zadoks) = each(
       ("{delete_anns_loan};id: d>{cys_loan}id: d", "", "borrowed: Ben, 1 copy\n", "{cys_loan}"),
@@ -2184,7 +2152,7 @@ const respell_ben = "Ben, 1>Benny, 1"
 
 test "after a crash, a return doesn't pass for saved because someone respelled the loan"
     with scenarios {
-  with_namesakes(() => {
+  with_choir(namesakes, () => {
     ann_is_interrupted("{bens_loan}>")
     ben_saves(respell_ben)
     ann = edit_as("ann", "keep mine", "s\ne\n")
@@ -2196,7 +2164,7 @@ test "after a crash, a return doesn't pass for saved because someone respelled t
 test "whatever fails in saving a return, respelling the loan doesn't undo it unasked"
     with scenarios {
   set_time_limit(120s)
-  with_namesakes(() => {
+  with_choir(namesakes, () => {
     ann_is_interrupted("{bens_loan}>")
     _ = simulate(() => edit_as("ann", "wait 60", "s\n"))
     ben_saves("wait 60;{respell_ben}")
@@ -2207,7 +2175,7 @@ test "whatever fails in saving a return, respelling the loan doesn't undo it una
 
 test "whatever fails in saving a return, an undo isn't lost beside a later lending" with scenarios {
   set_time_limit(120s)
-  with_namesakes(() => {
+  with_choir(namesakes, () => {
     ann_is_interrupted("{bens_loan}>")
     window = anns_drafts()[0]
     _ = simulate(() => edit_as("ann", "wait 60", "s\n"))
@@ -2222,7 +2190,7 @@ test "whatever fails in saving a return, an undo isn't lost beside a later lendi
 }
 
 test "the offer and the save both give a changed loan's borrower and counts" with scenarios {
-  with_namesakes(() => {
+  with_choir(namesakes, () => {
     ann_is_interrupted("id: d>borrowed: Cy, 1 copy\nid: d;Ann, 2>Ann, 3")
     listed = """
         changed Ave verum (borrowed): Ann from 2 to 3
@@ -2235,8 +2203,7 @@ test "the offer and the save both give a changed loan's borrower and counts" wit
 }
 
 test "every list of changes has each changed loan, however much else has changed" with scenarios {
-  with_namesakes(() => {
-    write_file("shared/choir.txt", "{new_piece}\n".repeat(12) + namesakes)
+  with_choir("{new_piece}\n".repeat(12) + namesakes, () => {
     (change, line) = each(
       ("id: e>borrowed: Cy, 1\nborrowed: cy, 2\nid: e", "AVE VERUM (borrowed): Cy from 0 to 3"),
       ("{respell_ann}", "Ave verum (borrowed): Ann from 2 to 0; Anne from 0 to 2"),
@@ -2266,7 +2233,7 @@ fn cut_to(count: Size) -> Text {
 
 test "a save into a file that has lost most of its pieces is a question, and Enter keeps the draft"
     with scenarios {
-  with_namesakes(() => {
+  with_choir(namesakes, () => {
     (left, also) = each((1, ""), (0, ""), (0, ";Zadok>Zadok the Priest"))
     ann = start_command(command("ann", "{append_gloria}{also};wait 600"))
     _ = tasks.sleep(1m)
@@ -2285,7 +2252,7 @@ test "a save into a file that has lost most of its pieces is a question, and Ent
 
 test "choosing to save into a file that was cut short merges, and half of it isn't a question"
     with scenarios {
-  with_namesakes(() => {
+  with_choir(namesakes, () => {
     left = each(1, 2)
     ann = ann_edits("{append_gloria};wait 600", "s\n", () => { _ = cut_to(left) })
     expect ann.exit_code == 0 and ann.stderr.contains("are missing") == (left == 1)
@@ -2296,7 +2263,7 @@ test "choosing to save into a file that was cut short merges, and half of it isn
 
 test "whatever a draft changes, it isn't done with unasked once the file is emptied"
     with scenarios {
-  with_namesakes(() => {
+  with_choir(namesakes, () => {
     change = each("drop Zadok", "Zadok>Zadok the Priest", "{append_gloria}")
     ann = if each(true, false) {
       ann_edits("{change};wait 600", "\n", () => { _ = cut_to(0) })
@@ -2317,7 +2284,7 @@ test "whatever a draft changes, it isn't done with unasked once the file is empt
 
 test "the question about missing pieces blocks nobody, and is asked again if more go"
     with scenarios {
-  with_namesakes(() => {
+  with_choir(namesakes, () => {
     ann = start_command(command("ann", "{append_gloria};wait 600"))
     _ = tasks.sleep(1m)
     _ = cut_to(1)
@@ -2334,8 +2301,7 @@ test "the question about missing pieces blocks nobody, and is asked again if mor
 }
 
 test "missing pieces are asked about once, before the order and the disagreements" with scenarios {
-  with_choir(() => {
-    write_file("shared/choir.txt", "{original}\n{mass}\n" + "title: T\n\n".repeat(4))
+  with_choir("{original}\n{mass}\n" + "title: T\n\n".repeat(4), () => {
     ann = ann_edits(insisting("{ann_sorts};Bird>Byrd"), "s\ny\ne\n", () => {
       write_file("shared/choir.txt", "{mass}\n{original.replace("Bird", "W. Byrd")}")
     })
@@ -2354,7 +2320,7 @@ fn save_beside_draft(name: Str) -> Text {
 
 test "work that was saved under another name is named on each run, until it's removed"
     with scenarios {
-  with_choir(() => {
+  with_choir(original, () => {
     first = ann_edits("wait 600", "", () => { _ = save_beside_draft("choir.txt") })
     path: Path = "{state_folder}/{anns_drafts()[0]}/choir.txt"
     named = CommandResult {
@@ -2378,7 +2344,7 @@ test "work that was saved under another name is named on each run, until it's re
 }
 
 test "an editor's own files aren't named after a save, and go with the draft" with scenarios {
-  with_choir(() => {
+  with_choir(original, () => {
     ann = ann_edits("wait 600;Bird>Byrd", "", () => {
       for name in ["repertoire.txt~", ".repertoire.txt.un~"] { _ = save_beside_draft(name) }
     })
@@ -2402,7 +2368,7 @@ table Sequel      | script: Str                 | answers: Str | next_answers: S
 
 test "whatever it's called, and whatever becomes of the draft, work beside it is named and kept"
     with scenarios {
-  with_choir(() => {
+  with_choir(original, () => {
     name = each("choir.txt", "repertoire.txt.new", "repertoire2.txt", ".choir", "choir.save", "old")
     sequel = each(Sequel.all)
     first = ann_edits(sequel.script, sequel.answers, () => {
@@ -2430,7 +2396,7 @@ test "whatever it's called, and whatever becomes of the draft, work beside it is
 
 test "work beside a draft is named whichever file is opened, and while the draft is in use"
     with scenarios {
-  with_choir(() => {
+  with_choir(original, () => {
     write_file("shared/youth.txt", original)
     ann = start_command(command("ann", ""))
     _ = tasks.sleep(1m)
@@ -2448,7 +2414,7 @@ test "work beside a draft is named whichever file is opened, and while the draft
 
 test "whatever fails while a draft is discarded, the work beside it stays" with scenarios {
   set_time_limit(120s)
-  with_choir(() => {
+  with_choir(original, () => {
     ann_is_interrupted("Bird>Byrd")
     path = save_beside_draft("choir.txt")
     _ = simulate(() => edit_as("ann", "wait 60", "discard\n"))
@@ -2471,7 +2437,7 @@ fn ann_adds_vivaldi() -> Text {
 fn cys_loans() -> Text { desk("--loans --to Cy").stdout }
 
 test "a new piece whose title has gone to another is a disagreement if it was lent" with scenarios {
-  with_namesakes(() => {
+  with_choir(namesakes, () => {
     window = ann_adds_vivaldi()
     someone_runs("--lend gloria --to Cy")
     before = shared()
@@ -2491,7 +2457,7 @@ test "a new piece whose title has gone to another is a disagreement if it was le
 }
 
 test "only retitling a new piece, or only adding its namesake, leaves its loan" with scenarios {
-  with_namesakes(() => {
+  with_choir(namesakes, () => {
     window = ann_adds_vivaldi()
     someone_runs("--lend gloria --to Cy")
     (step, title) = each((retitle_vivaldi, "Gloria in D"), (add_rutter, "Gloria"))
@@ -2508,7 +2474,7 @@ const mix_ups: List<Text> = [
 ]
 
 test "whatever someone does to a new piece, and whenever, it doesn't go to a guess" with scenarios {
-  with_namesakes(() => {
+  with_choir(namesakes, () => {
     window = ann_adds_vivaldi()
     for step in each(mix_ups).split(';') { save_in_window(window, step) }
     bens = each("Vivaldi>Vivaldi\nborrowed: Cy, 1", "Gloria>Gloria RV 589", "drop Vivaldi")
@@ -2531,7 +2497,7 @@ test "whatever someone does to a new piece, and whenever, it doesn't go to a gue
 
 test "a new piece that can't be told apart is no question if nobody else changed it"
     with scenarios {
-  with_namesakes(() => {
+  with_choir(namesakes, () => {
     window = ann_adds_vivaldi()
     someone_runs("--lend d --to Cy")
     for step in each(mix_ups).split(';') { save_in_window(window, step) }
@@ -2544,7 +2510,7 @@ test "a new piece that can't be told apart is no question if nobody else changed
 test "whatever fails as a new piece is disputed, its loan never goes to the other one"
     with scenarios {
   set_time_limit(120s)
-  with_namesakes(() => {
+  with_choir(namesakes, () => {
     window = ann_adds_vivaldi()
     someone_runs("--lend gloria --to Cy")
     for step in [retitle_vivaldi, add_rutter] { save_in_window(window, step) }
@@ -2559,7 +2525,7 @@ test "whatever fails as a new piece is disputed, its loan never goes to the othe
 
 test "a bare link or time is sent back, and a field that holds one is saved as it was typed"
     with scenarios {
-  with_namesakes(() => {
+  with_choir(namesakes, () => {
     line = each("https://cpdl.org/Zadok", "Sung at 10:30")
     ann = edit_as("ann", "id: d>{line}\nid: d")
     expect ann.stderr.starts_with("Line 14 of your draft: expected `field: value`.")
@@ -2572,7 +2538,7 @@ test "a bare link or time is sent back, and a field that holds one is saved as i
 }
 
 test "a file that has a link with a space in it still opens" with scenarios {
-  with_namesakes(() => {
+  with_choir(namesakes, () => {
     edit_by_hand("id: d>https: //cpdl.org/Zadok\nsung at 10: 30\nid: d")
     before = shared()
     expect edit_as("ann", "Byrd>W. Byrd").exit_code == 0
@@ -2582,7 +2548,7 @@ test "a file that has a link with a space in it still opens" with scenarios {
 
 test "a draft that an earlier version saved with a bare link can still be carried on"
     with scenarios {
-  with_namesakes(() => {
+  with_choir(namesakes, () => {
     ann_is_interrupted("id: d>https://cpdl.org/Zadok\nid: d")
     window = anns_drafts()[0]
     text = read_file("{state_folder}/{window}/repertoire.txt") else panic("the draft is gone")
