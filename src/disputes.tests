@@ -41,8 +41,8 @@ test "a piece that was edited and deleted is shown whole" {
 }
 
 // Deletes the marker lines and the other side's versions, as a librarian would.
-fn settle(text: Str, side: Side) -> Pieces {
-  var kept = List<Str>(), inside: Side? = none
+pub fn settled(text: Str, side: Side) -> Text {
+  var kept = "", inside: Side? = none
   for line in text.lines() {
     if line == mine_marker {
       inside = :mine
@@ -51,11 +51,11 @@ fn settle(text: Str, side: Side) -> Pieces {
     } else if line == theirs_marker {
       inside = none
     } else if inside is none or inside == side {
-      kept.push(line)
+      kept.add("{line}\n")
     }
   }
 
-  records.parse(kept.join("\n"), "")
+  kept
 }
 
 // There are few ids and values, so that the librarians often touch the same thing.
@@ -133,8 +133,8 @@ test "either version can be chosen, and neither choice loses an undisputed chang
 ) {
   (base, mine, theirs) = (pieces_of(drawn.0), pieces_of(drawn.1), pieces_of(drawn.2))
   result = mark(base, mine, theirs, :mine)
-  expect settle(result.text, :mine) == model(base, mine, theirs)
-  expect settle(result.text, :theirs) == model(base, theirs, mine)
+  expect records.parse(settled(result.text, :mine), "") == model(base, mine, theirs)
+  expect records.parse(settled(result.text, :theirs), "") == model(base, theirs, mine)
 
   has_doubts = Word.all.any(id => is_in_doubt(base, mine, theirs, id.text))
   if not has_doubts and merge.merge(base, mine, theirs, :mine) is some(merged) {
@@ -153,8 +153,9 @@ test "the draft has the preferred order, with a disputed piece in its place" {
     records.parse("{c}{a.replace("A", "Agnus")}{b}", ""),
   )
   preferred = each(Side.all)
-  settled = settle(mark(base, mine, theirs, preferred).text, each(Side.all))
-  expect settled.keys() == if preferred is :mine { mine.keys() } else { theirs.keys() }
+  text = settled(mark(base, mine, theirs, preferred).text, each(Side.all))
+  expect records.parse(text, "").keys()
+    == if preferred is :mine { mine.keys() } else { theirs.keys() }
 }
 
 fn lent(lines: [Text]) -> Text {
@@ -215,7 +216,8 @@ test "whichever side is kept, no undisputed loan is lost, doubled or brought bac
     if winner[at] == base[at] and not is_in_doubt { loser[at] } else { winner[at] }
   })
 
-  expect loans.lines_in(settle(result.text, side)["a"]).sorted() == loan_lines(expected)
+  expect loans.lines_in(records.parse(settled(result.text, side), "")["a"]).sorted()
+    == loan_lines(expected)
 }
 
 test "each loan that may be one that both took away is shown twice, and the advice names them all" {

@@ -6,6 +6,7 @@ import unix
 import server/scenarios {
   CommandResult, HostProcess, main_host, read_file, run_command, start_command, write_file,
 }
+import ./disputes { settled }
 import ./order { Side }
 import ./records
 
@@ -62,23 +63,6 @@ fn edited(text: Str, step: Str) -> Text {
   text.split_text("\n\n").filter(piece => not piece.contains(unwanted)).join("\n\n")
 }
 
-fn settled(text: Str, side: Side) -> Text {
-  var kept = "", inside: Side? = none
-  for line in text.lines() {
-    if line == records.mine_marker {
-      inside = :mine
-    } else if line == records.divider {
-      inside = :theirs
-    } else if line == records.theirs_marker {
-      inside = none
-    } else if inside is none or inside == side {
-      kept.add("{line}\n")
-    }
-  }
-
-  kept
-}
-
 // Runs a scene on a machine whose shared file has these contents.
 fn with_choir(contents: Str, scene: fn()) {
   scenarios.run(
@@ -90,30 +74,32 @@ fn with_choir(contents: Str, scene: fn()) {
   )
 }
 
-fn command(librarian: Str, script: Str) -> Text {
-  "HOME=/home/{librarian} SCRIPT='{script}' shared/choir.txt"
+fn command(librarian: Str, script: Str, file: Str = "shared/choir.txt") -> Text {
+  "HOME=/home/{librarian} SCRIPT='{script}' {file}"
 }
 
-fn edit_as(librarian: Str, script: Str, answers: Str = "") -> CommandResult {
-  run_command(command(librarian, script), input: answers)
+fn edit_as(
+  librarian: Str,
+  script: Str,
+  answers: Str = "",
+  file: Str = "shared/choir.txt",
+) -> CommandResult {
+  run_command(command(librarian, script, file), input: answers)
 }
 
-fn shared() -> Text {
-  read_file("shared/choir.txt") else panic("the shared file is gone")
-}
+fn text_of(path: Str) -> Text { read_file(path) else panic("{path} is gone") }
+
+fn shared() -> Text { text_of("shared/choir.txt") }
 
 test "an editor left open over dinner blocks nobody, and both saves are kept" with scenarios {
   with_choir(original, () => {
-    (ann, _) = tasks.all(
-      () => edit_as("ann", "id: a>borrowed: Cy\nid: a;wait 7200"),
-      () => {
-        _ = tasks.sleep(1m)
-        began = Clock.monotonic()
-        expect edit_as("ben", "Bird>Byrd").exit_code == 0
-        expect Clock.monotonic() - began < 1s
-        expect shared() == original.replace("Bird", "Byrd")
-      },
-    )
+    ann = ann_edits("id: a>borrowed: Cy\nid: a;wait 7200", "", () => {
+      began = Clock.monotonic()
+      expect edit_as("ben", "Bird>Byrd").exit_code == 0
+      expect Clock.monotonic() - began < 1s
+      expect shared() == original.replace("Bird", "Byrd")
+    })
+
     expect ann == CommandResult { stderr: "Saved.\n  changed Ave verum (borrowed)\n" }
     expect shared() == original.replace("Bird", "Byrd\nborrowed: Cy")
   })
@@ -121,7 +107,7 @@ test "an editor left open over dinner blocks nobody, and both saves are kept" wi
 
 test "a missing file is only created on request" with scenarios {
   with_choir(original, () => {
-    line = "HOME=/home/ann SCRIPT='away.>away.\ntitle: A\nid: a' shared/new.txt"
+    line = command("ann", "away.>away.\ntitle: A\nid: a", "shared/new.txt")
     expect run_command(line).exit_code == 2
     expect read_file("shared/new.txt") is none
     expect run_command("{line} --create").exit_code == 0
@@ -130,9 +116,14 @@ test "a missing file is only created on request" with scenarios {
 }
 
 // Ann opens the file, and `meanwhile` happens a minute later.
-fn ann_edits(script: Str, answers: Str, meanwhile: concurrent fn()) -> CommandResult {
+fn ann_edits(
+  script: Str,
+  answers: Str,
+  meanwhile: concurrent fn(),
+  file: Str = "shared/choir.txt",
+) -> CommandResult {
   (ann, _) = tasks.all(
-    () => edit_as("ann", script, answers),
+    () => edit_as("ann", script, answers, file),
     () => {
       _ = tasks.sleep(1m)
       meanwhile()
@@ -455,11 +446,10 @@ test "a draft that the editor had moved to its usual backup is offered back" wit
 test "a draft that the editor had moved elsewhere is named, and can be put back" with scenarios {
   with_choir(original, () => {
     ann_is_interrupted("Bird>Byrd;hide")
-    name = anns_drafts()[0]
-    draft: Path = "{state_folder}/{name}/repertoire.txt"
+    draft = draft_path(anns_drafts()[0])
     expect edit_as("ann", "wait 60").stderr.contains("  {draft}.old\n")
 
-    main_host().run_function(() => io.rename("{draft}.old", draft) catch e { panic("{e}") })
+    on_disk(() => io.rename("{draft}.old", draft))
     expect edit_as("ann", "wait 60", "s\n").stderr.starts_with(offered)
     expect shared() == original.replace("Bird", "Byrd")
   })
@@ -471,8 +461,8 @@ test "a late save isn't forgotten if its editor is interrupted while it has the 
     expect edit_as("ann", "Bird>Byrd").exit_code == 0
     name = anns_drafts()[0]
     save_in_window(name, "Locus>Os")
-    draft: Path = "{state_folder}/{name}/repertoire.txt"
-    main_host().run_function(() => io.rename(draft, "{draft}.old") catch e { panic("{e}") })
+    draft = draft_path(name)
+    on_disk(() => io.rename(draft, "{draft}.old"))
 
     scenarios.move_clock(24h * 31)
     expect edit_as("ann", "wait 60").stderr.contains("  {draft}.old\n")
@@ -483,8 +473,8 @@ test "a late save isn't forgotten if its editor is interrupted while it has the 
 test "a copy that was moved aside is named, though it's older than the draft's last save"
     with scenarios {
   with_choir(original, () => {
-    draft: Path = "{state_folder}/{draft_at(:saved)}/repertoire.txt"
-    main_host().run_function(() => io.rename(draft, "{draft}.old") catch e { panic("{e}") })
+    draft = draft_path(draft_at(:saved))
+    on_disk(() => io.rename(draft, "{draft}.old"))
     expect edit_as("ann", "wait 60").stderr.contains("  {draft}.old\n")
   })
 }
@@ -507,13 +497,11 @@ fn draft_at(stage: Stage) -> Text {
 test "wherever an editor leaves new work, and however far the draft had got, it's named and kept"
     with scenarios {
   with_choir(original, () => {
-    draft: Path = "{state_folder}/{draft_at(each(Stage.all))}/repertoire.txt"
+    draft = draft_path(draft_at(each(Stage.all)))
     _ = tasks.sleep(1m)
     rescue = "{draft}" + each(".swp", ".old")
     write_file(rescue, "new work")
-    if each(true, false) {
-      main_host().run_function(() => io.remove(draft) catch e { panic("{e}") })
-    }
+    if each(true, false) { on_disk(() => io.remove(draft)) }
 
     scenarios.move_clock(24h * each(0, 31))
     expect edit_as("ann", "wait 60", "l\n").stderr.contains(" {rescue}\n")
@@ -536,7 +524,7 @@ test "a draft of another file is mentioned, and never merged into this one" with
   with_choir(original, () => {
     ann_is_interrupted("Bird>Byrd")
     write_file("shared/youth.txt", original)
-    ann = run_command("HOME=/home/ann SCRIPT='wait 60' shared/youth.txt", input: "s\n")
+    ann = edit_as("ann", "wait 60", "s\n", "shared/youth.txt")
     expect ann.stderr.starts_with("You also have an unfinished draft of ")
     expect read_file("shared/youth.txt") == original
   })
@@ -544,15 +532,14 @@ test "a draft of another file is mentioned, and never merged into this one" with
 
 const state_folder: Path = "/home/ann/.local/state/repertoire"
 
-fn anns_drafts() -> List<Text> {
-  main_host().run_function(() => io.list_names(state_folder) catch e { panic("{e}") })
-}
+fn anns_drafts() -> List<Text> { on_disk(() => io.list_names(state_folder)) }
+
+fn draft_path(name: Str) -> Path { "{state_folder}/{name}/repertoire.txt" }
+fn read_draft(name: Str) -> Text { text_of(draft_path(name).display()) }
+fn write_draft(name: Str, text: [u8]) { write_file(draft_path(name).display(), text) }
 
 // Saves a change from an editor's window that has outlived its command.
-fn save_in_window(name: Str, step: Str) {
-  path = "{state_folder}/{name}/repertoire.txt"
-  write_file(path, edited(read_file(path) else panic("the draft is gone"), step))
-}
+fn save_in_window(name: Str, step: Str) { write_draft(name, edited(read_draft(name), step)) }
 
 test "an editor that returns at once is waited for, and blocks nobody" with scenarios {
   with_choir(original, () => {
@@ -630,7 +617,7 @@ test "every unfinished draft is offered, and a damaged one is kept and hides no 
     _ = tasks.map(["Bird>Byrd", "Locus>Os", "verum>Maria"], script => ann_is_interrupted(script))
     folder = "{state_folder}/{anns_drafts()[each(0..3)]}"
     text = read_file("{folder}/repertoire.txt")
-    base = read_file("{folder}/base") else panic("the base is gone")
+    base = text_of("{folder}/base")
     write_file("{folder}/base", "scribble")
 
     ann = edit_as("ann", "wait 60", "s\ns\ns\n")
@@ -648,7 +635,7 @@ test "a draft is offered back however the file is named" with scenarios {
   with_choir(original, () => {
     ann_is_interrupted("Bird>Byrd")
     path = each("./shared/choir.txt", "/here/shared/choir.txt")
-    expect run_command("HOME=/home/ann {path}", input: "s\n").stderr.starts_with(offered)
+    expect edit_as("ann", "", "s\n", path).stderr.starts_with(offered)
     expect shared() == original.replace("Bird", "Byrd")
   })
 }
@@ -689,16 +676,14 @@ test "a draft's age counts from its last save, even one that was made in place" 
   with_choir(original, () => {
     expect edit_as("ann", "Bird>Byrd").exit_code == 0
     name = anns_drafts()[0]
-    draft: Path = "{state_folder}/{name}/repertoire.txt"
+    draft = draft_path(name)
     scenarios.move_clock(24h * 29)
 
     // This changes the copy's time and not its folder's. It adds a line, or leaves the same text.
     has_work = each(true, false)
-    main_host().run_function(() => {
-      file = io.open_to_write(draft) catch e { panic("{e}") }
-      (if has_work { file.add("shelf: 4\n") } else { file.write_at(0, "#") }) catch e {
-        panic("{e}")
-      }
+    on_disk(() => {
+      file = io.open_to_write(draft)
+      if has_work { file.add("shelf: 4\n") } else { file.write_at(0, "#") }
     })
 
     scenarios.move_clock(24h * 3)
@@ -873,13 +858,11 @@ test "what an open window saves at any point of a save is in the file or offered
 
 // Plays a librarian whose save is stuck while it holds the lock.
 fn hold_lock(time: Duration) {
-  main_host().run_function(() => {
+  on_disk(() => {
     io.update("shared/choir.txt", contents => {
       _ = tasks.sleep(time)
       copy contents else panic("the shared file is gone")
-    }) catch e {
-      panic("{e}")
-    }
+    })
   })
 }
 
@@ -938,20 +921,16 @@ test "a power cut after the editor exits loses nothing, though the editor didn't
 }
 
 // The same as `save_in_window`, for an editor that doesn't sync.
-fn save_unsynced(name: Str, before: Str, after: Str) {
-  path: Path = "{state_folder}/{name}/repertoire.txt"
-  main_host().run_function(() => {
-    io.save(path, io.read_text(path).replace(before, after), durable: false) catch e {
-      panic("{e}")
-    }
-  })
+fn save_unsynced(name: Str, step: Str) {
+  path = draft_path(name)
+  on_disk(() => io.save(path, edited(io.read_text(path), step), durable: false))
 }
 
 test "a power cut after a window's changes were saved doesn't offer to undo them" with scenarios {
   with_choir(original, () => {
     ann = start_command(command("ann", ""))
     _ = tasks.sleep(1m)
-    save_unsynced(anns_drafts()[0], "Bird", "Byrd")
+    save_unsynced(anns_drafts()[0], "Bird>Byrd")
     ann.type_text("\n")
     expect ann.wait_for_exit(1m) == 0
     scenarios.power_loss()
@@ -965,7 +944,7 @@ test "a power cut doesn't lose a window's draft that was kept for later" with sc
   with_choir(original, () => {
     ann = start_command(command("ann", ""))
     _ = tasks.sleep(1m)
-    save_unsynced(anns_drafts()[0], "Bird", "Byrd")
+    save_unsynced(anns_drafts()[0], "Bird>Byrd")
     ann.type_text("l\n")
     expect ann.wait_for_exit(1m) == 1
     scenarios.power_loss()
@@ -1123,8 +1102,8 @@ test "if a save is said to have failed, an undo in the same run isn't lost" with
 }
 
 // Does this on the librarians' machine, without the program.
-fn on_disk(change: concurrent fn() fails io.Error) {
-  main_host().run_function(() => change() catch e { panic("{e}") })
+fn on_disk<T>(action: concurrent fn() -> T fails io.Error) -> T {
+  main_host().run_function(() => action() catch e { panic("{e}") })
 }
 
 fn point(link: Path, target: Path) {
@@ -1134,30 +1113,17 @@ fn point(link: Path, target: Path) {
   })
 }
 
-fn ann_opens(path: Str, script: Str, answers: Str = "") -> CommandResult {
-  run_command("HOME=/home/ann SCRIPT='{script}' {path}", input: answers)
-}
-
 const add_gloria = "id: d>id: d\n\ntitle: Gloria"
-
-// Ann adds a piece to the file at `path`, and `meanwhile` happens while her editor is open.
-fn ann_adds_gloria(path: Str, meanwhile: concurrent fn()) -> CommandResult {
-  (ann, _) = tasks.all(
-    () => ann_opens(path, "{add_gloria};wait 600"),
-    () => {
-      _ = tasks.sleep(1m)
-      meanwhile()
-    },
-  )
-  ann
-}
 
 test "a save goes to the file that the draft began from, wherever the link leads now"
     with scenarios {
   with_choir(four_pieces, () => {
     write_file("shared/other.txt", mass)
     point("current.txt", "/here/shared/choir.txt")
-    ann = ann_adds_gloria("current.txt", () => point("current.txt", "/here/shared/other.txt"))
+    ann = ann_edits("{add_gloria};wait 600", "", file: "current.txt", () => {
+      point("current.txt", "/here/shared/other.txt")
+    })
+
     expect ann.exit_code == 0 and shared().starts_with("{four_pieces}\ntitle: Gloria\n")
     expect read_file("shared/other.txt") == mass
     on_disk(() => {
@@ -1176,7 +1142,7 @@ test "whichever name on the way to the file comes to lead elsewhere, no other fi
 
     name: Path = each("current.txt", "latest.txt", "season", "shared", "shared/choir.txt")
     is_link = not name.display().starts_with("shared")
-    ann = ann_adds_gloria("current.txt", () => {
+    ann = ann_edits("{add_gloria};wait 600", "", file: "current.txt", () => {
       on_disk(() => io.rename(name, "aside"))
       point(
         name,
@@ -1192,7 +1158,8 @@ test "whichever name on the way to the file comes to lead elsewhere, no other fi
       io.rename("aside", name)
     })
 
-    expect ann_opens("current.txt", "wait 60", "s\n").stderr.starts_with(offered) == not is_link
+    expect edit_as("ann", "wait 60", "s\n", "current.txt").stderr.starts_with(offered)
+      == not is_link
     expect without_ids(shared()) == without_ids("{four_pieces}\ntitle: Gloria")
   })
 }
@@ -1216,20 +1183,23 @@ test "a draft whose file was renamed is offered for the new name, and Enter keep
     with scenarios {
   with_choir(four_pieces, () => {
     ann_is_interrupted("Bird>Byrd")
-    draft = "{state_folder}/{anns_drafts()[0]}/repertoire.txt"
+    draft = draft_path(anns_drafts()[0]).display()
     rename_choir()
 
     missing = edit_as("ann", "")
     expect missing.exit_code == 2 and missing.stderr.contains("no such file or folder")
     expect missing.stderr.contains(draft)
 
-    expect was_offered_for(ann_opens("shared/library.txt", "wait 60", "\n"), "shared/library.txt")
+    expect was_offered_for(
+      edit_as("ann", "wait 60", "\n", "shared/library.txt"),
+      "shared/library.txt",
+    )
     expect read_file("shared/library.txt") == four_pieces
 
-    expect was_offered_for(ann_opens("shared/library.txt", "", "s\n"), "shared/library.txt")
+    expect was_offered_for(edit_as("ann", "", "s\n", "shared/library.txt"), "shared/library.txt")
     expect read_file("shared/library.txt") == four_pieces.replace("Bird", "Byrd")
     expect read_file("shared/choir.txt") is none
-    expect ann_opens("shared/library.txt", "wait 60")
+    expect edit_as("ann", "wait 60", file: "shared/library.txt")
       == CommandResult { stderr: "No changes to save.\n" }
   })
 }
@@ -1238,7 +1208,7 @@ test "a draft whose file was copied is only offered for its own" with scenarios 
   with_choir(four_pieces, () => {
     ann_is_interrupted("Bird>Byrd")
     write_file("shared/library.txt", four_pieces)
-    ann = ann_opens("shared/library.txt", "wait 60", "s\n")
+    ann = edit_as("ann", "wait 60", "s\n", "shared/library.txt")
     expect ann.stderr.starts_with("You also have") and ann.stderr.lines().size == 2
     expect read_file("shared/library.txt") == four_pieces
     expect edit_as("ann", "wait 60").stderr.starts_with(offered)
@@ -1273,7 +1243,7 @@ test "however its file went, a draft only becomes another file's if the libraria
     depart(how)
 
     answer = each("", "\n", "l\n", "e\n", "s\n", "discard\n")
-    expect was_offered_for(ann_opens(how.new_path, "exit 1", answer), how.new_path)
+    expect was_offered_for(edit_as("ann", "exit 1", answer, how.new_path), how.new_path)
     expect read_file(how.new_path)
       == if answer == "s\n" { four_pieces.replace("Bird", "Byrd") } else { "{four_pieces}" }
 
@@ -1281,7 +1251,8 @@ test "however its file went, a draft only becomes another file's if the libraria
     on_disk(() => io.remove("shared/choir.txt"))
     write_file("shared/choir.txt", four_pieces)
     expect edit_as("ann", "wait 60").stderr.contains(offered) == ["", "\n", "l\n"].has(answer)
-    expect ann_opens(how.new_path, "wait 60").stderr.contains(offered) == (answer == "e\n")
+    expect edit_as("ann", "wait 60", file: how.new_path).stderr.contains(offered)
+      == (answer == "e\n")
   })
 }
 
@@ -1291,8 +1262,11 @@ test "a draft whose file is gone isn't done with just because another file has i
     ann_is_interrupted("Bird>Byrd")
     rename_choir()
     write_file("shared/youth.txt", four_pieces.replace("Bird", "Byrd"))
-    expect was_offered_for(ann_opens("shared/youth.txt", "wait 60", "\n"), "shared/youth.txt")
-    expect was_offered_for(ann_opens("shared/library.txt", "wait 60"), "shared/library.txt")
+    expect was_offered_for(edit_as("ann", "wait 60", "\n", "shared/youth.txt"), "shared/youth.txt")
+    expect was_offered_for(
+      edit_as("ann", "wait 60", file: "shared/library.txt"),
+      "shared/library.txt",
+    )
   })
 }
 
@@ -1301,8 +1275,11 @@ test "a draft can't become that of a file that isn't a repertoire" with scenario
     ann_is_interrupted("Bird>Byrd")
     rename_choir()
     write_file("shared/minutes.txt", "scribble")
-    expect ann_opens("shared/minutes.txt", "", "s\n").exit_code == 2
-    expect was_offered_for(ann_opens("shared/library.txt", "wait 60"), "shared/library.txt")
+    expect edit_as("ann", "", "s\n", "shared/minutes.txt").exit_code == 2
+    expect was_offered_for(
+      edit_as("ann", "wait 60", file: "shared/library.txt"),
+      "shared/library.txt",
+    )
   })
 }
 
@@ -1310,7 +1287,7 @@ test "an undo still waits behind its disagreements after the file is renamed" wi
   with_choir(four_pieces, () => {
     save_in_window(ann_puts_off_a_disagreement("Handel>Haydn"), "Haydn>Handel")
     rename_choir()
-    ann = ann_opens("shared/library.txt", "keep theirs", "e\ns\n")
+    ann = edit_as("ann", "keep theirs", "e\ns\n", "shared/library.txt")
     expect ann.exit_code == 0 and ann.stderr.count("Its file is gone.") == 2
     expect read_file("shared/library.txt") == four_pieces.replace("Bird", "William Byrd")
   })
@@ -1321,7 +1298,7 @@ test "a missing file's draft is named however the file is, and no other file's i
     point("current.txt", each("shared/choir.txt", "/here/shared/choir.txt"))
     point("season", "shared")
     ann_is_interrupted("Bird>Byrd")
-    draft = "{state_folder}/{anns_drafts()[0]}/repertoire.txt"
+    draft = draft_path(anns_drafts()[0]).display()
     depart(each(:renamed, :folder_renamed, :broken_link_left))
 
     path = each(
@@ -1331,7 +1308,7 @@ test "a missing file's draft is named however the file is, and no other file's i
       "season/choir.txt",
       "choir.txt",
     )
-    ann = ann_opens(path, "")
+    ann = edit_as("ann", "", file: path)
     expect ann.exit_code == 2 and ann.stderr.contains(draft) == (path != "choir.txt")
   })
 }
@@ -1379,7 +1356,7 @@ test "however a line is spoiled, the other changes are listed, and only real del
     is_readable = (records.parse(spoiled, "").size >= 0) catch _ { false }
     if is_readable { return }
 
-    write_file("{state_folder}/{anns_drafts()[0]}/repertoire.txt", spoiled)
+    write_draft(anns_drafts()[0], spoiled)
     listed = listed_in_offer()
     expect listed[0].starts_with("Line ") and listed.has("added Gloria")
 
@@ -1423,9 +1400,8 @@ test "each kind of disagreement is named until it's settled, and hides no deleti
     expect listed[1] == "still disputed: Ave verum" and listed[2..] == rest
 
     for name in anns_drafts() {
-      path = "{state_folder}/{name}/repertoire.txt"
       both = "{records.mine_marker}\ncomposer: Byrd\n=======\ncomposer: W\n{records.theirs_marker}"
-      write_file(path, (read_file(path) else panic("it's gone")).replace(both, "composer: W"))
+      write_draft(name, read_draft(name).replace(both, "composer: W"))
     }
 
     expect listed_in_offer()[1..] == rest
@@ -1685,7 +1661,6 @@ test "a disagreement about one loan shows only that one twice" with scenarios {
     expect ann.stderr.starts_with("Nothing is saved yet.")
     expect shared() == library.replace(byrds_loans, others)
 
-    path = ann.stderr.words().last() else panic("the draft wasn't named")
     both = """
       #| You and someone else each changed the loan to Ann. It was: Ann, 2 copies
       <<<<<<< yours
@@ -1694,8 +1669,7 @@ test "a disagreement about one loan shows only that one twice" with scenarios {
       #| (deleted)
       >>>>>>> theirs
       """
-    expect read_file(path) is some(draft)
-      and draft.ends_with(library.replace(byrds_loans, "{both}\n{others}"))
+    expect kept_draft(ann).ends_with(library.replace(byrds_loans, "{both}\n{others}"))
 
     expect edit_as("ann", "keep theirs", "e\n").exit_code == 0
     expect shared() == library.replace(byrds_loans, others)
@@ -2035,22 +2009,18 @@ const delete_anns_loan = "{anns_loan}>"
 // The draft that a run said it had kept.
 fn kept_draft(ann: CommandResult) -> Text {
   path = ann.stderr.words().last() else panic("the draft wasn't named")
-  read_file(path) else panic("the draft is gone")
+  text_of(path)
 }
 
 // Ann makes a change while someone else does, and puts off their disagreement. Returns its draft.
 fn ann_is_asked_about(change: Str, meanwhile: concurrent fn()) -> Text {
-  (ann, theirs) = tasks.all(
-    () => edit_as("ann", "{change};wait 600"),
-    () => {
-      _ = tasks.sleep(1m)
-      meanwhile()
-      shared()
-    },
-  )
+  ann = ann_edits("{change};wait 600", "", () => {
+    meanwhile()
+    write_file("theirs.txt", shared())
+  })
 
   expect ann.exit_code == 1 and ann.stderr.starts_with("Nothing is saved yet.")
-  expect shared() == theirs
+  expect shared() == text_of("theirs.txt")
   kept_draft(ann)
 }
 
@@ -2240,7 +2210,7 @@ test "a save into a file that has lost most of its pieces is a question, and Ent
     cut = cut_to(left)
     _ = tasks.sleep(1h)
 
-    draft = "{state_folder}/{anns_drafts()[0]}/repertoire.txt"
+    draft = draft_path(anns_drafts()[0]).display()
     expect ann.stderr().contains("{4 - left} of 4 pieces are missing")
       and ann.stderr().contains(draft)
     ann.type_text("\n")
@@ -2401,7 +2371,8 @@ test "work beside a draft is named whichever file is opened, and while the draft
     ann = start_command(command("ann", ""))
     _ = tasks.sleep(1m)
     paths = List.filled_by(12, at => save_beside_draft("part {at}"))
-    other = ann_opens(each("shared/choir.txt", "shared/youth.txt", "shared/missing.txt"), "wait 60")
+    file = each("shared/choir.txt", "shared/youth.txt", "shared/missing.txt")
+    other = edit_as("ann", "wait 60", file: file)
 
     // The editor had returned at once, so its window was still open.
     ann.type_text("\n")
@@ -2502,7 +2473,7 @@ test "a new piece that can't be told apart is no question if nobody else changed
     someone_runs("--lend d --to Cy")
     for step in each(mix_ups).split(';') { save_in_window(window, step) }
     expect edit_as("ann", "", "s\n").exit_code == 0
-    typed = read_file("{state_folder}/{window}/repertoire.txt") else panic("the draft is gone")
+    typed = read_draft(window)
     expect without_ids(typed).ends_with(without_ids(shared()).replace("borrowed: Cy, 1 copy\n", ""))
   })
 }
@@ -2551,7 +2522,7 @@ test "a draft that an earlier version saved with a bare link can still be carrie
   with_choir(namesakes, () => {
     ann_is_interrupted("id: d>https://cpdl.org/Zadok\nid: d")
     window = anns_drafts()[0]
-    text = read_file("{state_folder}/{window}/repertoire.txt") else panic("the draft is gone")
+    text = read_draft(window)
     write_file("{state_folder}/{window}/{each("handed_in", "attempt")}", text)
     edit_by_hand("id: d>https: //cpdl.org/Zadok\nid: d")
 
