@@ -269,3 +269,14 @@ test "the advice names what was taken away, whatever else is disputed about the 
   expect text.count("both took away \"Ann, 2 copies\" from Ave.\n") == 1
   expect text.count(mine_marker) == 1
 }
+
+test "the advice follows the order of the lines, whether or not they're counted" {
+  result = marked(
+    lent(["altos", "Ann, 1", "basses", "tenors"]),
+    lent(["tenors", "Cy, 1", "trebles"]),
+    "title: Mass\nborrowed: basses\nborrowed: Ann, 1\nborrowed: altos\nid: m",
+  )
+  named = result.text.lines().filter_map(line => line.split('"').get(1))
+  expect named[..3] == ["altos", "Ann, 1 copy", "basses"]  // These are listed at the top.
+  expect named[3..] == ["altos", "altos", "basses", "Ann, 1 copy"]
+}

@@ -4,10 +4,10 @@ import tasks
 import server/scenarios { CommandResult, read_file, start_command, write_file }
 import ../main { with_choir }
 import ./helpers {
-  ann_edits, ann_is_interrupted, anns_drafts, ben_saves, command, draft_path, edit_as, offered,
-  on_disk, save_in_window, shared, state_folder,
+  ann_edits, ann_is_interrupted, anns_drafts, ben_saves, command, desk, draft_path, edit_as,
+  offered, on_disk, save_in_window, shared, state_folder,
 }
-import ./samples { original }
+import ./samples { namesakes, original }
 
 type Stage = opened | unchanged | saved | disputed
 
@@ -202,5 +202,23 @@ test "whatever fails while a draft is discarded, the work beside it stays" with 
     next = edit_as("ann", "wait 60", "discard\n")
     expect next.exit_code == 0 and not next.stderr.contains("Skipped")
     expect next.stderr.contains("  {path}\n") and read_file(path) == "my work"
+  })
+}
+
+test "a folder beside a draft is kept whole, and the loan commands don't name it" with scenarios {
+  with_choir(namesakes, () => {
+    ann_is_interrupted("Zadok>Zadok the Priest")
+    path = save_beside_draft("scans/alto.txt~")
+    for options in ["--loans", "--lend d --to Cy", "--return d --from Cy"] {
+      result = desk(options)
+      expect result.exit_code == 0 and result.stderr == ""
+    }
+
+    named = "  {path.trim_suffix("/alto.txt~")}\n"
+    first = edit_as("ann", "wait 60", "discard\n")
+    expect first.stderr.contains(named) and first.stderr.contains(offered)
+    second = edit_as("ann", "wait 60")
+    expect second.stderr.contains(named) and not second.stderr.contains(offered)
+    expect read_file(path) == "my work"
   })
 }

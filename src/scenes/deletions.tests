@@ -5,7 +5,7 @@ import ../main { with_choir }
 import ./fake_editor { edited }
 import ./helpers {
   ann_edits, ann_is_interrupted, anns_drafts, command, draft_path, edit_as, edit_by_hand, insisting,
-  offered, shared, someone_runs, without_ids,
+  offered, read_draft, shared, someone_runs, without_ids,
 }
 import ./samples { ann_sorts, ave, library, locus, mass, namesakes, original }
 
@@ -136,5 +136,26 @@ test "missing pieces are asked about once, before the order and the disagreement
 
     expect ann.exit_code == 0 and ann.stderr.count("4 of 7 pieces are missing") == 1
     expect shared() == "{ave.replace("Bird", "Byrd")}\n{locus}\n{mass}"
+  })
+}
+
+test "pieces that I deleted too count in the whole, and not as missing" with scenarios {
+  with_choir(namesakes, () => {
+    ann = ann_edits("drop Zadok;wait 600", "", () => { _ = cut_to(1) })
+    expect ann == CommandResult { stderr: "Saved.\n  deleted Zadok\n" }
+    expect namesakes.starts_with("{shared()}\ntitle: Zadok\n")
+  })
+}
+
+test "an emptied file can be restored from the draft, which is then discarded" with scenarios {
+  with_choir(namesakes, () => {
+    expect ann_edits("{append_gloria};wait 600", "\n", () => { _ = cut_to(0) }).exit_code == 1
+    write_file("shared/choir.txt", read_draft(anns_drafts()[0]))
+
+    ann = edit_as("ann", "report;wait 60", "discard\n")
+    expect ann.stderr.starts_with("{offered}, from a moment ago.\n  added Gloria\n")
+    expect ann.exit_code == 0 and ann.stdout == "written"
+    expect shared().starts_with("{namesakes}\ntitle: Gloria\nid: ")
+      and shared().count("title:") == 5
   })
 }

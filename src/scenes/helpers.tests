@@ -7,6 +7,8 @@ import unix
 import server/scenarios {
   CommandResult, main_host, read_file, run_command, start_command, write_file,
 }
+import ../order { Side }
+import ../records
 import ./fake_editor { edited }
 import ./samples { Edit }
 
@@ -86,6 +88,10 @@ pub fn ann_puts_off_a_disagreement(change: Str) -> Text {
   window
 }
 
+pub fn ann_keeps(side: Side) {
+  expect edit_as("ann", "keep {side.name}", "e\n").exit_code == 0
+}
+
 pub const offered = "You have an unfinished draft of this file"
 
 // What Ann's next run lists when it offers her draft.
@@ -161,4 +167,8 @@ pub fn save_in_window(name: Str, step: Str) { write_draft(name, edited(read_draf
 pub fn kept_draft(ann: CommandResult) -> Text {
   path = ann.stderr.words().last() else panic("the draft wasn't named")
   text_of(path)
+}
+
+pub fn both_sides(mine: Str, theirs: Str) -> Text {
+  "{records.mine_marker}\n{mine}{records.divider}\n{theirs}{records.theirs_marker}\n"
 }

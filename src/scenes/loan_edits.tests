@@ -5,8 +5,8 @@ import ../order { Side }
 import ../records
 import ./fake_editor { edited }
 import ./helpers {
-  ann_edits, ann_is_interrupted, anns_drafts, ben_saves, desk, edit_as, edit_by_hand, expect_prints,
-  kept_draft, offered, save_in_window, shared, someone_runs, text_of,
+  ann_edits, ann_is_interrupted, ann_keeps, anns_drafts, ben_saves, both_sides, desk, edit_as,
+  edit_by_hand, expect_prints, kept_draft, offered, save_in_window, shared, someone_runs, text_of,
 }
 import ./samples { byrds_loans, library, namesakes, respell_ann }
 
@@ -26,16 +26,8 @@ fn ann_is_asked_about(change: Str, meanwhile: concurrent fn()) -> Text {
   kept_draft(ann)
 }
 
-fn ann_keeps(side: Side) {
-  expect edit_as("ann", "keep {side.name}", "e\n").exit_code == 0
-}
-
 fn advice_in(draft: Str) -> Text {
   draft.lines().filter(line => line.starts_with(records.advice_mark)).join("\n")
-}
-
-fn both_sides(mine: Str, theirs: Str) -> Text {
-  "{records.mine_marker}\n{mine}{records.divider}\n{theirs}{records.theirs_marker}\n"
 }
 
 const annes_loan = "borrowed: Anne, 2 copies\n"
@@ -244,5 +236,59 @@ test "whatever fails in saving a return, an undo isn't lost beside a later lendi
     if is_in_window { save_in_window(window, undo) }
     expect edit_as("ann", if is_in_window { "wait 60" } else { undo }, "e\n").exit_code == 0
     expect desk("--loans").stdout.starts_with("Ave verum (Byrd): 4 out")
+  })
+}
+
+test "a piece with a disputed field and a loan in doubt is listed once, and shows both"
+    with scenarios {
+  with_choir(namesakes, () => {
+    ann = ann_edits("Byrd>W. Byrd;{respell_ann};wait 600", "", () => {
+      someone_runs("--return a --from Ann")
+      ben_saves("Byrd>William Byrd")
+    })
+
+    expect ann.stderr.contains("about:\n  Ave verum\nBoth versions")
+    expect kept_draft(ann).split_text("\n\n").get(1) == """
+      title: Ave verum
+      #| You and someone else each changed "composer". It was: Byrd
+      <<<<<<< yours
+      composer: W. Byrd
+      =======
+      composer: William Byrd
+      >>>>>>> theirs
+      copies: 40
+      #| You and someone else both took away "Ann, 2 copies" from Ave verum (Byrd).
+      #| What only one of you added here may be the same loan. If it's still out, keep it once.
+      <<<<<<< yours
+      borrowed: Anne, 2 copies
+      =======
+      >>>>>>> theirs
+      borrowed: Ben, 1 copy
+      id: a
+      """
+
+    ann_keeps(:mine)
+    expect desk("--loans").stdout.starts_with("Ave verum (W. Byrd): 3 out, 37 on the shelf\n")
+  })
+}
+
+test "a loan that's moved off a piece that we both deleted is a disagreement" with scenarios {
+  with_choir(namesakes, () => {
+    ann = ann_edits("drop Byrd;id: d>{anns_loan}id: d;wait 600", "s\n", () => {
+      expect edit_as("ben", "drop Byrd", "s\n").exit_code == 0
+    })
+
+    expect ann.stderr.contains("about:\n  Zadok\nBoth versions")
+    draft = kept_draft(ann)
+    expect draft.contains("{both_sides(anns_loan, "")}id: d") and draft.count("<<<<<<<") == 1
+    expect draft.contains("""
+      #|   "Ann, 2 copies" from Ave verum (Byrd)
+      #|   "Ben, 1 copy" from Ave verum (Byrd)
+
+      title: Zadok
+      """)
+
+    expect edit_as("ann", "keep theirs", "e\n").stderr.ends_with("No changes to save.\n")
+    expect_prints("--loans", "Ave verum (Mozart): 2 out, 3 on the shelf\n  Ben, 2 copies")
   })
 }

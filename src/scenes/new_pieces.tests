@@ -6,8 +6,8 @@ import ../main { with_choir }
 import ../order { Side }
 import ./fake_editor { edited }
 import ./helpers {
-  ann_is_interrupted, anns_drafts, ben_saves, desk, edit_as, expect_merged, kept_draft, read_draft,
-  save_in_window, shared, someone_runs, without_ids,
+  ann_is_interrupted, ann_keeps, anns_drafts, ben_saves, both_sides, desk, edit_as, expect_merged,
+  kept_draft, read_draft, save_in_window, shared, someone_runs, without_ids,
 }
 import ./samples { Edit, namesakes, new_piece, original }
 
@@ -114,6 +114,29 @@ test "a new piece whose title has gone to another is a disagreement if it was le
       and draft.contains("title: Gloria in D\ncomposer: Vivaldi")
     expect draft.count("Cy, 1") == if side is :mine { 0 } else { 1 }
     expect draft.contains("{vivaldi}borrowed: Cy, 1 copy") == (side is :theirs)
+  })
+}
+
+test "if someone deleted such a piece, each one that it may have become is a disagreement"
+    with scenarios {
+  with_choir(namesakes, () => {
+    window = ann_adds_vivaldi()
+    ben_saves("drop Vivaldi")
+    rutter = "title: Gloria\ncomposer: Rutter\n"
+    for step in [retitle_vivaldi, "Vivaldi>Vivaldi\n\n{rutter}"] { save_in_window(window, step) }
+
+    ann = edit_as("ann", "", "s\n")
+    expect ann.stderr.contains("about:\n  Gloria in D\n  Gloria\nBoth versions")
+    why =
+      "#| This has the title, or the other fields, of a piece that someone else changed or deleted."
+    pieces = [edited(vivaldi, retitle_vivaldi), rutter]
+    shown = pieces.map(piece => "{why}\n{both_sides(piece, "#| (deleted)\n")}").join("\n")
+    expect without_ids(kept_draft(ann)).ends_with(without_ids("{namesakes}\n{shown}"))
+
+    side = each(Side.all)
+    ann_keeps(side)
+    kept = if side is :mine { pieces.join("\n") } else { "" }
+    expect without_ids(shared()) == without_ids("{namesakes}\n{kept}")
   })
 }
 
