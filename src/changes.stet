@@ -71,13 +71,13 @@ fn find(base: Pieces, mine: Pieces) -> List<Change> {
 }
 
 fn counts(base: Pieces, mine: Pieces, id: Str) -> List<Text> {
-  (was, now) = (loans.lines_at(base, id), loans.lines_at(mine, id))
+  (was, now) = (loans.lines_of_piece(base.get(id)), loans.lines_of_piece(mine.get(id)))
   if was == now { return [] }
   (earlier, later) = (loans.by_borrower(was), loans.by_borrower(now))
   Set.of(earlier.keys() + later.keys()).keys().filter_map(borrower => {
     (had, has) = (loans.group(earlier, borrower), loans.group(later, borrower))
     name = (try loans.read(has.first() else had[0])).name
-    (from, to) = (loans.total(had), loans.total(has))
+    (from, to) = (loans.total_copies(had), loans.total_copies(has))
     if from == to { none } else { "{name} from {from} to {to}" }
   })
 }
@@ -166,7 +166,7 @@ pub fn deleted_loans(base: Pieces, mine: Pieces) -> List<Text> {
   var lines = List<Text>()
   for id, piece in base {
     if not mine.has(id) and loans.out(piece) > 0 {
-      lines.push("{loans.heading(piece)}: {loans.totals(piece).join("; ")}")
+      lines.push("{loans.heading(piece)}: {loans.describe_borrowers(piece).join("; ")}")
     }
   }
 

@@ -75,8 +75,8 @@ pub fn list_loans(file: Path, name: loans.Name?) {
 
 fn print_loans(piece: Fields) {
   print(loans.count_line(piece))
-  for line in loans.totals(piece) { print("  {line}") }
-  for line in loans.lines_of(loans.lines_in(piece), loans.uncounted) {
+  for line in loans.describe_borrowers(piece) { print("  {line}") }
+  for line in loans.lines_of_borrower(loans.lines_of_piece(piece), loans.uncounted) {
     print("  not counted: {line}")
   }
 }

@@ -118,7 +118,9 @@ fn outline_fields(base: Fields, mine: Fields, theirs: Fields) -> Map<Text, Field
 
 fn outline_dispute(name: Str, base: read Text?, mine: read Text?, theirs: read Text?) -> Field {
   if name != loans.field { return :disputed(base, mine, theirs) }
-  :by_borrower(loan_merge.merge(loans.lines(base), loans.lines(mine), loans.lines(theirs)))
+  :by_borrower(
+    loan_merge.merge(loans.split_field(base), loans.split_field(mine), loans.split_field(theirs))
+  )
 }
 
 // Returns the questions about each piece that has any, by its id.
@@ -132,8 +134,8 @@ fn loan_questions(
   by_holder = found.taken_away.group_by(loan => copy loan.holder)
   var questions = Map<Text, Questions>()
   for id, added in found.added.group_by(loan => copy loan.id) {
-    my = loans.by_borrower(loans.lines_at(mine, id))
-    their = loans.by_borrower(loans.lines_at(theirs, id))
+    my = loans.by_borrower(loans.lines_of_piece(mine.get(id)))
+    their = loans.by_borrower(loans.lines_of_piece(theirs.get(id)))
     edit asked = questions.get_or_insert(id, Questions())
     for loan in added {
       borrower = if loan.holder is :borrower(key) { key[..] } else { loans.uncounted }
@@ -152,7 +154,7 @@ fn loan_questions(
 }
 
 fn describe(taken_away: doubts.Loan, base: Pieces) -> Text {
-  line = loans.summary(taken_away.base) else taken_away.base[0]
+  line = loans.as_one_line(taken_away.base) else taken_away.base[0]
   "\"{line}\" from {loans.heading(base[taken_away.id])}"
 }
 
@@ -226,7 +228,7 @@ fn both_pieces(
 fn write_field(name: Str, field: Field, questions: Questions) -> Text {
   match field {
     :agreed(value) if name == loans.field and not questions.is_empty() =>
-      write_loans(loan_merge.Merged { lines: loans.lines(value), disputed: Map() }, questions)
+      write_loans(loan_merge.Merged { lines: loans.split_field(value), disputed: Map() }, questions)
     :agreed(value) => records.render_field(name, value)
     :disputed(base, mine, theirs) =>
       both_values(field_reason("\"{name}\"", base), name, mine, theirs)

@@ -216,7 +216,7 @@ test "whichever side is kept, no undisputed loan is lost, doubled or brought bac
     if winner[at] == base[at] and not is_in_doubt { loser[at] } else { winner[at] }
   })
 
-  expect loans.lines_in(records.parse(settled(result.text, side), "")["a"]).sorted()
+  expect loans.lines_of_piece(records.parse(settled(result.text, side), "")["a"]).sorted()
     == loan_lines(expected)
 }
 

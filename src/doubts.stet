@@ -54,7 +54,7 @@ fn Loan.is_added(self) -> Bool {
 }
 
 fn has_more(lines: [Text], base: [Text]) -> Bool {
-  lines.size > base.size or loans.total(lines) > loans.total(base)
+  lines.size > base.size or loans.total_copies(lines) > loans.total_copies(base)
 }
 
 // Every loan of each piece whose `borrowed` lines someone changed.
@@ -68,8 +68,11 @@ fn touched_loans(base: Pieces, mine: Pieces, theirs: Pieces) -> List<Loan> {
       every borrower: Text { is_listed(touched, base, mine, theirs, done, borrower) }
     }
 
-    (was, my, their) =
-      (loans.lines_at(base, id), loans.lines_at(mine, id), loans.lines_at(theirs, id))
+    (was, my, their) = (
+      loans.lines_of_piece(base.get(id)),
+      loans.lines_of_piece(mine.get(id)),
+      loans.lines_of_piece(theirs.get(id)),
+    )
     if my != was or their != was { touched.append(loans_of(id, was, my, their)) }
   }
 

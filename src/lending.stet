@@ -110,7 +110,7 @@ pub fn changed(piece: Fields, name: Name, change: Change) -> Fields {
     }
   }
 
-  with_lines(piece, with_loan(loans.lines_in(piece), name, count))
+  with_lines(piece, with_loan(loans.lines_of_piece(piece), name, count))
 }
 
 // Leaves the borrower one line, with the place and spelling of their first, or none at zero.

@@ -43,7 +43,7 @@ pub fn copies(count: Int) -> Text {
 pub fn borrower_of(line: Str) -> Text { read(line)?.borrower else uncounted }
 
 // The lines in the value of a `borrowed` field.
-pub fn lines(borrowed: read Text?) -> List<Text> {
+pub fn split_field(borrowed: read Text?) -> List<Text> {
   claim result == listed(borrowed)
   claim every line in result { not line.bytes.has('\n') }
 
@@ -62,14 +62,10 @@ pub fn joined(loans: [Text]) -> Text? {
   if loans.is_empty() { none } else { loans.join("\n") }
 }
 
-pub fn lines_in(piece: Fields) -> List<Text> { lines(piece.get(field)) }
-
 // A piece that isn't there has none.
-pub fn lines_at(pieces: Pieces, id: Str) -> List<Text> {
-  if pieces.get(id) is some(piece) { lines_in(piece) } else { [] }
-}
+pub fn lines_of_piece(piece: read Fields?) -> List<Text> { split_field(piece?.get(field)) }
 
-pub fn lines_of(loans: [Text], borrower: Str) -> List<Text> {
+pub fn lines_of_borrower(loans: [Text], borrower: Str) -> List<Text> {
   loans.filter(line => borrower_of(line) == borrower)
 }
 
@@ -94,7 +90,7 @@ pub spec fn owner(line: [u8]) -> Text {
   if line.size <= Size.max_items() and is_utf8(line) { borrower_of(line) } else { uncounted }
 }
 
-pub fn total(loans: [Text]) -> Int {
+pub fn total_copies(loans: [Text]) -> Int {
   claim result == sum_of(loans)
 
   var sum = 0
@@ -112,12 +108,12 @@ pub spec fn counted(line: [u8]) -> Int {
   if line.size <= Size.max_items() and is_utf8(line) { count_in(line) } else { 0 }
 }
 
-pub fn out(piece: Fields) -> Int { total(lines_in(piece)) }
+pub fn out(piece: Fields) -> Int { total_copies(lines_of_piece(piece)) }
 
 pub fn held(piece: Fields, borrower: Str) -> Int {
   claim result == sum_of(own(listed(piece.get(field)), borrower))
 
-  total(lines_of(lines_in(piece), borrower))
+  total_copies(lines_of_borrower(lines_of_piece(piece), borrower))
 }
 
 // Returns none if the piece has no limit.
@@ -138,13 +134,16 @@ pub fn warnings(earlier: Pieces, now: Pieces) -> List<Text> {
   })
 }
 
-// A line for each borrower, with the spelling of their first loan and the sum of them all.
-pub fn totals(piece: Fields) -> List<Text> {
-  by_borrower(lines_in(piece)).filter_map((_, own) => summary(own))
+// One line for each borrower of the piece.
+pub fn describe_borrowers(piece: Fields) -> List<Text> {
+  by_borrower(lines_of_piece(piece)).filter_map((_, own) => as_one_line(own))
 }
 
-// The same for one borrower's lines. Returns none if they aren't counted.
-pub fn summary(own: [Text]) -> Text? { write((try read(try own.first())).name, total(own)) }
+// Adds up one borrower's lines, with the spelling of the first. Returns none if they aren't
+// counted.
+pub fn as_one_line(own: [Text]) -> Text? {
+  write((try read(try own.first())).name, total_copies(own))
+}
 
 pub fn heading(piece: Fields) -> Text {
   composer = (piece.get("composer") else "").split('\n').first_where(line => not line.is_empty())

@@ -76,7 +76,7 @@ fn are_alike(one: Fields, other: Fields) -> Bool {
 
   if one == other { return true }
   (one.keys() + other.keys()).all(name => name == loans.field or one.get(name) == other.get(name))
-    and loan_merge.are_alike(loans.lines_in(one), loans.lines_in(other))
+    and loan_merge.are_alike(loans.lines_of_piece(one), loans.lines_of_piece(other))
 }
 
 fn merge_fields(base: Fields, mine: Fields, theirs: Fields) -> Fields? {
@@ -123,7 +123,8 @@ pub fn merge_field(
   whole = choose(base, mine, theirs)
   if name != loans.field or whole is not :disputed { return whole }
 
-  merged = loan_merge.merge(loans.lines(base), loans.lines(mine), loans.lines(theirs))
+  merged =
+    loan_merge.merge(loans.split_field(base), loans.split_field(mine), loans.split_field(theirs))
   if not merged.disputed.is_empty() { return :disputed }
   if loans.joined(merged.lines) is some(borrowed) { :kept(borrowed) } else { :gone }
 }
