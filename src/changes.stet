@@ -1,4 +1,4 @@
-// Describes what a draft changes, in a librarian's words.
+// Finds what a draft changes, and describes it in a librarian's words.
 import ./loans
 import ./order
 import ./records { Fields, Fragment, Pieces }
@@ -70,6 +70,10 @@ fn find(base: Pieces, mine: Pieces) -> List<Change> {
   found
 }
 
+fn changed_fields(base: Fields, mine: Fields) -> List<Text> {
+  Set.of(mine.keys() + base.keys()).keys().filter(name => mine.get(name) != base.get(name))
+}
+
 fn counts(base: Pieces, mine: Pieces, id: Str) -> List<Text> {
   (was, now) = (loans.lines_of_piece(base.get(id)), loans.lines_of_piece(mine.get(id)))
   if was == now { return [] }
@@ -90,13 +94,13 @@ pub fn describe_partly(base: Pieces, mine: Pieces, fragments: [Fragment]) -> Lis
 
   unread = Set.of(fragments.flat_map(fragment => copy fragment.ids))
   missing = base.keys().filter(id => not mine.has(id) and not unread.has(id))
-  traces = find_traces(fragments, Set.of(missing.map(id => copy base[id]["title"])))
+  remains = find_remains(fragments, Set.of(missing.map(id => copy base[id]["title"])))
 
   var deleted = Set<Text>()
   for id in missing {
     title = base[id]["title"]
-    if traces.titles.has(title) { continue }
-    if traces.may_be_any_piece or traces.words.has(id) {
+    if remains.titles.has(title) { continue }
+    if remains.may_be_any_piece or remains.words.has(id) {
       lines.push("can't find {title}, which may be in an unreadable part")
     } else {
       deleted.add(id)
@@ -109,79 +113,29 @@ pub fn describe_partly(base: Pieces, mine: Pieces, fragments: [Fragment]) -> Lis
 }
 
 // What fragments show of pieces whose id line is missing or can't be read.
-type Traces { titles: Set<Text> = Set(), words: Set<Text> = Set(), may_be_any_piece: Bool = false }
+type Remains { titles: Set<Text> = Set(), words: Set<Text> = Set(), may_be_any_piece: Bool = false }
 
-fn find_traces(fragments: [Fragment], missing_titles: Set<Text>) -> Traces {
-  var traces = Traces {}
+fn find_remains(fragments: [Fragment], missing_titles: Set<Text>) -> Remains {
+  var remains = Remains {}
   for fragment in fragments {
     for line in fragment.garbled + fragment.ids {
-      for word in line.words() { traces.words.add(word) }
+      for word in line.words() { remains.words.add(word) }
     }
 
     piece_count = if fragment.is_disputed { 1 } else { max(fragment.titles.size, 1) }
     if fragment.ids.size >= piece_count { continue }
 
     if fragment.titles.any(title => missing_titles.has(title)) {
-      traces.titles.extend(fragment.titles)
+      remains.titles.extend(fragment.titles)
     } else if fragment.titles.is_empty() or fragment.garbled.any(line => may_be_id_line(line)) {
-      traces.may_be_any_piece = true
+      remains.may_be_any_piece = true
     }
   }
 
-  traces
+  remains
 }
 
 fn may_be_id_line(line: Str) -> Bool { line.lower_ascii().starts_with("i") }
-
-// A slip in the editor or a full disk can empty a draft, which would pass for deleting its pieces.
-pub fn looks_cut_short(base: Pieces, mine: Pieces) -> Bool {
-  is_most(base.count((id, _) => not mine.has(id)), base)
-}
-
-// The same can happen to the shared file. If it has, this returns the ids of the pieces that only
-// it has lost.
-pub fn missing_if_cut_short(base: Pieces, mine: Pieces, theirs: Pieces) -> List<Text>? {
-  claim (result is not none) == lacks_most(base, mine, theirs)
-  claim if result is some(ids) {
-    every id: Text {
-      ids.has(id) == (base.has(id) and mine.has(id) and not theirs.has(id))
-    }
-  }
-
-  missing = base.keys().filter(id => mine.has(id) and not theirs.has(id))
-  if is_most(missing.size, base) { missing } else { none }
-}
-
-fn is_most(count: Size, base: Pieces) -> Bool { count > 1 and count * 2 > base.size }
-
-pub spec fn lacks_most(base: Pieces, mine: Pieces, theirs: Pieces) -> Bool {
-  lost = base.keys().count(id => mine.has(id) and not theirs.has(id))
-  lost >= 2 and lost > base.size - lost
-}
-
-// Names each deleted piece that has loans, and its borrowers.
-pub fn deleted_loans(base: Pieces, mine: Pieces) -> List<Text> {
-  claim result.is_empty() == keeps_lent_pieces(base, mine)
-
-  var lines = List<Text>()
-  for id, piece in base {
-    if not mine.has(id) and loans.out(piece) > 0 {
-      lines.push("{loans.heading(piece)}: {loans.describe_borrowers(piece).join("; ")}")
-    }
-  }
-
-  lines
-}
-
-pub spec fn keeps_lent_pieces(base: Pieces, mine: Pieces) -> Bool {
-  every id, piece in base {
-    mine.has(id) or loans.sum_of(loans.listed(piece.get("borrowed"))) <= 0
-  }
-}
-
-fn changed_fields(base: Fields, mine: Fields) -> List<Text> {
-  Set.of(mine.keys() + base.keys()).keys().filter(name => mine.get(name) != base.get(name))
-}
 
 test "each kind of change is described" {
   base = records.parse("title: A\nshelf: 1\nid: a\n\ntitle: B\nid: b\n\ntitle: C\nid: c", "")
@@ -189,14 +143,4 @@ test "each kind of change is described" {
   expect describe(base, base).is_empty() and are_none(base, base) and not are_none(base, mine)
   expect describe(base, mine)
     == ["deleted C", "changed Ave (title, shelf)", "added D", "changed the order of the pieces"]
-}
-
-test "only deleting more than half of the pieces, and more than one, looks like a slip" {
-  (had, kept, is_slip) =
-    each((1, 0, false), (2, 0, true), (3, 2, false), (3, 1, true), (4, 2, false), (5, 2, true))
-  piece = "title: A\n\n"
-  expect looks_cut_short(
-    records.parse(piece.repeat(had), ""),
-    records.parse(piece.repeat(kept), ""),
-  ) == is_slip
 }

@@ -12,6 +12,7 @@ import ./merge
 import ./order { Side }
 import ./records { Pieces, advice_mark }
 import ./shared_file { Disagreement, OrderChoice }
+import ./losses
 
 // `file` is a full path with no link in it, and `source` is its text. That ties a draft to the file
 // however it was named.
@@ -254,16 +255,16 @@ fn Session.save(self, edit draft: Draft) -> Step {
 
 fn confirm_deletions(base: Pieces, mine: Pieces) -> Step {
   claim if result is :save {
-    changes.keeps_lent_pieces(base, mine) or last ask returned :save
+    losses.keeps_lent_pieces(base, mine) or last ask returned :save
   }
 
-  is_cut_short = changes.looks_cut_short(base, mine)
+  is_cut_short = losses.looks_cut_short(base, mine)
   if is_cut_short {
     say("Your draft deletes most of the pieces. Is that what you meant?")
     dialog.list_changes(base, mine)
   }
 
-  lent = changes.deleted_loans(base, mine)
+  lent = losses.deleted_loans(base, mine)
   if not lent.is_empty() {
     say("Your draft deletes music that singers still have copies of. Is that what you meant?")
     for line in lent { say("  {line}") }
@@ -372,7 +373,7 @@ fn Session.standing(self, draft: Draft, text: [u8]) -> Standing {
   mine = draft.pieces_in(text) catch records.Unreadable(_) { return :unshared }
   theirs = @read_shared()
   if not has_all_changes(base, mine, theirs) { return :unshared }
-  is_whole = changes.missing_if_cut_short(base, mine, theirs) is none
+  is_whole = losses.missing_if_cut_short(base, mine, theirs) is none
   if is_whole and doubts.find(base, mine, theirs).are_none() { :shared } else { :in_doubt }
 }
 

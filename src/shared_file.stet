@@ -2,13 +2,13 @@
 import file_details
 import io
 import system
-import ./changes
 import ./doubts
 import ./lending { Pick, Request }
 import ./loans
 import ./merge
 import ./order { Side }
 import ./records { Fields, Pieces }
+import ./losses
 
 // A save holds the lock for a moment, so a wait this long means that its holder is stuck.
 const lock_wait = 30s
@@ -157,7 +157,7 @@ pub fn save(
     }
 
     theirs = read_locked(path, contents)
-    if changes.missing_if_cut_short(base, mine, theirs) is some(missing)
+    if losses.missing_if_cut_short(base, mine, theirs) is some(missing)
         and not Set.of(excused).has_all(Set.of(missing)) {
       fail Disagreement.cut_short(missing)
     }
@@ -284,7 +284,7 @@ spec fn is_merge(
 
 // The file has most of the draft's pieces, or the librarian has excused every one that it lacks.
 spec fn is_whole_enough(base: Pieces, mine: Pieces, theirs: Pieces, excused: List<Text>) -> Bool {
-  not changes.lacks_most(base, mine, theirs) or every id: Text {
+  not losses.lacks_most(base, mine, theirs) or every id: Text {
     if base.has(id) and mine.has(id) { theirs.has(id) or excused.has(id) }
   }
 }
