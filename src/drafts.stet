@@ -1,14 +1,5 @@
-// Each librarian's private copies. A draft is a folder in the librarian's own state folder:
-//
-//     source          the shared file's full path
-//     base            what the shared file had when the draft began
-//     repertoire.txt  the copy that the editor works on
-//     attempt         that copy as a save read it, until it's known whether the save got through
-//     handed_in       that copy as it was when its changes were last handed in
-//     new_pieces      the pieces with no id in that text or in a save since, and the ids they got
-//     successor       the name of the draft of disagreements that its last save led to, if any
-//
-// Any other file there is the editor's, or else is work that the librarian saved beside the draft.
+// Each librarian's private copies. A draft is a folder in the librarian's own state folder. Any
+// file there but an `OwnFile` is the editor's, or else is work that was saved beside the draft.
 //
 // The program never rewrites the editor's copy or its base. An editor that still had the old text
 // open could write it back, which would then look like undoing the other librarian's changes.
@@ -21,6 +12,26 @@ import settings
 import time
 import ./likeness
 import ./records { Pieces }
+
+// The files that this program keeps in a draft's folder. They're removed in this order.
+table OwnFile  | file_name: Str {
+  // The copy that the editor works on.
+  working_copy | "repertoire.txt"
+  // The shared file's full path.
+  source       | "source"
+  // What the shared file had when the draft began.
+  base         | "base"
+  // The copy as a save read it, until it's known whether the save got through.
+  attempt      | "attempt"
+  // The copy as it was when its changes were last handed in.
+  handed_in    | "handed_in"
+  // The pieces with no id in that text or in a save since, and the ids that they got.
+  new_pieces   | "new_pieces"
+  // The name of the draft of disagreements that the last save led to, if any.
+  successor    | "successor"
+}
+
+fn OwnFile.path_in(self, folder: Path) -> Path { "{folder}/{@file_name}" }
 
 // The lock marks the draft as in use. The system releases it however this program ends.
 pub type Draft { pub readonly name: Text, home: Path, folder: Path, lock: io.Lock }
@@ -46,9 +57,9 @@ pub fn create(home: Path, source: Str, base: Str, text: Str, origin: read Draft?
   folder: Path = "{home}/{name}"
   io.make_private_folders(folder)
   draft = Draft { name, home, folder, lock: io.lock("{folder}/") }
-  io.save(draft.source_path(), source)
-  io.save("{folder}/base", base)
-  if origin is some(earlier) { io.save(earlier.successor_path(), name) }
+  io.save(draft.path_of(:source), source)
+  io.save(draft.path_of(:base), base)
+  if origin is some(earlier) { io.save(earlier.path_of(:successor), name) }
   io.save(draft.path(), text)  // This comes last, so that there's never a copy without the rest.
   draft
 }
@@ -62,17 +73,18 @@ pub fn open_unless_busy(home: Path, name: Str) -> Draft? {
   draft
 }
 
-pub fn Draft.path(self) -> Path { "{@folder}/repertoire.txt" }
+fn Draft.path_of(self, file: OwnFile) -> Path { file.path_in(@folder) }
+
+pub fn Draft.path(self) -> Path { @path_of(:working_copy) }
 pub fn Draft.read(self) -> List<u8> { io.read(@path()) }
-pub fn Draft.source(self) -> Text { io.read_text(@source_path()) }
-fn Draft.source_path(self) -> Path { "{@folder}/source" }
+pub fn Draft.source(self) -> Text { io.read_text(@path_of(:source)) }
 
 // Makes this a draft of another file.
 pub fn Draft.move_to(self, source: Str) {
   claim never uses files except [io.save]
-  claim before io.save(path, _, _) { path.bytes == @source_path().bytes }
+  claim before io.save(path, _, _) { path.bytes == @path_of(:source).bytes }
 
-  io.save(@source_path(), source)
+  io.save(@path_of(:source), source)
 }
 
 // Vim and Emacs move the copy to this backup before they write it, and may not get any further.
@@ -81,7 +93,7 @@ pub fn Draft.put_back(self) {
   claim never uses files except [files.read, io.rename_new]
 
   if io.exists(@path()) { return }
-  backup: Path = "{@folder}/repertoire.txt~"
+  backup: Path = "{@path()}~"
   io.rename_new(backup, @path()) catch io.Error { reason: :missing | :exists, .. } {}
 }
 
@@ -101,7 +113,7 @@ pub fn Draft.may_have_work(self) -> Bool {
   }
 
   if not @rescue_files().is_empty() { return true }
-  io.exists(@path()) and (@read() != @base() or io.exists(@attempt_path()))
+  io.exists(@path()) and (@read() != @base() or io.exists(@path_of(:attempt)))
 }
 
 // Whether what this draft handed in is still in a draft of disagreements, of any round. The shared
@@ -111,44 +123,40 @@ pub fn Draft.is_waiting(self) -> Bool { @successor() is some(name) and is_unsett
 fn is_unsettled(home: Path, name: Str) -> Bool {
   // If it can't be opened, either another run is using it or it was discarded.
   draft = open_unless_busy(home, name) else return io.exists("{home}/{name}")
-  if not io.exists("{draft.folder}/handed_in") { return draft.may_have_work() }
+  if not io.exists(draft.path_of(:handed_in)) { return draft.may_have_work() }
   draft.successor() is some(next) and is_unsettled(home, next)
 }
 
 // Whether the last save got as far as a whole draft of disagreements.
 pub fn Draft.was_carried_on(self) -> Bool {
-  @successor() is some(name) and io.exists("{@home}/{name}/repertoire.txt")
+  @successor() is some(name) and io.exists(OwnFile.working_copy.path_in("{@home}/{name}"))
 }
-
-fn Draft.successor_path(self) -> Path { "{@folder}/successor" }
 
 fn Draft.successor(self) -> Text? {
-  io.read_text(@successor_path()) catch io.Error { reason: :missing, .. } { return none }
+  io.read_text(@path_of(:successor)) catch io.Error { reason: :missing, .. } { return none }
 }
-
-// They're removed in this order.
-const own_files: List<Text> = [
-  "repertoire.txt", "source", "base", "attempt", "handed_in", "new_pieces", "successor",
-]
 
 type Owner = program | editor | librarian
 
 // A file is the librarian's unless its name shows otherwise, since only theirs is never removed.
 fn owner_of(name: Str) -> Owner {
-  if own_files.has(name) or file_trees.is_unfinished(name) { return :program }
+  if is_own_file(name) or file_trees.is_unfinished(name) { return :program }
   if is_editors(name) { :editor } else { :librarian }
 }
 
+fn is_own_file(name: Str) -> Bool { OwnFile.all.any(file => file.file_name == name) }
+
 fn is_editors(name: Str) -> Bool {
+  copy_name = OwnFile.working_copy.file_name
   extension = name.cut_last('.').1 else ""
   is_swap = extension == "kate-swp" or extension.bytes is ['s', 'w', 'a'..='p']
-  is_nanos = name == "repertoire.txt.save"
-    or name.strip_prefix("repertoire.txt.save.")?.parse_digits(10) is not none
+  is_nanos = name == "{copy_name}.save"
+    or name.strip_prefix("{copy_name}.save.")?.parse_digits(10) is not none
   is_emacss = name.starts_with(".#") or (name.starts_with("#") and name.ends_with("#"))
   name.ends_with("~")
     or is_nanos
     or is_emacss
-    or (is_swap and (name.starts_with(".") or name == "repertoire.txt.{extension}"))
+    or (is_swap and (name.starts_with(".") or name == "{copy_name}.{extension}"))
 }
 
 // What the librarian saved in a draft's folder under another name. It needn't be locked for this.
@@ -164,9 +172,9 @@ pub fn Draft.saved_beside(self) -> List<Text> { saved_beside(@home, @name) }
 // Then any file may be the copy, moved aside.
 pub fn Draft.rescue_files(self) -> List<Path> {
   names = io.list_names(@folder)
-  has_copy = names.has("repertoire.txt")
-  if not has_copy and not names.has("source") { return [] }  // The draft has been removed.
-  handed_in = if has_copy { io.stat("{@folder}/handed_in") } else { none }
+  has_copy = names.has(OwnFile.working_copy.file_name)
+  if not has_copy and not names.has(OwnFile.source.file_name) { return [] }  // It has been removed.
+  handed_in = if has_copy { io.stat(@path_of(:handed_in)) } else { none }
   var files = List<Path>()
   for name in names {
     owner = owner_of(name)
@@ -197,11 +205,11 @@ pub fn Draft.remove(take self) {
 
   names = io.list_names(@folder)
   for name in names {
-    if not own_files.has(name) and owner_of(name) is not :librarian { @remove_file(name) }
+    if not is_own_file(name) and owner_of(name) is not :librarian { @remove_file(name) }
   }
 
-  for name in own_files {
-    if names.has(name) { @remove_file(name) }
+  for file in OwnFile.all {
+    if names.has(file.file_name) { @remove_file(file.file_name) }
   }
 
   _ = io.remove_folder_if_empty(@folder)
@@ -211,9 +219,7 @@ fn Draft.remove_file(self, name: Str) { io.remove_tree("{@folder}/{name}") }
 
 // The text that the draft's changes are measured from.
 pub fn Draft.base(self) -> List<u8> {
-  io.read("{@folder}/handed_in") catch io.Error { reason: :missing, .. } {
-    io.read("{@folder}/base")
-  }
+  io.read(@path_of(:handed_in)) catch io.Error { reason: :missing, .. } { io.read(@path_of(:base)) }
 }
 
 pub fn Draft.base_pieces(self) -> Pieces {
@@ -242,10 +248,8 @@ pub fn Draft.salvage(self, text: [u8]) -> (Pieces, List<records.Fragment>) {
   records.salvage(text, @name, @new_pieces())
 }
 
-fn Draft.new_pieces_path(self) -> Path { "{@folder}/new_pieces" }
-
 fn Draft.new_pieces(self) -> Pieces {
-  text = io.read(@new_pieces_path()) catch io.Error { reason: :missing, .. } { return Pieces() }
+  text = io.read(@path_of(:new_pieces)) catch io.Error { reason: :missing, .. } { return Pieces() }
   records.parse(text, @name) catch _ { fail @damaged() }
 }
 
@@ -254,16 +258,14 @@ fn Draft.damaged(self) -> error.Error {
   error.other("the copy that {@path()} began from is damaged")
 }
 
-fn Draft.attempt_path(self) -> Path { "{@folder}/attempt" }
-
 // Stores `text` and the ids of its new pieces before a save can share them. Pieces that are already
 // known stay as they were handed in.
 pub fn Draft.note_attempt(self, text: [u8], mine: Pieces) {
   claim never uses files except [files.read, io.save, io.remove]
-  claim before io.remove(path, _) { path.bytes == @successor_path().bytes }
+  claim before io.remove(path, _) { path.bytes == @path_of(:successor).bytes }
   claim before io.save(path, saved, _) {
-    path.bytes == @new_pieces_path().bytes
-      or (path.bytes == @attempt_path().bytes and saved == text)
+    path.bytes == @path_of(:new_pieces).bytes
+      or (path.bytes == @path_of(:attempt).bytes and saved == text)
   }
 
   var known = @new_pieces()
@@ -272,24 +274,24 @@ pub fn Draft.note_attempt(self, text: [u8], mine: Pieces) {
   }
 
   @store_new_pieces(known)
-  io.remove(@successor_path())
-  io.save(@attempt_path(), text)
+  io.remove(@path_of(:successor))
+  io.save(@path_of(:attempt), text)
 }
 
 pub fn Draft.attempt(self) -> List<u8>? {
-  text = io.read(@attempt_path()) catch io.Error { reason: :missing, .. } { return none }
+  text = io.read(@path_of(:attempt)) catch io.Error { reason: :missing, .. } { return none }
   records.with_old_fields_spaced(text)
 }
 
 pub fn Draft.forget_attempt(self) {
   claim never uses files except [io.remove]
-  claim before io.remove(path, _) { path.bytes == @attempt_path().bytes }
+  claim before io.remove(path, _) { path.bytes == @path_of(:attempt).bytes }
 
-  io.remove(@attempt_path())
+  io.remove(@path_of(:attempt))
 }
 
 fn Draft.store_new_pieces(self, pieces: Pieces) {
-  if pieces != @new_pieces() { io.save(@new_pieces_path(), records.render(pieces)) }
+  if pieces != @new_pieces() { io.save(@path_of(:new_pieces), records.render(pieces)) }
 }
 
 // Records that the changes in `text`, which was read as `mine`, are safe somewhere else. The copy
@@ -298,10 +300,13 @@ fn Draft.store_new_pieces(self, pieces: Pieces) {
 pub fn Draft.hand_in(self, text: [u8], mine: Pieces) {
   // If a power cut took the copy back to an older text, that would look like undoing the changes.
   claim before io.save(_, _, _) { io.sync(@path()) returned _ }
-  claim before io.save(path, saved, _) { path.bytes == @new_pieces_path().bytes or saved == text }
+  claim before io.save(path, saved, _) {
+    path.bytes == @path_of(:new_pieces).bytes or saved == text
+  }
+
   claim before io.rename(from, _, _) {
     io.sync(@path()) returned _
-      and from.bytes == @attempt_path().bytes
+      and from.bytes == @path_of(:attempt).bytes
       and ((last Draft.attempt returned some(found) and found == text)
         or any io.save(path, saved, _) returned _ { path.bytes == from.bytes and saved == text })
   }
@@ -310,8 +315,8 @@ pub fn Draft.hand_in(self, text: [u8], mine: Pieces) {
 
   // These come first, since they serve to read the earlier text too.
   @store_new_pieces(records.new_pieces(text, mine))
-  if @attempt() != text { io.save(@attempt_path(), text) }
+  if @attempt() != text { io.save(@path_of(:attempt), text) }
 
   // A rename keeps the attempt's time, so what an editor has rescued since doesn't become a backup.
-  io.rename(@attempt_path(), "{@folder}/handed_in")
+  io.rename(@path_of(:attempt), @path_of(:handed_in))
 }

@@ -33,3 +33,10 @@ test "only the names that editors give to their own files pass for theirs" {
   others = ["choir.swp", "#2.txt", "~choir", "repertoire.txt.bak", "repertoire.txt.saved", "swp"]
   expect owner_of(each(others)) is :librarian
 }
+
+test "the program's files have the names that earlier versions gave them" {
+  names: List<Text> = [
+    "repertoire.txt", "source", "base", "attempt", "handed_in", "new_pieces", "successor",
+  ]
+  expect OwnFile.all.map(file => copy file.file_name) == names and owner_of(each(names)) is :program
+}
