@@ -29,7 +29,7 @@ pub fn list_changes(base: Pieces, mine: Pieces) {
   for line in changes.describe_briefly(base, mine, max_listed) { say("  {line}") }
 }
 
-pub fn name_saved_beside(paths: [Text]) {
+pub fn say_work_is_kept(paths: [Text]) {
   for path in paths {
     say("You saved this beside a draft. It isn't shared, and is kept until you remove it:")
     say("  {path}")

@@ -49,8 +49,8 @@ fn Options.request(self) -> Request? {
 }
 
 // Nothing else may remove a draft, give it to another file, or mark it as done with.
-claim never uses drafts.Draft.move_to except [recovery.offer]
-claim never uses drafts.Draft.remove except [recovery.offer]
+claim never uses drafts.Draft.move_to except [recovery.attend_to]
+claim never uses drafts.Draft.remove except [recovery.attend_to]
 
 claim never uses drafts.Draft.hand_in except [
   Session.finish_if_shared,

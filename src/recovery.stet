@@ -12,11 +12,11 @@ const finished_draft_life = 24h * 30
 
 // Returns none if the librarian took up no draft, and so wants a new one.
 pub fn offer_drafts(editing: Session) -> Ending? {
-  name_saved_beside(editing.home)
+  name_work_beside_drafts(editing.home)
   var ending: Ending? = none
   for name in names_in_turn(editing.home) {
     // One damaged draft mustn't keep the librarian from working.
-    (draft, step) = (offer(editing, name) catch e {
+    TakenUp { draft, step } = (attend_to(editing, name) catch e {
       say("Skipped the draft in {editing.home}/{name}: {e}")
       none
     }) else continue
@@ -43,8 +43,11 @@ fn names_in_turn(home: Path) -> List<Text> {
   ready + waiting
 }
 
-// Returns the draft and what to do with it, if the librarian takes it up.
-fn offer(editing: Session, name: Str) -> (Draft, Step)? {
+// A draft that the librarian has taken up, and what to do with it first.
+data TakenUp { draft: Draft, step: Step }
+
+// Clears away, mentions or offers one draft.
+fn attend_to(editing: Session, name: Str) -> TakenUp? {
   // A draft that has work in it is only removed if the librarian says so.
   claim before Draft.remove(_) {
     last Draft.may_have_work returned false or last ask returned :discard
@@ -82,59 +85,82 @@ fn offer(editing: Session, name: Str) -> (Draft, Step)? {
   }
 
   source = draft.source()
-  is_own = source == editing.source
-  if not is_own and not shared_file.is_gone(source, editing.file) {
-    say("You also have an unfinished draft of {source}, at {draft.path()}")
-    return none
+  match origin_of(source, editing) {
+    :other_file => {
+      say("You also have an unfinished draft of {source}, at {draft.path()}")
+      none
+    }
+    _ if is_waiting => {
+      say("What you saved in {draft.path()} waits until its disagreements are saved or discarded.")
+      none
+    }
+    :this_file => offer_own(editing, draft)
+    :gone_file => offer_to_adopt(editing, draft, source)
   }
+}
 
-  if is_waiting {
-    say("What you saved in {draft.path()} waits until its disagreements are saved or discarded.")
-    return none
-  }
+// The file that a draft began from.
+type Origin = this_file | gone_file | other_file
 
+fn origin_of(source: Str, editing: Session) -> Origin {
+  if source == editing.source { return :this_file }
+  if shared_file.is_gone(source, editing.file) { :gone_file } else { :other_file }
+}
+
+fn offer_own(editing: Session, take draft: Draft) -> TakenUp? {
+  work = try find_work(draft, "this file")
+  editing.conclude_attempt(draft)
+  if work.rescued.is_empty() and editing.finish_if_shared(draft, work.text) { return none }
+
+  say("You have an unfinished draft of this file, from {ago(draft.age())}.")
+  ask_about(draft, work, [:reopen, :save, :discard])
+}
+
+// Offers a draft whose file is gone. If it's taken up, it becomes this file's.
+fn offer_to_adopt(editing: Session, take draft: Draft, source: Str) -> TakenUp? {
+  work = try find_work(draft, source)
+  _ = editing.read_shared()  // A draft would be stranded with a file that isn't a repertoire.
+
+  say_file_is_gone(source, editing.source, draft.age())
+  adopted = try ask_about(draft, work, [:later, :reopen, :save, :discard])
+  adopted.draft.move_to(editing.source)
+  editing.conclude_attempt(adopted.draft)
+  adopted
+}
+
+// The text of a draft's copy, and what an interrupted editor left beside it.
+type Work { text: List<u8>, rescued: List<Path> }
+
+// If the copy is missing, this tells the librarian, and returns none.
+fn find_work(draft: Draft, file_name: Str) -> Work? {
   rescued = draft.rescue_files()
   text = draft.read() catch io.Error { reason: :missing, .. } {
     // The editor moved the copy aside, and there's no telling which of its files that is.
-    which = if is_own { "this file" } else { source[..] }
-    say("Your editor was interrupted while it saved a draft of {which}. It left:")
+    say("Your editor was interrupted while it saved a draft of {file_name}. It left:")
     dialog.list(rescued.map(file => "{file}"))
     say("To have that work offered back, put it in {draft.path()}")
     return none
   }
 
-  if is_own {
-    editing.conclude_attempt(draft)
-    if rescued.is_empty() and editing.finish_if_shared(draft, text) { return none }
-    say("You have an unfinished draft of this file, from {ago(draft.age())}.")
-  } else {
-    _ = editing.read_shared()  // A draft would be stranded with a file that isn't a repertoire.
-    say_file_is_gone(source, editing.source, draft.age())
-  }
+  Work { text, rescued }
+}
 
-  list_changes(draft, text)
-  for file in rescued {
+// Returns none if the draft is discarded, or kept for later.
+fn ask_about(take draft: Draft, work: Work, answers: [Answer]) -> TakenUp? {
+  list_changes(draft, work.text)
+  for file in work.rescued {
     say("  Your editor may have rescued unsaved typing in {file}")
   }
 
-  var answers: List<Answer> = [:reopen, :save, :discard]
-  if not is_own { answers.insert(0, :later) }
-  step: Step = match ask(answers) {
-    :reopen => :reopen
-    :save => :save
+  match ask(answers) {
+    :reopen => TakenUp { draft, step: :reopen }
+    :save => TakenUp { draft, step: :save }
     :discard => {
-      discard(draft, text)
-      return none
+      discard(draft, work.text)
+      none
     }
-    else => return none
+    else => none
   }
-
-  if not is_own {
-    draft.move_to(editing.source)
-    editing.conclude_attempt(draft)
-  }
-
-  (draft, step)
 }
 
 fn discard(take draft: Draft, listed: [u8]) {
@@ -154,16 +180,16 @@ fn say_file_is_gone(old_path: Str, new_path: Str, age: Duration) {
 }
 
 // Gives the path of each file that was saved beside any draft.
-fn name_saved_beside(home: Path) {
+fn name_work_beside_drafts(home: Path) {
   for name in io.list_names(home) {
     // A damaged draft is reported when its turn comes.
-    dialog.name_saved_beside(drafts.saved_beside(home, name) catch _ { continue })
+    dialog.say_work_is_kept(drafts.saved_beside(home, name) catch _ { continue })
   }
 }
 
 // Says where the unfinished drafts of a file that can't be opened are.
 pub fn name_drafts_of(file: Path, home: Path) {
-  name_saved_beside(home)
+  name_work_beside_drafts(home)
   place = shared_file.destination(file.display())
   for name in io.list_names(home) {
     {

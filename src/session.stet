@@ -101,7 +101,7 @@ fn open_editor(draft: Draft) -> Step {
   began = Clock.monotonic()
   outcome = editor.run(draft.path())
   was_quick = Clock.monotonic() - began < detached_editor_time
-  named = name_saved_beside(draft, except: [])
+  named = name_new_work_beside(draft, except: [])
   draft.put_back()
   draft.sync()
 
@@ -118,7 +118,7 @@ fn open_editor(draft: Draft) -> Step {
       "Your editor returned at once. If it's open in another window, save there before you go on."
     )
     step = next_step([:save, :reopen])
-    _ = name_saved_beside(draft, except: named)
+    _ = name_new_work_beside(draft, except: named)
     return step
   }
 
@@ -126,13 +126,13 @@ fn open_editor(draft: Draft) -> Step {
 }
 
 // Returns the paths that it gave. Failing to look holds up no save.
-fn name_saved_beside(draft: Draft, except: [Text]) -> List<Text> {
+fn name_new_work_beside(draft: Draft, except: [Text]) -> List<Text> {
   paths = draft.saved_beside() catch e {
     say("Couldn't look for files beside your draft. {e.unquoted()}.")
     return []
   }
 
-  dialog.name_saved_beside(paths.filter(path => not except.has(path)))
+  dialog.say_work_is_kept(paths.filter(path => not except.has(path)))
   paths
 }
 
