@@ -2,32 +2,21 @@
 // their id lines, so there's only their contents to go by.
 import ./records { Fields, Pieces }
 
-// These are tried in order.
 type Likeness = identical | same_title | only_retitled
 
 // Returns the id from `known` that each piece of `typed` is recognized as, by its position.
 pub fn recognize(typed: Map<Int, Fields>, known: Pieces) -> Map<Int, Text> {
-  var found = Map<Int, Text>(), used = Set<Text>(), unsure = Pieces()
-  for likeness in Likeness.all {
-    if likeness is :same_title {
-      rest = typed.filter_map((at, fields) => if found.has(at) { none } else { copy fields })
-      unsure = pointing_both_ways(records.without(known, used), rest)
-    }
+  var found = Map<Int, Text>()
+  for (ids, positions) in candidates(typed, known, found, :identical) {
+    for nth, at in positions.first_items(ids.size) { found[at] = ids[nth] }
+  }
 
-    candidates =
-      known.keys().filter(id => not used.has(id)).group_by(id => features(known[id], likeness))
-    unrecognized =
-      typed.keys().filter(at => not found.has(at)).group_by(at => features(typed[at], likeness))
-
-    for shared, positions in unrecognized {
-      ids = candidates.get(shared) else continue
-
+  clues = Clues.of(typed.filter_map((at, fields) => if found.has(at) { none } else { copy fields }))
+  for likeness in [Likeness.same_title, :only_retitled] {
+    for (ids, positions) in candidates(typed, known, found, likeness) {
       // A wrong guess would put someone else's change on the wrong piece.
-      if likeness is not :identical and (ids.size > 1 or positions.size > 1) { continue }
-      if unsure.has(ids[0]) { continue }
-      for nth, at in positions.first_items(ids.size) {
-        found[at] = ids[nth]
-        used.add(ids[nth])
+      if ids is [id] and positions is [at] and not clues.point_both_ways(known[id]) {
+        found[at] = id
       }
     }
   }
@@ -35,44 +24,63 @@ pub fn recognize(typed: Map<Int, Fields>, known: Pieces) -> Map<Int, Text> {
   found
 }
 
-// The pieces of `known` that `mine` may still have, though `recognize` wouldn't guess where.
-pub fn unsure_pieces(known: Pieces, base: Pieces, mine: Pieces) -> Pieces {
-  if known.is_empty() { return Pieces() }
-  typed = mine.filter_map((id, fields) => {
-    is_new_or_changed = not base.has(id) or (known.has(id) and base[id] != fields)
-    if is_new_or_changed { copy fields } else { none }
-  })
-
-  pointing_both_ways(records.without(known, Set.of(mine.keys())), typed)
+// Groups the known and typed pieces that are alike in this way, and haven't been `found` yet.
+fn candidates(
+  typed: Map<Int, Fields>,
+  known: Pieces,
+  found: Map<Int, Text>,
+  likeness: Likeness,
+) -> List<(List<Text>, List<Int>)> {
+  used = Set.of(found.values())
+  ids = known.keys().filter(id => not used.has(id)).group_by(id => features(known[id], likeness))
+  typed.keys()
+    .filter(at => not found.has(at))
+    .group_by(at => features(typed[at], likeness))
+    .filter_map((shared, positions) => (copy try ids.get(shared), copy positions))
 }
 
-// The pieces of `known` whose title is on one of `typed`, and whose other fields are on another.
-// None of `typed` is identical to one of them.
-fn pointing_both_ways(known: Pieces, typed: [Fields]) -> Pieces {
-  traces = Traces.of(typed)
-  var found = copy known
-  found.retain((_, fields) => traces.has_title_of(fields) and traces.has_rest_of(fields))
-  found
+// The pieces of `known` that `mine` lacks, but may still have as either of two others.
+//
+// That covers those that `recognize` wouldn't guess at, since its clues are the pieces that differ
+// from what was last saved, and so are these. But these also include the pieces that it never looks
+// at or has already matched: one with an id line, or one from a save that may not have got through.
+// Such a piece is no reason to refuse a match, but it may be what a lost piece has become.
+pub fn unsure_pieces(known: Pieces, base: Pieces, mine: Pieces) -> Pieces {
+  if known.is_empty() { return Pieces() }
+  clues = Clues.of(mine.filter_map((id, fields) => {
+    is_new_or_changed = not base.has(id) or (known.has(id) and base[id] != fields)
+    if is_new_or_changed { copy fields } else { none }
+  }))
+
+  var unsure = records.without(known, Set.of(mine.keys()))
+  unsure.retain((_, fields) => clues.point_both_ways(fields))
+  unsure
 }
 
 // The ids of the pieces that have the title, or the other fields, of any of `originals`.
 pub fn lookalikes(pieces: Pieces, originals: [Fields]) -> List<Text> {
-  traces = Traces.of(originals)
-  pieces.keys().filter(id => traces.has_title_of(pieces[id]) or traces.has_rest_of(pieces[id]))
+  clues = Clues.of(originals)
+  pieces.keys().filter(id => clues.has_title_of(pieces[id]) or clues.has_rest_of(pieces[id]))
 }
 
 // The titles of some pieces, and the rest of each one's fields.
-type Traces { titles: Set<Features>, rests: Set<Features> }
+type Clues { titles: Set<Features>, rests: Set<Features> }
 
-fn Traces.of(pieces: [Fields]) -> Traces {
-  Traces {
+fn Clues.of(pieces: [Fields]) -> Clues {
+  Clues {
     titles: Set.of(pieces.map(fields => features(fields, :same_title))),
     rests: Set.of(pieces.map(fields => features(fields, :only_retitled))),
   }
 }
 
-fn Traces.has_title_of(self, piece: Fields) -> Bool { @titles.has(features(piece, :same_title)) }
-fn Traces.has_rest_of(self, piece: Fields) -> Bool { @rests.has(features(piece, :only_retitled)) }
+fn Clues.has_title_of(self, piece: Fields) -> Bool { @titles.has(features(piece, :same_title)) }
+fn Clues.has_rest_of(self, piece: Fields) -> Bool { @rests.has(features(piece, :only_retitled)) }
+
+// Whether this piece's title is on one of those pieces, and its other fields are on another. None
+// of them is identical to it, or it would have been recognized.
+fn Clues.point_both_ways(self, piece: Fields) -> Bool {
+  @has_title_of(piece) and @has_rest_of(piece)
+}
 
 type Features = List<(Text, Text)>
 
