@@ -11,7 +11,7 @@ import ./editor
 import ./merge
 import ./order { Side }
 import ./records { Pieces, advice_mark }
-import ./shared_file { Disagreement, OrderChoice }
+import ./shared_file { Answers, OrderChoice, Proposal, Question }
 import ./losses
 
 // `file` is a full path with no link in it, and `source` is its text. That ties a draft to the file
@@ -146,26 +146,26 @@ fn Session.save(self, edit draft: Draft) -> Step {
   claim Draft.read.calls.size <= 1
   claim before Draft.read(opened) { opened.name == (old draft).name }
   claim before Draft.base_pieces(opened) { opened.name == (old draft).name }
-  claim before shared_file.save(file, base, mine, _, _, _) {
-    file == @file and was_read(base, mine)
+  claim before shared_file.save(file, proposal) {
+    file == @file and was_read(proposal.base, proposal.mine)
   }
 
   // If the run ends before the hand-in, the next one can tell what may have been shared.
-  claim before shared_file.save(_, _, _, _, _, _) {
+  claim before shared_file.save(_) {
     any Draft.note_attempt(_, noted, _) returned _ { Draft.read returned noted }
   }
 
   // A piece with loans is only deleted if the librarian confirms it.
-  claim before shared_file.save(_, base, mine, _, _, _) {
-    confirm_deletions(base, mine) returned :save
+  claim before shared_file.save(proposal: proposal) {
+    confirm_deletions(proposal.base, proposal.mine) returned :save
   }
 
   // A choice of order is the librarian's own answer, and is tied to the order that was shown.
-  claim before shared_file.save(_, _, _, choice, _, _) { choice is none or was_chosen(choice) }
+  claim before shared_file.save(answers: given) { given.order is none or was_chosen(given.order) }
 
   // Pieces are only excused for being missing by the librarian's answer about those very ones.
-  claim before shared_file.save(_, _, _, _, excused, _) {
-    excused.is_empty() or was_excused(excused)
+  claim before shared_file.save(answers: given) {
+    given.excused.is_empty() or was_excused(given.excused)
   }
 
   // The disagreements are between this draft and what the refused save read under the lock. Those
@@ -173,11 +173,10 @@ fn Session.save(self, edit draft: Draft) -> Step {
   claim before drafts.create(_, source, new_base, new_text, origin) {
     source == @source
       and origin?.name == (old draft).name
-      and any shared_file.save(_, base, mine, _, _, unsure) failed Disagreement.contents(
-        side, theirs,
-      ) {
+      and any shared_file.save(_, refused) failed Question.disagreement(side, theirs) {
         new_base == records.render(theirs)
-          and new_text == dispute_text(disputes.mark(base, mine, theirs, side, unsure))
+          and new_text
+            == dispute_text(disputes.mark(refused.base, refused.mine, theirs, side, refused.unsure))
       }
   }
 
@@ -213,43 +212,59 @@ fn Session.save(self, edit draft: Draft) -> Step {
   if step is not :save { return step }
 
   unsure = draft.unsure_pieces(base, mine)
-  draft.note_attempt(text, mine)
-  var choice: OrderChoice? = none, excused = List<Text>()
-  loop {
-    invariant choice is none or was_chosen(choice)
-    invariant excused.is_empty() or was_excused(excused)
+  proposal = Proposal { base, mine, unsure }
+  draft.note_attempt(text, proposal.mine)
+  match @ask_until_saved(proposal, draft) {
+    :saved(warnings) => {
+      say("Saved.")
+      dialog.list_changes(proposal.base, proposal.mine)
+      for line in warnings { say("Warning: {line}") }
+      draft.hand_in(text, proposal.mine)
+      :stop(:finished)
+    }
+    :disputed(side, theirs) => {
+      successor = @draft_of_disputes(draft, proposal, theirs, side)
+      draft.hand_in(text, proposal.mine)
+      draft = successor
+      next_step([:reopen])
+    }
+    :put_off => :stop(:kept_for_later)
+    :failed(why) => {
+      say("Couldn't save. {why}")
+      next_step([:save, :reopen])
+    }
+  }
+}
 
-    warnings = shared_file.save(@file, base, mine, choice, excused, unsure) catch e {
+// How a save ends. `theirs` is what the shared file had when it was refused.
+type Outcome = saved(warnings: List<Text>) | disputed(Side, theirs: Pieces) | put_off | failed(Text)
+
+// Tries the save again after each question that can be answered without the editor.
+fn Session.ask_until_saved(self, proposal: Proposal, draft: Draft) -> Outcome {
+  var answers = Answers {}
+  loop {
+    invariant answers.order is none or was_chosen(answers.order)
+    invariant answers.excused.is_empty() or was_excused(answers.excused)
+
+    warnings = shared_file.save(@file, proposal, answers) catch e {
       match e {
-        Disagreement(:cut_short(missing)) => {
-          if not confirm_missing(missing, base, draft) { return :stop(:kept_for_later) }
-          excused = missing
-          continue
+        Question(:missing_pieces(ids)) => {
+          if not confirm_missing(ids, proposal.base, draft) { return :put_off }
+          answers.excused = ids
         }
-        Disagreement(:order(clash, theirs)) => {
-          side = ask_order(clash, mine, theirs) else return :stop(:kept_for_later)
-          choice = OrderChoice { side, their_order: theirs.keys() }
-          continue
+        Question(:order(clash, theirs)) => {
+          side = ask_order(clash, proposal.mine, theirs) else return :put_off
+          answers.order = OrderChoice { side, their_order: theirs.keys() }
         }
-        Disagreement(:contents(side, theirs)) => {
-          marked = disputes.mark(base, mine, theirs, side, unsure)
-          successor = @draft_of_disputes(draft, marked, theirs)
-          draft.hand_in(text, mine)
-          draft = successor
-          return next_step([:reopen])
-        }
-        records.Unreadable(damage) => say("Couldn't save. {damage.in_file(@source)}")
-        io.Error(cause) => say("Couldn't save. {cause.unquoted()}.")
+        Question(:disagreement(side, theirs)) => return :disputed(side, theirs)
+        records.Unreadable(damage) => return :failed(damage.in_file(@source))
+        io.Error(cause) => return :failed("{cause.unquoted()}.")
       }
 
-      return next_step([:save, :reopen])
+      continue
     }
 
-    say("Saved.")
-    dialog.list_changes(base, mine)
-    for line in warnings { say("Warning: {line}") }
-    draft.hand_in(text, mine)
-    return :stop(:finished)
+    return :saved(warnings)
   }
 }
 
@@ -398,9 +413,11 @@ fn ask_order(clash: order.Clash, mine: Pieces, theirs: Pieces) -> Side? {
 fn Session.draft_of_disputes(
   self,
   origin: Draft,
-  marked: disputes.Marked,
+  proposal: Proposal,
   theirs: Pieces,
+  preferred: Side,
 ) -> Draft {
+  marked = disputes.mark(proposal.base, proposal.mine, theirs, preferred, proposal.unsure)
   @write_ids()
   draft = drafts.create(@home, @source, records.render(theirs), dispute_text(marked), origin)
   say("Nothing is saved yet. Someone else's save disagrees with yours about:")

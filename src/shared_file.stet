@@ -16,14 +16,22 @@ const lock_wait = 30s
 // Every librarian has to give the same ids to pieces that were typed straight into the file.
 const salt = ""
 
+// What a draft asks to have saved: the changes from `base` to `mine`. `unsure` is as for
+// `doubts.find`.
+pub data Proposal { base: Pieces, mine: Pieces, unsure: Pieces = Pieces() }
+
+// What a save has to ask the librarian. `theirs` is what the shared file has now.
+pub type Question =
+  | missing_pieces(ids: List<Text>)
+  | order(order.Clash, theirs: Pieces)
+  | disagreement(Side, theirs: Pieces)
+
+// What the librarian has answered so far. `excused` has the ids of any missing pieces that they've
+// chosen to save without.
+pub data Answers { order: OrderChoice? = none, excused: List<Text> = [] }
+
 // A choice between two orders only stands while the shared file has the order that was shown.
 pub data OrderChoice { side: Side, their_order: List<Text> }
-
-// Why a save needs the librarian. `Pieces` is what the shared file has now.
-pub type Disagreement =
-  | cut_short(missing: List<Text>)
-  | order(order.Clash, Pieces)
-  | contents(Side, Pieces)
 
 // Writing the file failed, perhaps after it had been replaced.
 pub data Unconfirmed { cause: io.Error }
@@ -111,19 +119,10 @@ pub fn sync(path: Path) {
   })
 }
 
-// Merges the changes from `base` to `mine` into the file, and replaces it atomically. The lock is
-// only held during this call, which never waits for an editor or an answer. `path` has to come
-// from `locate`. Returns a warning for each piece that this leaves further over its limit.
-// `excused` has the ids of any missing pieces that the librarian has chosen to save without.
-// `unsure` is as for `doubts.find`.
-pub fn save(
-  path: Path,
-  base: Pieces,
-  mine: Pieces,
-  choice: OrderChoice?,
-  excused: List<Text> = [],
-  unsure: Pieces = Pieces(),
-) -> List<Text> {
+// Merges the proposal into the file, and replaces it atomically. The lock is only held during this
+// call, which never waits for an editor or an answer. `path` has to come from `locate`. Returns a
+// warning for each piece that this leaves further over its limit.
+pub fn save(path: Path, proposal: Proposal, answers: Answers = Answers {}) -> List<Text> {
   claim never uses programs
   claim never uses Stdin
 
@@ -142,27 +141,22 @@ pub fn save(
       contents is some(found)
         and records.parse(found, salt) returns current
         and any records.render(merged) returned text {
-          result == text.bytes and is_merge(base, mine, current, choice, unsure, merged)
+          result == text.bytes and is_merge(proposal, current, answers, merged)
         }
-        and is_whole_enough(base, mine, current, excused)
+        and is_whole_enough(proposal, current, answers)
     }
 
     // Nothing is written through a link that has taken the place of the file, or of its folder.
     claim if succeeds { was_found_in_place(path) }
 
-    // A readable file is otherwise only refused for a disagreement, which holds what was read.
+    // A readable file is otherwise only refused with a question, which holds what was read.
     claim if fails and contents is some(found) and records.parse(found, salt) returns current {
-      (fails Disagreement(why) and is_real(why, base, mine, current, choice, excused, unsure))
+      (fails Question(question) and is_real(question, proposal, current, answers))
         or (io.real_path(path) called and not was_found_in_place(path))
     }
 
     theirs = read_locked(path, contents)
-    if losses.missing_if_cut_short(base, mine, theirs) is some(missing)
-        and not Set.of(excused).has_all(Set.of(missing)) {
-      fail Disagreement.cut_short(missing)
-    }
-
-    merged = combine(base, mine, theirs, choice, unsure)
+    merged = combine(proposal, theirs, answers)
     warnings = loans.warnings(theirs, merged)
     records.render(merged).into_bytes()
   })
@@ -238,42 +232,39 @@ spec fn was_found_in_place(path: Path) -> Bool {
   any io.real_path(asked) returned real { asked == path and real == path.display() }
 }
 
-fn combine(
-  base: Pieces,
-  mine: Pieces,
-  theirs: Pieces,
-  choice: OrderChoice?,
-  unsure: Pieces,
-) -> Pieces {
+// Fails with the first question that the librarian has yet to answer.
+fn combine(proposal: Proposal, theirs: Pieces, answers: Answers) -> Pieces {
+  Proposal { base, mine, unsure } = proposal
+  if losses.missing_if_cut_short(base, mine, theirs) is some(missing)
+      and not Set.of(answers.excused).has_all(Set.of(missing)) {
+    fail Question.missing_pieces(missing)
+  }
+
   var side: Side = :mine
   if order.find_clash(base.keys(), mine.keys(), theirs.keys()) is some(clash) {
-    chosen = choice else fail Disagreement.order(clash, theirs)
-    if chosen.their_order != theirs.keys() { fail Disagreement.order(clash, theirs) }
+    chosen = answers.order else fail Question.order(clash, theirs)
+    if chosen.their_order != theirs.keys() { fail Question.order(clash, theirs) }
     side = chosen.side
   }
 
   if not doubts.find(base, mine, theirs, unsure).are_none() {
-    fail Disagreement.contents(side, theirs)
+    fail Question.disagreement(side, theirs)
   }
 
-  merge.merge(base, mine, theirs, side) else fail Disagreement.contents(side, theirs)
+  merge.merge(base, mine, theirs, side) else fail Question.disagreement(side, theirs)
 }
 
 // The side whose order the file gets, or none if the librarian has yet to be asked about `theirs`.
-spec fn side_for(base: Pieces, mine: Pieces, theirs: Pieces, choice: OrderChoice?) -> Side? {
+spec fn side_for(proposal: Proposal, theirs: Pieces, answers: Answers) -> Side? {
+  Proposal { base, mine, .. } = proposal
   if order.find_clash(base.keys(), mine.keys(), theirs.keys()) is none { return :mine }
-  if choice is some(chosen) and chosen.their_order == theirs.keys() { chosen.side } else { none }
+  chosen = try answers.order
+  if chosen.their_order == theirs.keys() { chosen.side } else { none }
 }
 
-spec fn is_merge(
-  base: Pieces,
-  mine: Pieces,
-  theirs: Pieces,
-  choice: OrderChoice?,
-  unsure: Pieces,
-  merged: Pieces,
-) -> Bool {
-  side_for(base, mine, theirs, choice) is some(side)
+spec fn is_merge(proposal: Proposal, theirs: Pieces, answers: Answers, merged: Pieces) -> Bool {
+  Proposal { base, mine, unsure } = proposal
+  side_for(proposal, theirs, answers) is some(side)
     and identical(merge.merge(base, mine, theirs, side), merged)
     and merge.keeps_all_changes(base, mine, theirs, merged)
     and not merge.has_disagreement(base, mine, theirs)
@@ -283,28 +274,23 @@ spec fn is_merge(
 }
 
 // The file has most of the draft's pieces, or the librarian has excused every one that it lacks.
-spec fn is_whole_enough(base: Pieces, mine: Pieces, theirs: Pieces, excused: List<Text>) -> Bool {
+spec fn is_whole_enough(proposal: Proposal, theirs: Pieces, answers: Answers) -> Bool {
+  Proposal { base, mine, .. } = proposal
   not losses.lacks_most(base, mine, theirs) or every id: Text {
-    if base.has(id) and mine.has(id) { theirs.has(id) or excused.has(id) }
+    if base.has(id) and mine.has(id) { theirs.has(id) or answers.excused.has(id) }
   }
 }
 
-spec fn is_real(
-  why: Disagreement,
-  base: Pieces,
-  mine: Pieces,
-  theirs: Pieces,
-  choice: OrderChoice?,
-  excused: List<Text>,
-  unsure: Pieces,
-) -> Bool {
+spec fn is_real(question: Question, proposal: Proposal, theirs: Pieces, answers: Answers) -> Bool {
+  Proposal { base, mine, unsure } = proposal
+
   // Missing pieces are asked about before anything else.
-  if not is_whole_enough(base, mine, theirs, excused) { return why is :cut_short(_) }
-  match why {
-    :cut_short(_) => false
-    :order(_, shown) => identical(shown, theirs) and side_for(base, mine, theirs, choice) is none
-    :contents(side, shown) => identical(shown, theirs)
-      and side_for(base, mine, theirs, choice) == side
+  if not is_whole_enough(proposal, theirs, answers) { return question is :missing_pieces(_) }
+  match question {
+    :missing_pieces(_) => false
+    :order(_, shown) => identical(shown, theirs) and side_for(proposal, theirs, answers) is none
+    :disagreement(side, shown) => identical(shown, theirs)
+      and side_for(proposal, theirs, answers) == side
       and (merge.has_disagreement(base, mine, theirs)
         or not doubts.find(base, mine, theirs, unsure).are_none())
   }

@@ -13,8 +13,12 @@ fn disk() -> FakeDisk {
 
 with Fs, Disk, FileInfo, FileControl = disk()
 
+fn save_pieces(base: Pieces, mine: Pieces, choice: OrderChoice? = none) {
+  _ = save(located, Proposal { base, mine }, Answers { order: choice })
+}
+
 fn save_text(mine: Str, choice: OrderChoice? = none) {
-  _ = save(located, records.parse(original, ""), records.parse(mine, ""), choice)
+  save_pieces(records.parse(original, ""), records.parse(mine, ""), choice)
 }
 
 fn in_order(ids: Str) -> Text {
@@ -33,18 +37,18 @@ test "a disagreement leaves the file alone" {
   save_text(original.replace("A", "Ave"))
   expect save_text(
     original.replace("A", "Agnus").replace("B", "Bogoroditse")
-  ) fails Disagreement.contents(_, _)
+  ) fails Question.disagreement(_, _)
   expect io.read_text("choir.txt") == original.replace("A", "Ave")
 }
 
 test "two new orders need a choice, about the order that the file has now" {
   save_text(in_order("c b a"))
   mine = in_order("b a c")
-  expect save_text(mine) fails Disagreement.order(_, _)
+  expect save_text(mine) fails Question.order(_, _)
   expect save_text(mine, OrderChoice {
     side: :mine,
     their_order: ["c", "a", "b"],
-  }) fails Disagreement.order(_, _)
+  }) fails Question.order(_, _)
 
   side = each(Side.all)
   save_text(mine, OrderChoice { side, their_order: ["c", "b", "a"] })
@@ -66,8 +70,8 @@ test "two librarians agree on the ids of a file that was typed by hand" {
   io.save("choir.txt", "title: A\n")
   base = read("choir.txt")
   text = records.render(base)
-  _ = save(located, base, records.parse(text.replace("title: A", "title: Ave"), "ann"), none)
-  _ = save(located, base, records.parse("{text}shelf: 1", "ben"), none)
+  save_pieces(base, records.parse(text.replace("title: A", "title: Ave"), "ann"))
+  save_pieces(base, records.parse("{text}shelf: 1", "ben"))
   expect io.read_text("choir.txt") == text.replace("title: A", "title: Ave\nshelf: 1")
 }
 
@@ -148,7 +152,7 @@ test "no quiet save doubles a loan or undoes its return, however it's been corre
 
   their_file = records.render(library_of(theirs, "ben"))
   io.save("choir.txt", their_file)
-  _ = save(located, library_of(base, ""), library_of(mine, "ann"), none) catch Disagreement(_) {
+  save_pieces(library_of(base, ""), library_of(mine, "ann")) catch Question(_) {
     expect mine != base and theirs != base and io.read_text("choir.txt") == their_file
     return
   }
@@ -177,14 +181,7 @@ test "a file is saved into unasked unless most of the draft's pieces are missing
 
   if added_by_them { theirs.add("title: New\n\n".repeat(pieces.size)) }
   io.save("choir.txt", theirs)
-  _ = save(
-    located,
-    records.parse(base, ""),
-    records.parse(mine, "ann"),
-    none,
-  ) catch Disagreement(_) {
-    []
-  }
+  save_pieces(records.parse(base, ""), records.parse(mine, "ann")) catch Question(_) {}
 
   missing = pieces.count(deleter => deleter is :someone_else)
   expect (io.read_text("choir.txt") == theirs) == (missing > 1 and missing > pieces.size - missing)
