@@ -1,6 +1,7 @@
 import cli
 import io
 import system
+import ./attempts
 import ./commands
 import ./dialog { say }
 import ./drafts
@@ -53,9 +54,9 @@ claim never uses drafts.Draft.move_to except [recovery.attend_to]
 claim never uses drafts.Draft.remove except [recovery.attend_to]
 
 claim never uses drafts.Draft.hand_in except [
-  Session.finish_if_shared,
   Session.save,
-  Session.conclude_attempt,
+  attempts.conclude,
+  attempts.finish_if_shared,
 ]
 
 // A draft that can only be read in part is shown, and never saved.

@@ -1,5 +1,6 @@
 // Offers back the drafts that earlier runs left unfinished.
 import io
+import ./attempts
 import ./changes
 import ./dialog { Answer, ask, say }
 import ./drafts { Draft }
@@ -109,8 +110,10 @@ fn origin_of(source: Str, editing: Session) -> Origin {
 
 fn offer_own(editing: Session, take draft: Draft) -> TakenUp? {
   work = try find_work(draft, "this file")
-  editing.conclude_attempt(draft)
-  if work.rescued.is_empty() and editing.finish_if_shared(draft, work.text) { return none }
+  attempts.conclude(editing, draft)
+  if work.rescued.is_empty() and attempts.finish_if_shared(editing, draft, work.text) {
+    return none
+  }
 
   say("You have an unfinished draft of this file, from {ago(draft.age())}.")
   ask_about(draft, work, [:reopen, :save, :discard])
@@ -124,7 +127,7 @@ fn offer_to_adopt(editing: Session, take draft: Draft, source: Str) -> TakenUp? 
   say_file_is_gone(source, editing.source, draft.age())
   adopted = try ask_about(draft, work, [:later, :reopen, :save, :discard])
   adopted.draft.move_to(editing.source)
-  editing.conclude_attempt(adopted.draft)
+  attempts.conclude(editing, adopted.draft)
   adopted
 }
 

@@ -2,13 +2,12 @@
 import error
 import io
 import system
+import ./attempts
 import ./changes
 import ./dialog { Answer, ask, say }
 import ./disputes
-import ./doubts
 import ./drafts { Draft }
 import ./editor
-import ./merge
 import ./order { Side }
 import ./records { Pieces, advice_mark }
 import ./shared_file { Answers, OrderChoice, Proposal, Question }
@@ -64,9 +63,9 @@ pub fn Session.run(self, take first_draft: Draft, first_step: Step) -> Ending {
     match step {
       :reopen => step = open_editor(draft)
       :save => {
-        @conclude_attempt(draft) catch _ {}  // The save will say what's wrong.
+        attempts.conclude(self, draft) catch _ {}  // The save will say what's wrong.
         step = @save(edit draft)
-        @conclude_attempt(draft) catch _ {}  // The save has said what's wrong.
+        attempts.conclude(self, draft) catch _ {}  // The save has said what's wrong.
       }
       :stop(ending) => {
         if ending is :kept_for_later {
@@ -317,84 +316,6 @@ spec fn was_chosen(choice: OrderChoice?) -> Bool {
   any ask_order(_, _, shown) returned answer {
     choice is some(chosen) and answer == chosen.side and chosen.their_order == shown.keys()
   }
-}
-
-// A save that failed or was interrupted may have got through. Later changes then have to be
-// measured from its text, or an undo would look like no change at all.
-pub fn Session.conclude_attempt(self, draft: Draft) {
-  claim before Draft.hand_in(_, handed, _) {
-    (any Draft.attempt(_) returned some(tried) { tried == handed })
-      and (Draft.was_carried_on returned true or was_found_shared(self, handed))
-  }
-
-  text = draft.attempt() else return
-  if draft.was_carried_on() { return draft.hand_in(text, draft.pieces_in(text)) }
-  match @standing(draft, text) {
-    :unshared => draft.forget_attempt()
-
-    // There's no telling whether it got through. It's left open, so that the next save asks, unless
-    // there's an undo to lose by that.
-    :in_doubt if not is_taken_back(draft, text) => {}
-    else => @finish(draft, text)
-  }
-}
-
-// Whether the copy has since lost any change that this earlier text of it made.
-fn is_taken_back(draft: Draft, earlier: [u8]) -> Bool {
-  now = draft.pieces_in(draft.read()) catch records.Unreadable(_) { return false }
-  not has_all_changes(draft.base_pieces(), draft.pieces_in(earlier), now)
-}
-
-// Returns whether the shared file has all the changes in this text of the draft, beyond doubt.
-pub fn Session.finish_if_shared(self, draft: Draft, text: [u8]) -> Bool {
-  // The text that's marked as done with is the one that was found in the shared file.
-  claim before Draft.hand_in(_, handed, _) {
-    was_found_shared(self, handed) and Session.standing(text: handed) returned :shared
-  }
-
-  if @standing(draft, text) is not :shared { return false }
-  @finish(draft, text)
-  true
-}
-
-fn Session.finish(self, draft: Draft, text: [u8]) {
-  shared_file.sync(@file)
-  draft.hand_in(text, draft.pieces_in(text))
-}
-
-spec fn was_found_shared(editing: Session, handed: [u8]) -> Bool {
-  Session.standing(text: handed) returned :shared | :in_doubt
-    and shared_file.sync(editing.file) returned _
-}
-
-// Whether the shared file has a draft's changes. It's `in_doubt` if it does, but saving the draft
-// would be a question, as when the loan that it deletes may only have been respelled there, or
-// the piece that it deletes has gone with most of the others.
-type Standing = shared | in_doubt | unshared
-
-fn Session.standing(self, draft: Draft, text: [u8]) -> Standing {
-  // The draft can be read, the shared file has every change in it, and saving it wouldn't so much
-  // as move a line there.
-  claim if succeeds and result is not :unshared {
-    last Draft.pieces_in(draft, text) returned mine
-      and last Draft.base_pieces(draft) returned base
-      and last shared_file.read(@file) returned theirs
-      and merge.keeps_all_changes(base, mine, theirs, theirs)
-      and merge.merge(base, mine, theirs, :mine) is some(merged)
-      and changes.is_unchanged(theirs, merged)
-  }
-
-  base = draft.base_pieces()
-  mine = draft.pieces_in(text) catch records.Unreadable(_) { return :unshared }
-  theirs = @read_shared()
-  if not has_all_changes(base, mine, theirs) { return :unshared }
-  is_whole = losses.missing_if_cut_short(base, mine, theirs) is none
-  if is_whole and doubts.find(base, mine, theirs).are_none() { :shared } else { :in_doubt }
-}
-
-// Whether saving `mine` would leave `other` as it is.
-fn has_all_changes(base: Pieces, mine: Pieces, other: Pieces) -> Bool {
-  merge.merge(base, mine, other, :mine) is some(merged) and changes.are_none(other, merged)
 }
 
 fn ask_order(clash: order.Clash, mine: Pieces, theirs: Pieces) -> Side? {
