@@ -130,20 +130,15 @@ fn loan_questions(
   mine: Pieces,
   theirs: Pieces,
 ) -> Map<Text, Questions> {
-  by_piece = found.taken_away.group_by(loan => copy loan.id)
-  by_holder = found.taken_away.group_by(loan => copy loan.holder)
+  more = if found.taken_away.size > 1 { ", and the others listed at the top" } else { "" }
   var questions = Map<Text, Questions>()
-  for id, added in found.added.group_by(loan => copy loan.id) {
+  for id, suspects in found.suspects() {
     my = loans.by_borrower(loans.lines_of_piece(mine.get(id)))
     their = loans.by_borrower(loans.lines_of_piece(theirs.get(id)))
     edit asked = questions.get_or_insert(id, Questions())
-    for loan in added {
-      borrower = if loan.holder is :borrower(key) { key[..] } else { loans.uncounted }
-      if asked.has(borrower) { continue }
-      cause = (by_holder.get(loan.holder) else by_piece[id])[0]
-      more = if found.taken_away.size > 1 { ", and the others listed at the top" } else { "" }
+    for borrower, at in suspects {
       asked[borrower] = Question {
-        reason: "You and someone else both took away {describe(cause, base)}{more}.",
+        reason: "You and someone else both took away {describe(found.taken_away[at], base)}{more}.",
         mine: loans.joined(loans.group(my, borrower)),
         theirs: loans.joined(loans.group(their, borrower)),
       }
@@ -153,7 +148,7 @@ fn loan_questions(
   questions
 }
 
-fn describe(taken_away: doubts.Loan, base: Pieces) -> Text {
+fn describe(taken_away: doubts.History, base: Pieces) -> Text {
   line = loans.as_one_line(taken_away.base) else taken_away.base[0]
   "\"{line}\" from {loans.heading(base[taken_away.id])}"
 }

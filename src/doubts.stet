@@ -2,19 +2,23 @@
 // correcting a loan's name, or moving it, for one return and an unrelated loan. And it takes a new
 // piece that couldn't be recognized for one deletion and an unrelated piece.
 import ./likeness
-import ./loans { own, sum_of }
+import ./loans { Groups, by_borrower, group, own, sum_of, uncounted }
 import ./records { Pieces }
 
-// What a `borrowed` line is known by.
-pub type Holder = borrower(Text) | uncounted(line: Text)
-
-// The lines that one holder has in each version of the piece with this id.
-pub data Loan { id: Text, holder: Holder, base: List<Text>, mine: List<Text>, theirs: List<Text> }
+// The lines of one loan in each version of the piece with this id. A borrower's lines are one loan.
+// An uncounted line, with any repeats of it, is a loan of its own.
+pub data History {
+  id: Text,
+  borrower: Text,
+  base: List<Text>,
+  mine: List<Text>,
+  theirs: List<Text>,
+}
 
 // Both librarians took away each loan in `taken_away`. Only one of them added or increased each in
-// `added`, and it has the piece or the holder of one that was taken away. `lookalikes` has the ids
+// `added`, and it has the piece or the label of one that was taken away. `lookalikes` has the ids
 // of pieces that only I added, which may be an unsure piece.
-pub data Doubts { taken_away: List<Loan>, added: List<Loan>, lookalikes: List<Text> }
+pub data Doubts { taken_away: List<History>, added: List<History>, lookalikes: List<Text> }
 
 pub fn Doubts.are_none(self) -> Bool { @added.is_empty() and @lookalikes.is_empty() }
 
@@ -25,9 +29,31 @@ pub fn find(base: Pieces, mine: Pieces, theirs: Pieces, unsure: Pieces = Pieces(
   touched = touched_loans(base, mine, theirs)
   taken_away = touched.filter(loan => loan.is_taken_away())
   ids = Set.of(taken_away.map(loan => copy loan.id))
-  holders = Set.of(taken_away.map(loan => copy loan.holder))
-  added = touched.filter(loan => (ids.has(loan.id) or holders.has(loan.holder)) and loan.is_added())
+  labels = Set.of(taken_away.map(loan => loan.label()))
+  added = touched.filter(loan => (ids.has(loan.id) or labels.has(loan.label())) and loan.is_added())
   Doubts { taken_away, added, lookalikes: lookalikes(base, mine, theirs, unsure) }
+}
+
+// The borrowers whose lines of a piece are in doubt. Each has the position in `taken_away` of a
+// loan that those lines may really be.
+pub type Suspects = Map<Text, Int>
+
+// Returns the suspects of each piece that has any, by its id.
+pub fn Doubts.suspects(self) -> Map<Text, Suspects> {
+  var first_by_piece = Map<Text, Int>(), first_by_label = Map<(Text, Text), Int>()
+  for at, loan in reverse @taken_away {
+    first_by_piece[loan.id] = at
+    first_by_label[loan.label()] = at
+  }
+
+  var found = Map<Text, Suspects>()
+  for loan in @added {
+    edit suspects = found.get_or_insert(loan.id, Suspects())
+    if suspects.has(loan.borrower) { continue }
+    suspects[loan.borrower] = first_by_label.get(loan.label()) else first_by_piece[loan.id]
+  }
+
+  found
 }
 
 // If they edited an unsure piece, the merge finds that it disagrees with deleting it. This is for
@@ -38,14 +64,19 @@ fn lookalikes(base: Pieces, mine: Pieces, theirs: Pieces, unsure: Pieces) -> Lis
   likeness.lookalikes(mine, originals).filter(id => not base.has(id) and not theirs.has(id))
 }
 
-fn Loan.is_taken_away(self) -> Bool {
-  match @holder {
-    :borrower(_) => not @base.is_empty() and @mine.is_empty() and @theirs.is_empty()
-    :uncounted(_) => @mine.size < @base.size and @theirs.size < @base.size
-  }
+fn History.first_line(self) -> Str { @base.first() else @mine.first() else @theirs[0] }
+
+// What a loan is known by if it's moved to another piece.
+fn History.label(self) -> (Text, Text) {
+  (@borrower, if @borrower == uncounted { @first_line() } else { "" })
 }
 
-fn Loan.is_added(self) -> Bool {
+fn History.is_taken_away(self) -> Bool {
+  if @borrower == uncounted { return @mine.size < @base.size and @theirs.size < @base.size }
+  not @base.is_empty() and @mine.is_empty() and @theirs.is_empty()
+}
+
+fn History.is_added(self) -> Bool {
   claim result or is_no_higher(@base, @mine, @theirs) by {
     permutation_sum(@mine, @theirs, line => loans.counted(line))
   }
@@ -58,10 +89,10 @@ fn has_more(lines: [Text], base: [Text]) -> Bool {
 }
 
 // Every loan of each piece whose `borrowed` lines someone changed.
-fn touched_loans(base: Pieces, mine: Pieces, theirs: Pieces) -> List<Loan> {
+fn touched_loans(base: Pieces, mine: Pieces, theirs: Pieces) -> List<History> {
   claim every id: Text, borrower: Text { is_listed(result, base, mine, theirs, id, borrower) }
 
-  var touched = List<Loan>()
+  var touched = List<History>()
   ids = Set.of(base.keys() + mine.keys() + theirs.keys()).keys()
   for at, id in ids {
     invariant every done in ids[..at] {
@@ -79,53 +110,68 @@ fn touched_loans(base: Pieces, mine: Pieces, theirs: Pieces) -> List<Loan> {
   touched
 }
 
-fn loans_of(id: Str, base: [Text], mine: [Text], theirs: [Text]) -> List<Loan> {
+// The loans are in the order of their first lines, which the advice follows.
+fn loans_of(id: Str, base: [Text], mine: [Text], theirs: [Text]) -> List<History> {
   claim every borrower: Text {
     has_loan(result, id, borrower, own(base, borrower), own(mine, borrower), own(theirs, borrower))
   }
 
-  (was, my, their) = (by_holder(base), by_holder(mine), by_holder(theirs))
-  holders = Set.of(was.keys() + my.keys() + their.keys()).keys()
-  found = holders.map(holder => Loan {
-    id,
-    holder,
-    base: was.get(holder) else [],
-    mine: my.get(holder) else [],
-    theirs: their.get(holder) else [],
-  })
+  (was, my, their) = (by_borrower(base), by_borrower(mine), by_borrower(theirs))
+  counted = counted_loans(id, was, my, their)
+  others = uncounted_loans(id, group(was, uncounted), group(my, uncounted), group(their, uncounted))
+  if others.is_empty() { return counted }
 
-  prove every borrower: Text {
-    has_loan(found, id, borrower, own(base, borrower), own(mine, borrower), own(theirs, borrower))
-  } by {
-    if holders.find(:borrower(borrower)) is some(at) {
-      prove found[at].holder == :borrower(borrower) and found.has(found[at])
-    }
-  }
-
+  lines = Set.of(base + mine + theirs)
+  var found = counted + others
+  found.sort_by_int(loan => lines.position(loan.first_line()) else panic("it's one of these lines"))
   found
 }
 
-fn by_holder(lines: [Text]) -> Map<Holder, List<Text>> {
+fn counted_loans(id: Str, base: Groups, mine: Groups, theirs: Groups) -> List<History> {
   claim every borrower: Text {
-    borrower == loans.uncounted or (result.get(:borrower(borrower)) else []) == own(lines, borrower)
+    has_loan(
+      result,
+      id,
+      borrower,
+      group(base, borrower),
+      group(mine, borrower),
+      group(theirs, borrower),
+    )
   }
 
-  lines.group_by(line => holder_of(line))
+  borrowers =
+    Set.of(base.keys() + mine.keys() + theirs.keys()).keys().filter(key => key != uncounted)
+  borrowers.map(borrower => History {
+    id,
+    borrower,
+    base: group(base, borrower),
+    mine: group(mine, borrower),
+    theirs: group(theirs, borrower),
+  })
 }
 
-fn holder_of(line: Str) -> Holder {
-  if loans.read(line) is some(loan) { :borrower(loan.borrower) } else { :uncounted(line) }
+fn uncounted_loans(id: Str, base: [Text], mine: [Text], theirs: [Text]) -> List<History> {
+  (was, my, their) = (repeats(base), repeats(mine), repeats(theirs))
+  Set.of(base + mine + theirs).map(line => History {
+    id,
+    borrower: uncounted,
+    base: was.get(line) else [],
+    mine: my.get(line) else [],
+    theirs: their.get(line) else [],
+  })
 }
+
+fn repeats(lines: [Text]) -> Map<Text, List<Text>> { lines.group_by(line => copy line) }
 
 // If both took away a borrower's whole loan of a piece, then neither alone has more copies out to
 // anyone on that piece, or to that borrower on another.
 pub spec fn hides_no_loan(base: Pieces, mine: Pieces, theirs: Pieces) -> Bool {
   every from: Text, gone: Text, id: Text, borrower: Text {
-    was_taken_away = gone != loans.uncounted
+    was_taken_away = gone != uncounted
       and lent(base, from, gone).size > 0
       and lent(mine, from, gone).size == 0
       and lent(theirs, from, gone).size == 0
-    if was_taken_away and borrower != loans.uncounted and (id == from or borrower == gone) {
+    if was_taken_away and borrower != uncounted and (id == from or borrower == gone) {
       is_no_higher(lent(base, id, borrower), lent(mine, id, borrower), lent(theirs, id, borrower))
     }
   }
@@ -145,7 +191,7 @@ spec fn lent(pieces: Pieces, id: Text, borrower: Text) -> [[u8]] {
 }
 
 spec fn is_listed(
-  found: [Loan],
+  found: [History],
   base: Pieces,
   mine: Pieces,
   theirs: Pieces,
@@ -164,16 +210,16 @@ spec fn is_listed(
 
 // `found` has these versions of a borrower's lines, if anyone changed them.
 spec fn has_loan(
-  found: [Loan],
+  found: [History],
   id: Text,
   borrower: Text,
   base: [[u8]],
   mine: [[u8]],
   theirs: [[u8]],
 ) -> Bool {
-  borrower == loans.uncounted or (mine == base and theirs == base) or any loan in found {
+  borrower == uncounted or (mine == base and theirs == base) or any loan in found {
     loan.id == id
-      and loan.holder == :borrower(borrower)
+      and loan.borrower == borrower
       and loan.base == base
       and loan.mine == mine
       and loan.theirs == theirs
