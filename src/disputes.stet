@@ -1,10 +1,10 @@
 // Writes out a merge that has disagreements, for the librarian to finish in the editor.
 import ./doubts { Doubts }
 import ./loan_merge
-import ./loans
+import ./loans { listed, own, split_field }
 import ./merge
 import ./order { Side }
-import ./records { Fields, Pieces, advice_mark, divider, mine_marker, theirs_marker }
+import ./records { Fields, Pieces, advice_mark, divider, mine_marker, render_field, theirs_marker }
 
 // `text` is the whole repertoire. It has every change that merged, and both versions of the rest.
 // `titles` names the pieces that have a disagreement.
@@ -13,22 +13,29 @@ pub data Marked { text: Text, titles: List<Text> }
 // What the draft shows of each piece, by id, before it's written out as text.
 type Outline = Map<Text, Piece>
 
-type Piece = agreed(Fields) | by_field(Map<Text, Field>) | disputed(mine: Fields?, theirs: Fields?)
+type Piece = once(Fields) | by_field(Map<Text, Field>) | twice(Twice<Fields>)
 
-type Field =
-  | agreed(Text)
-  | disputed(base: Text?, mine: Text?, theirs: Text?)
-  | by_borrower(loan_merge.Merged)
+// A borrower who is shown `twice` goes in the place of their first line among the `lines`.
+type Field = once(Text) | by_borrower(lines: List<Text>, twice: LoansTwice) | twice(Twice<Text>)
 
-// A loan that's in doubt is shown as each librarian has it, though the outline has it merged.
-type Question { reason: Text, mine: Text?, theirs: Text? }
+// By borrower.
+type LoansTwice = Map<Text, Twice<List<Text>>>
 
-// One piece's questions, by borrower.
-type Questions = Map<Text, Question>
+// Both versions of whatever is disputed or in doubt. One that's none is marked as deleted.
+data Twice<T> { reasons: List<Reason>, mine: T?, theirs: T? }
 
-// What's written beside the outline, for the doubts. `loans` and `reasons` go by a piece's id. A
-// piece that has a reason is shown twice, as a whole.
-type Overlay { preface: Text, loans: Map<Text, Questions>, reasons: Map<Text, Text> }
+type Reason =
+  | both_changed_field(name: Text, was: Text?)
+  | both_changed_loan(first_line: Text, was: List<Text>)
+  | both_added_piece
+  | you_deleted_piece
+  | they_deleted_piece
+  | unsure_piece
+  | lookalike_piece
+  | may_be_same_loan(taken_away: Text)
+
+// Why a piece is in doubt as a whole, and why each borrower's lines of it are.
+data Doubted { whole: Reason? = none, loans: Map<Text, Reason> = Map() }
 
 // `unsure` is as for `doubts.find`.
 pub fn mark(
@@ -39,113 +46,168 @@ pub fn mark(
   unsure: Pieces = Pieces(),
 ) -> Marked {
   // Each librarian's changes are all there for whoever keeps that librarian's versions. Only real
-  // disagreements have two versions in the outline, and everything else is merged.
-  claim any write(pieces, _) returned text {
-    result.text == text and every id: Text {
-      keeps_work(base.get(id), mine.get(id), theirs.get(id), pieces.get(id))
-        and shows(base.get(id), mine.get(id), theirs.get(id), pieces.get(id))
+  // disagreements and doubts have two versions in the outline, and everything else is merged.
+  claim any write(_, pieces) returned text {
+    result.text == text and any doubts_by_piece(_) returned doubted {
+      every id: Text { is_outlined(base, mine, theirs, doubted, pieces, id) }
     }
   }
 
   found = doubts.find(base, mine, theirs, unsure)
-  overlay = Overlay {
-    preface: list_taken_away(found, base),
-    loans: loan_questions(found, base, mine, theirs),
-    reasons: piece_reasons(found, base, unsure),
-  }
-
+  doubted = doubts_by_piece(found, base, unsure)
   var pieces = Outline(), titles = List<Text>()
   ids = order.merge(base.keys(), mine.keys(), theirs.keys(), preferred)
   for at, id in ids {
-    invariant every done in ids[..at] {
-      keeps_work(base.get(done), mine.get(done), theirs.get(done), pieces.get(done))
-        and shows(base.get(done), mine.get(done), theirs.get(done), pieces.get(done))
-    }
-
+    invariant every done in ids[..at] { is_outlined(base, mine, theirs, doubted, pieces, done) }
     invariant every other: Text { not pieces.has(other) or ids[..at].has(other) }
 
-    piece = outline_piece(base.get(id), mine.get(id), theirs.get(id)) else continue
-    if piece is not :agreed(_) or overlay.loans.has(id) or overlay.reasons.has(id) {
-      titles.push((mine.get(id) else theirs[id])["title"])
-    }
-
+    piece = outline_piece(
+      base.get(id),
+      mine.get(id),
+      theirs.get(id),
+      doubted.get(id) else no_doubts,
+    ) else continue
+    if piece is not :once(_) { titles.push((mine.get(id) else theirs[id])["title"]) }
     pieces[id] = piece
   }
 
-  Marked { text: write(pieces, overlay), titles }
+  Marked { text: write(list_taken_away(found, base), pieces), titles }
+}
+
+const no_doubts = Doubted {}
+
+fn doubts_by_piece(found: Doubts, base: Pieces, unsure: Pieces) -> Map<Text, Doubted> {
+  var doubted = Map<Text, Doubted>()
+  for id in found.lookalikes { doubted[id] = Doubted { whole: :lookalike_piece } }
+  for id in unsure.keys().filter(id => base.has(id)) {
+    doubted[id] = Doubted { whole: :unsure_piece }
+  }
+
+  more = if found.taken_away.size > 1 { ", and the others listed at the top" } else { "" }
+  for id, suspects in found.suspects() {
+    edit piece = doubted.get_or_insert(id, no_doubts)
+    for borrower, at in suspects {
+      piece.loans[borrower] = :may_be_same_loan(describe(found.taken_away[at], base) + more)
+    }
+  }
+
+  doubted
 }
 
 // Returns none for a piece that's deleted, with no disagreement.
-fn outline_piece(base: read Fields?, mine: read Fields?, theirs: read Fields?) -> Piece? {
-  claim keeps_work(base, mine, theirs, result)
-  claim shows(base, mine, theirs, result)
+fn outline_piece(
+  base: read Fields?,
+  mine: read Fields?,
+  theirs: read Fields?,
+  doubted: Doubted,
+) -> Piece? {
+  claim keeps_work(base, mine, theirs, doubted, result)
+  claim shows(base, mine, theirs, doubted, result)
 
+  is_in_all_three = base is not none and mine is not none and theirs is not none
   match merge.merge_piece(base, mine, theirs) {
     :gone => none
-    :kept(fields) => :agreed(fields)
-    :disputed => if base is some(original) and mine is some(my) and theirs is some(their) {
-      :by_field(outline_fields(original, my, their))
-    } else {
-      :disputed(mine, theirs)
-    }
+    :kept(_) if doubted.whole is not none => outline_whole(mine, theirs, doubted)
+    :kept(fields) if doubted.loans.is_empty() => :once(fields)
+    :disputed if not is_in_all_three => outline_whole(mine, theirs, doubted)
+    :kept(_) | :disputed => :by_field(outline_fields(base, mine, theirs, doubted))
   }
 }
 
-fn outline_fields(base: Fields, mine: Fields, theirs: Fields) -> Map<Text, Field> {
-  claim every name: Text {
-    shows_field(name, base.get(name), mine.get(name), theirs.get(name), result.get(name))
+fn outline_whole(mine: read Fields?, theirs: read Fields?, doubted: Doubted) -> Piece {
+  reason: Reason = doubted.whole else match (mine, theirs) {
+    (none, _) => :you_deleted_piece
+    (_, none) => :they_deleted_piece
+    else => :both_added_piece
   }
 
+  :twice(Twice { reasons: doubted.loans.values() + [reason], mine, theirs })
+}
+
+fn outline_fields(
+  base: read Fields?,
+  mine: read Fields?,
+  theirs: read Fields?,
+  doubted: Doubted,
+) -> Map<Text, Field> {
+  claim every name: Text { shows_field_of(base, mine, theirs, doubted, result, name) }
+
   var fields = Map<Text, Field>()
-  names = merge.field_names(base, mine, theirs)
+  absent = Fields()
+  names = merge.field_names(base else absent, mine else absent, theirs else absent)
   for at, name in names {
     invariant every done in names[..at] {
-      shows_field(done, base.get(done), mine.get(done), theirs.get(done), fields.get(done))
+      shows_field_of(base, mine, theirs, doubted, fields, done)
     }
 
     invariant every other: Text { not fields.has(other) or names[..at].has(other) }
 
-    match merge.merge_field(name, base.get(name), mine.get(name), theirs.get(name)) {
-      :gone => {}
-      :kept(value) => fields[name] = :agreed(value)
-      :disputed =>
-        fields[name] = outline_dispute(name, base.get(name), mine.get(name), theirs.get(name))
-    }
+    field = outline_field(name, base?.get(name), mine?.get(name), theirs?.get(name), doubted)
+      else continue
+    fields[name] = field
   }
 
   fields
 }
 
-fn outline_dispute(name: Str, base: read Text?, mine: read Text?, theirs: read Text?) -> Field {
-  if name != loans.field { return :disputed(base, mine, theirs) }
-  :by_borrower(
-    loan_merge.merge(loans.split_field(base), loans.split_field(mine), loans.split_field(theirs))
-  )
+// Returns none for a field that's removed, with no disagreement.
+fn outline_field(
+  name: Str,
+  base: read Text?,
+  mine: read Text?,
+  theirs: read Text?,
+  doubted: Doubted,
+) -> Field? {
+  claim shows_field(name, base, mine, theirs, doubted, result)
+
+  match merge.merge_field(name, base, mine, theirs) {
+    :gone => none
+    :kept(value) if name == loans.field and not doubted.loans.is_empty() =>
+      :by_borrower(split_field(value), doubted_loans(mine, theirs, doubted))
+    :kept(value) => :once(value)
+    :disputed if name == loans.field => {
+      merged = loan_merge.merge(split_field(base), split_field(mine), split_field(theirs))
+      var twice = doubted_loans(mine, theirs, doubted)
+      for borrower, versions in merged.disputed {
+        twice[borrower] = disputed_loan(versions, doubted.loans.get(borrower))
+      }
+
+      :by_borrower(merged.lines, twice)
+    }
+    :disputed => :twice(Twice { reasons: [:both_changed_field(name, base)], mine, theirs })
+  }
 }
 
-// Returns the questions about each piece that has any, by its id.
-fn loan_questions(
-  found: Doubts,
-  base: Pieces,
-  mine: Pieces,
-  theirs: Pieces,
-) -> Map<Text, Questions> {
-  more = if found.taken_away.size > 1 { ", and the others listed at the top" } else { "" }
-  var questions = Map<Text, Questions>()
-  for id, suspects in found.suspects() {
-    my = loans.by_borrower(loans.lines_of_piece(mine.get(id)))
-    their = loans.by_borrower(loans.lines_of_piece(theirs.get(id)))
-    edit asked = questions.get_or_insert(id, Questions())
-    for borrower, at in suspects {
-      asked[borrower] = Question {
-        reason: "You and someone else both took away {describe(found.taken_away[at], base)}{more}.",
-        mine: loans.joined(loans.group(my, borrower)),
-        theirs: loans.joined(loans.group(their, borrower)),
-      }
+// A side that has no line never had one, so it isn't marked as deleted.
+fn doubted_loans(mine: read Text?, theirs: read Text?, doubted: Doubted) -> LoansTwice {
+  claim every borrower: Text {
+    if result.get(borrower) is some(twice) {
+      doubted.loans.has(borrower) and has_both_loans(twice, mine, theirs, borrower)
     }
   }
 
-  questions
+  var twice = LoansTwice()
+  if doubted.loans.is_empty() { return twice }
+  (my, their) = (loans.by_borrower(split_field(mine)), loans.by_borrower(split_field(theirs)))
+  for borrower, reason in doubted.loans {
+    twice[borrower] = Twice {
+      reasons: [reason],
+      mine: loans.group(my, borrower),
+      theirs: loans.group(their, borrower),
+    }
+  }
+
+  twice
+}
+
+fn disputed_loan(versions: loan_merge.Versions, doubt: read Reason?) -> Twice<List<Text>> {
+  loan_merge.Versions { base, mine, theirs } = versions
+  reason = Reason.both_changed_loan(mine.first() else theirs[0], base)
+  Twice {
+    reasons: if doubt is some(first) { [first, reason] } else { [reason] },
+    mine: if mine.is_empty() { none } else { mine },
+    theirs: if theirs.is_empty() { none } else { theirs },
+  }
 }
 
 fn describe(taken_away: doubts.History, base: Pieces) -> Text {
@@ -153,166 +215,111 @@ fn describe(taken_away: doubts.History, base: Pieces) -> Text {
   "\"{line}\" from {loans.heading(base[taken_away.id])}"
 }
 
-// Each question names just one of these, or a long list would be repeated at every one.
+// Each doubt names just one of these, or a long list would be repeated at every one.
 fn list_taken_away(found: Doubts, base: Pieces) -> Text {
   if found.added.is_empty() or found.taken_away.size < 2 { return "" }
   lines = found.taken_away.map(loan => "{advice_mark}   {describe(loan, base)}\n")
   "{advice_mark} You and someone else both took away:\n{lines.join("")}\n"
 }
 
-fn Question.advice(self) -> Text {
-  """
-    {advice_mark} {@reason}
-    {advice_mark} What only one of you added here may be the same loan. If it's still out, keep it once.
-
-    """
+fn write(preface: Str, pieces: Outline) -> Text {
+  preface + pieces.map((id, piece) => write_piece(id, piece)).join("\n")
 }
 
-const unsure_reason = """
-  Someone else changed this piece. One of yours has its title, and another has its other fields.
-  {advice_mark} Keep their version, bring it up to date from the right one of yours, and delete that one.
-  """
-
-const lookalike_reason =
-  "This has the title, or the other fields, of a piece that someone else changed or deleted."
-
-fn piece_reasons(found: Doubts, base: Pieces, unsure: Pieces) -> Map<Text, Text> {
-  var reasons = Map<Text, Text>()
-  for id in found.lookalikes { reasons[id] = lookalike_reason }
-  for id in unsure.keys().filter(id => base.has(id)) { reasons[id] = unsure_reason }
-  reasons
-}
-
-fn write(pieces: Outline, overlay: Overlay) -> Text {
-  no_questions = Questions()
-  written = pieces.map((id, piece) => {
-    write_piece(id, piece, overlay.loans.get(id) else no_questions, overlay.reasons.get(id))
-  })
-
-  overlay.preface + written.join("\n")
-}
-
-fn write_piece(id: Str, piece: Piece, questions: Questions, reason: read Text?) -> Text {
-  id_line = records.render_field("id", id)
+fn write_piece(id: Str, piece: Piece) -> Text {
   match piece {
-    :agreed(fields) if reason is some(why) => both_pieces(why, id, fields, none, questions)
-    :agreed(fields) =>
-      fields.map((name, value) => write_field(name, :agreed(value), questions)).join("") + id_line
+    :once(fields) => records.render_piece(id, fields)
     :by_field(fields) =>
-      fields.map((name, field) => write_field(name, field, questions)).join("") + id_line
-    :disputed(mine, theirs) =>
-      both_pieces(reason else piece_reason(mine, theirs), id, mine, theirs, questions)
+      fields.map((name, field) => write_field(name, field)).join("") + render_field("id", id)
+    :twice(twice) => twice.write(fields => records.render_piece(id, fields))
   }
 }
 
-fn both_pieces(
-  reason: Str,
-  id: Str,
-  mine: read Fields?,
-  theirs: read Fields?,
-  questions: Questions,
-) -> Text {
-  advice = questions.map((_, question) => question.advice()).join("")
-  advice + both_versions(
-    reason,
-    mine.map(fields => records.render_piece(id, fields)),
-    theirs.map(fields => records.render_piece(id, fields)),
-  )
-}
-
-fn write_field(name: Str, field: Field, questions: Questions) -> Text {
+fn write_field(name: Str, field: Field) -> Text {
   match field {
-    :agreed(value) if name == loans.field and not questions.is_empty() =>
-      write_loans(loan_merge.Merged { lines: loans.split_field(value), disputed: Map() }, questions)
-    :agreed(value) => records.render_field(name, value)
-    :disputed(base, mine, theirs) =>
-      both_values(field_reason("\"{name}\"", base), name, mine, theirs)
-    :by_borrower(merged) => write_loans(merged, questions)
+    :once(value) => render_field(name, value)
+    :by_borrower(lines, twice) => write_loans(lines, twice)
+    :twice(twice) => twice.write(value => render_field(name, value))
   }
 }
 
-// A disagreement goes in the place of that borrower's first line.
-fn write_loans(merged: loan_merge.Merged, questions: Questions) -> Text {
+fn write_loans(lines: [Text], twice: LoansTwice) -> Text {
   var text = "", shown = Set<Text>()
-  for line in merged.lines {
+  for line in lines {
     borrower = loans.borrower_of(line)
-    if not shown.has(borrower) and questions.get(borrower) is some(question) {
-      text.add(question.advice())
-    }
-
-    if merged.disputed.get(borrower) is some(versions) {
-      if shown.add(borrower) { text.add(write_disputed_loan(line, versions)) }
-    } else if questions.get(borrower) is some(question) {
-      if shown.add(borrower) { text.add(write_doubted_loan(question)) }
+    if twice.get(borrower) is some(both) {
+      if not shown.add(borrower) { continue }
+      text.add(both.write(side => side.map(loan => render_field(loans.field, loan)).join("")))
     } else {
-      text.add(records.render_field(loans.field, line))
+      text.add(render_field(loans.field, line))
     }
   }
 
   text
 }
 
-fn write_disputed_loan(first_line: Str, versions: loan_merge.Versions) -> Text {
-  subject = if loans.read(first_line) is some(loan) {
-    "the loan to {loan.name}"
-  } else {
-    "the uncounted lines"
+fn Twice.write(self, render: fn(T) -> Text) -> Text {
+  advice = @reasons.map(reason => "{advice_mark} {reason.advice()}\n").join("")
+  deleted = "{advice_mark} (deleted)\n"
+  (mine, theirs) = (@mine.map(render) else deleted, @theirs.map(render) else deleted)
+  "{advice}{mine_marker}\n{mine}{divider}\n{theirs}{theirs_marker}\n"
+}
+
+fn Reason.advice(self) -> Text {
+  match self {
+    :both_changed_field(name, was) => both_changed("\"{name}\"", was)
+    :both_changed_loan(first_line, was) => {
+      subject = loans.read(first_line).map(loan => "the loan to {loan.name}")
+      both_changed(subject else "the uncounted lines", loans.joined(was))
+    }
+    :both_added_piece => "You and someone else each added a piece with this id."
+    :you_deleted_piece => "You deleted this piece, and someone else changed it."
+    :they_deleted_piece => "You changed this piece, and someone else deleted it."
+    :unsure_piece => """
+      Someone else changed this piece. One of yours has its title, and another has its other fields.
+      {advice_mark} Keep their version, bring it up to date from the right one of yours, and delete that one.
+      """
+    :lookalike_piece =>
+      "This has the title, or the other fields, of a piece that someone else changed or deleted."
+    :may_be_same_loan(taken_away) => """
+      You and someone else both took away {taken_away}.
+      {advice_mark} What only one of you added here may be the same loan. If it's still out, keep it once.
+      """
   }
-
-  reason = field_reason(subject, loans.joined(versions.base))
-  both_values(reason, loans.field, loans.joined(versions.mine), loans.joined(versions.theirs))
 }
 
-// A side that has no line never had one, so it isn't marked as deleted.
-fn write_doubted_loan(question: Question) -> Text {
-  between_markers(
-    question.mine.map(value => records.render_field(loans.field, value)) else "",
-    question.theirs.map(value => records.render_field(loans.field, value)) else "",
-  )
-}
-
-fn both_values(reason: Str, name: Str, mine: read Text?, theirs: read Text?) -> Text {
-  both_versions(
-    reason,
-    mine.map(value => records.render_field(name, value)),
-    theirs.map(value => records.render_field(name, value)),
-  )
-}
-
-fn piece_reason(mine: read Fields?, theirs: read Fields?) -> Str {
-  if mine is none {
-    return "You deleted this piece, and someone else changed it."
-  }
-
-  if theirs is none {
-    return "You changed this piece, and someone else deleted it."
-  }
-
-  "You and someone else each added a piece with this id."
-}
-
-fn field_reason(subject: Str, original: read Text?) -> Text {
+fn both_changed(subject: Str, original: read Text?) -> Text {
   value = original else return "You and someone else each filled in {subject}."
   "You and someone else each changed {subject}. It was: {value.replace("\n", " / ")}"
 }
 
-fn both_versions(reason: Str, mine: Text?, theirs: Text?) -> Text {
-  deleted = "{advice_mark} (deleted)\n"
-  "{advice_mark} {reason}\n{between_markers(mine else deleted, theirs else deleted)}"
-}
-
-fn between_markers(mine: Str, theirs: Str) -> Text {
-  "{mine_marker}\n{mine}{divider}\n{theirs}{theirs_marker}\n"
+spec fn is_outlined(
+  base: Pieces,
+  mine: Pieces,
+  theirs: Pieces,
+  doubted: Map<Text, Doubted>,
+  pieces: Outline,
+  id: Text,
+) -> Bool {
+  about_it = doubted.get(id) else no_doubts
+  keeps_work(base.get(id), mine.get(id), theirs.get(id), about_it, pieces.get(id))
+    and shows(base.get(id), mine.get(id), theirs.get(id), about_it, pieces.get(id))
 }
 
 // Every value that a librarian added, changed or removed is that way in their side of the draft.
-spec fn keeps_work(base: Fields?, mine: Fields?, theirs: Fields?, piece: Piece?) -> Bool {
+spec fn keeps_work(
+  base: Fields?,
+  mine: Fields?,
+  theirs: Fields?,
+  doubted: Doubted,
+  piece: Piece?,
+) -> Bool {
   opaque
   every name: Text {
     was = merge.value(base, name)
     my = merge.value(mine, name)
     their = merge.value(theirs, name)
-    if merge.goes_by_borrower(name, was, my, their) {
+    if is_split(name, was, my, their, doubted) {
       keeps_loans(was, my, piece, :mine) and keeps_loans(was, their, piece, :theirs)
     } else {
       (my == was or version(piece, name, :mine) == my)
@@ -321,78 +328,137 @@ spec fn keeps_work(base: Fields?, mine: Fields?, theirs: Fields?, piece: Piece?)
   }
 }
 
+// Loans go borrower by borrower if both librarians changed them, or if one is in doubt.
+spec fn is_split(name: Text, base: Text?, mine: Text?, theirs: Text?, doubted: Doubted) -> Bool {
+  merge.goes_by_borrower(name, base, mine, theirs)
+    or (name == "borrowed" and not doubted.loans.is_empty())
+}
+
 spec fn keeps_loans(base: Text?, changed: Text?, piece: Piece?, side: Side) -> Bool {
   every borrower: Text {
-    loan_merge.agree(loans.listed(changed), loans.listed(base), borrower)
+    loan_merge.agree(listed(changed), listed(base), borrower)
       or loan_merge.same(
         borrower,
         loan_version(piece, borrower, side),
-        loans.own(loans.listed(changed), borrower),
+        own(listed(changed), borrower),
       )
   }
 }
 
 // The lines that a borrower has once the librarian has kept one side's lines.
 spec fn loan_version(piece: Piece?, borrower: Text, side: Side) -> [[u8]] {
-  if piece is some(:by_field(fields)) and fields.get("borrowed") is some(:by_borrower(merged)) {
-    versions = merged.disputed.get(borrower) else return loans.own(merged.lines, borrower)
-    return if side is :mine { versions.mine } else { versions.theirs }
+  if piece is some(:by_field(fields))
+      and fields.get("borrowed") is some(:by_borrower(lines, twice)) {
+    both = twice.get(borrower) else return own(lines, borrower)
+    return (if side is :mine { both.mine } else { both.theirs }) else []
   }
 
-  loans.own(loans.listed(version(piece, "borrowed", side)), borrower)
+  own(listed(version(piece, "borrowed", side)), borrower)
 }
 
 // The value that a field has once the librarian has kept one side's lines.
 spec fn version(piece: Piece?, name: Text, side: Side) -> Text? {
   match piece {
     none => none
-    some(:agreed(fields)) => fields.get(name)
-    some(:disputed(mine, theirs)) => merge.value(if side is :mine { mine } else { theirs }, name)
+    some(:once(fields)) => fields.get(name)
+    some(:twice(both)) => merge.value(if side is :mine { both.mine } else { both.theirs }, name)
     some(:by_field(fields)) => match fields.get(name) {
       none => none
-      some(:agreed(value)) => value
-      some(:disputed(_, mine, theirs)) => if side is :mine { mine } else { theirs }
-      some(:by_borrower(_)) => none  // See `loan_version`.
+      some(:once(value)) => value
+      some(:twice(both)) => if side is :mine { both.mine } else { both.theirs }
+      some(:by_borrower(_, _)) => none  // See `loan_version`.
     }
   }
 }
 
-spec fn shows(base: Fields?, mine: Fields?, theirs: Fields?, piece: Piece?) -> Bool {
+spec fn shows(
+  base: Fields?,
+  mine: Fields?,
+  theirs: Fields?,
+  doubted: Doubted,
+  piece: Piece?,
+) -> Bool {
   opaque
   is_disputed = merge.disagree(base, mine, theirs)
+  is_whole = base is none or mine is none or theirs is none
+  is_kept =
+    not is_disputed and merge.keeps_change(base is none, mine is none, theirs is none, false)
   match piece {
     none => not is_disputed and merge.keeps_changes(base, mine, theirs, none)
-    some(:agreed(fields)) => not is_disputed and merge.keeps_changes(base, mine, theirs, fields)
-    some(:disputed(my, their)) => is_disputed
-      and my == mine
-      and their == theirs
-      and (base is none or mine is none or theirs is none)
-    some(:by_field(fields)) => is_disputed
-      and base is some(was)
-      and mine is some(my)
-      and theirs is some(their)
-      and every name: Text {
-        shows_field(name, was.get(name), my.get(name), their.get(name), fields.get(name))
+    some(:once(fields)) => not is_disputed and merge.keeps_changes(base, mine, theirs, fields)
+    some(:twice(both)) => ((is_disputed and is_whole) or (is_kept and doubted.whole is not none))
+      and both.mine == mine
+      and both.theirs == theirs
+    some(:by_field(fields)) => ((is_disputed and not is_whole)
+        or (is_kept and not doubted.loans.is_empty()))
+      and every name: Text { shows_field_of(base, mine, theirs, doubted, fields, name) }
+  }
+}
+
+spec fn shows_field_of(
+  base: Fields?,
+  mine: Fields?,
+  theirs: Fields?,
+  doubted: Doubted,
+  fields: Map<Text, Field>,
+  name: Text,
+) -> Bool {
+  (was, my, their) = (merge.value(base, name), merge.value(mine, name), merge.value(theirs, name))
+  shows_field(name, was, my, their, doubted, fields.get(name))
+}
+
+spec fn shows_field(
+  name: Text,
+  base: Text?,
+  mine: Text?,
+  theirs: Text?,
+  doubted: Doubted,
+  field: Field?,
+) -> Bool {
+  match field {
+    none => merge.keeps_value(name, base, mine, theirs, none)
+    some(:once(value)) => merge.keeps_value(name, base, mine, theirs, some(value))
+    some(:twice(both)) => name != "borrowed"
+      and merge.differ(base, mine, theirs)
+      and both == Twice { reasons: [:both_changed_field(name, base)], mine, theirs }
+    some(:by_borrower(lines, twice)) => is_split(name, base, mine, theirs, doubted)
+      and (merge.differ(base, mine, theirs)
+        or lines == listed(if mine == base { theirs } else { mine }))
+      and every borrower: Text {
+        shows_loan(base, mine, theirs, doubted, lines, twice, borrower)
       }
   }
 }
 
-spec fn shows_field(name: Text, base: Text?, mine: Text?, theirs: Text?, field: Field?) -> Bool {
-  match field {
-    none => merge.keeps_value(name, base, mine, theirs, none)
-    some(:agreed(value)) => merge.keeps_value(name, base, mine, theirs, some(value))
-    some(:disputed(was, my, their)) => name != "borrowed"
-      and merge.differ(base, mine, theirs)
-      and (was, my, their) == (base, mine, theirs)
-    some(:by_borrower(merged)) => merge.goes_by_borrower(name, base, mine, theirs)
-      and every borrower: Text {
-        loan_merge.settles(
-          loans.listed(base),
-          loans.listed(mine),
-          loans.listed(theirs),
-          merged,
-          borrower,
-        )
-      }
+spec fn shows_loan(
+  base: Text?,
+  mine: Text?,
+  theirs: Text?,
+  doubted: Doubted,
+  lines: [[u8]],
+  twice: LoansTwice,
+  borrower: Text,
+) -> Bool {
+  if loan_merge.disagree(listed(base), listed(mine), listed(theirs), borrower) {
+    return twice.get(borrower) is some(both)
+      and has_both_loans(both, mine, theirs, borrower)
+      and both.reasons.last() is some(:both_changed_loan(_, was))
+      and was == own(listed(base), borrower)
+      and own(lines, borrower).size > 0
   }
+
+  loan_merge.keeps_change(listed(base), listed(mine), listed(theirs), lines, borrower)
+    and if twice.get(borrower) is some(both) {
+      doubted.loans.has(borrower) and has_both_loans(both, mine, theirs, borrower)
+    }
+}
+
+spec fn has_both_loans(
+  both: Twice<List<Text>>,
+  mine: Text?,
+  theirs: Text?,
+  borrower: Text,
+) -> Bool {
+  (both.mine else []) == own(listed(mine), borrower)
+    and (both.theirs else []) == own(listed(theirs), borrower)
 }
