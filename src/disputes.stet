@@ -45,31 +45,18 @@ pub fn mark(
   preferred: Side,
   unsure: Pieces = Pieces(),
 ) -> Marked {
-  // Each librarian's changes are all there for whoever keeps that librarian's versions. Only real
-  // disagreements and doubts have two versions in the outline, and everything else is merged.
-  claim any write(_, pieces) returned text {
-    result.text == text and any doubts_by_piece(_) returned doubted {
-      every id: Text { is_outlined(base, mine, theirs, doubted, pieces, id) }
+  // What's written is the outline of these very versions.
+  claim any write(_, written) returned text {
+    result.text == text and any outline(was, my, their, _, _) returned pieces {
+      identical((was, my, their, written), (base, mine, theirs, pieces))
     }
   }
 
   found = doubts.find(base, mine, theirs, unsure)
-  doubted = doubts_by_piece(found, base, unsure)
-  var pieces = Outline(), titles = List<Text>()
-  ids = order.merge(base.keys(), mine.keys(), theirs.keys(), preferred)
-  for at, id in ids {
-    invariant every done in ids[..at] { is_outlined(base, mine, theirs, doubted, pieces, done) }
-    invariant every other: Text { not pieces.has(other) or ids[..at].has(other) }
-
-    piece = outline_piece(
-      base.get(id),
-      mine.get(id),
-      theirs.get(id),
-      doubted.get(id) else no_doubts,
-    ) else continue
-    if piece is not :once(_) { titles.push((mine.get(id) else theirs[id])["title"]) }
-    pieces[id] = piece
-  }
+  pieces = outline(base, mine, theirs, preferred, doubts_by_piece(found, base, unsure))
+  titles = pieces.filter_map((id, piece) => {
+    if piece is :once(_) { none } else { copy (mine.get(id) else theirs[id])["title"] }
+  })
 
   Marked { text: write(list_taken_away(found, base), pieces), titles }
 }
@@ -92,6 +79,31 @@ fn doubts_by_piece(found: Doubts, base: Pieces, unsure: Pieces) -> Map<Text, Dou
   }
 
   doubted
+}
+
+fn outline(
+  base: Pieces,
+  mine: Pieces,
+  theirs: Pieces,
+  preferred: Side,
+  doubted: Map<Text, Doubted>,
+) -> Outline {
+  // Each librarian's changes are all there for whoever keeps that librarian's versions. Only real
+  // disagreements and doubts have two versions, and everything else is merged.
+  claim every id: Text { is_outlined(base, mine, theirs, doubted, result, id) }
+
+  var pieces = Outline()
+  ids = order.merge(base.keys(), mine.keys(), theirs.keys(), preferred)
+  for at, id in ids {
+    invariant every done in ids[..at] { is_outlined(base, mine, theirs, doubted, pieces, done) }
+    invariant every other: Text { not pieces.has(other) or ids[..at].has(other) }
+
+    about_it = doubted.get(id) else no_doubts
+    piece = outline_piece(base.get(id), mine.get(id), theirs.get(id), about_it) else continue
+    pieces[id] = piece
+  }
+
+  pieces
 }
 
 // Returns none for a piece that's deleted, with no disagreement.
@@ -165,17 +177,33 @@ fn outline_field(
     :kept(value) if name == loans.field and not doubted.loans.is_empty() =>
       :by_borrower(split_field(value), doubted_loans(mine, theirs, doubted))
     :kept(value) => :once(value)
-    :disputed if name == loans.field => {
-      merged = loan_merge.merge(split_field(base), split_field(mine), split_field(theirs))
-      var twice = doubted_loans(mine, theirs, doubted)
-      for borrower, versions in merged.disputed {
-        twice[borrower] = disputed_loan(versions, doubted.loans.get(borrower))
-      }
-
-      :by_borrower(merged.lines, twice)
-    }
+    :disputed if name == loans.field => outline_disputed_loans(base, mine, theirs, doubted)
     :disputed => :twice(Twice { reasons: [:both_changed_field(name, base)], mine, theirs })
   }
+}
+
+fn outline_disputed_loans(
+  base: read Text?,
+  mine: read Text?,
+  theirs: read Text?,
+  doubted: Doubted,
+) -> Field {
+  claim result is :by_borrower(lines, twice) and every borrower: Text {
+    shows_loan(base, mine, theirs, doubted, lines, twice, borrower)
+  }
+
+  merged = loan_merge.merge(split_field(base), split_field(mine), split_field(theirs))
+  var both = doubted_loans(mine, theirs, doubted)
+  for borrower, versions in merged.disputed {
+    invariant every other: Text {
+      (merged.disputed.has(other) and _rest.has(other))
+        or shows_loan(base, mine, theirs, doubted, merged.lines, both, other)
+    }
+
+    both[borrower] = disputed_loan(versions, doubted.loans.get(borrower))
+  }
+
+  :by_borrower(merged.lines, both)
 }
 
 // A side that has no line never had one, so it isn't marked as deleted.

@@ -28,10 +28,23 @@ pub fn find(base: Pieces, mine: Pieces, theirs: Pieces, unsure: Pieces = Pieces(
 
   touched = touched_loans(base, mine, theirs)
   taken_away = touched.filter(loan => loan.is_taken_away())
+  added = added_beside(taken_away, touched)
+  Doubts { taken_away, added, lookalikes: lookalikes(base, mine, theirs, unsure) }
+}
+
+// The `touched` loans that one librarian added or increased, and that may be in `taken_away`.
+fn added_beside(taken_away: [History], touched: [History]) -> List<History> {
+  claim every gone in taken_away {
+    every loan in touched {
+      is_related =
+        loan.id == gone.id or (loan.borrower == gone.borrower and loan.borrower != uncounted)
+      if is_related and result.is_empty() { is_no_higher(loan.base, loan.mine, loan.theirs) }
+    }
+  }
+
   ids = Set.of(taken_away.map(loan => copy loan.id))
   labels = Set.of(taken_away.map(loan => loan.label()))
-  added = touched.filter(loan => (ids.has(loan.id) or labels.has(loan.label())) and loan.is_added())
-  Doubts { taken_away, added, lookalikes: lookalikes(base, mine, theirs, unsure) }
+  touched.filter(loan => (ids.has(loan.id) or labels.has(loan.label())) and loan.is_added())
 }
 
 // The borrowers whose lines of a piece are in doubt. Each has the position in `taken_away` of a
@@ -68,6 +81,8 @@ fn History.first_line(self) -> Str { @base.first() else @mine.first() else @thei
 
 // What a loan is known by if it's moved to another piece.
 fn History.label(self) -> (Text, Text) {
+  claim @borrower == uncounted or result == (@borrower, "")
+
   (@borrower, if @borrower == uncounted { @first_line() } else { "" })
 }
 
