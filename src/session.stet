@@ -242,6 +242,7 @@ type Outcome = saved(warnings: List<Text>) | disputed(Side, theirs: Pieces) | pu
 fn Session.ask_until_saved(self, proposal: Proposal, draft: Draft) -> Outcome {
   var answers = Answers {}
   loop {
+    // Each answer is the librarian's own.
     invariant answers.order is none or was_chosen(answers.order)
     invariant answers.excused.is_empty() or was_excused(answers.excused)
 
