@@ -53,28 +53,40 @@ pub fn mark(
   }
 
   found = doubts.find(base, mine, theirs, unsure)
-  pieces = outline(base, mine, theirs, preferred, doubts_by_piece(found, base, unsure))
+  taken_away = if found.added.is_empty() {
+    []
+  } else {
+    found.taken_away.map(loan => describe(loan, base))
+  }
+
+  pieces = outline(base, mine, theirs, preferred, doubts_by_piece(found, taken_away, base, unsure))
   titles = pieces.filter_map((id, piece) => {
     if piece is :once(_) { none } else { copy (mine.get(id) else theirs[id])["title"] }
   })
 
-  Marked { text: write(list_taken_away(found, base), pieces), titles }
+  Marked { text: write(list_taken_away(taken_away), pieces), titles }
 }
 
 const no_doubts = Doubted {}
 
-fn doubts_by_piece(found: Doubts, base: Pieces, unsure: Pieces) -> Map<Text, Doubted> {
+// `taken_away` describes each of the loans in `found.taken_away`.
+fn doubts_by_piece(
+  found: Doubts,
+  taken_away: [Text],
+  base: Pieces,
+  unsure: Pieces,
+) -> Map<Text, Doubted> {
   var doubted = Map<Text, Doubted>()
   for id in found.lookalikes { doubted[id] = Doubted { whole: :lookalike_piece } }
   for id in unsure.keys().filter(id => base.has(id)) {
     doubted[id] = Doubted { whole: :unsure_piece }
   }
 
-  more = if found.taken_away.size > 1 { ", and the others listed at the top" } else { "" }
+  more = if taken_away.size > 1 { ", and the others listed at the top" } else { "" }
   for id, suspects in found.suspects() {
     edit piece = doubted.get_or_insert(id, no_doubts)
     for borrower, at in suspects {
-      piece.loans[borrower] = :may_be_same_loan(describe(found.taken_away[at], base) + more)
+      piece.loans[borrower] = :may_be_same_loan(taken_away[at] + more)
     }
   }
 
@@ -116,13 +128,16 @@ fn outline_piece(
   claim keeps_work(base, mine, theirs, doubted, result)
   claim shows(base, mine, theirs, doubted, result)
 
-  is_in_all_three = base is not none and mine is not none and theirs is not none
   match merge.merge_piece(base, mine, theirs) {
     :gone => none
     :kept(_) if doubted.whole is not none => outline_whole(mine, theirs, doubted)
     :kept(fields) if doubted.loans.is_empty() => :once(fields)
-    :disputed if not is_in_all_three => outline_whole(mine, theirs, doubted)
-    :kept(_) | :disputed => :by_field(outline_fields(base, mine, theirs, doubted))
+    :kept(fields) => :by_field(outline_kept_fields(fields, mine, theirs, doubted))
+    :disputed => if base is some(original) and mine is some(my) and theirs is some(their) {
+      :by_field(outline_fields(original, my, their, doubted))
+    } else {
+      outline_whole(mine, theirs, doubted)
+    }
   }
 }
 
@@ -136,17 +151,47 @@ fn outline_whole(mine: read Fields?, theirs: read Fields?, doubted: Doubted) -> 
   :twice(Twice { reasons: doubted.loans.values() + [reason], mine, theirs })
 }
 
-fn outline_fields(
-  base: read Fields?,
+// The fields of a piece that merged, but has loans in doubt.
+fn outline_kept_fields(
+  merged: Fields,
   mine: read Fields?,
   theirs: read Fields?,
+  doubted: Doubted,
+) -> Map<Text, Field> {
+  claim every name: Text {
+    if merged.get(name) is some(value) {
+      result.get(name) is some(field)
+        and shows_kept(
+          name,
+          value,
+          merge.value(mine, name),
+          merge.value(theirs, name),
+          doubted,
+          field,
+        )
+    } else {
+      not result.has(name)
+    }
+  }
+
+  var fields = Map<Text, Field>()
+  for name, value in merged {
+    fields[name] = outline_kept(name, value, mine?.get(name), theirs?.get(name), doubted)
+  }
+
+  fields
+}
+
+fn outline_fields(
+  base: Fields,
+  mine: Fields,
+  theirs: Fields,
   doubted: Doubted,
 ) -> Map<Text, Field> {
   claim every name: Text { shows_field_of(base, mine, theirs, doubted, result, name) }
 
   var fields = Map<Text, Field>()
-  absent = Fields()
-  names = merge.field_names(base else absent, mine else absent, theirs else absent)
+  names = merge.field_names(base, mine, theirs)
   for at, name in names {
     invariant every done in names[..at] {
       shows_field_of(base, mine, theirs, doubted, fields, done)
@@ -154,8 +199,8 @@ fn outline_fields(
 
     invariant every other: Text { not fields.has(other) or names[..at].has(other) }
 
-    field = outline_field(name, base?.get(name), mine?.get(name), theirs?.get(name), doubted)
-      else continue
+    field =
+      outline_field(name, base.get(name), mine.get(name), theirs.get(name), doubted) else continue
     fields[name] = field
   }
 
@@ -174,12 +219,23 @@ fn outline_field(
 
   match merge.merge_field(name, base, mine, theirs) {
     :gone => none
-    :kept(value) if name == loans.field and not doubted.loans.is_empty() =>
-      :by_borrower(split_field(value), doubted_loans(mine, theirs, doubted))
-    :kept(value) => :once(value)
+    :kept(value) => outline_kept(name, value, mine, theirs, doubted)
     :disputed if name == loans.field => outline_disputed_loans(base, mine, theirs, doubted)
     :disputed => :twice(Twice { reasons: [:both_changed_field(name, base)], mine, theirs })
   }
+}
+
+fn outline_kept(
+  name: Str,
+  value: Text,
+  mine: read Text?,
+  theirs: read Text?,
+  doubted: Doubted,
+) -> Field {
+  claim shows_kept(name, value, mine, theirs, doubted, result)
+
+  if name != loans.field or doubted.loans.is_empty() { return :once(value) }
+  :by_borrower(split_field(value), doubted_loans(mine, theirs, doubted))
 }
 
 fn outline_disputed_loans(
@@ -208,11 +264,7 @@ fn outline_disputed_loans(
 
 // A side that has no line never had one, so it isn't marked as deleted.
 fn doubted_loans(mine: read Text?, theirs: read Text?, doubted: Doubted) -> LoansTwice {
-  claim every borrower: Text {
-    if result.get(borrower) is some(twice) {
-      doubted.loans.has(borrower) and has_both_loans(twice, mine, theirs, borrower)
-    }
-  }
+  claim has_only_doubts(result, mine, theirs, doubted)
 
   var twice = LoansTwice()
   if doubted.loans.is_empty() { return twice }
@@ -244,9 +296,9 @@ fn describe(taken_away: doubts.History, base: Pieces) -> Text {
 }
 
 // Each doubt names just one of these, or a long list would be repeated at every one.
-fn list_taken_away(found: Doubts, base: Pieces) -> Text {
-  if found.added.is_empty() or found.taken_away.size < 2 { return "" }
-  lines = found.taken_away.map(loan => "{advice_mark}   {describe(loan, base)}\n")
+fn list_taken_away(taken_away: [Text]) -> Text {
+  if taken_away.size < 2 { return "" }
+  lines = taken_away.map(loan => "{advice_mark}   {loan}\n")
   "{advice_mark} You and someone else both took away:\n{lines.join("")}\n"
 }
 
@@ -286,9 +338,11 @@ fn write_loans(lines: [Text], twice: LoansTwice) -> Text {
   text
 }
 
+const deleted = "{advice_mark} (deleted)\n"
+
 fn Twice.write(self, render: fn(T) -> Text) -> Text {
-  advice = @reasons.map(reason => "{advice_mark} {reason.advice()}\n").join("")
-  deleted = "{advice_mark} (deleted)\n"
+  var advice = ""
+  for reason in @reasons { advice.add("{advice_mark} {reason.advice()}\n") }
   (mine, theirs) = (@mine.map(render) else deleted, @theirs.map(render) else deleted)
   "{advice}{mine_marker}\n{mine}{divider}\n{theirs}{theirs_marker}\n"
 }
@@ -455,6 +509,29 @@ spec fn shows_field(
       and every borrower: Text {
         shows_loan(base, mine, theirs, doubted, lines, twice, borrower)
       }
+  }
+}
+
+// The field has the value that merged, and only the loans that are in doubt are there twice.
+spec fn shows_kept(
+  name: Text,
+  value: Text,
+  mine: Text?,
+  theirs: Text?,
+  doubted: Doubted,
+  field: Field,
+) -> Bool {
+  if name != "borrowed" or doubted.loans.is_empty() { return field == :once(value) }
+  field is :by_borrower(lines, twice)
+    and lines == listed(value)
+    and has_only_doubts(twice, mine, theirs, doubted)
+}
+
+spec fn has_only_doubts(twice: LoansTwice, mine: Text?, theirs: Text?, doubted: Doubted) -> Bool {
+  every borrower: Text {
+    if twice.get(borrower) is some(both) {
+      doubted.loans.has(borrower) and has_both_loans(both, mine, theirs, borrower)
+    }
   }
 }
 

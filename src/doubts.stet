@@ -42,6 +42,7 @@ fn added_beside(taken_away: [History], touched: [History]) -> List<History> {
     }
   }
 
+  if taken_away.is_empty() { return [] }
   ids = Set.of(taken_away.map(loan => copy loan.id))
   labels = Set.of(taken_away.map(loan => loan.label()))
   touched.filter(loan => (ids.has(loan.id) or labels.has(loan.label())) and loan.is_added())
@@ -103,12 +104,12 @@ fn has_more(lines: [Text], base: [Text]) -> Bool {
   lines.size > base.size or loans.total_copies(lines) > loans.total_copies(base)
 }
 
-// Every loan of each piece whose `borrowed` lines someone changed.
+// Every loan that someone changed, and perhaps others on the same pieces.
 fn touched_loans(base: Pieces, mine: Pieces, theirs: Pieces) -> List<History> {
   claim every id: Text, borrower: Text { is_listed(result, base, mine, theirs, id, borrower) }
 
   var touched = List<History>()
-  ids = Set.of(base.keys() + mine.keys() + theirs.keys()).keys()
+  ids = Set.of(base.keys() + mine.keys() + theirs.keys()).into_list()
   for at, id in ids {
     invariant every done in ids[..at] {
       every borrower: Text { is_listed(touched, base, mine, theirs, done, borrower) }
@@ -134,7 +135,7 @@ fn loans_of(id: Str, base: [Text], mine: [Text], theirs: [Text]) -> List<History
   (was, my, their) = (by_borrower(base), by_borrower(mine), by_borrower(theirs))
   counted = counted_loans(id, was, my, their)
   others = uncounted_loans(id, group(was, uncounted), group(my, uncounted), group(their, uncounted))
-  if others.is_empty() { return counted }
+  if counted.is_empty() or others.is_empty() { return counted + others }
 
   lines = Set.of(base + mine + theirs)
   var found = counted + others
@@ -154,8 +155,12 @@ fn counted_loans(id: Str, base: Groups, mine: Groups, theirs: Groups) -> List<Hi
     )
   }
 
-  borrowers =
-    Set.of(base.keys() + mine.keys() + theirs.keys()).keys().filter(key => key != uncounted)
+  var borrowers = Set.of(base.keys() + mine.keys() + theirs.keys()).into_list()
+  borrowers.retain(borrower => {
+    was = base.get(borrower)
+    borrower != uncounted and (mine.get(borrower) != was or theirs.get(borrower) != was)
+  })
+
   borrowers.map(borrower => History {
     id,
     borrower,
@@ -166,6 +171,7 @@ fn counted_loans(id: Str, base: Groups, mine: Groups, theirs: Groups) -> List<Hi
 }
 
 fn uncounted_loans(id: Str, base: [Text], mine: [Text], theirs: [Text]) -> List<History> {
+  if mine == base and theirs == base { return [] }
   (was, my, their) = (repeats(base), repeats(mine), repeats(theirs))
   Set.of(base + mine + theirs).map(line => History {
     id,
