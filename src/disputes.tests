@@ -1,3 +1,6 @@
+import ./merge
+import ./records { Fields }
+
 fn marked(base: Str, mine: Str, theirs: Str) -> Marked {
   mark(records.parse(base, ""), records.parse(mine, ""), records.parse(theirs, ""), :mine)
 }
