@@ -1,255 +1,178 @@
 # repertoire
 
-Lets choir librarians edit one repertoire file at the same time, each in their own editor. You get a
-private copy. When your editor exits, your changes are merged with anyone else's, piece by piece and
-field by field, and the shared file is replaced in one step. It also keeps track of who has borrowed
-copies. It runs on Linux.
+This Linux program lets choir librarians edit one repertoire file at the same time, each in their own
+editor. You get a private copy, called a draft. When your editor exits, your changes are merged with
+anyone else's, and the shared file is replaced in one step. It also keeps track of borrowed copies.
 
-    stet build -o tmp/repertoire
-    tmp/repertoire choir.txt --create    # the first time
-    tmp/repertoire choir.txt
+## A first edit
 
-The editor is the command in `VISUAL` or `EDITOR`, or else `vi`. Every librarian needs permission to
-write the file and its folder, usually through a shared group. The exit code is 0 when it's finished,
-1 when your draft is kept for later, and 2 for an error or a refusal.
+Build it with `stet build -o tmp/repertoire`, go into `tmp`, and save this as `choir.txt`:
 
-## The file
-
-    title: Ave verum corpus
-    composer: William Byrd
+    title: Ave verum
+    composer: Bird
+    copies: 40
     borrowed: Ann, 2 copies
-    borrowed: Ben, 1 copy
-    id: 5be01c77d2
+    id: a
 
-    title: Locus iste
-    composer: Anton Bruckner
+    title: Ave verum
+    composer: Mozart
+    copies: 5
+    id: m
+
+`./repertoire choir.txt` opens a draft in the editor that `VISUAL` or `EDITOR` names, or else in `vi`.
+Here `sed` plays the editor, and corrects a name:
+
+    $ VISUAL='sed -i s/Bird/Byrd/' ./repertoire choir.txt
+    Saved.
+      changed Ave verum (composer)
+
+Add `--create` to start an empty file. Every librarian needs permission to write the file and its
+folder. The exit code is 0 when it's finished, 1 when your draft is kept for later, and 2 for an error
+or a refusal.
 
 A blank line separates pieces. Each has one `title`, and any other fields that you like, which may be
-repeated. The program gives a new piece its `id`, which is how it's recognized after it has been moved
-or retitled. So leave that line with its piece, and remove it from a copy.
-
-A line isn't a field if its first colon is directly followed by `//`, or is directly between two digits.
-So give a link or a time a name, as in `link: https://cpdl.org` or `rehearsal: 19:30`.
+repeated. Give a link or a time a name too, as in `rehearsal: 19:30`. The program gives a new piece its
+`id`, by which it's known after it's moved or retitled. Leave that line with its piece, and remove it
+from a copy.
 
 ## Loans
 
-A loan is a `borrowed` line with a name, a comma and a count from 1 to 9999, perhaps followed by `copy`
-or `copies`. The count follows the last comma. Names match regardless of case and extra spaces, and one
-borrower's lines add up. Any other `borrowed` line is kept, but isn't counted. A piece owns as many as
-its `copies` says, if that's one line with just a whole number. Otherwise it has no limit.
+A loan is a `borrowed` line with a name, a comma and a count from 1 to 9999. Any other `borrowed` line
+is kept, but isn't counted. You can change loans in your editor, or by these commands:
 
-    $ tmp/repertoire choir.txt --lend "ave verum" --to Ann --copies 3
-    Ave verum (Byrd): 3 out, 37 on the shelf
-    $ tmp/repertoire choir.txt --return "ave verum" --from ann --copies 1
-    Ave verum (Byrd): 2 out, 38 on the shelf
-    $ tmp/repertoire choir.txt --loans
-    Ave verum (Byrd): 2 out, 38 on the shelf
-      Ann, 2 copies
-    The Lamb: 1 out
-      Ben, 1 copy
-      not counted: the altos
-    $ tmp/repertoire choir.txt --loans --to Ann
-    Ave verum (Byrd): 2 copies
+    $ ./repertoire choir.txt --lend a --to Ben --copies 3
+    Ave verum (Byrd): 5 out, 35 on the shelf
+    $ ./repertoire choir.txt --return "ave verum" --from ann --copies 1
+    Ave verum (Byrd): 4 out, 36 on the shelf
+    $ ./repertoire choir.txt --loans
+    Ave verum (Byrd): 4 out, 36 on the shelf
+      Ann, 1 copy
+      Ben, 3 copies
+    $ ./repertoire choir.txt --loans --to Ben
+    Ave verum (Byrd): 3 copies
 
-Name a piece by its id, or else by its whole title, which is matched as names are. Without `--copies`,
-`--lend` lends one and `--return` takes back all. Either leaves that borrower one line, or none at
-zero. You can't lend more than are on the shelf, leave a loan above 9999, or take back more than
-someone has. A refusal says why, exits with 2 and leaves the file as it was.
+Without `--copies`, `--lend` lends one and `--return` takes back all. `--lend` refuses to go beyond a
+piece's `copies`, while a save from your editor only warns. Name a piece by its id or its whole title.
+If several fit, you're asked on a terminal, and are otherwise refused with their ids:
 
-For `--lend`, every piece with that title fits. For `--return`, only those that the borrower has a loan
-of do. If several fit, you're asked:
-
-    $ tmp/repertoire choir.txt --lend "ave verum" --to Cy --copies 2
+    $ ./repertoire choir.txt --lend "ave verum" --to Cy
     Several pieces have that title:
-      1. Ave verum (Byrd): 3 out, 37 on the shelf, id: a
-      2. Ave verum (Mozart): 2 out, 3 on the shelf, id: m
-      3. AVE VERUM: 0 out, id: e
+      1. Ave verum (Byrd): 4 out, 36 on the shelf, id: a
+      2. Ave verum (Mozart): 0 out, 5 on the shelf, id: m
     Which number, or Enter for none? 2
-    Ave verum (Mozart): 4 out, 1 on the shelf
+    Ave verum (Mozart): 1 out, 4 on the shelf
 
-Enter or Ctrl-D changes nothing, and exits with 2. Others can save while you decide. The question needs
-standard input and standard error both to be terminals. Otherwise no input is read, and the command is
-refused with the ids of the pieces that fit.
+## When a save needs you
 
-These commands open no editor and leave drafts alone, and `--loans` never writes or waits for the lock.
-If a lending or a return is interrupted, or says that it may have been saved, look at `--loans` before
-you run it again.
+If you both changed a field in different ways, or one of you edited a piece that the other deleted,
+nothing is saved yet. You're offered a draft with everything else merged, and both versions. Keep the
+lines that you want, and remove the three marker lines.
 
-You can also change loans in your editor. They merge borrower by borrower, so a disagreement shows only
-that borrower twice, and their order is never a question. The uncounted lines merge as one more field.
-A save isn't held up for lending too many, but warns about each piece that it leaves further over its
-limit:
-
-    Warning: Ave verum (Byrd): 41 out, but only 40 owned
-
-If your draft deletes a piece that has loans, you're told who has copies, and have to confirm it.
-
-A loan has no id, so correcting its name or moving it looks like a return and a new loan. If you and
-someone else both took away a borrower's whole loan of a piece, or the same uncounted line, you're asked
-about each `borrowed` line that just one of you added or increased, on that piece or for that borrower on
-another. The advice names what was taken away. Keep the line if it's really another loan.
-
-That misses these, where a loan can still be doubled or brought back:
-- Only part of a loan is respelled or moved, while someone returns or moves just as much.
-- A line is moved to another piece and is also given another name, or its comma.
-- The copies are given to a borrower whose own loan is lowered by as many in the same edit.
-- Your save of a return fails, is put off or is killed, someone respells or moves that loan, and you then
-  take back part of that save. So as not to lose your undo, the program takes it that the save got through.
-- You type a loan that someone else lends and takes back before you save. The file shows no trace of that.
-
-So that you can spot these, every list of your changes gives each changed loan's borrower and both counts:
-
-    changed Zadok (borrowed): Cy from 0 to 1
-
-## When you disagree
-
-If you both changed the same field in different ways, or one of you edited a piece that the other
-deleted, nothing is saved yet. Your editor is offered a draft with everything else merged, and both
-versions. Keep the lines that you want, and remove the three marker lines.
-
-    title: Ave verum corpus
-    #| You and someone else each changed "composer". It was: Bird
+    title: Ave verum
+    #| You and someone else each changed "composer". It was: Byrd
     <<<<<<< yours
-    composer: Byrd
+    composer: W. Byrd
     =======
     composer: William Byrd
     >>>>>>> theirs
-    id: 5be01c77d2
 
-If your first window is still open, what you save there waits until the disagreements are saved or
-discarded. It's then offered back, even if it only undoes something.
+Correcting a loan's name, or moving it, looks like a return and a new loan. So if you both took a loan
+away, a new one that may be the same is shown in this way too. Keep it once if it's still out.
 
-## If the shared file has lost its pieces
+You're also asked if you both reordered the pieces, or if your draft deletes most of them, or one that
+has loans.
 
-If it lacks more than half of the pieces that your draft began with, and more than one, you're told how
-many are missing and where your draft is. Pieces that you deleted too aren't counted. Enter keeps the
-draft, which still has them, and leaves the file alone. Restore the file, and the draft can be saved as
-usual. If you choose to save at once, the missing pieces are taken for someone's deletions.
+If the shared file has lost most of its pieces, you're told where your draft is, and Enter keeps it.
+Restore the file from a backup, and then save the draft as usual. If you have no backup, copy the draft
+over the file, and **discard** the draft when it's offered. Saving it would double your new pieces.
 
 ## Drafts
 
-Drafts are in `~/.local/state/repertoire`, or in `$XDG_STATE_HOME/repertoire`. After a crash or a
-closed terminal, open the file again. You're shown what the draft changes, and can edit it, save it,
-discard it or keep it for later. If it has a mistake or a disagreement, you're shown that beside the
-changes that can be read, and it can't be saved until it's mended.
+After a crash or a closed terminal, open the file again. You're shown what your draft changes, and can
+edit it, save it, discard it or keep it for later. If its file is gone, it's offered for whichever file
+you open, with both paths. Drafts are in `~/.local/state/repertoire`, or `$XDG_STATE_HOME/repertoire`.
 
-A draft belongs to the file that it began from, wherever a link leads later. If that file is gone, the
-draft is offered for whichever file you open, with both paths. The program can't tell a renamed file
-from another choir's, so you decide: Enter keeps the draft as it is, and editing or saving it makes it
-this file's. Opening the missing file says where its drafts are.
+If your editor opens a window and returns at once, the program waits for you to save there and press
+Enter. Whatever you save in that window afterward is offered back the next time.
 
-Some editors open a window and return at once. If yours returns within three seconds with nothing
-changed, the program waits for you to save and press Enter. Anything that you save in that window
-afterward is offered back the next time.
+A file that you save beside a draft under another name isn't shared, and is never deleted. You're given
+its path until you remove it.
 
-That window never gets the ids of the pieces that you added in it, so they're recognized by their title,
-or else by their other fields. If the title of one is now on one piece and its other fields are on
-another, the program doesn't guess. Both get new ids, and if someone else has changed it, that's a
-disagreement, with their version beside your two. There's a limit to this. If you change a new piece's
-title and another field between two saves, it counts as another piece. And if you then give its old
-title to a second piece, or add one just like it was, that one is taken for it, and gets its loans. To be
-safe, close the window and open the file again.
+## Limits
 
-A file that you save in a draft's folder under another name isn't shared, and is never deleted, even if
-you discard the draft. You're given its path when the editor exits, and each time that you open a
-repertoire to edit, until you remove it. An editor's own files go with the draft, and are told apart by
-their names alone, so don't use these for your work:
-- A name that ends with `~`, as backups and undo files do.
-- A swap file's, which is a hidden name, or `repertoire.txt`, followed by `.swa` to `.swp` or `.kate-swp`.
-- Emacs's `#NAME#` and `.#NAME`, and nano's `repertoire.txt.save`, perhaps with a number after it.
-- The program's own `source`, `base`, `attempt`, `handed_in`, `new_pieces` and `successor`.
+**Merging** only compares your draft, and the file as it is now, with what the draft began from.
+- There's no history. A draft that loses up to half of its pieces is saved unasked.
+- Two librarians who record the same change to a loan get it once. Two who add the same piece get it twice.
+- A change that was made and then reversed is invisible. If you both record a loan, and it's returned
+  before you save, your save brings it back. If you both record a return, and that singer borrows as many
+  again, your save loses the new loan.
+- The question about the order can show the same title for both sides.
 
-There's one limit. If a save is killed just after it replaced the file, and someone changes one of the
-same values before your next run, the program can't tell that the save got through, and takes it that
-it didn't. An undo in your open window is then missed. And the draft is offered as unsaved, so saving
-it could bring back a loan in it that has since been returned. If that run finds that saving it again
-would be a question, it offers the draft, and this limit lasts until you've dealt with that.
+**Loans** have no ids, so check the counts that each list of your changes gives.
+- A corrected loan can be doubled or brought back unasked if only part of it is respelled or moved while
+  someone returns or moves as much, if it's moved and also given another name or its comma, or if it goes
+  to a borrower whose own loan you lower by as many.
+- A date after a loan's last comma is taken for its count. `O'Neil` and `O’Neil` are two borrowers. A
+  `due` line doesn't stay with its loan.
+- If its output can't be written, a lending still counts, and exits with 101. After that, or any
+  interrupted lending or return, look at `--loans` before you try again.
 
-## If saves are denied after a crash
+**A window that stays open** never gets the ids of the pieces that you add in it, so it's safest to close
+it and open the file again.
+- If you change such a piece's title and another field between two saves, it counts as another piece. A
+  piece that then has its old title, or is just like it was, is taken for it and gets its loans.
+- Undoing the disputed deletion of such a piece doubles it.
 
-A killed save may leave a hidden lock file beside the repertoire, with a name such as
-`.choir.txt.9022109cd33f6702.saving~`, that other accounts can't open. Their saves are then denied,
-and their drafts are kept. Check that nobody is saving, and remove that file, or ask its owner to if
-the folder doesn't let you. Then save again. The repertoire itself is whole.
+**A save that fails, is put off or is killed** can be misjudged.
+- If it's killed just after it replaced the file, and someone changes one of the same values before a
+  later run finds it saved, it counts as unsaved. An undo in your window is then missed, and saving the
+  draft again could bring back a returned loan.
+- If it had a return, someone respells or moves that loan, and you then undo part of that save, it
+  counts as saved. The loan stays out.
+- A kill may leave a lock file beside the repertoire, such as `.choir.txt.9022109cd33f6702.saving~`, that
+  denies other accounts' saves. Check that nobody is saving, have it removed, and save again.
 
-## What's proved, and what's tested
+**Files**
+- A save parts hard links and drops the setgid bit. If the mode can't be set, it warns, and leaves mode 600.
+- Work beside a draft goes with it if it's named like the editor's files or the program's, such as
+  `choir.txt~` or `base`. NOTES.md lists those names.
+- Librarians on different machines need locks that reach them all, which a synced folder such as Dropbox
+  lacks. Network folders haven't been tried, and separate accounts only on a simulated disk.
 
-The rules below are proved, except where they say otherwise. They all rest on some jobs that are only
-tested:
-- Reading pieces, loans, `copies` and options from text, and writing pieces and marker lines back.
-- Matching names and titles, and recognizing a piece by its id line, or by its contents if it has none.
-- All that's printed, and understanding your answers, except a piece's number and "discard".
-- The order of pieces and lines, and noticing that two orders clash.
-- The lock and the atomic replacement, which are Stet's `io.update`, and that the file keeps its mode,
-  group and ACL.
+## What's proved, and what's only tested
 
-**Merging.** A merge compares your draft, and the shared file as it is now, with what the draft began
-from. So these rules don't cover a change that was made and then reversed in between. If you and someone
-else both record the same loan, and it's returned before you save, your save brings it back. If you both
-record a return, and that singer borrows as many again before you save, your save loses the new loan.
-- A merge keeps every addition, change and removal by either librarian, alters nothing else, and leaves
-  no piece without a title. The very same change on both sides counts once.
-- A merge fails exactly when both changed one field in different ways, one edited a piece that the other
-  deleted, or both added different pieces with the same id.
-- Each borrower's lines count as one field, in any order, and the uncounted lines as another. So changes
-  to different borrowers are all kept, and never make it fail.
+These rules are proved, within the limits above:
+- A merge keeps every change by either librarian, alters nothing else, and leaves no piece without a
+  title. It fails exactly when both changed one field or one borrower's loan in different ways, one
+  edited a piece that the other deleted, or both added different pieces with one id.
 - If you both took away a borrower's whole loan of a piece, nothing is saved while just one of you has
-  raised a count on that piece, or that borrower's on another. The same for uncounted lines, the question
-  about a new piece that can't be told apart, and that such doubts aren't raised needlessly, are only tested.
-- A draft of disagreements has all of your changes on your side, and all of theirs on theirs. Only what
-  you really disagree about is there twice, apart from those doubts, and showing them is only tested. It
-  begins from the shared file as your refused save found it.
+  raised a count on that piece, or that borrower's on another.
+- A draft of disagreements has all of your changes on your side, and all of theirs on theirs. Only what's
+  disputed or was found to be in doubt is there twice.
+- A save writes the merge of your draft with what the file has under the lock. While it holds the lock,
+  it starts no editor and reads no input.
+- Deleting a piece that had loans when your draft began, or saving into a file that has lost most of its
+  pieces, only happens after you choose to save.
+- A lending or a return updates the file at most once, and changes only that borrower's loan, by just
+  that many. It goes to the piece that you picked, or the only one that fits. A lending never leaves more
+  counted copies out than are owned.
+- What you saved in your editor only counts as finished once it's in the shared file or in a draft of
+  disagreements, or holds nothing new.
+- A draft is only removed if you typed "discard", or no work was found in it. Files whose names make them
+  yours stay.
+- Another file's draft only becomes this file's after you're shown both paths, and choose to edit or save it.
 
-**Saving.**
-- A save writes the merge of one version of your draft with what the shared file has under the lock. If
-  that file can be read and is in its place, the merge is only held back for a disagreement or a doubt, or
-  to ask about the order or missing pieces. Your answer about the order only counts while the file has the
-  order that you were asked about.
-- If the file has lost most of your draft's pieces, that's asked about before the order or any
-  disagreement. Nothing is written unless you chose to save, when every one of those was already missing.
-- A draft that deletes a piece that had loans when it began is only saved after you choose to save.
-- Writing down the ids of pieces that were typed straight into the file changes no piece. That it's done
-  before each draft is only tested.
-- A save, a lending or a return asks to wait 30 seconds for the lock. While it holds the lock, it starts
-  no editor and reads no input. Before it writes, it checks every time that no link has taken the place
-  of the file or its folder.
+Two more are checked on every call: that no link has taken the file's place before a save, a lending or
+a return, and that a loan's new line reads back as that loan.
 
-**Lending and returning.**
-- A lending or a return updates the file at most once, from what it read under the lock. It changes that
-  borrower's total and the number out by just that many, and no other borrower, field or piece. That the
-  new line reads back as that loan is checked on every call.
-- A lending never leaves more out than are owned, going by the lines that are counted. A count is refused
-  exactly when there aren't enough on the shelf or with the borrower, or the loan would be above 9999.
-  That nothing else holds up a good request is only tested.
-- Copies are only lent or returned for the id that you picked by its number or, if you weren't asked, for
-  the only piece that fits under the lock. If you're asked, nothing is written unless you type one of the
-  numbers. That you're asked when several fit, and what follows a blank or wrong answer, are only tested.
-  So is noticing that a look-alike with no id line has taken over the picked id, which can be missed.
-- Neither command reads input unless standard input and standard error are both terminals.
+The proofs rest on these jobs, which are only tested:
+- Reading and writing the text, matching names and titles, and keeping the order of pieces and lines.
+- Recognizing a piece that has no id line, finding doubts about such a piece or an uncounted line, and
+  raising no needless doubts.
+- All that's printed, and understanding your answers, except a piece's number and "discard".
+- Storing drafts, offering them back, surviving a power cut, and telling whose a file's name makes it.
+- The lock, the atomic replacement, and keeping the file's mode, group and ACL.
 
-**Drafts.** Storing drafts, finding them again and offering them back are only tested. That includes
-finding an editor's rescue files, that a draft's file is gone, that a draft waits behind disagreements or
-went into them before a crash, and an undo after an interrupted save.
-- What you saved in your editor only counts as finished once that same text has been saved to the shared
-  file, has gone into a draft of disagreements, or has turned out to hold nothing new. After a crash,
-  "nothing new" means that the draft can be read, and the shared file has every change in it.
-- A draft is only removed in two cases. You typed "discard", and it still has the text that you were
-  offered. Or its copy is missing or has nothing new, and no rescue file was found beside it.
-- Removing a draft leaves every file whose name makes it yours. Telling which names those are, and giving
-  you the paths, are only tested.
-- A draft that's found to be waiting behind disagreements isn't removed, counted as finished, or opened
-  for editing or saving.
-- Another file's draft only becomes this file's after the message with both paths, and your choice to
-  edit or save it.
-- Your draft is synced to disk when the editor exits, and again before it counts as finished. That this
-  is enough to survive a power cut is only tested.
-
-The tests simulate kills, power cuts, failing disks, a stuck lock and simultaneous saves. They also have
-another librarian, or an open window, save just before each file operation of a run. The scripts in
-test/ use real processes, a real terminal, real groups and ACLs, twelve lendings at once, and a file of
-20,000 pieces. The one for permissions is reported as skipped if the user has only one group, or the
-disk has no ACLs.
-
-Not tried: separate Unix accounts, except on a simulated disk, and network folders. Librarians on
-different machines need a file system whose locks reach all of them, which a folder that's synced by
-copying, such as Dropbox, lacks.
+The tests in src/scenes run the whole program on a simulated machine, with kills, power cuts, failing
+disks and simultaneous saves. The scripts in test/ use real processes, terminals and permissions, and a
+file of 20,000 pieces. `stet test --scripts` runs them all, and `stet prove` checks the proofs.
